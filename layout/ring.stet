@@ -1,0 +1,182 @@
+// Fits labels around rings whose radii are already chosen, in order and near their preferred
+// angles.
+//
+// Angles here aren't wrapped. They rise from the first label to the last, by less than a full turn,
+// so circular order is plain order.
+
+import ./geometry { Rect, wrap }
+import ./room { Arc, Room, Track }
+
+// A label stops this many degrees past a point of contact, so that rounding can't leave it
+// touching.
+const nudge = 0.001
+
+// The search for the least slack stops once it's known to within this many degrees.
+const slack_precision = 0.2
+
+// Labels that haven't settled after this many trips around the circle are taken not to fit.
+const max_laps = 4
+
+// What one item asks for. `item` is its position in the caller's list.
+pub data Wish { item: Size, width: F64, height: F64, angle: F64 }
+
+pub data Spot { item: Size, radius: F64, angle: F64, box: Rect }
+
+// The wishes are sorted by angle. Neighbors on a ring are kept `min_wedge` degrees apart.
+pub data Puzzle { room: Room, wishes: List<Wish>, min_wedge: F64 }
+
+// The places that are open to one item on one ring.
+data Lane { item: Size, track: Track, arcs: List<Arc> }
+
+table Way          | sign: F64 {
+  clockwise        | 1.0
+  counterclockwise | -1.0
+}
+
+// Returns a spot for each wish at exactly its angle, or none if anything is in the way.
+pub fn Puzzle.as_preferred(self, radius: F64) -> List<Spot>? {
+  spots = @wishes.map(wish => spot_on(@track(wish, radius), wish.item, wish.angle))
+  if spots.all(spot => @room.admits(spot.box)) and @fit_together(spots) { spots } else { none }
+}
+
+// Returns a spot for each wish, on any of the rings, or none if it finds no way to fit them.
+pub fn Puzzle.solve(self, radii: [F64]) -> List<Spot>? {
+  lanes = @lanes(radii)
+  var too_little = 0.0, slack = 360.0
+  var spots = try @sweep(lanes, slack)
+  while slack - too_little > slack_precision {
+    middle = (too_little + slack) / 2.0
+    if @sweep(lanes, middle) is some(closer) {
+      spots = closer
+      slack = middle
+    } else {
+      too_little = middle
+    }
+  }
+
+  spots
+}
+
+fn Puzzle.track(self, wish: Wish, radius: F64) -> Track {
+  Track { center: @room.center, radius, width: wish.width, height: wish.height }
+}
+
+// Returns each wish's lane on each ring.
+fn Puzzle.lanes(self, radii: [F64]) -> List<List<Lane>> {
+  @wishes.map(wish => radii.map(radius => {
+    track = @track(wish, radius)
+    Lane { item: wish.item, track, arcs: @room.usable_arcs(track) }
+  }))
+}
+
+fn spot_on(track: Track, item: Size, angle: F64) -> Spot {
+  Spot { item, radius: track.radius, angle, box: track.box_at(angle) }
+}
+
+// Returns the least angle between consecutive labels. Labels on different rings need only half as
+// much, which still leaves all of it between the ones on either side.
+fn Puzzle.spacing(self, radius: F64, next_radius: F64) -> F64 {
+  if radius == next_radius { @min_wedge } else { @min_wedge / 2.0 }
+}
+
+// Whether the spots are in order and clear of each other.
+fn Puzzle.fit_together(self, spots: [Spot]) -> Bool {
+  for i, spot in spots {
+    before = spot_before(spots, i)
+    if before.angle + @spacing(before.radius, spot.radius) > spot.angle { return false }
+    if not spots[..i].all(other => spot.box.clears(other.box, @room.gap)) { return false }
+  }
+
+  true
+}
+
+// Returns the previous spot around the circle. For the first, that's the last, one turn earlier.
+fn spot_before(spots: [Spot], i: Size) -> Spot {
+  if i > 0 { return spots[i - 1] }
+  last = spots[spots.size - 1]
+  Spot { ..last, angle: last.angle - 360.0 }
+}
+
+// Goes clockwise, putting each label at the first free angle that's within the slack of its
+// preferred one. If the last labels run into the first, another lap pushes those along.
+fn Puzzle.sweep(self, lanes: [List<Lane>], slack: F64) -> List<Spot>? {
+  var spots = List<Spot>()
+  for _ in 0..max_laps {
+    for i in 0..@wishes.size {
+      spot = try @first_free(lanes[i], i, spots, slack)
+      if i < spots.size { spots[i] = spot } else { spots.push(spot) }
+    }
+
+    if @fit_together(spots) { return spots }
+  }
+
+  none
+}
+
+// Returns wish i's earliest spot on any ring. Any spots from i on are left from the previous lap.
+fn Puzzle.first_free(self, lanes: [Lane], i: Size, spots: [Spot], slack: F64) -> Spot? {
+  var best: Spot? = none
+  for lane in lanes {
+    var from = @wishes[i].angle - slack
+    if not spots.is_empty() {
+      before = spot_before(spots, i)
+      from = max(from, before.angle + @spacing(before.radius, lane.track.radius))
+    }
+
+    to = @wishes[i].angle + slack
+    found = @slide(lane, from, to, :clockwise, spot => @blocker_behind(spots, i, spot))
+    if found is some(spot) and not (best is some(other) and other.angle <= spot.angle) {
+      best = spot
+    }
+  }
+
+  best
+}
+
+// Returns a box that's in a spot's way, from the half turn behind it. One that's further back is
+// really ahead, and it will move on when its own turn comes.
+fn Puzzle.blocker_behind(self, spots: [Spot], i: Size, spot: Spot) -> Rect? {
+  for k, other in spots {
+    behind = spot.angle - other.angle + (if k > i { 360.0 } else { 0.0 })
+    if k != i and behind <= 180.0 and not spot.box.clears(other.box, @room.gap) { return other.box }
+  }
+
+  none
+}
+
+// Returns the first free spot from one angle to another, by jumping to the next usable arc or past
+// the box that's in the way.
+fn Puzzle.slide(
+  self,
+  lane: Lane,
+  from: F64,
+  to: F64,
+  way: Way,
+  blocker: fn(Spot) -> Rect?,
+) -> Spot? {
+  var angle = from
+  while (to - angle) * way.sign >= 0.0 {
+    spot = spot_on(lane.track, lane.item, angle)
+    marks = if @room.admits(spot.box) {
+      box = blocker(spot) else return spot
+      lane.track.contacts(box, @room.gap)
+    } else {
+      lane.arcs.map(arc => if way is :clockwise { arc.start } else { arc.end })
+    }
+
+    angle += way.sign * (try distance_past_next(marks, angle, way))
+  }
+
+  none
+}
+
+// Returns the turn that goes just past the next mark. One that rounding put just behind counts.
+fn distance_past_next(marks: [F64], angle: F64, way: Way) -> F64? {
+  var least: F64? = none
+  for mark in marks {
+    distance = wrap((mark - angle) * way.sign + nudge / 2.0) + nudge / 2.0
+    least = min(distance, least else distance)
+  }
+
+  least
+}

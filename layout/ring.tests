@@ -1,0 +1,42 @@
+import ./geometry { Point }
+
+const center = Point { x: 0.0, y: 0.0 }
+const open_screen = Rect { left: -500.0, top: -500.0, right: 500.0, bottom: 500.0 }
+
+fn puzzle(angles: [F64], screen: Rect = open_screen) -> Puzzle {
+  taken: List<Rect> = [Rect.around(center, 20.0, 20.0)]
+  var wishes = List<Wish>()
+  for item, angle in angles { wishes.push(Wish { item, width: 10.0, height: 10.0, angle }) }
+  Puzzle { room: Room { center, screen, hand: none, taken, gap: 2.0 }, wishes, min_wedge: 20.0 }
+}
+
+fn solved(given: Puzzle, radii: [F64]) -> List<F64> {
+  spots = given.solve(radii) else panic("they should fit")
+  spots.map(spot => spot.angle.round())
+}
+
+test "labels get their preferred angles only if they clear each other" {
+  expect puzzle([0.0, 30.0]).as_preferred(100.0) is some([a, b])
+    and (a.angle, b.angle) == (0.0, 30.0)
+  expect puzzle([0.0, 30.0]).as_preferred(20.0) is none
+  expect puzzle([5.0, 355.0]).as_preferred(100.0) is none
+}
+
+test "labels that want one angle spread evenly around it" {
+  expect solved(puzzle([90.0, 90.0, 90.0]), [100.0]) == [70.0, 90.0, 110.0]
+}
+
+test "labels push each other apart across the top of the circle" {
+  expect solved(puzzle([2.0, 358.0]), [100.0]) == [10.0, 350.0]
+}
+
+test "labels leave a blocked arc by its nearer end" {
+  screen = Rect { ..open_screen, left: -5.0 }
+  expect solved(puzzle([260.0, 280.0], screen), [100.0]) == [180.0, 360.0]
+}
+
+test "a second ring holds labels that one can't" {
+  crowd = puzzle(List.filled(20, 0.0))
+  expect crowd.solve([100.0]) is none
+  expect crowd.solve([100.0, 150.0]) is some(spots) and spots.count(s => s.radius == 100.0) == 10
+}
