@@ -4,7 +4,7 @@
 // Angles here aren't wrapped. They rise from the first label to the last, by less than a full turn,
 // so circular order is plain order.
 
-import ./geometry { Rect, wrap }
+import ./geometry { Rect, turn_between, wrap }
 import ./room { Arc, Room, Track }
 
 // A label stops this many degrees past a point of contact, so that rounding can't leave it
@@ -16,6 +16,12 @@ const slack_precision = 0.2
 
 // Labels that haven't settled after this many trips around the circle are taken not to fit.
 const max_laps = 4
+
+// Labels return toward their preferred angles in this many stages, so that a crowd shares its room.
+const settling_stages = 8
+
+// A move that gains fewer degrees than this isn't made, unless it reaches the preferred angle.
+const least_gain = 0.01
 
 // What one item asks for. `item` is its position in the caller's list.
 pub data Wish { item: Size, width: F64, height: F64, angle: F64 }
@@ -54,8 +60,12 @@ pub fn Puzzle.solve(self, radii: [F64]) -> List<Spot>? {
     }
   }
 
+  @settle(lanes, edit spots, slack)
   spots
 }
+
+// Returns how many degrees a spot is from the angle that was asked for.
+pub fn Wish.drift(self, spot: Spot) -> F64 { turn_between(@angle, spot.angle).abs() }
 
 fn Puzzle.track(self, wish: Wish, radius: F64) -> Track {
   Track { center: @room.center, radius, width: wish.width, height: wish.height }
@@ -95,6 +105,10 @@ fn spot_before(spots: [Spot], i: Size) -> Spot {
   if i > 0 { return spots[i - 1] }
   last = spots[spots.size - 1]
   Spot { ..last, angle: last.angle - 360.0 }
+}
+
+fn spot_after(spots: [Spot], i: Size) -> Spot {
+  if i + 1 < spots.size { spots[i + 1] } else { Spot { ..spots[0], angle: spots[0].angle + 360.0 } }
 }
 
 // Goes clockwise, putting each label at the first free angle that's within the slack of its
@@ -139,6 +153,63 @@ fn Puzzle.blocker_behind(self, spots: [Spot], i: Size, spot: Spot) -> Rect? {
   for k, other in spots {
     behind = spot.angle - other.angle + (if k > i { 360.0 } else { 0.0 })
     if k != i and behind <= 180.0 and not spot.box.clears(other.box, @room.gap) { return other.box }
+  }
+
+  none
+}
+
+// A sweep uses all of its slack on every label, though only the worst placed may need it. This
+// brings each one back as far as the others allow.
+fn Puzzle.settle(self, lanes: [List<Lane>], edit spots: List<Spot>, slack: F64) {
+  for stage in reverse 1..settling_stages {
+    _ = @draw_in(lanes, edit spots, slack * F64(stage) / F64(settling_stages))
+  }
+
+  while @draw_in(lanes, edit spots, 0.0) {}
+}
+
+// Moves each label toward being within the slack of its preferred angle, and says if any moved.
+fn Puzzle.draw_in(self, lanes: [List<Lane>], edit spots: List<Spot>, slack: F64) -> Bool {
+  var has_moved = false
+  for i in reverse 0..spots.size {
+    drift = @wishes[i].drift(spots[i])
+    if drift <= slack { continue }
+    lane = lanes[i].first_where(each => each.track.radius == spots[i].radius)
+      else panic("a spot is on one of its own lanes")
+
+    spot = @nearest_free(lane, i, spots, slack) else continue
+    new_drift = @wishes[i].drift(spot)
+    if new_drift < drift - least_gain or (new_drift < drift and new_drift < nudge) {
+      spots[i] = spot
+      has_moved = true
+    }
+  }
+
+  has_moved
+}
+
+// Returns the free spot between label i's neighbors that's nearest to being within the slack.
+fn Puzzle.nearest_free(self, lane: Lane, i: Size, spots: [Spot], slack: F64) -> Spot? {
+  (before, after) = (spot_before(spots, i), spot_after(spots, i))
+  low = before.angle + @spacing(before.radius, lane.track.radius)
+  high = after.angle - @spacing(lane.track.radius, after.radius)
+  if low > high { return none }
+
+  // A label that was pushed far enough may be nearer to its angle on another turn of the circle.
+  turns = (((low + high) / 2.0 - @wishes[i].angle) / 360.0).round()
+  preferred = @wishes[i].angle + turns * 360.0
+  goal = spots[i].angle.clamp(preferred - slack, preferred + slack).clamp(low, high)
+
+  ahead = @slide(lane, goal, high, :clockwise, spot => @blocker(spots, i, spot))
+  behind = @slide(lane, goal, low, :counterclockwise, spot => @blocker(spots, i, spot))
+  if ahead is some(a) and behind is some(b) and goal - b.angle < a.angle - goal { return behind }
+  ahead else behind
+}
+
+// Returns the box of a label other than i that's in a spot's way.
+fn Puzzle.blocker(self, spots: [Spot], i: Size, spot: Spot) -> Rect? {
+  for k, other in spots {
+    if k != i and not spot.box.clears(other.box, @room.gap) { return other.box }
   }
 
   none

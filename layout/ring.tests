@@ -40,3 +40,16 @@ test "a second ring holds labels that one can't" {
   expect crowd.solve([100.0]) is none
   expect crowd.solve([100.0, 150.0]) is some(spots) and spots.count(s => s.radius == 100.0) == 10
 }
+
+test "a label with nothing in its way stays at exactly its angle while others move" {
+  screen = Rect { ..open_screen, left: -5.0 }
+  expect puzzle([33.3, 90.0, 100.0, 250.0], screen).solve([100.0]) is some(spots)
+    and spots[0].angle == 33.3
+    and spots[3].angle.round() == 180.0
+}
+
+test "a lone label that's blocked goes to the nearest free angle" {
+  screen = Rect { ..open_screen, top: -5.0 }
+  expect solved(puzzle([10.0], screen), [100.0]).map(angle => wrap(angle)) == [90.0]
+  expect solved(puzzle([350.0], screen), [100.0]).map(angle => wrap(angle)) == [270.0]
+}
