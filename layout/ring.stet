@@ -11,6 +11,9 @@ import ./room { Arc, Room, Track }
 // touching.
 const nudge = 0.001
 
+// With this much slack, a label may go anywhere.
+const full_slack = 360.0
+
 // The search for the least slack stops once it's known to within this many degrees.
 const slack_precision = 0.2
 
@@ -45,10 +48,16 @@ pub fn Puzzle.as_preferred(self, radius: F64) -> List<Spot>? {
   if spots.all(spot => @room.admits(spot.box)) and @fit_together(spots) { spots } else { none }
 }
 
+// Whether solve would succeed, which takes much less work to find out.
+pub fn Puzzle.can_solve(self, radii: [F64]) -> Bool {
+  @has_enough_degrees(radii) and @sweep(@lanes(radii), full_slack) is not none
+}
+
 // Returns a spot for each wish, on any of the rings, or none if it finds no way to fit them.
 pub fn Puzzle.solve(self, radii: [F64]) -> List<Spot>? {
+  if not @has_enough_degrees(radii) { return none }
   lanes = @lanes(radii)
-  var too_little = 0.0, slack = 360.0
+  var too_little = 0.0, slack = full_slack
   var spots = try @sweep(lanes, slack)
   while slack - too_little > slack_precision {
     middle = (too_little + slack) / 2.0
@@ -66,6 +75,10 @@ pub fn Puzzle.solve(self, radii: [F64]) -> List<Spot>? {
 
 // Returns how many degrees a spot is from the angle that was asked for.
 pub fn Wish.drift(self, spot: Spot) -> F64 { turn_between(@angle, spot.angle).abs() }
+
+fn Puzzle.has_enough_degrees(self, radii: [F64]) -> Bool {
+  F64(@wishes.size) * @min_wedge <= F64(radii.size) * 360.0
+}
 
 fn Puzzle.track(self, wish: Wish, radius: F64) -> Track {
   Track { center: @room.center, radius, width: wish.width, height: wish.height }

@@ -1,0 +1,90 @@
+// Chooses the radius of a ring, and which items overflow.
+
+import ./ring { Puzzle, Spot, Wish }
+
+// Each radius that's tried is this many times the one before.
+const growth = 1.05
+
+// The spots are in clockwise order. The overflow has positions in the caller's list, in order.
+pub data Placement { spots: List<Spot>, overflow: List<Size> }
+
+// Returns the radii to try, from the least to the greatest.
+pub fn radii_between(least: F64, greatest: F64) -> List<F64> {
+  require least >= F64.smallest_normal()
+
+  var radii = List<F64>(), radius = least
+  while radius < greatest {
+    radii.push(radius)
+    radius *= growth
+  }
+
+  radii.push(max(least, greatest))
+  radii
+}
+
+// Places as many wishes as it can. If they don't all fit, earlier items come first.
+pub fn place(puzzle: Puzzle, radii: [F64]) -> Placement {
+  if best_spots(puzzle, radii) is some(spots) { return Placement { spots, overflow: [] } }
+
+  var kept = Puzzle { ..puzzle, wishes: [] }, refused = List<Wish>(), overflow = List<Size>()
+  for wish in puzzle.wishes.sorted_by(each => each.item) {
+    // Once an item is refused, a larger one isn't tried, which makes a long list cheap.
+    if refused.any(other => other.width <= wish.width and other.height <= wish.height) {
+      overflow.push(wish.item)
+      continue
+    }
+
+    larger = Puzzle { ..puzzle, wishes: by_angle(kept.wishes + [wish]) }
+    if can_fit(larger, radii) {
+      kept = larger
+    } else {
+      refused.push(wish)
+      overflow.push(wish.item)
+    }
+  }
+
+  Placement { spots: best_spots(kept, radii) else panic("the kept items fit"), overflow }
+}
+
+// Sorts wishes as a puzzle needs them. Those that share an angle keep the caller's order.
+pub fn by_angle(wishes: [Wish]) -> List<Wish> { wishes.sorted_by(wish => (wish.angle, wish.item)) }
+
+// Growing the ring comes before moving any label from its angle.
+fn best_spots(puzzle: Puzzle, radii: [F64]) -> List<Spot>? {
+  familiar_spots(puzzle, radii) else cheapest(puzzle, single_rings(radii))
+}
+
+// Whether best_spots would find any. The largest rings are the likeliest, so they're tried first.
+fn can_fit(puzzle: Puzzle, radii: [F64]) -> Bool {
+  single_rings(radii).reversed().any(rings => puzzle.can_solve(rings))
+    or familiar_spots(puzzle, radii) is not none
+}
+
+// Returns the spots on the smallest ring that gives every item its preferred angle.
+fn familiar_spots(puzzle: Puzzle, radii: [F64]) -> List<Spot>? {
+  for radius in radii {
+    if puzzle.as_preferred(radius) is some(spots) { return spots }
+  }
+
+  none
+}
+
+fn single_rings(radii: [F64]) -> List<List<F64>> { radii.map(radius => List.filled(1, radius)) }
+
+fn cheapest(puzzle: Puzzle, choices: [List<F64>]) -> List<Spot>? {
+  solutions = choices.filter_map(rings => puzzle.solve(rings))
+  solutions.min_by(spots => cost(puzzle.wishes, spots))
+}
+
+// Adds up how far each label is from its preferred place on its ring, and the menu's radius. The
+// square roots make one long move cheaper than several short ones, so a ring will grow a little to
+// leave more of its labels alone.
+fn cost(wishes: [Wish], spots: [Spot]) -> F64 {
+  var total = 0.0, outermost = 0.0
+  for i, spot in spots {
+    total += (wishes[i].drift(spot).to_radians() * spot.radius).sqrt()
+    outermost = max(outermost, spot.radius)
+  }
+
+  total + outermost.sqrt()
+}
