@@ -1,0 +1,84 @@
+// What a caller supplies, and the checks on it.
+
+import ./geometry { Point, Rect }
+import ./room { Hand }
+
+// Beyond these, a float is too coarse to place a label by, or arithmetic on it overflows.
+const max_magnitude = 1e9
+const min_dead_zone = 1e-6
+
+// A label's measured size, and its preferred direction in degrees, clockwise from straight up.
+pub data Item { width: F64, height: F64, angle: F64 = 0.0 }
+
+// Lengths are in the screen's units, and the defaults suit logical pixels. Angles are in degrees.
+pub data Options {
+  // A pointer this close to the opening point selects nothing. It has to be positive.
+  dead_zone: F64 = 16.0,
+  // The first ring is at least this large, which has to be more than dead_zone.
+  min_radius: F64 = 60.0,
+  // The first ring grows no further than this.
+  max_radius: F64 = 200.0,
+  // The least space between two labels, and between a label and the dead zone.
+  gap: F64 = 4.0,
+  // The least angle between neighbors on a ring, from 1 to 180.
+  min_wedge: F64 = 10.0,
+}
+
+// What was wrong with a call. No number may be NaN, or beyond a billion either way.
+pub type Problem =
+  // The item at this position has a negative size or a bad number.
+  | bad_item(Size)
+  | bad_point
+  | bad_screen
+  | bad_hand
+  // The option of this name is outside its range.
+  | bad_option(Text)
+
+Problem is Shown {
+  fn text(self) -> Text {
+    match self {
+      :bad_item(i) => "item {i} needs a size from 0 to 1e9, and an angle from -1e9 to 1e9"
+      :bad_point => "the opening point needs coordinates from -1e9 to 1e9"
+      :bad_screen => "the screen needs left <= right and top <= bottom, all from -1e9 to 1e9"
+      :bad_hand => "the hand needs a width from 0 to 360, and a direction from -1e9 to 1e9"
+      :bad_option(name) => "the option {name} is outside its range"
+    }
+  }
+}
+
+pub fn check_items(items: [Item]) fails Problem {
+  for i, item in items {
+    if not (is_length(item.width) and is_length(item.height) and is_number(item.angle)) {
+      fail :bad_item(i)
+    }
+  }
+}
+
+pub fn check_scene(at: Point, screen: Rect, hand: Hand?) fails Problem {
+  if not (is_number(at.x) and is_number(at.y)) { fail :bad_point }
+  if not (is_span(screen.left, screen.right) and is_span(screen.top, screen.bottom)) {
+    fail :bad_screen
+  }
+
+  if hand is some(sector) and not (is_number(sector.direction) and 0.0 <= sector.width <= 360.0) {
+    fail :bad_hand
+  }
+}
+
+pub fn check_options(options: Options) fails Problem {
+  check("dead_zone", min_dead_zone <= options.dead_zone <= max_magnitude)
+  check("min_radius", options.dead_zone < options.min_radius <= max_magnitude)
+  check("max_radius", options.min_radius <= options.max_radius <= max_magnitude)
+  check("gap", is_length(options.gap))
+  check("min_wedge", 1.0 <= options.min_wedge <= 180.0)
+}
+
+fn check(option: Str, is_in_range: Bool) fails Problem {
+  if not is_in_range { fail :bad_option(option) }
+}
+
+fn is_number(x: F64) -> Bool { x.abs() <= max_magnitude }
+
+fn is_length(x: F64) -> Bool { 0.0 <= x <= max_magnitude }
+
+fn is_span(low: F64, high: F64) -> Bool { is_number(low) and is_number(high) and low <= high }

@@ -1,0 +1,65 @@
+import radial { Choice, Hand, Item, Options, Point, Rect }
+import ./scenes { angles, compass, middle, screen }
+
+test "in the open, every item has exactly its preferred angle" {
+  items = compass(each(0..=12))
+  menu = radial.open(items, middle, screen)
+  expect angles(menu) == items.map(item => item.angle) and menu.overflow.is_empty()
+}
+
+test "a label is centered on its ring" {
+  menu = radial.open([Item { width: 40.0, height: 20.0, angle: -270.0 }], middle, screen)
+  expect menu.labels[0].box == Rect { left: 440.0, top: 290.0, right: 480.0, bottom: 310.0 }
+  expect (menu.labels[0].angle, menu.labels[0].radius) == (90.0, 60.0)
+}
+
+test "the hand moves only the item under it" {
+  hand = Hand { direction: 170.0, width: 30.0 }
+  expect angles(radial.open(compass(4), middle, screen, hand)) is [up, right, down, left]
+    and (up, right, left) == (0.0, 90.0, 270.0)
+    and 185.0 < down < 250.0
+}
+
+test "at an edge, the menu opens into an arc" {
+  menu = radial.open(compass(8), Point { x: 0.0, y: 300.0 }, screen)
+  expect menu.labels.size == 8 and angles(menu).all(angle => 0.0 < angle < 180.0)
+}
+
+test "a label that exactly fills the screen's height is shown" {
+  strip = Rect { ..screen, top: 286.0, bottom: 314.0 }
+  expect angles(radial.open([compass(4)[1]], middle, strip)) == [90.0]
+}
+
+test "everything overflows if there's no room" {
+  all = [Choice { item: 0 }, Choice { item: 1 }]
+  expect radial.open(compass(2), middle, Rect.around(middle, 0.0, 0.0)).overflow == all
+  expect radial.open(compass(2), middle, screen, Hand { direction: 0.0, width: 360.0 }).overflow
+    == all
+}
+
+test "bad numbers are refused" {
+  bad = each(F64.nan(), F64.infinity(), -2e9)
+  good = Item { width: 1.0, height: 1.0 }
+  item =
+    each(Item { ..good, width: bad }, Item { ..good, height: bad }, Item { ..good, angle: bad })
+  expect radial.open([good, item], middle, screen) fails :bad_item(1)
+  expect radial.open([Item { ..good, width: -1.0 }], middle, screen) fails :bad_item(0)
+  expect radial.open([], Point { x: 0.0, y: bad }, screen) fails :bad_point
+  expect radial.open([], middle, Rect { ..screen, left: bad }) fails :bad_screen
+  expect radial.open([], middle, Rect { ..screen, bottom: -1.0 }) fails :bad_screen
+  expect radial.open([], middle, screen, Hand { direction: bad, width: 1.0 }) fails :bad_hand
+  expect radial.open([], middle, screen, Hand { direction: 0.0, width: bad }) fails :bad_hand
+}
+
+test "a bad option is refused by name" {
+  (options, name) = each(
+    (Options { dead_zone: 0.0 }, "dead_zone"),
+    (Options { min_radius: 16.0 }, "min_radius"),
+    (Options { max_radius: 59.0 }, "max_radius"),
+    (Options { gap: -1.0 }, "gap"),
+    (Options { min_wedge: F64.nan() }, "min_wedge"),
+  )
+
+  expect radial.open([], middle, screen, options: options) fails :bad_option(found)
+    and found == name
+}
