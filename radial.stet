@@ -9,6 +9,7 @@ import ./layout/input
 import ./layout/plan
 import ./layout/ring { Puzzle, Wish }
 import ./layout/room { Room }
+import ./layout/wedges { Polar }
 
 pub type Point = geometry.Point
 pub type Rect = geometry.Rect
@@ -16,14 +17,17 @@ pub type Hand = room.Hand
 pub type Item = input.Item
 pub type Options = input.Options
 pub type Problem = input.Problem
+pub type Wedge = wedges.Wedge
 
 // Names an item by its position in the list that it came from.
 pub data Choice { item: Size }
 
 // An item that's shown. Its box is centered at this angle and radius from the opening point.
-pub data Label { choice: Choice, box: Rect, angle: F64, radius: F64 }
+pub data Label { choice: Choice, box: Rect, angle: F64, radius: F64, wedge: Wedge }
 
 pub type Menu {
+  // The opening point.
+  pub readonly center: Point,
   // The items that are shown, in the order that they were given.
   pub readonly labels: List<Label>,
   // The items that there was no room for, in the order that they were given.
@@ -50,10 +54,26 @@ pub fn open(
 
   puzzle = Puzzle { room: space, wishes: plan.by_angle(wishes), min_wedge: options.min_wedge }
   placement = plan.place(puzzle, plan.radii_between(options.min_radius, options.max_radius))
+  places = placement.spots.map(spot => Polar { angle: wrap(spot.angle), radius: spot.radius })
   labels = placement.spots.sorted_by(spot => spot.item).map(spot => {
-    choice = Choice { item: spot.item }
-    Label { choice, box: spot.box, angle: wrap(spot.angle), radius: spot.radius }
+    own = Polar { angle: wrap(spot.angle), radius: spot.radius }
+    wedge = wedges.wedge_of(own, places, options.dead_zone, options.max_wedge)
+    Label {
+      choice: Choice { item: spot.item },
+      box: spot.box,
+      angle: own.angle,
+      radius: own.radius,
+      wedge,
+    }
   })
 
-  Menu { labels, overflow: placement.overflow.map(item => Choice { item }) }
+  Menu { center: at, labels, overflow: placement.overflow.map(item => Choice { item }) }
+}
+
+// Returns the item whose label is under the pointer, or else the one whose wedge is. Labels come
+// first because a wide one can reach into its neighbor's wedge.
+pub fn Menu.select(self, pointer: Point) -> Choice? {
+  if @labels.first_where(label => label.box.contains(pointer)) is some(hit) { return hit.choice }
+  (angle, distance) = (@center.angle_to(pointer), @center.distance_to(pointer))
+  @labels.first_where(label => label.wedge.covers(angle, distance))?.choice
 }

@@ -22,6 +22,8 @@ pub data Options {
   gap: F64 = 4.0,
   // The least angle between neighbors on a ring, from 1 to 180.
   min_wedge: F64 = 10.0,
+  // The widest that a wedge may be, from min_wedge to 180. Directions beyond it select nothing.
+  max_wedge: F64 = 120.0,
 }
 
 // What was wrong with a call. No number may be NaN, or beyond a billion either way.
@@ -71,6 +73,7 @@ pub fn check_options(options: Options) fails Problem {
   check("max_radius", options.min_radius <= options.max_radius <= max_magnitude)
   check("gap", is_length(options.gap))
   check("min_wedge", 1.0 <= options.min_wedge <= 180.0)
+  check("max_wedge", options.min_wedge <= options.max_wedge <= 180.0)
 }
 
 fn check(option: Str, is_in_range: Bool) fails Problem {

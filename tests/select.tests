@@ -1,0 +1,42 @@
+import radial { Item, Options, Point, Wedge }
+import ./scenes { compass, middle, screen }
+
+test "wedges meet halfway between labels, and reach outward without end" {
+  menu = radial.open(compass(4), middle, screen)
+  up = Wedge { start: 315.0, end: 45.0, inner: 16.0, outer: F64.infinity() }
+  expect menu.labels[0].wedge == up and up.width() == 90.0
+  expect menu.labels[1].wedge == Wedge { ..up, start: 45.0, end: 135.0 }
+}
+
+test "a stroke of any length selects by its direction" {
+  menu = radial.open(compass(8), middle, screen)
+  item = each(0..8)
+  pointer = middle.moved(F64(item) * 45.0 + each(-20.0, 0.0, 20.0), each(17.0, 5000.0))
+  expect menu.select(pointer)?.item == item
+}
+
+test "the dead zone selects nothing, and nor does a pointer that isn't a number" {
+  menu = radial.open(compass(8), middle, screen)
+  expect menu.select(middle.moved(each(0.0, 90.0, 180.0), each(0.0, 16.0))) is none
+  expect menu.select(Point { x: F64.nan(), y: 0.0 }) is none
+}
+
+test "a direction far from every label selects nothing" {
+  menu = radial.open(compass(each(1, 2)), middle, screen)
+  expect menu.select(middle.moved(59.0, 200.0))?.item == 0
+  expect menu.select(middle.moved(61.0, 200.0)) is none
+}
+
+test "the widest wedges split the circle between two items" {
+  menu = radial.open(compass(2), middle, screen, options: Options { max_wedge: 180.0 })
+  expect menu.select(middle.moved(90.0, 200.0))?.item == 1
+  expect menu.select(middle.moved(270.0, 200.0))?.item == 0
+}
+
+test "a wide label is selected where it reaches into its neighbor's wedge" {
+  items = [Item { width: 300.0, height: 20.0 }, Item { width: 20.0, height: 20.0, angle: 90.0 }]
+  menu = radial.open(items, middle, screen)
+  pointer = Point { x: 540.0, y: 240.0 }
+  expect menu.labels[1].wedge.covers(middle.angle_to(pointer), middle.distance_to(pointer))
+  expect menu.select(pointer)?.item == 0
+}
