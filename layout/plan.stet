@@ -1,4 +1,4 @@
-// Chooses the radius of a ring, and which items overflow.
+// Chooses the radius of a ring, whether to add a second, and which items overflow.
 
 import ./ring { Puzzle, Spot, Wish }
 
@@ -49,14 +49,18 @@ pub fn place(puzzle: Puzzle, radii: [F64]) -> Placement {
 // Sorts wishes as a puzzle needs them. Those that share an angle keep the caller's order.
 pub fn by_angle(wishes: [Wish]) -> List<Wish> { wishes.sorted_by(wish => (wish.angle, wish.item)) }
 
-// Growing the ring comes before moving any label from its angle.
+// Growing the ring comes before moving any label from its angle, and that comes before adding a
+// second ring.
 fn best_spots(puzzle: Puzzle, radii: [F64]) -> List<Spot>? {
-  familiar_spots(puzzle, radii) else cheapest(puzzle, single_rings(radii))
+  familiar_spots(puzzle, radii)
+    else cheapest(puzzle, single_rings(radii))
+    else cheapest(puzzle, double_rings(puzzle, radii))
 }
 
 // Whether best_spots would find any. The largest rings are the likeliest, so they're tried first.
 fn can_fit(puzzle: Puzzle, radii: [F64]) -> Bool {
-  single_rings(radii).reversed().any(rings => puzzle.can_solve(rings))
+  choices = single_rings(radii) + double_rings(puzzle, radii)
+  choices.reversed().any(rings => puzzle.can_solve(rings))
     or familiar_spots(puzzle, radii) is not none
 }
 
@@ -70,6 +74,25 @@ fn familiar_spots(puzzle: Puzzle, radii: [F64]) -> List<Spot>? {
 }
 
 fn single_rings(radii: [F64]) -> List<List<F64>> { radii.map(radius => List.filled(1, radius)) }
+
+// Rings that are a label's diagonal apart never touch. Closer ones can still interleave, and may be
+// all that a small screen has room for.
+fn double_rings(puzzle: Puzzle, radii: [F64]) -> List<List<F64>> {
+  gap = puzzle.room.gap
+  diagonals = puzzle.wishes.map(wish => (wish.width + gap).hypot(wish.height + gap))
+  widest = diagonals.max_by(diagonal => diagonal) else return []
+
+  var choices = List<List<F64>>()
+  for radius in radii {
+    for share in [0.4, 0.7, 1.0] { choices.push([radius, next_ring(radius, widest * share)]) }
+  }
+
+  choices
+}
+
+// Returns the radius that's a distance beyond another. Even the tiniest labels leave a band of some
+// depth for the wedges.
+pub fn next_ring(radius: F64, distance: F64) -> F64 { max(radius + distance, radius * growth) }
 
 fn cheapest(puzzle: Puzzle, choices: [List<F64>]) -> List<Spot>? {
   solutions = choices.filter_map(rings => puzzle.solve(rings))

@@ -36,7 +36,7 @@ test "an item that fits nowhere overflows alone" {
 
 test "later items overflow before earlier ones" {
   labels = List.filled_by(10, i => (20.0, 300.0 - F64(i) * 30.0))
-  expect placed(labels, min_wedge: 100.0).overflow == [3, 4, 5, 6, 7, 8, 9]
+  expect placed(labels, min_wedge: 100.0).overflow == [6, 7, 8, 9]
 }
 
 test "a menu may have no items" { expect placed([]) == Placement { spots: [], overflow: [] } }

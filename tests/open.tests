@@ -1,5 +1,5 @@
 import radial { Choice, Hand, Item, Options, Point, Rect }
-import ./scenes { angles, compass, middle, screen }
+import ./scenes { angles, compass, middle, rings, screen }
 
 test "in the open, every item has exactly its preferred angle" {
   items = compass(each(0..=12))
@@ -63,4 +63,18 @@ test "a bad option is refused by name" {
 
   expect radial.open([], middle, screen, options: options) fails :bad_option(found)
     and found == name
+}
+
+test "in a corner, a second ring opens before anything overflows" {
+  corner = Point { x: 0.0, y: 0.0 }
+  expect rings(radial.open(compass(4), corner, screen)).size == 1
+  menu = radial.open(compass(8), corner, screen)
+  expect rings(menu).size == 2 and menu.overflow.is_empty()
+}
+
+test "what two rings can't hold overflows from the end of the list" {
+  menu = radial.open(compass(20), Point { x: 800.0, y: 600.0 }, screen)
+  expect menu.labels.size >= 10 and rings(menu).size == 2
+  expect menu.overflow
+    == List.filled_by(20 - menu.labels.size, i => Choice { item: menu.labels.size + i })
 }

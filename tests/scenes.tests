@@ -11,3 +11,10 @@ pub fn compass(count: Size, width: F64 = 72.0) -> List<Item> {
 }
 
 pub fn angles(menu: Menu) -> List<F64> { menu.labels.map(label => label.angle) }
+
+// Returns the radius of each ring, from the inside out.
+pub fn rings(menu: Menu) -> List<F64> {
+  var radii = menu.labels.map(label => label.radius).sorted_by(radius => radius)
+  radii.dedup()
+  radii
+}

@@ -1,5 +1,5 @@
 import radial { Item, Options, Point, Wedge }
-import ./scenes { compass, middle, screen }
+import ./scenes { compass, middle, rings, screen }
 
 test "wedges meet halfway between labels, and reach outward without end" {
   menu = radial.open(compass(4), middle, screen)
@@ -39,4 +39,14 @@ test "a wide label is selected where it reaches into its neighbor's wedge" {
   pointer = Point { x: 540.0, y: 240.0 }
   expect menu.labels[1].wedge.covers(middle.angle_to(pointer), middle.distance_to(pointer))
   expect menu.select(pointer)?.item == 0
+}
+
+test "two rings divide the distance halfway between them" {
+  menu = radial.open(compass(8), Point { x: 0.0, y: 0.0 }, screen)
+  [inner, outer] = rings(menu) else panic("there should be two rings")
+  halfway = (inner + outer) / 2.0
+  for label in menu.labels {
+    band = if label.radius == inner { (16.0, halfway) } else { (halfway, F64.infinity()) }
+    expect (label.wedge.inner, label.wedge.outer) == band
+  }
 }
