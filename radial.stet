@@ -4,9 +4,9 @@
 
 pub module
 
-import ./layout/geometry { wrap }
+import ./layout/geometry { turn_between, wrap }
 import ./layout/input
-import ./layout/plan
+import ./layout/plan { Placement }
 import ./layout/ring { Puzzle, Wish }
 import ./layout/room { Room }
 import ./layout/wedges { Polar }
@@ -19,19 +19,24 @@ pub type Options = input.Options
 pub type Problem = input.Problem
 pub type Wedge = wedges.Wedge
 
-// Names an item by its position in the list that it came from.
-pub data Choice { item: Size }
+// Names an item by its position in the list that it came from. The first menu is level 0, its
+// submenu is level 1, and so on.
+pub data Choice { level: Size = 0, item: Size }
 
 // An item that's shown. Its box is centered at this angle and radius from the opening point.
 pub data Label { choice: Choice, box: Rect, angle: F64, radius: F64, wedge: Wedge }
 
+// A menu and its open submenus, which are all rings around one point.
 pub type Menu {
   // The opening point.
   pub readonly center: Point,
-  // The items that are shown, in the order that they were given.
+  // The items that are shown, by level and then in the order that they were given.
   pub readonly labels: List<Label>,
-  // The items that there was no room for, in the order that they were given.
+  // The items that there was no room for, by level and then in the order that they were given.
   pub readonly overflow: List<Choice>,
+  screen: Rect,
+  hand: Hand?,
+  options: Options,
 }
 
 // Lays out a menu at a point. If the items don't all fit, later ones overflow first.
@@ -46,28 +51,42 @@ pub fn open(
   input.check_scene(at, screen, hand)
   input.check_options(options)
 
-  dead_zone = Rect.around(at, 2.0 * options.dead_zone, 2.0 * options.dead_zone)
-  space = Room { center: at, screen, hand, taken: [dead_zone], gap: options.gap }
-  wishes = List.filled_by(items.size, i => {
-    Wish { item: i, width: items[i].width, height: items[i].height, angle: wrap(items[i].angle) }
-  })
+  var menu = Menu { center: at, labels: [], overflow: [], screen, hand, options }
+  puzzle = menu.puzzle(items, item => wrap(item.angle))
+  menu.add_level(0, plan.place(puzzle, plan.radii_between(options.min_radius, options.max_radius)))
+  menu
+}
 
-  puzzle = Puzzle { room: space, wishes: plan.by_angle(wishes), min_wedge: options.min_wedge }
-  placement = plan.place(puzzle, plan.radii_between(options.min_radius, options.max_radius))
-  places = placement.spots.map(spot => Polar { angle: wrap(spot.angle), radius: spot.radius })
-  labels = placement.spots.sorted_by(spot => spot.item).map(spot => {
-    own = Polar { angle: wrap(spot.angle), radius: spot.radius }
-    wedge = wedges.wedge_of(own, places, options.dead_zone, options.max_wedge)
-    Label {
-      choice: Choice { item: spot.item },
-      box: spot.box,
-      angle: own.angle,
-      radius: own.radius,
-      wedge,
-    }
-  })
+// Fans items outward from a parent, beyond the rings of its level, which don't move. This replaces
+// any submenus beyond that level. A call that fails changes nothing.
+pub fn Menu.open_submenu(edit self, parent: Choice, items: [Item]) fails Problem {
+  input.check_items(items)
+  direction = @label(parent)?.angle else fail :parent_not_shown
+  @close_submenus(parent.level)
 
-  Menu { center: at, labels, overflow: placement.overflow.map(item => Choice { item }) }
+  puzzle = Puzzle {
+    ..@puzzle(items, item => direction + turn_between(0.0, item.angle)),
+    least_angle: direction - @options.max_fan / 2.0,
+    greatest_angle: direction + @options.max_fan / 2.0,
+  }
+
+  // Starting a label's thickness away gives each ring a band of wedges that's deep enough to hit.
+  outermost = @labels.max_by(label => label.radius) else panic("the parent is shown")
+  thickness = min(outermost.box.width(), outermost.box.height()) + @options.gap
+  least = plan.next_ring(outermost.radius, thickness)
+  radii = plan.radii_between(least, least + @options.max_radius)
+  @add_level(parent.level + 1, plan.place(puzzle, radii))
+}
+
+// Closes every submenu beyond a level, so 0 leaves just the first menu.
+pub fn Menu.close_submenus(edit self, level: Size = 0) {
+  @overflow.retain(choice => choice.level <= level)
+  @show(@labels.filter(label => label.choice.level <= level).map(label => label.placed()))
+}
+
+// Returns an item's label, or none if it isn't shown.
+pub fn Menu.label(self, choice: Choice) -> Label? {
+  @labels.first_where(label => label.choice == choice)
 }
 
 // Returns the item whose label is under the pointer, or else the one whose wedge is. Labels come
@@ -76,4 +95,51 @@ pub fn Menu.select(self, pointer: Point) -> Choice? {
   if @labels.first_where(label => label.box.contains(pointer)) is some(hit) { return hit.choice }
   (angle, distance) = (@center.angle_to(pointer), @center.distance_to(pointer))
   @labels.first_where(label => label.wedge.covers(angle, distance))?.choice
+}
+
+// Describes the job of placing items among the labels that are already shown.
+fn Menu.puzzle(self, items: [Item], angle_of: fn(Item) -> F64) -> Puzzle {
+  dead_zone = Rect.around(@center, 2.0 * @options.dead_zone, 2.0 * @options.dead_zone)
+  taken = @labels.map(label => label.box) + [dead_zone]
+  wishes = List.filled_by(items.size, i => {
+    Wish { item: i, width: items[i].width, height: items[i].height, angle: angle_of(items[i]) }
+  })
+
+  Puzzle {
+    room: Room { center: @center, screen: @screen, hand: @hand, taken, gap: @options.gap },
+    wishes: plan.by_angle(wishes),
+    min_wedge: @options.min_wedge,
+  }
+}
+
+fn Menu.add_level(edit self, level: Size, placement: Placement) {
+  added = placement.spots.sorted_by(spot => spot.item).map(spot => {
+    at = Polar { angle: wrap(spot.angle), radius: spot.radius }
+    Placed { choice: Choice { level, item: spot.item }, box: spot.box, at }
+  })
+
+  @show(@labels.map(label => label.placed()) + added)
+  @overflow.append(placement.overflow.map(item => Choice { level, item }))
+}
+
+// Replaces the labels. Every wedge is worked out again, since it depends on the rings around it.
+fn Menu.show(edit self, placed: [Placed]) {
+  places = placed.map(each => each.at)
+  @labels = placed.map(each => {
+    wedge = wedges.wedge_of(each.at, places, @options.dead_zone, @options.max_wedge)
+    Label {
+      choice: each.choice,
+      box: each.box,
+      angle: each.at.angle,
+      radius: each.at.radius,
+      wedge,
+    }
+  })
+}
+
+// A label that has no wedge yet.
+data Placed { choice: Choice, box: Rect, at: Polar }
+
+fn Label.placed(self) -> Placed {
+  Placed { choice: @choice, box: @box, at: Polar { angle: @angle, radius: @radius } }
 }

@@ -7,7 +7,8 @@ import ./room { Hand }
 const max_magnitude = 1e9
 const min_dead_zone = 1e-6
 
-// A label's measured size, and its preferred direction in degrees, clockwise from straight up.
+// A label's measured size, and its preferred direction in degrees, clockwise from straight up. In a
+// submenu it's clockwise from the parent's direction, so 0 is straight outward.
 pub data Item { width: F64, height: F64, angle: F64 = 0.0 }
 
 // Lengths are in the screen's units, and the defaults suit logical pixels. Angles are in degrees.
@@ -16,7 +17,7 @@ pub data Options {
   dead_zone: F64 = 16.0,
   // The first ring is at least this large, which has to be more than dead_zone.
   min_radius: F64 = 60.0,
-  // The first ring grows no further than this.
+  // The first ring grows no further than this, and a submenu's grows by no more than this.
   max_radius: F64 = 200.0,
   // The least space between two labels, and between a label and the dead zone.
   gap: F64 = 4.0,
@@ -24,6 +25,8 @@ pub data Options {
   min_wedge: F64 = 10.0,
   // The widest that a wedge may be, from min_wedge to 180. Directions beyond it select nothing.
   max_wedge: F64 = 120.0,
+  // The widest that a submenu may spread, centered on its parent's direction, from 0 to 360.
+  max_fan: F64 = 180.0,
 }
 
 // What was wrong with a call. No number may be NaN, or beyond a billion either way.
@@ -35,6 +38,8 @@ pub type Problem =
   | bad_hand
   // The option of this name is outside its range.
   | bad_option(Text)
+  // A submenu's parent has no label in the menu.
+  | parent_not_shown
 
 Problem is Shown {
   fn text(self) -> Text {
@@ -44,6 +49,7 @@ Problem is Shown {
       :bad_screen => "the screen needs left <= right and top <= bottom, all from -1e9 to 1e9"
       :bad_hand => "the hand needs a width from 0 to 360, and a direction from -1e9 to 1e9"
       :bad_option(name) => "the option {name} is outside its range"
+      :parent_not_shown => "a submenu can only open from an item that's shown"
     }
   }
 }
@@ -74,6 +80,7 @@ pub fn check_options(options: Options) fails Problem {
   check("gap", is_length(options.gap))
   check("min_wedge", 1.0 <= options.min_wedge <= 180.0)
   check("max_wedge", options.min_wedge <= options.max_wedge <= 180.0)
+  check("max_fan", 0.0 <= options.max_fan <= 360.0)
 }
 
 fn check(option: Str, is_in_range: Bool) fails Problem {

@@ -31,8 +31,15 @@ pub data Wish { item: Size, width: F64, height: F64, angle: F64 }
 
 pub data Spot { item: Size, radius: F64, angle: F64, box: Rect }
 
-// The wishes are sorted by angle. Neighbors on a ring are kept `min_wedge` degrees apart.
-pub data Puzzle { room: Room, wishes: List<Wish>, min_wedge: F64 }
+// The wishes are sorted by angle. Neighbors on a ring are kept `min_wedge` degrees apart, and every
+// label's angle is from `least_angle` to `greatest_angle`.
+pub data Puzzle {
+  room: Room,
+  wishes: List<Wish>,
+  min_wedge: F64,
+  least_angle: F64 = -F64.infinity(),
+  greatest_angle: F64 = F64.infinity(),
+}
 
 // The places that are open to one item on one ring.
 data Lane { item: Size, track: Track, arcs: List<Arc> }
@@ -44,6 +51,7 @@ table Way          | sign: F64 {
 
 // Returns a spot for each wish at exactly its angle, or none if anything is in the way.
 pub fn Puzzle.as_preferred(self, radius: F64) -> List<Spot>? {
+  if not @wishes.all(wish => @least_angle <= wish.angle <= @greatest_angle) { return none }
   spots = @wishes.map(wish => spot_on(@track(wish, radius), wish.item, wish.angle))
   if spots.all(spot => @room.admits(spot.box)) and @fit_together(spots) { spots } else { none }
 }
@@ -144,13 +152,13 @@ fn Puzzle.sweep(self, lanes: [List<Lane>], slack: F64) -> List<Spot>? {
 fn Puzzle.first_free(self, lanes: [Lane], i: Size, spots: [Spot], slack: F64) -> Spot? {
   var best: Spot? = none
   for lane in lanes {
-    var from = @wishes[i].angle - slack
+    var from = max(@wishes[i].angle - slack, @least_angle)
     if not spots.is_empty() {
       before = spot_before(spots, i)
       from = max(from, before.angle + @spacing(before.radius, lane.track.radius))
     }
 
-    to = @wishes[i].angle + slack
+    to = min(@wishes[i].angle + slack, @greatest_angle)
     found = @slide(lane, from, to, :clockwise, spot => @blocker_behind(spots, i, spot))
     if found is some(spot) and not (best is some(other) and other.angle <= spot.angle) {
       best = spot
@@ -204,8 +212,8 @@ fn Puzzle.draw_in(self, lanes: [List<Lane>], edit spots: List<Spot>, slack: F64)
 // Returns the free spot between label i's neighbors that's nearest to being within the slack.
 fn Puzzle.nearest_free(self, lane: Lane, i: Size, spots: [Spot], slack: F64) -> Spot? {
   (before, after) = (spot_before(spots, i), spot_after(spots, i))
-  low = before.angle + @spacing(before.radius, lane.track.radius)
-  high = after.angle - @spacing(lane.track.radius, after.radius)
+  low = max(before.angle + @spacing(before.radius, lane.track.radius), @least_angle)
+  high = min(after.angle - @spacing(lane.track.radius, after.radius), @greatest_angle)
   if low > high { return none }
 
   // A label that was pushed far enough may be nearer to its angle on another turn of the circle.

@@ -57,6 +57,7 @@ test "a bad option is refused by name" {
     (Options { min_radius: 16.0 }, "min_radius"),
     (Options { max_radius: 59.0 }, "max_radius"),
     (Options { gap: -1.0 }, "gap"),
+    (Options { max_fan: -1.0 }, "max_fan"),
     (Options { max_wedge: 181.0 }, "max_wedge"),
     (Options { min_wedge: F64.nan() }, "min_wedge"),
   )

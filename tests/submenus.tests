@@ -1,0 +1,77 @@
+import radial { Choice, Item, Label, Menu, Options, Point }
+import ./scenes { compass, middle, screen }
+
+const right = Choice { item: 1 }
+
+fn children(count: Size) -> List<Item> { List.filled(count, Item { width: 72.0, height: 28.0 }) }
+
+fn level(menu: Menu, number: Size) -> List<Label> {
+  menu.labels.filter(label => label.choice.level == number)
+}
+
+test "a submenu fans evenly around its parent's direction, in the order of its list" {
+  var menu = radial.open(compass(4), middle, screen)
+  menu.open_submenu(right, children(3))
+  expect level(menu, 1) is [first, second, third]
+    and second.angle.is_near(90.0, 0.5)
+    and 70.0 < first.angle < second.angle < third.angle < 110.0
+    and first.box.left > 496.0
+}
+
+test "a child's angle is measured from its parent's" {
+  var menu = radial.open(compass(4), middle, screen)
+  menu.open_submenu(Choice { item: 0 }, [-30.0, 45.0].map(angle => Item {
+    width: 9.0,
+    height: 9.0,
+    angle,
+  }))
+
+  expect level(menu, 1).map(label => label.angle) == [330.0, 45.0]
+}
+
+test "a submenu slides away from an edge" {
+  var menu = radial.open(compass(4), Point { x: 400.0, y: 90.0 }, screen)
+  menu.open_submenu(right, children(8))
+  expect level(menu, 1).size == 8 and level(menu, 1).all(label => 0.0 < label.angle <= 180.0)
+}
+
+test "children that don't fit in the fan overflow" {
+  var menu = radial.open(compass(4), middle, screen, options: Options { max_fan: 0.0 })
+  menu.open_submenu(right, children(2))
+  expect level(menu, 1).map(label => label.angle) == [90.0]
+  expect menu.overflow == [Choice { level: 1, item: 1 }]
+}
+
+test "a stroke outward selects the parent and then the child" {
+  var menu = radial.open(compass(4), middle, screen)
+  menu.open_submenu(right, children(1))
+  expect menu.select(middle.moved(90.0, 20.0)) == right
+  expect menu.select(middle.moved(90.0, 390.0)) == Choice { level: 1, item: 0 }
+}
+
+test "opening a submenu replaces those beyond its parent, and closing undoes it" {
+  first = radial.open(compass(4), middle, screen)
+  var menu = copy first
+  menu.open_submenu(right, children(3))
+  second = copy menu
+  menu.open_submenu(Choice { level: 1, item: 1 }, children(60))
+  expect level(menu, 2).size > 0 and menu.overflow.size > 0
+
+  var closed = copy menu
+  closed.close_submenus(1)
+  expect closed.labels == second.labels and closed.overflow.is_empty()
+
+  menu.open_submenu(Choice { item: 3 }, children(2))
+  expect level(menu, 1).size == 2 and level(menu, 2).is_empty() and menu.overflow.is_empty()
+  menu.close_submenus()
+  expect menu.labels == first.labels
+}
+
+test "a submenu that's refused changes nothing" {
+  var menu = radial.open(compass(4), middle, screen)
+  menu.open_submenu(right, children(3))
+  before = copy menu.labels
+  expect menu.open_submenu(Choice { item: 4 }, children(1)) fails :parent_not_shown
+  expect menu.open_submenu(right, [Item { width: -1.0, height: 1.0 }]) fails :bad_item(0)
+  expect menu.labels == before
+}
