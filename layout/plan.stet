@@ -34,7 +34,7 @@ pub fn place(puzzle: Puzzle, radii: [F64]) -> Placement {
       continue
     }
 
-    larger = Puzzle { ..puzzle, wishes: by_angle(kept.wishes + [wish]) }
+    larger = Puzzle { ..puzzle, wishes: by_angle(copy kept.wishes + [wish]) }
     if can_fit(larger, radii) {
       kept = larger
     } else {
