@@ -5,6 +5,10 @@ import ./ring { Puzzle, Spot, Wish }
 // Each radius that's tried is this many times the one before.
 const growth = 1.05
 
+// Searching every choice of rings only to refuse an item takes longer the more items are kept. Once
+// the refused times the kept pass this, the rings are settled, and later items have to fit those.
+const search_budget = 100
+
 // The spots are in clockwise order. The overflow has positions in the caller's list, in order.
 pub data Placement { spots: List<Spot>, overflow: List<Size> }
 
@@ -27,6 +31,7 @@ pub fn place(puzzle: Puzzle, radii: [F64]) -> Placement {
   if best_spots(puzzle, radii) is some(spots) { return Placement { spots, overflow: [] } }
 
   var kept = Puzzle { ..puzzle, wishes: [] }, refused = List<Wish>(), overflow = List<Size>()
+  var last_fit: Size? = none
   for wish in puzzle.wishes.sorted_by(each => each.item) {
     // Once an item is refused, a larger one isn't tried, which makes a long list cheap.
     if refused.any(other => other.width <= wish.width and other.height <= wish.height) {
@@ -35,8 +40,11 @@ pub fn place(puzzle: Puzzle, radii: [F64]) -> Placement {
     }
 
     larger = Puzzle { ..puzzle, wishes: by_angle(copy kept.wishes + [wish]) }
-    if can_fit(larger, radii) {
+    may_search = refused.size * kept.wishes.size <= search_budget
+    fit = fitting_choice(larger, radii, last_fit, may_search)
+    if fit is not none or (may_search and familiar_spots(larger, radii) is not none) {
       kept = larger
+      last_fit = fit
     } else {
       refused.push(wish)
       overflow.push(wish.item)
@@ -57,11 +65,12 @@ fn best_spots(puzzle: Puzzle, radii: [F64]) -> List<Spot>? {
     else cheapest(puzzle, double_rings(puzzle, radii))
 }
 
-// Whether best_spots would find any. The largest rings are the likeliest, so they're tried first.
-fn can_fit(puzzle: Puzzle, radii: [F64]) -> Bool {
+// Returns the position of a choice of rings that best_spots could use. It tries the likely one, and
+// then, if it may search, the others from the largest down.
+fn fitting_choice(puzzle: Puzzle, radii: [F64], likely: Size?, may_search: Bool) -> Size? {
   choices = single_rings(radii) + double_rings(puzzle, radii)
-  choices.reversed().any(rings => puzzle.can_solve(rings))
-    or familiar_spots(puzzle, radii) is not none
+  if likely is some(i) and puzzle.can_solve(choices[i]) { return i }
+  if may_search { choices.find_last_where(rings => puzzle.can_solve(rings)) } else { none }
 }
 
 // Returns the spots on the smallest ring that gives every item its preferred angle.

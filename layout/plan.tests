@@ -40,3 +40,21 @@ test "later items overflow before earlier ones" {
 }
 
 test "a menu may have no items" { expect placed([]) == Placement { spots: [], overflow: [] } }
+
+test "a long list in which no item is larger than another is still shared out" {
+  var wishes = List<Wish>()
+  for item in 0..150 {
+    wishes.push(Wish {
+      item,
+      width: 40.0 + F64(item) / 10.0,
+      height: 60.0 - F64(item) / 10.0,
+      angle: F64(item * 37 % 360),
+    })
+  }
+
+  screen = Rect { left: 0.0, top: -500.0, right: 500.0, bottom: 500.0 }
+  room = Room { center, screen, hand: none, taken: [Rect.around(center, 20.0, 20.0)], gap: 0.0 }
+  placement =
+    place(Puzzle { room, wishes: by_angle(wishes), min_wedge: 10.0 }, radii_between(50.0, 200.0))
+  expect placement.spots.size >= 16 and placement.spots.size + placement.overflow.size == 150
+}
