@@ -33,7 +33,8 @@ pub fn Room.admits(self, box: Rect) -> Bool {
 pub fn Room.usable_arcs(self, track: Track) -> List<Arc> {
   var cuts: List<F64> = [0.0, 360.0]
   track.add_crossings(edit cuts, @screen, -track.width / 2.0, -track.height / 2.0)
-  for box in @taken { cuts.append(track.contacts(box, @gap)) }
+  nearby = Room { ..self, taken: @taken.filter(box => not track.passes_outside(box, @gap)) }
+  for box in nearby.taken { cuts.append(track.contacts(box, @gap)) }
   if @hand is some(hand) {
     for edge in hand.edges() {
       reach = reach_across(unit(edge), track.width, track.height)
@@ -46,7 +47,7 @@ pub fn Room.usable_arcs(self, track: Track) -> List<Arc> {
   var arcs = List<Arc>()
   for i in 1..cuts.size {
     (start, end) = (cuts[i - 1], cuts[i])
-    if start == end or not @admits(track.box_at((start + end) / 2.0)) { continue }
+    if start == end or not nearby.admits(track.box_at((start + end) / 2.0)) { continue }
     if arcs.last() is some(last) and last.end == start {
       arcs[arcs.size - 1].end = end
     } else {
@@ -55,6 +56,13 @@ pub fn Room.usable_arcs(self, track: Track) -> List<Arc> {
   }
 
   arcs
+}
+
+// Whether the label is too far out to come within the gap of a box at any angle.
+fn Track.passes_outside(self, box: Rect, gap: F64) -> Bool {
+  x = max(box.right - @center.x, @center.x - box.left) + @width / 2.0 + gap
+  y = max(box.bottom - @center.y, @center.y - box.top) + @height / 2.0 + gap
+  x * x + y * y < @radius * @radius
 }
 
 // Returns every angle at which the label may begin or cease to be within the gap of a box.
