@@ -1,6 +1,6 @@
 // Chooses the radius of a ring, whether to add a second, and which items overflow.
 
-import ./ring { Puzzle, Spot, Wish }
+import ./ring { Puzzle, Spot, Wish, are_clear }
 
 // Each radius that's tried is this many times the one before.
 const growth = 1.05
@@ -28,6 +28,8 @@ pub fn radii_between(least: F64, greatest: F64) -> List<F64> {
 
 // Places as many wishes as it can. If they don't all fit, earlier items come first.
 pub fn place(puzzle: Puzzle, radii: [F64]) -> Placement {
+  claim are_clear(puzzle.room, result.spots)
+
   if best_spots(puzzle, radii) is some(spots) { return Placement { spots, overflow: [] } }
 
   var kept = Puzzle { ..puzzle, wishes: [] }, refused = List<Wish>(), overflow = List<Size>()
@@ -60,6 +62,8 @@ pub fn by_angle(wishes: [Wish]) -> List<Wish> { wishes.sorted_by(wish => (wish.a
 // Growing the ring comes before moving any label from its angle, and that comes before adding a
 // second ring.
 fn best_spots(puzzle: Puzzle, radii: [F64]) -> List<Spot>? {
+  claim if result is some(found) { are_clear(puzzle.room, found) }
+
   familiar_spots(puzzle, radii)
     else cheapest(puzzle, single_rings(radii))
     else cheapest(puzzle, double_rings(puzzle, radii))
@@ -75,6 +79,8 @@ fn fitting_choice(puzzle: Puzzle, radii: [F64], likely: Size?, may_search: Bool)
 
 // Returns the spots on the smallest ring that gives every item its preferred angle.
 fn familiar_spots(puzzle: Puzzle, radii: [F64]) -> List<Spot>? {
+  claim if result is some(found) { are_clear(puzzle.room, found) }
+
   for radius in radii {
     if puzzle.as_preferred(radius) is some(spots) { return spots }
   }
@@ -104,6 +110,8 @@ fn double_rings(puzzle: Puzzle, radii: [F64]) -> List<List<F64>> {
 pub fn next_ring(radius: F64, distance: F64) -> F64 { max(radius + distance, radius * growth) }
 
 fn cheapest(puzzle: Puzzle, choices: [List<F64>]) -> List<Spot>? {
+  claim if result is some(found) { are_clear(puzzle.room, found) }
+
   solutions = choices.filter_map(rings => puzzle.solve(rings))
   solutions.min_by(spots => cost(puzzle.wishes, spots))
 }

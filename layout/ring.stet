@@ -51,6 +51,8 @@ table Way          | sign: F64 {
 
 // Returns a spot for each wish at exactly its angle, or none if anything is in the way.
 pub fn Puzzle.as_preferred(self, radius: F64) -> List<Spot>? {
+  claim if result is some(found) { are_clear(@room, found) }
+
   if not @wishes.all(wish => @least_angle <= wish.angle <= @greatest_angle) { return none }
   spots = @wishes.map(wish => spot_on(@track(wish, radius), wish.item, wish.angle))
   if spots.all(spot => @room.admits(spot.box)) and @fit_together(spots) { spots } else { none }
@@ -63,6 +65,8 @@ pub fn Puzzle.can_solve(self, radii: [F64]) -> Bool {
 
 // Returns a spot for each wish, on any of the rings, or none if it finds no way to fit them.
 pub fn Puzzle.solve(self, radii: [F64]) -> List<Spot>? {
+  claim if result is some(found) { are_clear(@room, found) }
+
   if not @has_enough_degrees(radii) { return none }
   lanes = @lanes(radii)
   var too_little = 0.0, slack = full_slack
@@ -112,6 +116,8 @@ fn Puzzle.spacing(self, radius: F64, next_radius: F64) -> F64 {
 
 // Whether the spots are in order and clear of each other.
 fn Puzzle.fit_together(self, spots: [Spot]) -> Bool {
+  claim if result { are_apart(spots, @room.gap) }
+
   for i, spot in spots {
     before = spot_before(spots, i)
     if before.angle + @spacing(before.radius, spot.radius) > spot.angle { return false }
@@ -135,9 +141,15 @@ fn spot_after(spots: [Spot], i: Size) -> Spot {
 // Goes clockwise, putting each label at the first free angle that's within the slack of its
 // preferred one. If the last labels run into the first, another lap pushes those along.
 fn Puzzle.sweep(self, lanes: [List<Lane>], slack: F64) -> List<Spot>? {
+  claim if result is some(found) { are_clear(@room, found) }
+
   var spots = List<Spot>()
   for _ in 0..max_laps {
+    invariant every each in spots { @room.admits(each.box) }
+
     for i in 0..@wishes.size {
+      invariant every each in spots { @room.admits(each.box) }
+
       spot = try @first_free(lanes[i], i, spots, slack)
       if i < spots.size { spots[i] = spot } else { spots.push(spot) }
     }
@@ -150,6 +162,8 @@ fn Puzzle.sweep(self, lanes: [List<Lane>], slack: F64) -> List<Spot>? {
 
 // Returns wish i's earliest spot on any ring. Any spots from i on are left from the previous lap.
 fn Puzzle.first_free(self, lanes: [Lane], i: Size, spots: [Spot], slack: F64) -> Spot? {
+  claim if result is some(found) { @room.admits(found.box) }
+
   var best: Spot? = none
   for lane in lanes {
     var from = max(@wishes[i].angle - slack, @least_angle)
@@ -182,6 +196,8 @@ fn Puzzle.blocker_behind(self, spots: [Spot], i: Size, spot: Spot) -> Rect? {
 // A sweep uses all of its slack on every label, though only the worst placed may need it. This
 // brings each one back as far as the others allow.
 fn Puzzle.settle(self, lanes: [List<Lane>], edit spots: List<Spot>, slack: F64) {
+  claim if are_clear(@room, old spots) { are_clear(@room, spots) }
+
   for stage in reverse 1..settling_stages {
     _ = @draw_in(lanes, edit spots, slack * F64(stage) / F64(settling_stages))
   }
@@ -191,8 +207,12 @@ fn Puzzle.settle(self, lanes: [List<Lane>], edit spots: List<Spot>, slack: F64) 
 
 // Moves each label toward being within the slack of its preferred angle, and says if any moved.
 fn Puzzle.draw_in(self, lanes: [List<Lane>], edit spots: List<Spot>, slack: F64) -> Bool {
+  claim if are_clear(@room, old spots) { are_clear(@room, spots) }
+
   var has_moved = false
   for i in reverse 0..spots.size {
+    invariant if are_clear(@room, old spots) { are_clear(@room, spots) }
+
     drift = @wishes[i].drift(spots[i])
     if drift <= slack { continue }
     lane = lanes[i].first_where(each => each.track.radius == spots[i].radius)
@@ -211,6 +231,10 @@ fn Puzzle.draw_in(self, lanes: [List<Lane>], edit spots: List<Spot>, slack: F64)
 
 // Returns the free spot between label i's neighbors that's nearest to being within the slack.
 fn Puzzle.nearest_free(self, lane: Lane, i: Size, spots: [Spot], slack: F64) -> Spot? {
+  claim if result is some(found) {
+    @room.admits(found.box) and clears_others(spots, i, found, @room.gap)
+  }
+
   (before, after) = (spot_before(spots, i), spot_after(spots, i))
   low = max(before.angle + @spacing(before.radius, lane.track.radius), @least_angle)
   high = min(after.angle - @spacing(lane.track.radius, after.radius), @greatest_angle)
@@ -229,6 +253,8 @@ fn Puzzle.nearest_free(self, lane: Lane, i: Size, spots: [Spot], slack: F64) -> 
 
 // Returns the box of a label other than i that's in a spot's way.
 fn Puzzle.blocker(self, spots: [Spot], i: Size, spot: Spot) -> Rect? {
+  claim if result is none { clears_others(spots, i, spot, @room.gap) }
+
   for k, other in spots {
     if k != i and not spot.box.clears(other.box, @room.gap) { return other.box }
   }
@@ -246,6 +272,8 @@ fn Puzzle.slide(
   way: Way,
   blocker: fn(Spot) -> Rect?,
 ) -> Spot? {
+  claim if result is some(found) { @room.admits(found.box) and blocker(found) is none }
+
   var angle = from
   while (to - angle) * way.sign >= 0.0 {
     spot = spot_on(lane.track, lane.item, angle)
@@ -271,4 +299,19 @@ fn distance_past_next(marks: [F64], angle: F64, way: Way) -> F64? {
   }
 
   least
+}
+
+// Whether the room admits every spot, and they all keep its gap from each other.
+pub spec fn are_clear(room: Room, spots: [Spot]) -> Bool {
+  (every spot in spots { room.admits(spot.box) }) and are_apart(spots, room.gap)
+}
+
+pub spec fn are_apart(spots: [Spot], gap: F64) -> Bool {
+  every i in 0..spots.size {
+    every k in 0..i { spots[i].box.clears(spots[k].box, gap) }
+  }
+}
+
+spec fn clears_others(spots: [Spot], i: Int, spot: Spot, gap: F64) -> Bool {
+  every k in 0..spots.size { k == i or spot.box.clears(spots[k].box, gap) }
 }
