@@ -6,7 +6,7 @@ pub module
 
 import ./layout/geometry { turn_between, wrap }
 import ./layout/input
-import ./layout/plan { Placement }
+import ./layout/plan
 import ./layout/ring { Puzzle, Wish }
 import ./layout/room { Room }
 import ./layout/wedges { Polar }
@@ -38,6 +38,17 @@ pub type Menu {
   hand: Hand?,
   options: Options,
 }
+  // What the checks on the input established, which select relies on.
+  claim @options.gap >= 0.0 and @options.dead_zone > 0.0
+  claim @center.x.abs() <= 1e9 and @center.y.abs() <= 1e9
+
+  // Every label is on the screen, and clear of the hand and the dead zone.
+  claim every label in @labels { is_visible(label.box, @center, @screen, @hand, @options) }
+
+  // The labels of any two items, even on different levels, are at least the gap apart.
+  claim every a in @labels {
+    every b in @labels { a.choice == b.choice or is_apart(a.box, b.box, @options.gap) }
+  }
 
 // Lays out a menu at a point. If the items don't all fit, later ones overflow first.
 pub fn open(
@@ -47,19 +58,28 @@ pub fn open(
   hand: Hand? = none,
   options: Options = Options {},
 ) -> Menu fails Problem {
+  claim if succeeds {
+    identical(
+      (result.center, result.screen, result.hand, result.options),
+      (at, screen, hand, options),
+    )
+  }
+
   input.check_items(items)
   input.check_scene(at, screen, hand)
   input.check_options(options)
 
   var menu = Menu { center: at, labels: [], overflow: [], screen, hand, options }
   puzzle = menu.puzzle(items, item => wrap(item.angle))
-  menu.add_level(0, plan.place(puzzle, plan.radii_between(options.min_radius, options.max_radius)))
+  menu.add_level(0, puzzle, plan.radii_between(options.min_radius, options.max_radius))
   menu
 }
 
 // Fans items outward from a parent, beyond the rings of its level, which don't move. This replaces
 // any submenus beyond that level. A call that fails changes nothing.
 pub fn Menu.open_submenu(edit self, parent: Choice, items: [Item]) fails Problem {
+  claim if fails { identical(self, old self) }
+
   input.check_items(items)
   direction = @label(parent)?.angle else fail :parent_not_shown
   @close_submenus(parent.level)
@@ -75,7 +95,7 @@ pub fn Menu.open_submenu(edit self, parent: Choice, items: [Item]) fails Problem
   thickness = min(outermost.box.width(), outermost.box.height()) + @options.gap
   least = plan.next_ring(outermost.radius, thickness)
   radii = plan.radii_between(least, least + @options.max_radius)
-  @add_level(parent.level + 1, plan.place(puzzle, radii))
+  @add_level(parent.level + 1, puzzle, radii)
 }
 
 // Closes every submenu beyond a level, so 0 leaves just the first menu.
@@ -92,27 +112,49 @@ pub fn Menu.label(self, choice: Choice) -> Label? {
 // Returns the item whose label is under the pointer, or else the one whose wedge is. Labels come
 // first because a wide one can reach into its neighbor's wedge.
 pub fn Menu.select(self, pointer: Point) -> Choice? {
-  if @labels.first_where(label => label.box.contains(pointer)) is some(hit) { return hit.choice }
+  claim if pointer == @center { result is none }
+  claim if @center.distance_to(pointer) <= @options.dead_zone { result is none }
+  claim if result is some(choice) { @labels.any(label => label.choice == choice) }
+  claim every label in @labels {
+    if label.box.contains(pointer) and @center.distance_to(pointer) > @options.dead_zone {
+      result == label.choice
+    }
+  }
+
   (angle, distance) = (@center.angle_to(pointer), @center.distance_to(pointer))
+  if distance <= @options.dead_zone { return none }
+  if @labels.first_where(label => label.box.contains(pointer)) is some(hit) {
+    prove every label in @labels {
+      not label.box.contains(pointer) or label.choice == hit.choice
+    } by {
+      share_no_point(label.box, hit.box, @options.gap, pointer)
+    }
+
+    return hit.choice
+  }
+
   @labels.first_where(label => label.wedge.covers(angle, distance))?.choice
 }
 
 // Describes the job of placing items among the labels that are already shown.
 fn Menu.puzzle(self, items: [Item], angle_of: fn(Item) -> F64) -> Puzzle {
-  dead_zone = Rect.around(@center, 2.0 * @options.dead_zone, 2.0 * @options.dead_zone)
-  taken = @labels.map(label => label.box) + [dead_zone]
   wishes = List.filled_by(items.size, i => {
     Wish { item: i, width: items[i].width, height: items[i].height, angle: angle_of(items[i]) }
   })
 
-  Puzzle {
-    room: Room { center: @center, screen: @screen, hand: @hand, taken, gap: @options.gap },
-    wishes: plan.by_angle(wishes),
-    min_wedge: @options.min_wedge,
-  }
+  Puzzle { room: @room(), wishes: plan.by_angle(wishes), min_wedge: @options.min_wedge }
 }
 
-fn Menu.add_level(edit self, level: Size, placement: Placement) {
+fn Menu.room(self) -> Room {
+  dead_zone = Rect.around(@center, 2.0 * @options.dead_zone, 2.0 * @options.dead_zone)
+  taken = @labels.map(label => label.box) + [dead_zone]
+  Room { center: @center, screen: @screen, hand: @hand, taken, gap: @options.gap }
+}
+
+fn Menu.add_level(edit self, level: Size, puzzle: Puzzle, radii: [F64]) {
+  proved require identical(puzzle.room, @room())
+
+  placement = plan.place(puzzle, radii)
   added = placement.spots.sorted_by(spot => spot.item).map(spot => {
     at = Polar { angle: wrap(spot.angle), radius: spot.radius }
     Placed { choice: Choice { level, item: spot.item }, box: spot.box, at }
@@ -124,6 +166,11 @@ fn Menu.add_level(edit self, level: Size, placement: Placement) {
 
 // Replaces the labels. Every wedge is worked out again, since it depends on the rings around it.
 fn Menu.show(edit self, placed: [Placed]) {
+  proved require every each in placed { is_visible(each.box, @center, @screen, @hand, @options) }
+  proved require every a in placed {
+    every b in placed { a.choice == b.choice or is_apart(a.box, b.box, @options.gap) }
+  }
+
   places = placed.map(each => each.at)
   @labels = placed.map(each => {
     wedge = wedges.wedge_of(each.at, places, @options.dead_zone, @options.max_wedge)
@@ -142,4 +189,28 @@ data Placed { choice: Choice, box: Rect, at: Polar }
 
 fn Label.placed(self) -> Placed {
   Placed { choice: @choice, box: @box, at: Polar { angle: @angle, radius: @radius } }
+}
+
+// The claims on Menu are written in these terms, which don't rely on the layout's tests of a box
+// against the screen or another box.
+
+spec fn is_visible(box: Rect, center: Point, screen: Rect, hand: Hand?, options: Options) -> Bool {
+  dead_zone = Rect.around(center, 2.0 * options.dead_zone, 2.0 * options.dead_zone)
+  box.left >= screen.left
+    and box.right <= screen.right
+    and box.top >= screen.top
+    and box.bottom <= screen.bottom
+    and is_apart(box, dead_zone, options.gap)
+    and (if hand is some(sector) { not sector.hides(box, center) } else { true })
+}
+
+spec fn is_apart(a: Rect, b: Rect, gap: F64) -> Bool {
+  b.left >= a.right + gap
+    or a.left >= b.right + gap
+    or b.top >= a.bottom + gap
+    or a.top >= b.bottom + gap
+}
+
+proof fn share_no_point(a: Rect, b: Rect, gap: F64, point: Point) {
+  claim if gap >= 0.0 and is_apart(a, b, gap) { not (a.contains(point) and b.contains(point)) }
 }
