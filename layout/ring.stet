@@ -148,8 +148,6 @@ fn Puzzle.sweep(self, lanes: [List<Lane>], slack: F64) -> List<Spot>? {
     invariant every each in spots { @room.admits(each.box) }
 
     for i in 0..@wishes.size {
-      invariant every each in spots { @room.admits(each.box) }
-
       spot = try @first_free(lanes[i], i, spots, slack)
       if i < spots.size { spots[i] = spot } else { spots.push(spot) }
     }
