@@ -79,3 +79,20 @@ test "what two rings can't hold overflows from the end of the list" {
   expect menu.overflow
     == List.filled_by(20 - menu.labels.size, i => Choice { item: menu.labels.size + i })
 }
+
+test "numbers at the ends of their ranges are laid out" {
+  set_time_limit(120s)
+  world = Rect { left: -1e9, top: -1e9, right: 1e9, bottom: 1e9 }
+  size = each(0.0, 1e-7, 1e8)
+  items = List.filled(3, Item { width: size, height: size, angle: each(1e9, -1e-300) })
+  options = Options { dead_zone: 1e-6, min_radius: 2e-6, max_radius: 1e9, gap: 0.0 }
+  var menu = radial.open(items, Point { x: each(0.0, 1e9), y: 0.0 }, world, options: options)
+  menu.open_submenu(Choice { item: 0 }, items)
+  expect menu.labels.size == 6 and menu.select(menu.center) is none
+}
+
+test "a very long list overflows" {
+  set_time_limit(120s)
+  menu = radial.open(compass(10_000), middle, screen)
+  expect menu.labels.size >= 36 and menu.labels.size + menu.overflow.size == 10_000
+}
