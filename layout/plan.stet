@@ -5,6 +5,9 @@ import ./ring { Puzzle, Spot, Wish, are_clear }
 // Each radius that's tried is this many times the one before.
 const growth = 1.05
 
+// How much a menu's size counts against it. Less keeps directions better, on larger rings.
+const size_weight = 0.5
+
 // Searching every choice of rings only to refuse an item takes longer the more items are kept. Once
 // the refused times the kept pass this, the rings are settled, and later items have to fit those.
 const search_budget = 100
@@ -65,8 +68,8 @@ fn best_spots(puzzle: Puzzle, radii: [F64]) -> List<Spot>? {
   claim if result is some(found) { are_clear(puzzle.room, found) }
 
   familiar_spots(puzzle, radii)
-    else cheapest(puzzle, single_rings(radii))
-    else cheapest(puzzle, double_rings(puzzle, radii))
+    else cheapest(puzzle, single_rings(radii), radii[0])
+    else cheapest(puzzle, double_rings(puzzle, radii), radii[0])
 }
 
 // Returns the position of a choice of rings that best_spots could use. It tries the likely one, and
@@ -109,22 +112,25 @@ fn double_rings(puzzle: Puzzle, radii: [F64]) -> List<List<F64>> {
 // depth for the wedges.
 pub fn next_ring(radius: F64, distance: F64) -> F64 { max(radius + distance, radius * growth) }
 
-fn cheapest(puzzle: Puzzle, choices: [List<F64>]) -> List<Spot>? {
+fn cheapest(puzzle: Puzzle, choices: [List<F64>], least_radius: F64) -> List<Spot>? {
   claim if result is some(found) { are_clear(puzzle.room, found) }
 
   solutions = choices.filter_map(rings => puzzle.solve(rings))
-  solutions.min_by(spots => cost(puzzle.wishes, spots))
+  solutions.min_by(spots => cost(puzzle.wishes, spots, least_radius))
 }
 
-// Adds up how far each label is from its preferred place on its ring, and the menu's radius. The
-// square roots make one long move cheaper than several short ones, so a ring will grow a little to
-// leave more of its labels alone.
-fn cost(wishes: [Wish], spots: [Spot]) -> F64 {
+// Weighs how far the labels have turned against the menu's size. The square roots make one long
+// move cheaper than several short ones, so a ring will grow to leave more of its labels alone.
+fn cost(wishes: [Wish], spots: [Spot], least_radius: F64) -> F64 {
   var total = 0.0, outermost = 0.0
   for i, spot in spots {
-    total += (wishes[i].drift(spot).to_radians() * spot.radius).sqrt()
+    // Items that share an angle, as a submenu's do, have no direction of their own to keep. They're
+    // charged for the distance moved, or a larger ring would always suit them better.
+    is_shared = wishes.count(other => other.angle == wishes[i].angle) > 1
+    scale = if is_shared { spot.radius / least_radius } else { 1.0 }
+    total += (wishes[i].drift(spot).to_radians() * scale).sqrt()
     outermost = max(outermost, spot.radius)
   }
 
-  total + outermost.sqrt()
+  total + size_weight * (outermost / least_radius).sqrt()
 }

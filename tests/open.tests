@@ -96,3 +96,11 @@ test "a very long list overflows" {
   menu = radial.open(compass(10_000), middle, screen)
   expect menu.labels.size >= 36 and menu.labels.size + menu.overflow.size == 10_000
 }
+
+test "the ring grows so that a displaced label pushes its neighbor less" {
+  hand = Hand { direction: 135.0, width: 30.0 }
+  menu = radial.open(compass(4, width: 64.0), Point { x: 40.0, y: 300.0 }, screen, hand)
+
+  // The left item may go to either end of the arc. On the smallest ring it pushes by 58 degrees.
+  expect angles(menu) is [up, right, down, _] and right == 90.0 and up + (down - 180.0).abs() < 25.0
+}
