@@ -16,3 +16,21 @@
 5. Wherever I point, I select at most one item, and at the center I select none.
 6. When I point at a label, I get that item.
 7. No item is lost: each one is either shown once or reported as overflow.
+
+## Other rules that a user would notice
+- Radii are tried in steps of 5%, so a ring may be that much larger than it has to be.
+- When some label has to move, the ring may grow to let the others keep their directions.
+- Items with the same preferred angle go clockwise in the order of the list.
+- An item that can't fit doesn't stop a later, smaller one from being shown. One that's at least as
+  wide and as tall as an overflowed item overflows too.
+- In a long list, once many items have overflowed, the rest are only tried on the rings found so far.
+- Labels on different rings are at least half of `min_wedge` apart in direction.
+- Labels stay `gap` away from the square around the dead zone, and may touch the screen's edge or
+  the hand's sector.
+- The hand's sector starts at the opening point and has no far end. A width of 0 hides nothing.
+- The opening point may be off the screen. Wedges aren't cut to the screen or the hand, so a stroke
+  that overshoots still selects.
+- A wedge ends halfway to the next ring, and the outermost ring's have no end. So while a submenu is
+  open, a pointer beyond the parent's ring and away from the fan selects nothing.
+- A submenu that has no room in its fan overflows, rather than opening somewhere else.
+- A number beyond a billion either way, or a dead zone under a millionth, is refused.
