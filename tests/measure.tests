@@ -1,0 +1,89 @@
+// Measures a scene. The geometry here is written apart from the package's, and calls none of it.
+
+import radial { Choice, Hand, Item, Label, Point, Rect }
+import ./scenes { Scene }
+
+// How far this file's rounding may differ from the package's, in pixels or degrees.
+pub const error = 1e-7
+
+pub fn labels_of(scene: Scene, level: Size) -> List<Label> {
+  scene.menu.labels.filter(label => label.choice.level == level)
+}
+
+// Going once around the circle, the preferred angles only drop back once.
+pub fn is_in_order(scene: Scene, labels: [Label]) -> Bool {
+  ranks = labels.sorted_by(label => label.angle).map(label => rank(scene, label.choice))
+  var drops = 0
+  for i, each in ranks {
+    if ranks[(i + 1) % ranks.size] < each { drops += 1 }
+  }
+
+  drops <= 1
+}
+
+// Whether a submenu's labels are within its fan, and in order from one end of it to the other.
+pub fn is_in_fan(scene: Scene, labels: [Label], level: Size) -> Bool {
+  direction = scene.levels[level].direction
+  across = labels.sorted_by(label => turn(direction, label.angle))
+  labels.all(label => turn(direction, label.angle).abs() < scene.options.max_fan / 2.0 - error)
+    and across.map(label => rank(scene, label.choice)).is_sorted()
+}
+
+fn rank(scene: Scene, choice: Choice) -> (Int, Size) {
+  angle = scene.levels[choice.level].items[choice.item].angle
+  key = if choice.level == 0 { angle.floor_mod(360.0) } else { turn(0.0, angle) }
+  ((key * 1e9).round().to_int() else panic("it's small"), choice.item)
+}
+
+// Returns the least room that a box has to spare, which is negative if it breaks a rule.
+pub fn clearance(scene: Scene, box: Rect, others: [Label]) -> F64 {
+  (screen, gap) = (scene.screen, scene.options.gap)
+  var least = min(
+    min(box.left - screen.left, screen.right - box.right),
+    min(box.top - screen.top, screen.bottom - box.bottom),
+  )
+  least = min(least, separation(box, dot(scene.menu.center)) - scene.options.dead_zone - gap)
+  for other in others { least = min(least, separation(box, other.box) - gap) }
+  if scene.hand is some(hand) and hand.width > 0.0 {
+    least = min(least, degrees_from_hand(box, scene.menu.center, hand))
+  }
+
+  least
+}
+
+// From outside a box, its corners bound the directions that it fills.
+fn degrees_from_hand(box: Rect, center: Point, hand: Hand) -> F64 {
+  toward = bearing(center, (box.left + box.right) / 2.0, (box.top + box.bottom) / 2.0)
+  var low = 0.0, high = 0.0
+  for x in [box.left, box.right] {
+    for y in [box.top, box.bottom] {
+      low = min(low, turn(toward, bearing(center, x, y)))
+      high = max(high, turn(toward, bearing(center, x, y)))
+    }
+  }
+
+  turn(toward + (low + high) / 2.0, hand.direction).abs() - (high - low + hand.width) / 2.0
+}
+
+pub fn separation(a: Rect, b: Rect) -> F64 {
+  max(max(a.left - b.right, b.left - a.right), max(a.top - b.bottom, b.top - a.bottom))
+}
+
+pub fn dot(at: Point) -> Rect { Rect { left: at.x, top: at.y, right: at.x, bottom: at.y } }
+
+fn bearing(from: Point, x: F64, y: F64) -> F64 {
+  (y - from.y).atan2(x - from.x).to_degrees() + 90.0
+}
+
+pub fn turn(from: F64, to: F64) -> F64 { 180.0 - (180.0 - (to - from)).floor_mod(360.0) }
+
+pub fn point_at(scene: Scene, angle: F64, radius: F64) -> Point {
+  (center, radians) = (scene.menu.center, angle.to_radians())
+  Point { x: center.x + radius * radians.sin(), y: center.y - radius * radians.cos() }
+}
+
+pub fn box_at(scene: Scene, item: Item, angle: F64, radius: F64) -> Rect {
+  at = point_at(scene, angle, radius)
+  (x, y) = (item.width / 2.0, item.height / 2.0)
+  Rect { left: at.x - x, top: at.y - y, right: at.x + x, bottom: at.y + y }
+}
