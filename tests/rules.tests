@@ -1,15 +1,52 @@
 // Tries the rules in NOTES.md on random scenes.
 
-import radial { Choice, Label }
+import radial { Choice, Label, Rect }
 import ./measure { box_at, clearance, error, is_in_fan, is_in_order, labels_of, turn }
-import ./scenes { Scene, random_scene }
+import ./scenes { Scene, open_scene, random_history }
 
 test "random scenes keep every rule" (seed: u32) {
   set_time_limit(120s)
-  expect_rules(random_scene(seed))
+  for scene in random_history(seed) { expect_rules(scene) }
+}
+
+test "opening and closing submenus leaves the earlier levels in place" (seed: u32) {
+  set_time_limit(120s)
+  history = random_history(seed)
+  for i in 1..history.size {
+    (before, after) = (history[i - 1], history[i])
+    expect after.menu.center == before.menu.center
+    for level, given in after.levels {
+      if before.levels.get(level) != given { break }
+      expect places(after, level) == places(before, level)
+    }
+  }
+}
+
+test "a submenu that was closed or replaced leaves no trace" (seed: u32) {
+  set_time_limit(120s)
+  for scene in random_history(seed).last_items(2) {
+    var direct = open_scene(
+      scene.levels[0].items,
+      scene.menu.center,
+      scene.screen,
+      scene.hand,
+      scene.options,
+    ).menu
+    for level in scene.levels {
+      if level.parent is some(parent) { direct.open_submenu(parent, level.items) }
+    }
+
+    expect direct.labels == scene.menu.labels and direct.overflow == scene.menu.overflow
+  }
+}
+
+fn places(scene: Scene, level: Size) -> List<(Choice, Rect, F64, F64)> {
+  labels_of(scene, level).map(label => (label.choice, label.box, label.angle, label.radius))
 }
 
 fn expect_rules(scene: Scene) {
+  expect scene.menu.labels.all(label => label.choice.level < scene.levels.size)
+  expect scene.menu.overflow.all(choice => choice.level < scene.levels.size)
   expect_visible(scene)
   for level in 0..scene.levels.size {
     expect_none_lost(scene, level)

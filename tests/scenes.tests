@@ -1,6 +1,6 @@
 // Inputs that the tests share.
 
-import radial { Hand, Item, Menu, Options, Point, Rect }
+import radial { Choice, Hand, Item, Label, Menu, Options, Point, Rect }
 import random { Rng }
 
 pub const screen = Rect { left: 0.0, top: 0.0, right: 800.0, bottom: 600.0 }
@@ -20,15 +20,55 @@ pub fn rings(menu: Menu) -> List<F64> {
   radii
 }
 
-// A menu with up to two submenus, and everything that it was made from.
+// A menu with its open submenus, and everything that it was made from.
 pub data Scene { menu: Menu, screen: Rect, hand: Hand?, options: Options, levels: List<Level> }
 
-// Its items' angles are measured from the direction, which is 0 for the first menu.
-pub data Level { items: List<Item>, direction: F64 }
+// Its items' angles are measured from the direction. For the first menu that's 0, with no parent.
+pub data Level { items: List<Item>, parent: Choice? = none, direction: F64 = 0.0 }
+
+pub fn open_scene(items: [Item], at: Point, bounds: Rect, hand: Hand?, options: Options) -> Scene {
+  menu = radial.open(items, at, bounds, hand, options) catch e { panic("{e}") }
+  Scene { menu, screen: bounds, hand, options, levels: [Level { items }] }
+}
+
+pub fn Scene.open_submenu(edit self, parent: Label, items: [Item]) {
+  @menu.open_submenu(parent.choice, items) catch e { panic("{e}") }
+  @levels.truncate(parent.choice.level + 1)
+  @levels.push(Level { items, parent: parent.choice, direction: parent.angle })
+}
+
+pub fn Scene.close_submenus(edit self, level: Size) {
+  @menu.close_submenus(level)
+  @levels.truncate(level + 1)
+}
+
+pub fn random_scene(seed: Int) -> Scene {
+  random_history(seed).last() else panic("it starts with the first menu")
+}
+
+// Opens a menu, and then opens, replaces and closes submenus. Returns the scene after each call.
+pub fn random_history(seed: Int) -> List<Scene> {
+  var rng = random.new(seed)
+  var scene = random_menu(edit rng)
+  var history: List<Scene> = [scene]
+  for _ in 0..rng.below(7) {
+    if rng.chance(0.25) {
+      scene.close_submenus(rng.below(scene.levels.size + 1))
+    } else {
+      level = if rng.chance(0.5) { scene.levels.size - 1 } else { rng.below(scene.levels.size) }
+      parents = scene.menu.labels.filter(label => label.choice.level == level)
+      parent = rng.choice(parents) else continue
+      scene.open_submenu(parent, random_items(edit rng, 7))
+    }
+
+    history.push(scene)
+  }
+
+  history
+}
 
 // Favors what's awkward: edges and corners, points off the screen, tied angles and empty labels.
-pub fn random_scene(seed: Int) -> Scene {
-  var rng = random.new(seed)
+fn random_menu(edit rng: Rng) -> Scene {
   (width, height) = (between(edit rng, 150.0, 1200.0), between(edit rng, 150.0, 900.0))
   bounds = Rect { left: -100.0, top: 50.0, right: width - 100.0, bottom: height + 50.0 }
   at = Point {
@@ -38,24 +78,22 @@ pub fn random_scene(seed: Int) -> Scene {
 
   sector = Hand { direction: rng.float() * 720.0 - 360.0, width: between(edit rng, 0.0, 220.0) }
   hand: Hand? = if rng.chance(0.6) { sector } else { none }
-  options = Options {
-    max_radius: between(edit rng, 60.0, 260.0),
+  options = random_options(edit rng)
+  open_scene(random_items(edit rng, 14), at, bounds, hand, options)
+}
+
+fn random_options(edit rng: Rng) -> Options {
+  dead_zone = between(edit rng, 0.01, 50.0)
+  min_radius = dead_zone + between(edit rng, 0.01, 100.0)
+  Options {
+    dead_zone,
+    min_radius,
+    max_radius: min_radius + between(edit rng, 0.0, 200.0),
     gap: between(edit rng, 0.0, 10.0),
     min_wedge: between(edit rng, 1.0, 30.0),
     max_wedge: between(edit rng, 30.0, 180.0),
     max_fan: between(edit rng, 0.0, 360.0),
   }
-
-  var levels: List<Level> = [Level { items: random_items(edit rng, 14), direction: 0.0 }]
-  var menu = radial.open(levels[0].items, at, bounds, hand, options) catch e { panic("{e}") }
-  for depth in 0..rng.below(3) {
-    parent = rng.choice(menu.labels.filter(label => label.choice.level == depth)) else break
-    items = random_items(edit rng, 7)
-    menu.open_submenu(parent.choice, items) catch e { panic("{e}") }
-    levels.push(Level { items, direction: parent.angle })
-  }
-
-  Scene { menu, screen: bounds, hand, options, levels }
 }
 
 fn random_items(edit rng: Rng, most: Int) -> List<Item> {
