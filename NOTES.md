@@ -18,7 +18,8 @@
 7. No item is lost: each one is either shown once or reported as overflow.
 
 ## Other rules that a user would notice
-- Radii are tried in steps of 5%, so a ring may be that much larger than it has to be.
+- Radii are tried in steps of 5%, so a ring may be that much larger than it has to be. If none of
+  those keeps every preferred angle, the largest ring that's on the screen is tried too.
 - When some label has to move, the ring may grow to let the others keep their directions.
 - Items with the same preferred angle go clockwise in the order of the list.
 - An item that can't fit doesn't stop a later, smaller one from being shown. One that's at least as

@@ -5,6 +5,9 @@ import ./ring { Puzzle, Spot, Wish, are_clear }
 // Each radius that's tried is this many times the one before.
 const growth = 1.05
 
+// A ring that reaches the screen's edge is scaled by this, so that rounding can't take it over.
+const just_inside = 1.0 - 1e-9
+
 // How much a menu's size counts against it. Less keeps directions better, on larger rings.
 const size_weight = 0.5
 
@@ -88,7 +91,12 @@ fn familiar_spots(puzzle: Puzzle, radii: [F64]) -> List<Spot>? {
     if puzzle.as_preferred(radius) is some(spots) { return spots }
   }
 
-  none
+  // One step can go from a ring that's too tight to one that's off the screen. If any ring between
+  // them fits, the largest that's on the screen does.
+  limits =
+    puzzle.wishes.map(wish => puzzle.room.distance_to_edge(wish.angle, wish.width, wish.height))
+  largest = (try limits.min_by(limit => limit)) * just_inside
+  if radii[0] < largest < radii[radii.size - 1] { puzzle.as_preferred(largest) } else { none }
 }
 
 fn single_rings(radii: [F64]) -> List<List<F64>> { radii.map(radius => List.filled(1, radius)) }

@@ -28,6 +28,17 @@ pub fn Room.admits(self, box: Rect) -> Bool {
     and not (@hand is some(hand) and hand.hides(box, @center))
 }
 
+// Returns how far a label can go from the center in a direction before it leaves the screen.
+pub fn Room.distance_to_edge(self, angle: F64, width: F64, height: F64) -> F64 {
+  step = unit(angle)
+  across = if step.x > 0.0 { @screen.right - @center.x } else { @center.x - @screen.left }
+  down = if step.y > 0.0 { @screen.bottom - @center.y } else { @center.y - @screen.top }
+  min(
+    if step.x == 0.0 { F64.infinity() } else { (across - width / 2.0) / step.x.abs() },
+    if step.y == 0.0 { F64.infinity() } else { (down - height / 2.0) / step.y.abs() },
+  )
+}
+
 // Returns the arcs on which the room admits a track's label, in order. A label can only gain or
 // lose its place as it crosses a line, so one test settles each stretch between two crossings.
 pub fn Room.usable_arcs(self, track: Track) -> List<Arc> {

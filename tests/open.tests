@@ -7,6 +7,15 @@ test "in the open, every item has exactly its preferred angle" {
   expect angles(menu) == items.map(item => item.angle) and menu.overflow.is_empty()
 }
 
+test "an edge moves no label while some ring still fits inside it" {
+  // These labels clear each other from a radius of 96.2, and the next step of 5% is 97.7.
+  items = compass(8, width: 64.0)
+  (x, y) = each((129.0, 300.0), (671.0, 300.0), (400.0, 111.0), (400.0, 489.0))
+  menu = radial.open(items, Point { x, y }, screen)
+  expect angles(menu) == items.map(item => item.angle)
+  expect rings(menu) is [radius] and radius.is_near(97.0, 1e-6)
+}
+
 test "a label is centered on its ring" {
   menu = radial.open([Item { width: 40.0, height: 20.0, angle: -270.0 }], middle, screen)
   expect menu.labels[0].box == Rect { left: 440.0, top: 290.0, right: 480.0, bottom: 310.0 }

@@ -96,7 +96,7 @@ fn random_options(edit rng: Rng) -> Options {
   }
 }
 
-fn random_items(edit rng: Rng, most: Int) -> List<Item> {
+pub fn random_items(edit rng: Rng, most: Int) -> List<Item> {
   var items = List<Item>()
   for _ in 0..rng.below(most + 1) {
     items.push(Item {
@@ -110,7 +110,7 @@ fn random_items(edit rng: Rng, most: Int) -> List<Item> {
 }
 
 // Returns one of the two ends a quarter of the time.
-fn between(edit rng: Rng, low: F64, high: F64) -> F64 {
+pub fn between(edit rng: Rng, low: F64, high: F64) -> F64 {
   if rng.chance(0.25) {
     return if rng.chance(0.5) { low } else { high }
   }

@@ -1,0 +1,108 @@
+// Tries random scenes for a layout that keeps the preferred angles better than the one returned.
+
+import radial { Item, Label, Options, Point, Rect }
+import random { Rng }
+import ./measure { box_at, clearance, dot, error, labels_of, separation, turn }
+import ./scenes {
+  Scene, angles, between, compass, middle, open_scene, random_items, random_scene, rings, screen,
+}
+
+// A layout only counts against the package's if it has this much to spare, in pixels and degrees.
+const margin = 0.01
+
+test "a menu with nothing in its way has every preferred angle, on one ring" (seed: u32) {
+  set_time_limit(120s)
+  var rng = random.new(seed)
+  given = random_scene(rng.below(1 << 32))
+  (at, options) = (given.menu.center, given.options)
+  empty = open_scene([], at, given.screen, given.hand, options)
+  radius = between(edit rng, options.min_radius, options.max_radius)
+  items = items_that_fit(edit rng, empty, 0.0, radius, fan: 361.0)
+  expect_as_preferred(open_scene(items, at, given.screen, given.hand, options), radius)
+
+  // This screen only just holds the ring.
+  used = extent(at, items.map(item => box_at(empty, item, item.angle, radius)))
+  snug = Rect {
+    left: used.left - margin,
+    top: used.top - margin,
+    right: used.right + margin,
+    bottom: used.bottom + margin,
+  }
+
+  expect_as_preferred(open_scene(items, at, snug, given.hand, options), radius)
+}
+
+test "so does a submenu, around its parent's direction" (seed: u32) {
+  set_time_limit(120s)
+  var rng = random.new(seed)
+  var scene = random_scene(rng.below(1 << 32))
+  parent = rng.choice(scene.menu.labels) else return
+  scene.close_submenus(parent.choice.level)
+
+  var least = 0.0
+  for label in scene.menu.labels {
+    thickness = min(label.box.right - label.box.left, label.box.bottom - label.box.top)
+    if label.radius == rings(scene.menu).last() {
+      least = max(least, label.radius + max(thickness + scene.options.gap, label.radius * 0.05))
+    }
+  }
+
+  greatest = (rings(scene.menu).last() else 0.0) + scene.options.max_radius
+  if least + margin > greatest { return }
+  radius = between(edit rng, least + margin, greatest)
+  items = items_that_fit(edit rng, scene, parent.angle, radius, scene.options.max_fan)
+  scene.open_submenu(parent, items)
+  expect_as_preferred(scene, radius)
+}
+
+// Returns random items that can all have their preferred angles on a ring, outside the box around
+// the scene's labels.
+fn items_that_fit(
+  edit rng: Rng,
+  scene: Scene,
+  direction: F64,
+  radius: F64,
+  fan: F64,
+) -> List<Item> {
+  var items = List<Item>()
+  var taken: List<Rect> = [extent(scene.menu.center, scene.menu.labels.map(label => label.box))]
+  for item in random_items(edit rng, 30) {
+    box = box_at(scene, item, direction + item.angle, radius)
+    if clearance(scene, box, []) > margin
+        and turn(0.0, item.angle).abs() < fan / 2.0 - margin
+        and taken.all(other => separation(box, other) > scene.options.gap + margin)
+        and items.all(
+          other => turn(other.angle, item.angle).abs() > scene.options.min_wedge + margin
+        ) {
+      items.push(item)
+      taken.push(box)
+    }
+  }
+
+  items
+}
+
+fn extent(center: Point, boxes: [Rect]) -> Rect {
+  var all = dot(center)
+  for box in boxes {
+    all = Rect {
+      left: min(all.left, box.left),
+      top: min(all.top, box.top),
+      right: max(all.right, box.right),
+      bottom: max(all.bottom, box.bottom),
+    }
+  }
+
+  all
+}
+
+// The last level is as its items asked, on a ring that's at most a step beyond one that holds them.
+fn expect_as_preferred(scene: Scene, radius: F64) {
+  level = scene.levels.size - 1
+  (given, labels) = (scene.levels[level], labels_of(scene, level))
+  expect labels.size == given.items.size and scene.menu.overflow.all(each => each.level < level)
+  for i, label in labels {
+    expect turn(given.direction + given.items[i].angle, label.angle).abs() < error
+    expect label.radius == labels[0].radius and label.radius <= radius * 1.05 + error
+  }
+}
