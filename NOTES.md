@@ -25,6 +25,8 @@
 - An item that can't fit doesn't stop a later, smaller one from being shown. One that's at least as
   wide and as tall as an overflowed item overflows too.
 - In a long list, once many items have overflowed, the rest are only tried on the rings found so far.
+- Items whose preferred angles are exactly `min_wedge` apart, to within a billionth of a degree,
+  aren't in each other's way.
 - Labels on different rings are at least half of `min_wedge` apart in direction.
 - Labels stay `gap` away from the square around the dead zone, and may touch the screen's edge or
   the hand's sector.

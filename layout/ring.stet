@@ -11,6 +11,10 @@ import ./room { Arc, Room, Track }
 // touching.
 const nudge = 0.001
 
+// Neighbors may be this many degrees too close, or rounding would part those that ask for exactly
+// the least spacing.
+const rounding = 1e-9
+
 // With this much slack, a label may go anywhere.
 const full_slack = 360.0
 
@@ -120,7 +124,7 @@ fn Puzzle.fit_together(self, spots: [Spot]) -> Bool {
 
   for i, spot in spots {
     before = spot_before(spots, i)
-    if before.angle + @spacing(before.radius, spot.radius) > spot.angle { return false }
+    if before.angle + @spacing(before.radius, spot.radius) > spot.angle + rounding { return false }
     if not spots[..i].all(other => spot.box.clears(other.box, @room.gap)) { return false }
   }
 

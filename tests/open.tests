@@ -16,6 +16,14 @@ test "an edge moves no label while some ring still fits inside it" {
   expect rings(menu) is [radius] and radius.is_near(97.0, 1e-6)
 }
 
+test "items that are exactly min_wedge apart keep their angles, however those round" {
+  (count, first) = (each(2, 7, 11, 36), each(0.0, 0.1, 3.3))
+  items = compass(count).map(item => Item { width: 4.0, height: 4.0, angle: first + item.angle })
+  options = Options { min_wedge: 360.0 / F64(count), max_wedge: 180.0 }
+  menu = radial.open(items, middle, screen, options: options)
+  expect angles(menu) == items.map(item => item.angle) and rings(menu).size == 1
+}
+
 test "a label is centered on its ring" {
   menu = radial.open([Item { width: 40.0, height: 20.0, angle: -270.0 }], middle, screen)
   expect menu.labels[0].box == Rect { left: 440.0, top: 290.0, right: 480.0, bottom: 310.0 }
