@@ -242,15 +242,25 @@ fn Puzzle.nearest_free(self, lane: Lane, i: Size, spots: [Spot], slack: F64) -> 
   high = min(after.angle - @spacing(lane.track.radius, after.radius), @greatest_angle)
   if low > high { return none }
 
-  // A label that was pushed far enough may be nearer to its angle on another turn of the circle.
-  turns = (((low + high) / 2.0 - @wishes[i].angle) / 360.0).round()
-  preferred = @wishes[i].angle + turns * 360.0
-  goal = spots[i].angle.clamp(preferred - slack, preferred + slack).clamp(low, high)
+  // A label that was pushed far enough may be nearer to its angle on another turn of the circle,
+  // so this looks toward that angle both behind the label and ahead of it.
+  (wish, now) = (@wishes[i], spots[i])
+  turns = ((now.angle - wish.angle) / 360.0).floor()
+  var best: Spot? = none, least_miss = F64.infinity()
+  for preferred in [wish.angle + turns * 360.0, wish.angle + (turns + 1.0) * 360.0] {
+    if (preferred.clamp(low, high) - preferred).abs() > wish.drift(now) { continue }
+    aim = now.angle.clamp(preferred - slack, preferred + slack)
+    for (end, way) in [(high, Way.clockwise), (low, Way.counterclockwise)] {
+      spot =
+        @slide(lane, aim.clamp(low, high), end, way, each => @blocker(spots, i, each)) else continue
+      if (spot.angle - aim).abs() < least_miss {
+        best = spot
+        least_miss = (spot.angle - aim).abs()
+      }
+    }
+  }
 
-  ahead = @slide(lane, goal, high, :clockwise, spot => @blocker(spots, i, spot))
-  behind = @slide(lane, goal, low, :counterclockwise, spot => @blocker(spots, i, spot))
-  if ahead is some(a) and behind is some(b) and goal - b.angle < a.angle - goal { return behind }
-  ahead else behind
+  best
 }
 
 // Returns the box of a label other than i that's in a spot's way.

@@ -53,3 +53,9 @@ test "a lone label that's blocked goes to the nearest free angle" {
   expect solved(puzzle([10.0], screen), [100.0]).map(angle => wrap(angle)) == [90.0]
   expect solved(puzzle([350.0], screen), [100.0]).map(angle => wrap(angle)) == [270.0]
 }
+
+test "a label that's blocked at one end of a wide fan goes to the other, which is nearer" {
+  blocked = puzzle([170.0], Rect { ..open_screen, right: 5.0 })
+  expect solved(Puzzle { ..blocked, least_angle: -175.0, greatest_angle: 175.0 }, [100.0])
+    == [-175.0]
+}

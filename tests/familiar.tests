@@ -2,7 +2,9 @@
 
 import radial { Item, Label, Options, Point, Rect }
 import random { Rng }
-import ./measure { box_at, clearance, dot, error, labels_of, separation, turn }
+import ./measure {
+  box_at, clearance, dot, drift, error, is_allowed, label_at, labels_of, separation, turn,
+}
 import ./scenes {
   Scene, angles, between, compass, middle, open_scene, random_items, random_scene, rings, screen,
 }
@@ -53,6 +55,32 @@ test "so does a submenu, around its parent's direction" (seed: u32) {
   items = items_that_fit(edit rng, scene, parent.angle, radius, scene.options.max_fan)
   scene.open_submenu(parent, items)
   expect_as_preferred(scene, radius)
+}
+
+test "no run of neighbors could all turn toward their preferred angles" (seed: u32) {
+  set_time_limit(120s)
+  expect_settled(random_scene(seed))
+}
+
+test "nor could a label that was pushed nearly half a turn" {
+  expect_settled(random_scene(each(0, 2, 16, 7882)))
+}
+
+fn expect_settled(scene: Scene) {
+  for level in 0..scene.levels.size {
+    labels = labels_of(scene, level).sorted_by(label => label.angle)
+    for first in 0..labels.size {
+      for step in [-0.5, 0.5] {
+        var turned = labels[first..] + labels[..first]
+        for i in 0..turned.size {
+          label = turned[i]
+          turned[i] = label_at(scene, label.choice, label.angle + step, label.radius)
+          if drift(scene, turned[i]) > drift(scene, label) - step.abs() + margin { break }
+          expect not is_allowed(scene, level, turned)
+        }
+      }
+    }
+  }
 }
 
 // Returns random items that can all have their preferred angles on a ring, outside the box around

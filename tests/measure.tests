@@ -1,6 +1,6 @@
 // Measures a scene. The geometry here is written apart from the package's, and calls none of it.
 
-import radial { Choice, Hand, Item, Label, Point, Rect }
+import radial { Choice, Hand, Item, Label, Point, Rect, Wedge }
 import ./scenes { Scene }
 
 // How far this file's rounding may differ from the package's, in pixels or degrees.
@@ -8,6 +8,42 @@ pub const error = 1e-7
 
 pub fn labels_of(scene: Scene, level: Size) -> List<Label> {
   scene.menu.labels.filter(label => label.choice.level == level)
+}
+
+pub fn item_of(scene: Scene, choice: Choice) -> Item {
+  scene.levels[choice.level].items[choice.item]
+}
+
+pub fn preferred_angle(scene: Scene, choice: Choice) -> F64 {
+  scene.levels[choice.level].direction + item_of(scene, choice).angle
+}
+
+// Returns how many degrees a label is from its preferred angle.
+pub fn drift(scene: Scene, label: Label) -> F64 {
+  turn(preferred_angle(scene, label.choice), label.angle).abs()
+}
+
+// Returns the label that an item would have at some other place, apart from its wedge.
+pub fn label_at(scene: Scene, choice: Choice, angle: F64, radius: F64) -> Label {
+  box = box_at(scene, item_of(scene, choice), angle, radius)
+  wedge = Wedge { start: 0.0, end: 0.0, inner: 0.0, outer: 0.0 }
+  Label { choice, box, angle: angle.floor_mod(360.0), radius, wedge }
+}
+
+// Whether a level could have these labels without breaking a rule.
+pub fn is_allowed(scene: Scene, level: Size, labels: [Label]) -> Bool {
+  earlier = scene.menu.labels.filter(other => other.choice.level < level)
+  for i, label in labels {
+    if clearance(scene, label.box, earlier + labels[..i]) < -error { return false }
+    for other in labels[..i] {
+      share = if other.radius == label.radius { 1.0 } else { 0.5 }
+      if turn(label.angle, other.angle).abs() < scene.options.min_wedge * share - error {
+        return false
+      }
+    }
+  }
+
+  is_in_order(scene, labels) and (level == 0 or is_in_fan(scene, labels, level))
 }
 
 // Going once around the circle, the preferred angles only drop back once.
