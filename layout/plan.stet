@@ -15,6 +15,10 @@ const size_weight = 0.5
 // the refused times the kept pass this, the rings are settled, and later items have to fit those.
 const search_budget = 100
 
+// A crowded ring turns only a little on each lap, so with few laps it may be left upside down. This
+// many would be slow for every choice of rings, so only the one that's chosen gets them.
+const final_laps = 1024
+
 // The spots are in clockwise order. The overflow has positions in the caller's list, in order.
 pub data Placement { spots: List<Spot>, overflow: List<Size> }
 
@@ -123,8 +127,10 @@ pub fn next_ring(radius: F64, distance: F64) -> F64 { max(radius + distance, rad
 fn cheapest(puzzle: Puzzle, choices: [List<F64>], least_radius: F64) -> List<Spot>? {
   claim if result is some(found) { are_clear(puzzle.room, found) }
 
-  solutions = choices.filter_map(rings => puzzle.solve(rings))
-  solutions.min_by(spots => cost(puzzle.wishes, spots, least_radius))
+  costs =
+    choices.filter_map(rings => (rings, cost(puzzle.wishes, try puzzle.solve(rings), least_radius)))
+  (best, _) = try costs.min_by(((_, total)) => total)
+  puzzle.solve(best, final_laps)
 }
 
 // Weighs how far the labels have turned against the menu's size. The square roots make one long

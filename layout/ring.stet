@@ -22,7 +22,7 @@ const full_slack = 360.0
 const slack_precision = 0.2
 
 // Labels that haven't settled after this many trips around the circle are taken not to fit.
-const max_laps = 4
+const laps_to_fit = 4
 
 // Labels return toward their preferred angles in this many stages, so that a crowd shares its room.
 const settling_stages = 8
@@ -57,27 +57,27 @@ table Way          | sign: F64 {
 pub fn Puzzle.as_preferred(self, radius: F64) -> List<Spot>? {
   claim if result is some(found) { are_clear(@room, found) }
 
-  if not @wishes.all(wish => @least_angle <= wish.angle <= @greatest_angle) { return none }
   spots = @wishes.map(wish => spot_on(@track(wish, radius), wish.item, wish.angle))
-  if spots.all(spot => @room.admits(spot.box)) and @fit_together(spots) { spots } else { none }
+  if @allows(spots) { spots } else { none }
 }
 
 // Whether solve would succeed, which takes much less work to find out.
 pub fn Puzzle.can_solve(self, radii: [F64]) -> Bool {
-  @has_enough_degrees(radii) and @sweep(@lanes(radii), full_slack) is not none
+  @has_enough_degrees(radii) and @sweep(@lanes(radii), full_slack, laps_to_fit) is not none
 }
 
-// Returns a spot for each wish, on any of the rings, or none if it finds no way to fit them.
-pub fn Puzzle.solve(self, radii: [F64]) -> List<Spot>? {
+// Returns a spot for each wish, on any of the rings, or none if it finds no way to fit them. More
+// laps don't change whether they fit, but may find a fit that's nearer to the preferred angles.
+pub fn Puzzle.solve(self, radii: [F64], laps: Size = laps_to_fit) -> List<Spot>? {
   claim if result is some(found) { are_clear(@room, found) }
 
   if not @has_enough_degrees(radii) { return none }
   lanes = @lanes(radii)
   var too_little = 0.0, slack = full_slack
-  var spots = try @sweep(lanes, slack)
+  var spots = try @sweep(lanes, slack, laps_to_fit)
   while slack - too_little > slack_precision {
     middle = (too_little + slack) / 2.0
-    if @sweep(lanes, middle) is some(closer) {
+    if @sweep(lanes, middle, laps) is some(closer) {
       spots = closer
       slack = middle
     } else {
@@ -118,6 +118,12 @@ fn Puzzle.spacing(self, radius: F64, next_radius: F64) -> F64 {
   if radius == next_radius { @min_wedge } else { @min_wedge / 2.0 }
 }
 
+// Whether the spots keep every rule.
+fn Puzzle.allows(self, spots: [Spot]) -> Bool {
+  spots.all(spot => @least_angle <= spot.angle <= @greatest_angle and @room.admits(spot.box))
+    and @fit_together(spots)
+}
+
 // Whether the spots are in order and clear of each other.
 fn Puzzle.fit_together(self, spots: [Spot]) -> Bool {
   claim if result { are_apart(spots, @room.gap) }
@@ -144,11 +150,11 @@ fn spot_after(spots: [Spot], i: Size) -> Spot {
 
 // Goes clockwise, putting each label at the first free angle that's within the slack of its
 // preferred one. If the last labels run into the first, another lap pushes those along.
-fn Puzzle.sweep(self, lanes: [List<Lane>], slack: F64) -> List<Spot>? {
+fn Puzzle.sweep(self, lanes: [List<Lane>], slack: F64, laps: Size) -> List<Spot>? {
   claim if result is some(found) { are_clear(@room, found) }
 
   var spots = List<Spot>()
-  for _ in 0..max_laps {
+  for _ in 0..laps {
     invariant every each in spots { @room.admits(each.box) }
 
     for i in 0..@wishes.size {
@@ -204,7 +210,29 @@ fn Puzzle.settle(self, lanes: [List<Lane>], edit spots: List<Spot>, slack: F64) 
     _ = @draw_in(lanes, edit spots, slack * F64(stage) / F64(settling_stages))
   }
 
-  while @draw_in(lanes, edit spots, 0.0) {}
+  while @draw_in(lanes, edit spots, 0.0) or @turn_together(edit spots) {}
+}
+
+// Labels that hold each other in place all around a ring can't move one at a time. This turns them
+// all by a step if that brings every one nearer to its preferred angle, and says if it did.
+fn Puzzle.turn_together(self, edit spots: List<Spot>) -> Bool {
+  if spots.is_empty() { return false }
+  for way in Way.all {
+    var turned = List<Spot>()
+    for i, wish in @wishes {
+      angle = spots[i].angle + way.sign * slack_precision
+      spot = spot_on(@track(wish, spots[i].radius), wish.item, angle)
+      if wish.drift(spot) > wish.drift(spots[i]) - least_gain { break }
+      turned.push(spot)
+    }
+
+    if turned.size == spots.size and @allows(turned) {
+      spots = turned
+      return true
+    }
+  }
+
+  false
 }
 
 // Moves each label toward being within the slack of its preferred angle, and says if any moved.

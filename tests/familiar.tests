@@ -66,6 +66,57 @@ test "nor could a label that was pushed nearly half a turn" {
   expect_settled(random_scene(each(0, 2, 16, 7882)))
 }
 
+test "a ring with no angle to spare is turned so that its worst label moves least" (seed: u32) {
+  var rng = random.new(seed)
+  count = 2 + rng.below(11)
+  (first, spacing) = (rng.float() * 360.0, 360.0 / F64(count))
+  offsets = List.filled_by(count, _ => rng.float() * spacing * 0.9).sorted_by(offset => offset)
+  var items = List<Item>(), shuffled = copy offsets
+  rng.shuffle(edit shuffled)
+  for i, offset in shuffled {
+    items.push(Item { width: 4.0, height: 4.0, angle: first + spacing * F64(i) + offset })
+  }
+
+  scene = open_scene(items, middle, screen, none, Options { min_wedge: spacing, max_wedge: 180.0 })
+  expect scene.menu.overflow.is_empty() and rings(scene.menu) == [60.0]
+  least = (offsets[count - 1] - offsets[0]) / 2.0
+  for label in scene.menu.labels { expect drift(scene, label) <= least + 0.2 }
+}
+
+test "a crowded ring isn't left turned away from every preferred angle" (seed: u32) {
+  set_time_limit(120s)
+  expect_not_turned(crowded_scene(seed))
+}
+
+test "even if it takes many laps to find where it fits" {
+  expect_not_turned(each(random_scene(20500), random_scene(20825), crowded_scene(3414366875)))
+}
+
+test "or if its last lap goes too far, and no label can come back alone" {
+  expect_not_turned(crowded_scene(each(642, 16550, 284453211)))
+}
+
+// Returns a menu whose wedges take all of the circle, or nearly all.
+fn crowded_scene(seed: Int) -> Scene {
+  var rng = random.new(seed)
+  items = random_items(edit rng, 14)
+  min_wedge = between(edit rng, 320.0, 360.0) / F64(max(items.size, 2))
+  open_scene(items, middle, screen, none, Options { min_wedge, max_wedge: 180.0 })
+}
+
+// No turn of the whole ring brings every label nearer to its preferred angle.
+fn expect_not_turned(scene: Scene) {
+  labels = labels_of(scene, 0)
+  for degrees in 1..360 {
+    turned = labels.filter_map(label => {
+      moved = label_at(scene, label.choice, label.angle + F64(degrees), label.radius)
+      if drift(scene, moved) < drift(scene, label) - 0.5 { moved } else { none }
+    })
+
+    expect labels.is_empty() or turned.size < labels.size or not is_allowed(scene, 0, turned)
+  }
+}
+
 fn expect_settled(scene: Scene) {
   for level in 0..scene.levels.size {
     labels = labels_of(scene, level).sorted_by(label => label.angle)
