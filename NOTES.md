@@ -20,7 +20,10 @@
 ## Other rules that a user would notice
 - Radii are tried in steps of 5%, so a ring may be that much larger than it has to be. If none of
   those keeps every preferred angle, the largest ring that's on the screen is tried too.
-- When some label has to move, the ring may grow to let the others keep their directions.
+- When some label has to move, the ring may grow to let the others keep their directions. It takes
+  the radius with the least sum of √(radians moved) for each label and ½√(radius / least radius).
+- A submenu's least radius is beyond the outermost ring by the shorter side of that ring's first
+  label and the gap, or by 5% if that's more.
 - Items with the same preferred angle go clockwise in the order of the list.
 - An item that can't fit doesn't stop a later, smaller one from being shown. One that's at least as
   wide and as tall as an overflowed item overflows too.

@@ -1,16 +1,14 @@
 // Tries random scenes for a layout that keeps the preferred angles better than the one returned.
 
-import radial { Item, Label, Options, Point, Rect }
+import radial { Choice, Hand, Item, Label, Options, Point, Rect }
 import random { Rng }
 import ./measure {
-  box_at, clearance, dot, drift, error, is_allowed, label_at, labels_of, separation, turn,
+  box_at, clearance, dot, drift, error, is_allowed, label_at, labels_of, margin, nearest_alone,
+  radii_of, separation, turn,
 }
 import ./scenes {
   Scene, angles, between, compass, middle, open_scene, random_items, random_scene, rings, screen,
 }
-
-// A layout only counts against the package's if it has this much to spare, in pixels and degrees.
-const margin = 0.01
 
 test "a menu with nothing in its way has every preferred angle, on one ring" (seed: u32) {
   set_time_limit(120s)
@@ -41,17 +39,8 @@ test "so does a submenu, around its parent's direction" (seed: u32) {
   parent = rng.choice(scene.menu.labels) else return
   scene.close_submenus(parent.choice.level)
 
-  var least = 0.0
-  for label in scene.menu.labels {
-    thickness = min(label.box.right - label.box.left, label.box.bottom - label.box.top)
-    if label.radius == rings(scene.menu).last() {
-      least = max(least, label.radius + max(thickness + scene.options.gap, label.radius * 0.05))
-    }
-  }
-
-  greatest = (rings(scene.menu).last() else 0.0) + scene.options.max_radius
-  if least + margin > greatest { return }
-  radius = between(edit rng, least + margin, greatest)
+  radii = radii_of(scene, scene.levels.size)
+  radius = between(edit rng, radii[0], radii[radii.size - 1])
   items = items_that_fit(edit rng, scene, parent.angle, radius, scene.options.max_fan)
   scene.open_submenu(parent, items)
   expect_as_preferred(scene, radius)
@@ -94,6 +83,44 @@ test "even if it takes many laps to find where it fits" {
 
 test "or if its last lap goes too far, and no label can come back alone" {
   expect_not_turned(crowded_scene(each(642, 16550, 284453211)))
+}
+
+test "no other radius gives a better balance of size and direction" (seed: u32) {
+  set_time_limit(120s)
+  scene = sparse_scene(seed)
+  labels = scene.menu.labels
+  if labels.all(label => drift(scene, label) < error) { return }
+
+  // Labels that move no further than this can't meet, so each one's best place is its nearest.
+  reach = if labels.size == 1 { 180 } else { 20 }
+  for radius in radii_of(scene, 0) {
+    others = labels.filter_map(label => nearest_alone(scene, label.choice, radius, reach))
+    if others.size == labels.size {
+      expect rings(scene.menu).size == 1 and burden(scene, labels) <= burden(scene, others) + 0.01
+    }
+  }
+}
+
+// Returns up to four small labels at right angles, near a corner of the screen and under a hand.
+fn sparse_scene(seed: Int) -> Scene {
+  var rng = random.new(seed)
+  first = rng.float() * 360.0
+  items = List.filled_by(1 + rng.below(4), i => Item {
+    width: 30.0,
+    height: 20.0,
+    angle: first + 90.0 * F64(i),
+  })
+
+  at = Point { x: between(edit rng, 40.0, 100.0), y: between(edit rng, 40.0, 300.0) }
+  hand = Hand { direction: rng.float() * 360.0, width: between(edit rng, 0.0, 40.0) }
+  open_scene(items, at, screen, hand, Options {})
+}
+
+// This is the balance that NOTES.md gives, for one ring of labels that don't share an angle.
+fn burden(scene: Scene, labels: [Label]) -> F64 {
+  var total = (labels[0].radius / scene.options.min_radius).sqrt() / 2.0
+  for label in labels { total += drift(scene, label).to_radians().sqrt() }
+  total
 }
 
 // Returns a menu whose wedges take all of the circle, or nearly all.

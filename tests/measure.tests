@@ -6,6 +6,9 @@ import ./scenes { Scene }
 // How far this file's rounding may differ from the package's, in pixels or degrees.
 pub const error = 1e-7
 
+// A layout only counts against the package's if it has this much to spare, in pixels and degrees.
+pub const margin = 0.01
+
 pub fn labels_of(scene: Scene, level: Size) -> List<Label> {
   scene.menu.labels.filter(label => label.choice.level == level)
 }
@@ -44,6 +47,38 @@ pub fn is_allowed(scene: Scene, level: Size, labels: [Label]) -> Bool {
   }
 
   is_in_order(scene, labels) and (level == 0 or is_in_fan(scene, labels, level))
+}
+
+// Returns the radii that NOTES.md says are tried for a level's first ring.
+pub fn radii_of(scene: Scene, level: Size) -> List<F64> {
+  var least = scene.options.min_radius, greatest = scene.options.max_radius
+  earlier = scene.menu.labels.filter(label => label.choice.level < level)
+  if earlier.max_by(label => label.radius) is some(outermost) {
+    item = item_of(scene, outermost.choice)
+    thickness = min(item.width, item.height) + scene.options.gap
+    least = outermost.radius + max(thickness, outermost.radius * 0.05)
+    greatest += least
+  }
+
+  steps = ((greatest / least).ln() / F64(1.05).ln()).ceil().to_int() else panic("it's small")
+  List.filled_by(steps, i => least * F64(1.05).pow(F64(i))) + [greatest]
+}
+
+// Returns an item's label at the whole number of degrees from its preferred angle that's the
+// nearest to be free, if it had its level to itself.
+pub fn nearest_alone(scene: Scene, choice: Choice, radius: F64, reach: Int = 180) -> Label? {
+  earlier = scene.menu.labels.filter(other => other.choice.level < choice.level)
+  for degrees in 0..=reach {
+    for offset in [F64(degrees), -F64(degrees)] {
+      label = label_at(scene, choice, preferred_angle(scene, choice) + offset, radius)
+      if clearance(scene, label.box, earlier) > margin
+          and is_allowed(scene, choice.level, [label]) {
+        return label
+      }
+    }
+  }
+
+  none
 }
 
 // Going once around the circle, the preferred angles only drop back once.

@@ -1,0 +1,60 @@
+// Tries random scenes for an item that overflowed, or a second ring that opened, without need.
+
+import radial { Choice, Label }
+import ./measure {
+  clearance, error, is_allowed, item_of, label_at, labels_of, margin, nearest_alone, radii_of,
+}
+import ./scenes { Scene, random_scene }
+
+test "an item that overflows has no place on the ring of the items before it" (seed: u32) {
+  set_time_limit(120s)
+  scene = random_scene(seed)
+  for choice in scene.menu.overflow {
+    if not follows_smaller_overflow(scene, choice) { expect_no_place(scene, choice) }
+  }
+}
+
+test "one ring holds every item, if each can go to its nearest free angle" (seed: u32) {
+  set_time_limit(120s)
+  scene = random_scene(seed)
+  for level in 0..scene.levels.size {
+    labels = labels_of(scene, level)
+    is_one_ring = labels.size == scene.levels[level].items.size
+      and labels.all(label => label.radius == labels[0].radius)
+    expect is_one_ring or not radii_of(scene, level).any(radius => all_fit(scene, level, radius))
+  }
+}
+
+// NOTES.md lets such an item overflow without being tried.
+fn follows_smaller_overflow(scene: Scene, choice: Choice) -> Bool {
+  scene.menu.overflow.any(other => {
+    other.level == choice.level
+      and other.item < choice.item
+      and item_of(scene, other).width <= item_of(scene, choice).width
+      and item_of(scene, other).height <= item_of(scene, choice).height
+  })
+}
+
+// Later items would have to give way, so they're left out. With no earlier ones, every radius
+// counts.
+fn expect_no_place(scene: Scene, choice: Choice) {
+  earlier = labels_of(scene, choice.level).filter(label => label.choice.item < choice.item)
+  for radius in radii_of(scene, choice.level) {
+    if not earlier.all(label => label.radius.is_near(radius, error)) { continue }
+    for degree in 0..360 {
+      label = label_at(scene, choice, F64(degree), earlier.first()?.radius else radius)
+      expect clearance(scene, label.box, earlier) < margin
+        or not is_allowed(scene, choice.level, earlier + [label])
+    }
+  }
+}
+
+fn all_fit(scene: Scene, level: Size, radius: F64) -> Bool {
+  var labels = List<Label>()
+  for item in 0..scene.levels[level].items.size {
+    labels.push(nearest_alone(scene, Choice { level, item }, radius) else return false)
+    if not is_allowed(scene, level, labels) { return false }
+  }
+
+  true
+}
