@@ -50,6 +50,9 @@ pub type Menu {
     every b in @labels { a.choice == b.choice or is_apart(a.box, b.box, @options.gap) }
   }
 
+  // So those are about what the caller gave to open, however many calls have followed.
+  claim every method { identical(@setting(), (old self).setting()) }
+
 // Lays out a menu at a point. If the items don't all fit, later ones overflow first.
 pub fn open(
   items: [Item],
@@ -58,12 +61,8 @@ pub fn open(
   hand: Hand? = none,
   options: Options = Options {},
 ) -> Menu fails Problem {
-  claim if succeeds {
-    identical(
-      (result.center, result.screen, result.hand, result.options),
-      (at, screen, hand, options),
-    )
-  }
+  claim succeeds == (input.are_valid(items) and input.is_valid_setting(at, screen, hand, options))
+  claim if succeeds { identical(result.setting(), (at, screen, hand, options)) }
 
   input.check_items(items)
   input.check_scene(at, screen, hand)
@@ -78,7 +77,9 @@ pub fn open(
 // Fans items outward from a parent, beyond the rings of its level, which don't move. This replaces
 // any submenus beyond that level. A call that fails changes nothing.
 pub fn Menu.open_submenu(edit self, parent: Choice, items: [Item]) fails Problem {
+  claim succeeds == (input.are_valid(items) and (old @labels).any(label => label.choice == parent))
   claim if fails { identical(self, old self) }
+  claim @keeps_levels(old self, parent.level)
 
   input.check_items(items)
   direction = @label(parent)?.angle else fail :parent_not_shown
@@ -100,8 +101,10 @@ pub fn Menu.open_submenu(edit self, parent: Choice, items: [Item]) fails Problem
 
 // Closes every submenu beyond a level, so 0 leaves just the first menu.
 pub fn Menu.close_submenus(edit self, level: Size = 0) {
+  claim @keeps_levels(old self, level) and @ends_at(level)
+
   @overflow.retain(choice => choice.level <= level)
-  @show(@labels.filter(label => label.choice.level <= level).map(label => label.placed()))
+  @show(@places().filter(each => each.choice.level <= level))
 }
 
 // Returns an item's label, or none if it isn't shown.
@@ -118,6 +121,17 @@ pub fn Menu.select(self, pointer: Point) -> Choice? {
   claim every label in @labels {
     if label.box.contains(pointer) and @center.distance_to(pointer) > @options.dead_zone {
       result == label.choice
+    }
+  }
+
+  // Away from the labels and the dead zone, it's the item of a wedge that the pointer is in, and
+  // none only if there's no such wedge.
+  claim if @center.distance_to(pointer) > @options.dead_zone
+      and not @labels.any(label => label.box.contains(pointer)) {
+    if result is some(choice) {
+      @labels.any(label => label.choice == choice and is_in_wedge(pointer, label.wedge, @center))
+    } else {
+      not @labels.any(label => is_in_wedge(pointer, label.wedge, @center))
     }
   }
 
@@ -154,13 +168,15 @@ fn Menu.room(self) -> Room {
 fn Menu.add_level(edit self, level: Size, puzzle: Puzzle, radii: [F64]) {
   proved require identical(puzzle.room, @room())
 
+  claim @keeps_levels(old self, level - 1)
+
   placement = plan.place(puzzle, radii)
   added = placement.spots.sorted_by(spot => spot.item).map(spot => {
     at = Polar { angle: wrap(spot.angle), radius: spot.radius }
     Placed { choice: Choice { level, item: spot.item }, box: spot.box, at }
   })
 
-  @show(@labels.map(label => label.placed()) + added)
+  @show(@places() + added)
   @overflow.append(placement.overflow.map(item => Choice { level, item }))
 }
 
@@ -170,6 +186,8 @@ fn Menu.show(edit self, placed: [Placed]) {
   proved require every a in placed {
     every b in placed { a.choice == b.choice or is_apart(a.box, b.box, @options.gap) }
   }
+
+  claim identical(@labels.map(label => place_of(label)), placed) and @overflow == old @overflow
 
   places = placed.map(each => each.at)
   @labels = placed.map(each => {
@@ -187,12 +205,56 @@ fn Menu.show(edit self, placed: [Placed]) {
 // A label that has no wedge yet.
 data Placed { choice: Choice, box: Rect, at: Polar }
 
-fn Label.placed(self) -> Placed {
-  Placed { choice: @choice, box: @box, at: Polar { angle: @angle, radius: @radius } }
+fn Menu.places(self) -> List<Placed> {
+  claim identical(result, @labels.map(label => place_of(label)))
+
+  @labels.map(label => {
+    Placed {
+      choice: label.choice,
+      box: label.box,
+      at: Polar { angle: label.angle, radius: label.radius },
+    }
+  })
 }
 
 // The claims on Menu are written in these terms, which don't rely on the layout's tests of a box
 // against the screen or another box.
+
+spec fn Menu.setting(self) -> (Point, Rect, Hand?, Options) { (@center, @screen, @hand, @options) }
+
+// Whether the levels up to this one are as they were, apart from their wedges.
+spec fn Menu.keeps_levels(self, before: Menu, level: Int) -> Bool {
+  identical(places_up_to(@labels, level), places_up_to(before.labels, level))
+    and @overflow.filter(choice => choice.level <= level)
+      == before.overflow.filter(choice => choice.level <= level)
+}
+
+spec fn places_up_to(labels: [Label], level: Int) -> [Placed] {
+  labels.map(label => place_of(label)).filter(each => each.choice.level <= level)
+}
+
+// Menu.places doesn't share this, so that a slip there can't change the claims.
+spec fn place_of(label: Label) -> Placed {
+  Placed {
+    choice: label.choice,
+    box: label.box,
+    at: Polar { angle: label.angle, radius: label.radius },
+  }
+}
+
+// Whether nothing is shown or listed beyond a level.
+spec fn Menu.ends_at(self, level: Int) -> Bool {
+  @labels.all(label => label.choice.level <= level)
+    and @overflow.all(choice => choice.level <= level)
+}
+
+spec fn is_in_wedge(pointer: Point, wedge: Wedge, center: Point) -> Bool {
+  (angle, distance) = (center.angle_to(pointer), center.distance_to(pointer))
+  wedge.inner < distance <= wedge.outer
+    and (wedge.start <= angle < wedge.end
+      or angle < wedge.end < wedge.start
+      or wedge.end < wedge.start <= angle)
+}
 
 spec fn is_visible(box: Rect, center: Point, screen: Rect, hand: Hand?, options: Options) -> Bool {
   dead_zone = Rect.around(center, 2.0 * options.dead_zone, 2.0 * options.dead_zone)

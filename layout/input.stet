@@ -92,3 +92,27 @@ fn is_number(x: F64) -> Bool { x.abs() <= max_magnitude }
 fn is_length(x: F64) -> Bool { 0.0 <= x <= max_magnitude }
 
 fn is_span(low: F64, high: F64) -> Bool { is_number(low) and is_number(high) and low <= high }
+
+// These say what's accepted, without using the checks above or their limits.
+
+pub spec fn are_valid(items: [Item]) -> Bool {
+  every item in items {
+    0.0 <= item.width <= 1e9 and 0.0 <= item.height <= 1e9 and item.angle.abs() <= 1e9
+  }
+}
+
+pub spec fn is_valid_setting(at: Point, screen: Rect, hand: Hand?, options: Options) -> Bool {
+  at.x.abs() <= 1e9
+    and at.y.abs() <= 1e9
+    and -1e9 <= screen.left <= screen.right <= 1e9
+    and -1e9 <= screen.top <= screen.bottom <= 1e9
+    and (if hand is some(sector) {
+      sector.direction.abs() <= 1e9 and 0.0 <= sector.width <= 360.0
+    } else {
+      true
+    })
+    and 1e-6 <= options.dead_zone < options.min_radius <= options.max_radius <= 1e9
+    and 0.0 <= options.gap <= 1e9
+    and 1.0 <= options.min_wedge <= options.max_wedge <= 180.0
+    and 0.0 <= options.max_fan <= 360.0
+}

@@ -22,7 +22,7 @@ pub fn Wedge.covers(self, angle: F64, distance: F64) -> Bool {
 pub fn Wedge.width(self) -> F64 { wrap(@end - @start) }
 
 fn Wedge.spans(self, angle: F64) -> Bool {
-  if @start <= @end { @start <= angle < @end } else { @start <= angle or angle < @end }
+  if @end < @start { @start <= angle or angle < @end } else { @start <= angle < @end }
 }
 
 // Returns the wedge for one of a menu's labels. It reaches halfway to the neighbors on its ring,
