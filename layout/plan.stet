@@ -1,6 +1,6 @@
 // Chooses the radius of a ring, whether to add a second, and which items overflow.
 
-import ./ring { Puzzle, Spot, Wish, are_clear }
+import ./ring { Puzzle, Spot, Wish, are_apart }
 
 // Each radius that's tried is this many times the one before.
 const growth = 1.05
@@ -38,13 +38,36 @@ pub fn radii_between(least: F64, greatest: F64) -> List<F64> {
 
 // Places as many wishes as it can. If they don't all fit, earlier items come first.
 pub fn place(puzzle: Puzzle, radii: [F64]) -> Placement {
-  claim are_clear(puzzle.room, result.spots)
+  claim every item: Size {
+    result.spots.count(spot => spot.item == item) + result.overflow.count(each => each == item)
+      == puzzle.wishes.count(wish => wish.item == item)
+  }
 
-  if best_spots(puzzle, radii) is some(spots) { return Placement { spots, overflow: [] } }
+  claim every spot in result.spots {
+    any wish in puzzle.wishes { puzzle.suits(wish, spot) }
+  }
+
+  claim are_apart(result.spots, puzzle.room.gap)
+
+  if best_spots(puzzle, radii) is some(spots) {
+    proof same_items(puzzle.wishes, spots)
+    return Placement { spots, overflow: [] }
+  }
 
   var kept = Puzzle { ..puzzle, wishes: [] }, refused = List<Wish>(), overflow = List<Size>()
   var last_fit: Size? = none
-  for wish in puzzle.wishes.sorted_by(each => each.item) {
+  queue = puzzle.wishes.sorted_by(each => each.item)
+  for at, wish in queue {
+    invariant identical(kept, Puzzle { ..puzzle, wishes: kept.wishes })
+    invariant every each in kept.wishes {
+      any given in puzzle.wishes { identical(each, given) }
+    }
+
+    invariant every item: Size {
+      kept.wishes.count(each => each.item == item) + overflow.count(each => each == item)
+        == queue[..at].count(each => each.item == item)
+    }
+
     // Once an item is refused, a larger one isn't tried, which makes a long list cheap.
     if refused.any(other => other.width <= wish.width and other.height <= wish.height) {
       overflow.push(wish.item)
@@ -63,7 +86,9 @@ pub fn place(puzzle: Puzzle, radii: [F64]) -> Placement {
     }
   }
 
-  Placement { spots: best_spots(kept, radii) else panic("the kept items fit"), overflow }
+  spots = best_spots(kept, radii) else panic("the kept items fit")
+  proof same_items(kept.wishes, spots)
+  Placement { spots, overflow }
 }
 
 // Sorts wishes as a puzzle needs them. Those that share an angle keep the caller's order.
@@ -72,7 +97,7 @@ pub fn by_angle(wishes: [Wish]) -> List<Wish> { wishes.sorted_by(wish => (wish.a
 // Growing the ring comes before moving any label from its angle, and that comes before adding a
 // second ring.
 fn best_spots(puzzle: Puzzle, radii: [F64]) -> List<Spot>? {
-  claim if result is some(found) { are_clear(puzzle.room, found) }
+  claim if result is some(found) { puzzle.is_solved_by(found) }
 
   familiar_spots(puzzle, radii)
     else cheapest(puzzle, single_rings(radii), radii[0])
@@ -89,7 +114,7 @@ fn fitting_choice(puzzle: Puzzle, radii: [F64], likely: Size?, may_search: Bool)
 
 // Returns the spots on the smallest ring that gives every item its preferred angle.
 fn familiar_spots(puzzle: Puzzle, radii: [F64]) -> List<Spot>? {
-  claim if result is some(found) { are_clear(puzzle.room, found) }
+  claim if result is some(found) { puzzle.is_solved_by(found) }
 
   for radius in radii {
     if puzzle.as_preferred(radius) is some(spots) { return spots }
@@ -125,7 +150,7 @@ fn double_rings(puzzle: Puzzle, radii: [F64]) -> List<List<F64>> {
 pub fn next_ring(radius: F64, distance: F64) -> F64 { max(radius + distance, radius * growth) }
 
 fn cheapest(puzzle: Puzzle, choices: [List<F64>], least_radius: F64) -> List<Spot>? {
-  claim if result is some(found) { are_clear(puzzle.room, found) }
+  claim if result is some(found) { puzzle.is_solved_by(found) }
 
   costs =
     choices.filter_map(rings => (rings, cost(puzzle.wishes, try puzzle.solve(rings), least_radius)))
@@ -147,4 +172,16 @@ fn cost(wishes: [Wish], spots: [Spot], least_radius: F64) -> F64 {
   }
 
   total + size_weight * (outermost / least_radius).sqrt()
+}
+
+proof fn same_items(wishes: [Wish], spots: [Spot]) {
+  require spots.size == wishes.size, every i in 0..spots.size { spots[i].item == wishes[i].item }
+
+  claim every item: Size {
+    spots.count(spot => spot.item == item) == wishes.count(wish => wish.item == item)
+  }
+
+  if spots.size > 0 {
+    same_items(wishes[..spots.size - 1], spots[..spots.size - 1])
+  }
 }

@@ -4,7 +4,7 @@
 // Angles here aren't wrapped. They rise from the first label to the last, by less than a full turn,
 // so circular order is plain order.
 
-import ./geometry { Rect, turn_between, wrap }
+import ./geometry { Point, Rect, turn_between, wrap }
 import ./room { Arc, Room, Track }
 
 // A label stops this many degrees past a point of contact, so that rounding can't leave it
@@ -55,7 +55,7 @@ table Way          | sign: F64 {
 
 // Returns a spot for each wish at exactly its angle, or none if anything is in the way.
 pub fn Puzzle.as_preferred(self, radius: F64) -> List<Spot>? {
-  claim if result is some(found) { are_clear(@room, found) }
+  claim if result is some(found) { @is_solved_by(found) }
 
   spots = @wishes.map(wish => spot_on(@track(wish, radius), wish.item, wish.angle))
   if @allows(spots) { spots } else { none }
@@ -69,7 +69,7 @@ pub fn Puzzle.can_solve(self, radii: [F64]) -> Bool {
 // Returns a spot for each wish, on any of the rings, or none if it finds no way to fit them. More
 // laps don't change whether they fit, but may find a fit that's nearer to the preferred angles.
 pub fn Puzzle.solve(self, radii: [F64], laps: Size = laps_to_fit) -> List<Spot>? {
-  claim if result is some(found) { are_clear(@room, found) }
+  claim if result is some(found) { @is_solved_by(found) }
 
   if not @has_enough_degrees(radii) { return none }
   lanes = @lanes(radii)
@@ -102,6 +102,8 @@ fn Puzzle.track(self, wish: Wish, radius: F64) -> Track {
 
 // Returns each wish's lane on each ring.
 fn Puzzle.lanes(self, radii: [F64]) -> List<List<Lane>> {
+  claim @has_lanes(result)
+
   @wishes.map(wish => radii.map(radius => {
     track = @track(wish, radius)
     Lane { item: wish.item, track, arcs: @room.usable_arcs(track) }
@@ -151,13 +153,17 @@ fn spot_after(spots: [Spot], i: Size) -> Spot {
 // Goes clockwise, putting each label at the first free angle that's within the slack of its
 // preferred one. If the last labels run into the first, another lap pushes those along.
 fn Puzzle.sweep(self, lanes: [List<Lane>], slack: F64, laps: Size) -> List<Spot>? {
-  claim if result is some(found) { are_clear(@room, found) }
+  proved require @has_lanes(lanes)
+
+  claim if result is some(found) { @is_solved_by(found) }
 
   var spots = List<Spot>()
   for _ in 0..laps {
-    invariant every each in spots { @room.admits(each.box) }
+    invariant @suits_each(spots)
 
     for i in 0..@wishes.size {
+      invariant @suits_each(spots) and i <= spots.size
+
       spot = try @first_free(lanes[i], i, spots, slack)
       if i < spots.size { spots[i] = spot } else { spots.push(spot) }
     }
@@ -170,10 +176,14 @@ fn Puzzle.sweep(self, lanes: [List<Lane>], slack: F64, laps: Size) -> List<Spot>
 
 // Returns wish i's earliest spot on any ring. Any spots from i on are left from the previous lap.
 fn Puzzle.first_free(self, lanes: [Lane], i: Size, spots: [Spot], slack: F64) -> Spot? {
-  claim if result is some(found) { @room.admits(found.box) }
+  proved require i < @wishes.size and every lane in lanes { @is_lane_of(@wishes[i], lane) }
+
+  claim if result is some(found) { @suits(@wishes[i], found) }
 
   var best: Spot? = none
   for lane in lanes {
+    invariant if best is some(each) { @suits(@wishes[i], each) }
+
     var from = max(@wishes[i].angle - slack, @least_angle)
     if not spots.is_empty() {
       before = spot_before(spots, i)
@@ -204,7 +214,9 @@ fn Puzzle.blocker_behind(self, spots: [Spot], i: Size, spot: Spot) -> Rect? {
 // A sweep uses all of its slack on every label, though only the worst placed may need it. This
 // brings each one back as far as the others allow.
 fn Puzzle.settle(self, lanes: [List<Lane>], edit spots: List<Spot>, slack: F64) {
-  claim if are_clear(@room, old spots) { are_clear(@room, spots) }
+  proved require @has_lanes(lanes) and @is_solved_by(spots)
+
+  claim @is_solved_by(spots)
 
   for stage in reverse 1..settling_stages {
     _ = @draw_in(lanes, edit spots, slack * F64(stage) / F64(settling_stages))
@@ -216,10 +228,17 @@ fn Puzzle.settle(self, lanes: [List<Lane>], edit spots: List<Spot>, slack: F64) 
 // Labels that hold each other in place all around a ring can't move one at a time. This turns them
 // all by a step if that brings every one nearer to its preferred angle, and says if it did.
 fn Puzzle.turn_together(self, edit spots: List<Spot>) -> Bool {
+  proved require @is_solved_by(spots)
+
+  claim @is_solved_by(spots)
+
   if spots.is_empty() { return false }
   for way in Way.all {
     var turned = List<Spot>()
     for i, wish in @wishes {
+      invariant turned.size == i
+        and every k in 0..i { is_spot_of(@wishes[k], turned[k], @room.center) }
+
       angle = spots[i].angle + way.sign * slack_precision
       spot = spot_on(@track(wish, spots[i].radius), wish.item, angle)
       if wish.drift(spot) > wish.drift(spots[i]) - least_gain { break }
@@ -237,11 +256,13 @@ fn Puzzle.turn_together(self, edit spots: List<Spot>) -> Bool {
 
 // Moves each label toward being within the slack of its preferred angle, and says if any moved.
 fn Puzzle.draw_in(self, lanes: [List<Lane>], edit spots: List<Spot>, slack: F64) -> Bool {
-  claim if are_clear(@room, old spots) { are_clear(@room, spots) }
+  proved require @has_lanes(lanes) and @is_solved_by(spots)
+
+  claim @is_solved_by(spots)
 
   var has_moved = false
   for i in reverse 0..spots.size {
-    invariant if are_clear(@room, old spots) { are_clear(@room, spots) }
+    invariant @is_solved_by(spots)
 
     drift = @wishes[i].drift(spots[i])
     if drift <= slack { continue }
@@ -261,8 +282,10 @@ fn Puzzle.draw_in(self, lanes: [List<Lane>], edit spots: List<Spot>, slack: F64)
 
 // Returns the free spot between label i's neighbors that's nearest to being within the slack.
 fn Puzzle.nearest_free(self, lane: Lane, i: Size, spots: [Spot], slack: F64) -> Spot? {
+  proved require i < @wishes.size and @is_lane_of(@wishes[i], lane)
+
   claim if result is some(found) {
-    @room.admits(found.box) and clears_others(spots, i, found, @room.gap)
+    @suits(@wishes[i], found) and clears_others(spots, i, found, @room.gap)
   }
 
   (before, after) = (spot_before(spots, i), spot_after(spots, i))
@@ -312,7 +335,11 @@ fn Puzzle.slide(
   way: Way,
   blocker: fn(Spot) -> Rect?,
 ) -> Spot? {
-  claim if result is some(found) { @room.admits(found.box) and blocker(found) is none }
+  claim if result is some(found) {
+    identical(found, spot_on(lane.track, lane.item, found.angle))
+      and @room.admits(found.box)
+      and blocker(found) is none
+  }
 
   var angle = from
   while (to - angle) * way.sign >= 0.0 {
@@ -341,9 +368,36 @@ fn distance_past_next(marks: [F64], angle: F64, way: Way) -> F64? {
   least
 }
 
-// Whether the room admits every spot, and they all keep its gap from each other.
-pub spec fn are_clear(room: Room, spots: [Spot]) -> Bool {
-  (every spot in spots { room.admits(spot.box) }) and are_apart(spots, room.gap)
+// Whether each wish has a spot of its own, and they all keep the gap from each other.
+pub spec fn Puzzle.is_solved_by(self, spots: [Spot]) -> Bool {
+  spots.size == @wishes.size and @suits_each(spots) and are_apart(spots, @room.gap)
+}
+
+// The later wishes may have no spots yet.
+spec fn Puzzle.suits_each(self, spots: [Spot]) -> Bool {
+  spots.size <= @wishes.size and every i in 0..spots.size { @suits(@wishes[i], spots[i]) }
+}
+
+pub spec fn Puzzle.suits(self, wish: Wish, spot: Spot) -> Bool {
+  is_spot_of(wish, spot, @room.center) and @room.admits(spot.box)
+}
+
+spec fn is_spot_of(wish: Wish, spot: Spot, center: Point) -> Bool {
+  spot.item == wish.item
+    and identical(
+      spot.box,
+      Rect.around(center.moved(spot.angle, spot.radius), wish.width, wish.height),
+    )
+}
+
+spec fn Puzzle.has_lanes(self, lanes: [List<Lane>]) -> Bool {
+  lanes.size == @wishes.size and every i in 0..lanes.size {
+    every lane in lanes[i] { @is_lane_of(@wishes[i], lane) }
+  }
+}
+
+spec fn Puzzle.is_lane_of(self, wish: Wish, lane: Lane) -> Bool {
+  lane.item == wish.item and identical(lane.track, @track(wish, lane.track.radius))
 }
 
 pub spec fn are_apart(spots: [Spot], gap: F64) -> Bool {
