@@ -7,7 +7,7 @@ pub module
 import ./layout/geometry { turn_between, wrap }
 import ./layout/input
 import ./layout/plan
-import ./layout/ring { Puzzle, Wish }
+import ./layout/ring { Fan, Puzzle, Spot, Wish }
 import ./layout/room { Room }
 import ./layout/wedges { Polar }
 
@@ -45,10 +45,13 @@ pub type Menu {
   // Every label is on the screen, and clear of the hand and the dead zone.
   claim every label in @labels { is_visible(label.box, @center, @screen, @hand, @options) }
 
-  // The labels of any two items, even on different levels, are at least the gap apart.
-  claim every a in @labels {
-    every b in @labels { a.choice == b.choice or is_apart(a.box, b.box, @options.gap) }
+  // Any two labels, even on different levels, are at least the gap apart.
+  claim every i in 0..@labels.size {
+    every k in 0..i { is_apart(@labels[i].box, @labels[k].box, @options.gap) }
   }
+
+  // No item is shown twice, listed twice as overflow, or both shown and listed.
+  claim every choice: Choice { mentions(choice, @labels, @overflow) <= 1 }
 
   // So those are about what the caller gave to open, however many calls have followed.
   claim every method { identical(@setting(), (old self).setting()) }
@@ -63,14 +66,16 @@ pub fn open(
 ) -> Menu fails Problem {
   claim succeeds == (input.are_valid(items) and input.is_valid_setting(at, screen, hand, options))
   claim if succeeds { identical(result.setting(), (at, screen, hand, options)) }
+  claim if succeeds { result.ends_at(0) and result.has_each_once(0, items.size) }
+  claim if succeeds { result.has_sizes(0, items) }
 
   input.check_items(items)
   input.check_scene(at, screen, hand)
   input.check_options(options)
 
   var menu = Menu { center: at, labels: [], overflow: [], screen, hand, options }
-  puzzle = menu.puzzle(items, item => wrap(item.angle))
-  menu.add_level(0, puzzle, plan.radii_between(options.min_radius, options.max_radius))
+  aimed = items.map(item => Item { ..item, angle: wrap(item.angle) })
+  menu.add_level(0, aimed, Fan {}, plan.radii_between(options.min_radius, options.max_radius))
   menu
 }
 
@@ -80,31 +85,35 @@ pub fn Menu.open_submenu(edit self, parent: Choice, items: [Item]) fails Problem
   claim succeeds == (input.are_valid(items) and (old @labels).any(label => label.choice == parent))
   claim if fails { identical(self, old self) }
   claim @keeps_levels(old self, parent.level)
+  claim if succeeds {
+    @ends_at(parent.level + 1) and @has_each_once(parent.level + 1, items.size)
+  }
+
+  claim if succeeds { @has_sizes(parent.level + 1, items) }
 
   input.check_items(items)
   direction = @label(parent)?.angle else fail :parent_not_shown
   @close_submenus(parent.level)
 
-  puzzle = Puzzle {
-    ..@puzzle(items, item => direction + turn_between(0.0, item.angle)),
-    least_angle: direction - @options.max_fan / 2.0,
-    greatest_angle: direction + @options.max_fan / 2.0,
-  }
+  aimed = items.map(item => Item { ..item, angle: direction + turn_between(0.0, item.angle) })
+  fan = Fan { start: direction - @options.max_fan / 2.0, end: direction + @options.max_fan / 2.0 }
 
   // Starting a label's thickness away gives each ring a band of wedges that's deep enough to hit.
   outermost = @labels.max_by(label => label.radius) else panic("the parent is shown")
   thickness = min(outermost.box.width(), outermost.box.height()) + @options.gap
   least = plan.next_ring(outermost.radius, thickness)
   radii = plan.radii_between(least, least + @options.max_radius)
-  @add_level(parent.level + 1, puzzle, radii)
+  @add_level(parent.level + 1, aimed, fan, radii)
 }
 
 // Closes every submenu beyond a level, so 0 leaves just the first menu.
 pub fn Menu.close_submenus(edit self, level: Size = 0) {
   claim @keeps_levels(old self, level) and @ends_at(level)
 
-  @overflow.retain(choice => choice.level <= level)
-  @show(@places().filter(each => each.choice.level <= level))
+  @show(
+    @places().filter(each => each.choice.level <= level),
+    @overflow.filter(choice => choice.level <= level),
+  )
 }
 
 // Returns an item's label, or none if it isn't shown.
@@ -151,12 +160,15 @@ pub fn Menu.select(self, pointer: Point) -> Choice? {
 }
 
 // Describes the job of placing items among the labels that are already shown.
-fn Menu.puzzle(self, items: [Item], angle_of: fn(Item) -> F64) -> Puzzle {
+fn Menu.puzzle(self, items: [Item], fan: Fan) -> Puzzle {
+  claim are_wishes_of(items, result.wishes)
+  claim identical((result.room, result.min_wedge, result.fan), (@room(), @options.min_wedge, fan))
+
   wishes = List.filled_by(items.size, i => {
-    Wish { item: i, width: items[i].width, height: items[i].height, angle: angle_of(items[i]) }
+    Wish { item: i, width: items[i].width, height: items[i].height, angle: items[i].angle }
   })
 
-  Puzzle { room: @room(), wishes: plan.by_angle(wishes), min_wedge: @options.min_wedge }
+  Puzzle { room: @room(), wishes: plan.by_angle(wishes), min_wedge: @options.min_wedge, fan }
 }
 
 fn Menu.room(self) -> Room {
@@ -165,30 +177,94 @@ fn Menu.room(self) -> Room {
   Room { center: @center, screen: @screen, hand: @hand, taken, gap: @options.gap }
 }
 
-fn Menu.add_level(edit self, level: Size, puzzle: Puzzle, radii: [F64]) {
-  proved require identical(puzzle.room, @room())
+// The items' angles are from straight up, even in a submenu.
+fn Menu.add_level(edit self, level: Size, items: [Item], fan: Fan, radii: [F64]) {
+  proved require @ends_at(level - 1)
 
-  claim @keeps_levels(old self, level - 1)
+  claim @keeps_levels(old self, level - 1) and @ends_at(level)
+  claim @has_each_once(level, items.size)
+  claim @has_sizes(level, items)
 
+  puzzle = @puzzle(items, fan)
   placement = plan.place(puzzle, radii)
-  added = placement.spots.sorted_by(spot => spot.item).map(spot => {
+  placed = @places() + places_of(level, placement.spots)
+  overflow = @overflow + placement.overflow.map(item => Choice { level, item })
+
+  prove every spot in placement.spots {
+    is_visible(spot.box, @center, @screen, @hand, @options)
+      and items.get(spot.item) is some(item)
+      and spot.box.is_at(@center, wrap(spot.angle), spot.radius, item.width, item.height)
+  } by {
+    geometry.wrapping_moves_nothing(spot.box, @center, spot.angle, spot.radius)
+  }
+
+  prove every choice: Choice {
+    placed.count(each => each.choice == choice) + overflow.count(each => each == choice)
+      == if choice.level == level {
+        Int(choice.item < items.size)
+      } else {
+        mentions(choice, @labels, @overflow)
+      }
+  } by {
+    prove @places().count(each => each.choice == choice)
+      == @labels.count(label => label.choice == choice)
+    prove if choice.level == level { mentions(choice, @labels, @overflow) == 0 }
+    prove placement.overflow.map(item => Choice { level, item }).count(each => each == choice)
+      == if choice.level == level {
+        placement.overflow.count(each => each == choice.item)
+      } else {
+        0
+      }
+  }
+
+  prove every label in @labels {
+    every spot in placement.spots { is_apart(spot.box, label.box, @options.gap) }
+  }
+
+  @show(placed, overflow)
+}
+
+fn places_of(level: Size, spots: [Spot]) -> List<Placed> {
+  claim every gap: F64 {
+    if ring.are_apart(spots, gap) { are_apart(result, gap) }
+  }
+
+  claim every each in result {
+    any spot in spots {
+      identical(each, Placed {
+        choice: Choice { level, item: spot.item },
+        box: spot.box,
+        at: Polar { angle: wrap(spot.angle), radius: spot.radius },
+      })
+    }
+  }
+
+  claim every choice: Choice {
+    result.count(each => each.choice == choice)
+      == if choice.level == level { spots.count(spot => spot.item == choice.item) } else { 0 }
+  }
+
+  spots.sorted_by(spot => spot.item).map(spot => {
     at = Polar { angle: wrap(spot.angle), radius: spot.radius }
     Placed { choice: Choice { level, item: spot.item }, box: spot.box, at }
   })
-
-  @show(@places() + added)
-  @overflow.append(placement.overflow.map(item => Choice { level, item }))
 }
 
-// Replaces the labels. Every wedge is worked out again, since it depends on the rings around it.
-fn Menu.show(edit self, placed: [Placed]) {
+// Replaces the labels and the overflow. Every wedge is worked out again, since it depends on the
+// rings around it.
+fn Menu.show(edit self, placed: [Placed], overflow: [Choice]) {
   proved require every each in placed { is_visible(each.box, @center, @screen, @hand, @options) }
-  proved require every a in placed {
-    every b in placed { a.choice == b.choice or is_apart(a.box, b.box, @options.gap) }
+  proved require are_apart(placed, @options.gap)
+  proved require every choice: Choice {
+    placed.count(each => each.choice == choice) + overflow.count(each => each == choice) <= 1
   }
 
-  claim identical(@labels.map(label => place_of(label)), placed) and @overflow == old @overflow
+  claim identical(@labels.map(label => place_of(label)), placed) and @overflow == overflow
+  claim every choice: Choice {
+    @labels.count(label => label.choice == choice) == placed.count(each => each.choice == choice)
+  }
 
+  @overflow = overflow
   places = placed.map(each => each.at)
   @labels = placed.map(each => {
     wedge = wedges.wedge_of(each.at, places, @options.dead_zone, @options.max_wedge)
@@ -248,6 +324,39 @@ spec fn Menu.ends_at(self, level: Int) -> Bool {
     and @overflow.all(choice => choice.level <= level)
 }
 
+// Whether each of a level's items is shown once or listed once as overflow, and nothing else is.
+spec fn Menu.has_each_once(self, level: Int, item_count: Int) -> Bool {
+  every choice: Choice {
+    if choice.level == level {
+      mentions(choice, @labels, @overflow) == Int(choice.item < item_count)
+    }
+  }
+}
+
+spec fn mentions(choice: Choice, labels: [Label], overflow: [Choice]) -> Int {
+  labels.count(label => label.choice == choice) + overflow.count(each => each == choice)
+}
+
+// Whether each box on a level has its item's size, around the point at its angle and radius.
+spec fn Menu.has_sizes(self, level: Int, items: [Item]) -> Bool {
+  every label in @labels {
+    if label.choice.level == level {
+      items.get(label.choice.item) is some(item)
+        and label.box.is_at(@center, label.angle, label.radius, item.width, item.height)
+    }
+  }
+}
+
+spec fn are_wishes_of(items: [Item], wishes: [Wish]) -> Bool {
+  (every item: Size {
+    wishes.count(wish => wish.item == item) == Int(item < items.size)
+  })
+    and every wish in wishes {
+      items.get(wish.item) is some(item)
+        and identical((wish.width, wish.height, wish.angle), (item.width, item.height, item.angle))
+    }
+}
+
 spec fn is_in_wedge(pointer: Point, wedge: Wedge, center: Point) -> Bool {
   (angle, distance) = (center.angle_to(pointer), center.distance_to(pointer))
   wedge.inner < distance <= wedge.outer
@@ -264,6 +373,12 @@ spec fn is_visible(box: Rect, center: Point, screen: Rect, hand: Hand?, options:
     and box.bottom <= screen.bottom
     and is_apart(box, dead_zone, options.gap)
     and (if hand is some(sector) { not sector.hides(box, center) } else { true })
+}
+
+spec fn are_apart(placed: [Placed], gap: F64) -> Bool {
+  every i in 0..placed.size {
+    every k in 0..i { is_apart(placed[i].box, placed[k].box, gap) }
+  }
 }
 
 spec fn is_apart(a: Rect, b: Rect, gap: F64) -> Bool {

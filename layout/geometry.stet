@@ -9,10 +9,12 @@ pub data Rect { left: F64, top: F64, right: F64, bottom: F64 }
 // Returns the same direction as an angle from 0 up to, but not including, 360.
 pub fn wrap(angle: F64) -> F64 {
   if 0.0 <= angle < 360.0 { return angle }
-  wrapped = angle.floor_mod(360.0)
 
-  // A tiny negative angle rounds up to 360.
-  if wrapped == 360.0 { 0.0 } else { wrapped }
+  // This is floor_mod, in a form that proofs can follow.
+  wrapped = angle - (angle / 360.0).floor() * 360.0
+
+  // A tiny negative angle rounds up to 360, and the very tiniest stays negative.
+  if wrapped < 0.0 or wrapped >= 360.0 { 0.0 } else { wrapped }
 }
 
 // Returns the shorter turn from one direction to another, which is positive if it's clockwise.
@@ -79,4 +81,32 @@ pub fn Rect.clears(self, other: Rect, gap: F64) -> Bool {
     or other.right + gap <= @left
     or @bottom + gap <= other.top
     or other.bottom + gap <= @top
+}
+
+// Whether a box has this size, around the point at an angle and a radius from the center.
+pub spec fn Rect.is_at(
+  self,
+  center: Point,
+  angle: F64,
+  radius: F64,
+  width: F64,
+  height: F64,
+) -> Bool {
+  opaque
+
+  middle = center.moved(angle, radius)
+  identical((@left, @right), (middle.x - width / 2.0, middle.x + width / 2.0))
+    and identical((@top, @bottom), (middle.y - height / 2.0, middle.y + height / 2.0))
+}
+
+pub proof fn wrapping_moves_nothing(box: Rect, center: Point, angle: F64, radius: F64) {
+  claim every width: F64 {
+    every height: F64 {
+      box.is_at(center, wrap(angle), radius, width, height)
+        == box.is_at(center, angle, radius, width, height)
+    }
+  }
+
+  prove identical(wrap(wrap(angle)), wrap(angle))
+  prove identical(center.moved(wrap(angle), radius), center.moved(angle, radius))
 }

@@ -15,8 +15,12 @@ test "a point is found at the angle and distance that it was moved by" (tenths: 
 }
 
 test "a wrapped angle is never 360" {
-  expect wrap(each(360.0, -360.0, 720.0, -1e-20)) == 0.0
+  expect wrap(each(360.0, -360.0, 720.0, -1e-20, -5e-324)) == 0.0
   expect wrap(-90.0) == 270.0
+}
+
+test "wrapping gives the exact remainder" (angle: F64) {
+  if angle.abs() <= 1e15 { expect wrap(angle) == angle.floor_mod(360.0) }
 }
 
 expect turn_between(350.0, 10.0) == 20.0

@@ -36,14 +36,11 @@ pub data Wish { item: Size, width: F64, height: F64, angle: F64 }
 pub data Spot { item: Size, radius: F64, angle: F64, box: Rect }
 
 // The wishes are sorted by angle. Neighbors on a ring are kept `min_wedge` degrees apart, and every
-// label's angle is from `least_angle` to `greatest_angle`.
-pub data Puzzle {
-  room: Room,
-  wishes: List<Wish>,
-  min_wedge: F64,
-  least_angle: F64 = -F64.infinity(),
-  greatest_angle: F64 = F64.infinity(),
-}
+// label's angle is in the fan.
+pub data Puzzle { room: Room, wishes: List<Wish>, min_wedge: F64, fan: Fan = Fan {} }
+
+// The least and greatest angles that a label may have.
+pub data Fan { start: F64 = -F64.infinity(), end: F64 = F64.infinity() }
 
 // The places that are open to one item on one ring.
 data Lane { item: Size, track: Track, arcs: List<Arc> }
@@ -122,7 +119,7 @@ fn Puzzle.spacing(self, radius: F64, next_radius: F64) -> F64 {
 
 // Whether the spots keep every rule.
 fn Puzzle.allows(self, spots: [Spot]) -> Bool {
-  spots.all(spot => @least_angle <= spot.angle <= @greatest_angle and @room.admits(spot.box))
+  spots.all(spot => @fan.start <= spot.angle <= @fan.end and @room.admits(spot.box))
     and @fit_together(spots)
 }
 
@@ -184,13 +181,13 @@ fn Puzzle.first_free(self, lanes: [Lane], i: Size, spots: [Spot], slack: F64) ->
   for lane in lanes {
     invariant if best is some(each) { @suits(@wishes[i], each) }
 
-    var from = max(@wishes[i].angle - slack, @least_angle)
+    var from = max(@wishes[i].angle - slack, @fan.start)
     if not spots.is_empty() {
       before = spot_before(spots, i)
       from = max(from, before.angle + @spacing(before.radius, lane.track.radius))
     }
 
-    to = min(@wishes[i].angle + slack, @greatest_angle)
+    to = min(@wishes[i].angle + slack, @fan.end)
     found = @slide(lane, from, to, :clockwise, spot => @blocker_behind(spots, i, spot))
     if found is some(spot) and not (best is some(other) and other.angle <= spot.angle) {
       best = spot
@@ -289,8 +286,8 @@ fn Puzzle.nearest_free(self, lane: Lane, i: Size, spots: [Spot], slack: F64) -> 
   }
 
   (before, after) = (spot_before(spots, i), spot_after(spots, i))
-  low = max(before.angle + @spacing(before.radius, lane.track.radius), @least_angle)
-  high = min(after.angle - @spacing(lane.track.radius, after.radius), @greatest_angle)
+  low = max(before.angle + @spacing(before.radius, lane.track.radius), @fan.start)
+  high = min(after.angle - @spacing(lane.track.radius, after.radius), @fan.end)
   if low > high { return none }
 
   // A label that was pushed far enough may be nearer to its angle on another turn of the circle,
@@ -384,10 +381,7 @@ pub spec fn Puzzle.suits(self, wish: Wish, spot: Spot) -> Bool {
 
 spec fn is_spot_of(wish: Wish, spot: Spot, center: Point) -> Bool {
   spot.item == wish.item
-    and identical(
-      spot.box,
-      Rect.around(center.moved(spot.angle, spot.radius), wish.width, wish.height),
-    )
+    and spot.box.is_at(center, spot.angle, spot.radius, wish.width, wish.height)
 }
 
 spec fn Puzzle.has_lanes(self, lanes: [List<Lane>]) -> Bool {

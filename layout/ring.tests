@@ -56,6 +56,5 @@ test "a lone label that's blocked goes to the nearest free angle" {
 
 test "a label that's blocked at one end of a wide fan goes to the other, which is nearer" {
   blocked = puzzle([170.0], Rect { ..open_screen, right: 5.0 })
-  expect solved(Puzzle { ..blocked, least_angle: -175.0, greatest_angle: 175.0 }, [100.0])
-    == [-175.0]
+  expect solved(Puzzle { ..blocked, fan: Fan { start: -175.0, end: 175.0 } }, [100.0]) == [-175.0]
 }

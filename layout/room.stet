@@ -18,6 +18,8 @@ pub data Track { center: Point, radius: F64, width: F64, height: F64 }
 pub data Arc { start: F64, end: F64 }
 
 pub fn Track.box_at(self, angle: F64) -> Rect {
+  claim result.is_at(@center, angle, @radius, @width, @height)
+
   Rect.around(@center.moved(angle, @radius), @width, @height)
 }
 
