@@ -4,7 +4,9 @@
 
 pub module
 
-import ./layout/geometry { turn_between, wrap }
+part proofs/radial
+
+import ./layout/geometry { are_clockwise, turn_between, wrap }
 import ./layout/input
 import ./layout/plan
 import ./layout/ring { Fan, Puzzle, Spot, Wish }
@@ -45,6 +47,9 @@ pub type Menu {
   // Every label is on the screen, and clear of the hand and the dead zone.
   claim every label in @labels { is_visible(label.box, @center, @screen, @hand, @options) }
 
+  // Every label's angle is wrapped.
+  claim every label in @labels { 0.0 <= label.angle < 360.0 }
+
   // Any two labels, even on different levels, are at least the gap apart.
   claim every i in 0..@labels.size {
     every k in 0..i { is_apart(@labels[i].box, @labels[k].box, @options.gap) }
@@ -68,6 +73,7 @@ pub fn open(
   claim if succeeds { identical(result.setting(), (at, screen, hand, options)) }
   claim if succeeds { result.ends_at(0) and result.has_each_once(0, items.size) }
   claim if succeeds { result.has_sizes(0, items) }
+  claim if succeeds { result.is_in_order(0, from_top(items)) }
 
   input.check_items(items)
   input.check_scene(at, screen, hand)
@@ -90,9 +96,16 @@ pub fn Menu.open_submenu(edit self, parent: Choice, items: [Item]) fails Problem
   }
 
   claim if succeeds { @has_sizes(parent.level + 1, items) }
+  claim every label in old @labels {
+    if succeeds and label.choice == parent {
+      @is_in_order(parent.level + 1, from_parent(items, label))
+    }
+  }
 
   input.check_items(items)
   direction = @label(parent)?.angle else fail :parent_not_shown
+  proof has_one_label(self, parent)
+  prove every label in @labels { label.choice != parent or identical(label.angle, direction) }
   @close_submenus(parent.level)
 
   aimed = items.map(item => Item { ..item, angle: direction + turn_between(0.0, item.angle) })
@@ -162,6 +175,7 @@ pub fn Menu.select(self, pointer: Point) -> Choice? {
 // Describes the job of placing items among the labels that are already shown.
 fn Menu.puzzle(self, items: [Item], fan: Fan) -> Puzzle {
   claim are_wishes_of(items, result.wishes)
+  claim if items.all(item => not item.angle.is_nan()) { plan.is_by_angle(result.wishes) }
   claim identical((result.room, result.min_wedge, result.fan), (@room(), @options.min_wedge, fan))
 
   wishes = List.filled_by(items.size, i => {
@@ -179,11 +193,12 @@ fn Menu.room(self) -> Room {
 
 // The items' angles are from straight up, even in a submenu.
 fn Menu.add_level(edit self, level: Size, items: [Item], fan: Fan, radii: [F64]) {
-  proved require @ends_at(level - 1)
+  proved require @ends_at(level - 1) and items.all(item => not item.angle.is_nan())
 
   claim @keeps_levels(old self, level - 1) and @ends_at(level)
   claim @has_each_once(level, items.size)
   claim @has_sizes(level, items)
+  claim @is_in_order(level, items)
 
   puzzle = @puzzle(items, fan)
   placement = plan.place(puzzle, radii)
@@ -221,7 +236,14 @@ fn Menu.add_level(edit self, level: Size, items: [Item], fan: Fan, radii: [F64])
     every spot in placement.spots { is_apart(spot.box, label.box, @options.gap) }
   }
 
+  proof spots_are_in_order(items, puzzle.wishes, placement.spots)
   @show(placed, overflow)
+  prove every label in @labels {
+    label.choice.level != level or any spot in placement.spots {
+      spot.item == label.choice.item
+        and identical((label.angle, label.radius), (wrap(spot.angle), spot.radius))
+    }
+  }
 }
 
 fn places_of(level: Size, spots: [Spot]) -> List<Placed> {
@@ -254,6 +276,7 @@ fn places_of(level: Size, spots: [Spot]) -> List<Placed> {
 // rings around it.
 fn Menu.show(edit self, placed: [Placed], overflow: [Choice]) {
   proved require every each in placed { is_visible(each.box, @center, @screen, @hand, @options) }
+  proved require every each in placed { 0.0 <= each.at.angle < 360.0 }
   proved require are_apart(placed, @options.gap)
   proved require every choice: Choice {
     placed.count(each => each.choice == choice) + overflow.count(each => each == choice) <= 1
@@ -347,6 +370,39 @@ spec fn Menu.has_sizes(self, level: Int, items: [Item]) -> Bool {
   }
 }
 
+// These two give the items with their preferred angles measured from straight up.
+spec fn from_top(items: [Item]) -> [Item] {
+  items.map(item => Item { ..item, angle: wrap(item.angle) })
+}
+
+spec fn from_parent(items: [Item], parent: Label) -> [Item] {
+  items.map(item => Item { ..item, angle: parent.angle + turn_between(0.0, item.angle) })
+}
+
+// Whether any three labels of a level go clockwise in the order of their preferred angles.
+spec fn Menu.is_in_order(self, level: Int, items: [Item]) -> Bool {
+  every a in @labels {
+    every b in @labels {
+      every c in @labels {
+        if a.choice.level == level
+            and b.choice.level == level
+            and c.choice.level == level
+            and precedes(items, a.choice.item, b.choice.item)
+            and precedes(items, b.choice.item, c.choice.item) {
+          are_clockwise(a.angle, b.angle, c.angle)
+        }
+      }
+    }
+  }
+}
+
+// Items that share an angle are in the order of the list.
+spec fn precedes(items: [Item], i: Int, k: Int) -> Bool {
+  items.get(i) is some(a)
+    and items.get(k) is some(b)
+    and (a.angle < b.angle or (a.angle == b.angle and i < k))
+}
+
 spec fn are_wishes_of(items: [Item], wishes: [Wish]) -> Bool {
   (every item: Size {
     wishes.count(wish => wish.item == item) == Int(item < items.size)
@@ -386,8 +442,4 @@ spec fn is_apart(a: Rect, b: Rect, gap: F64) -> Bool {
     or a.left >= b.right + gap
     or b.top >= a.bottom + gap
     or a.top >= b.bottom + gap
-}
-
-proof fn share_no_point(a: Rect, b: Rect, gap: F64, point: Point) {
-  claim if gap >= 0.0 and is_apart(a, b, gap) { not (a.contains(point) and b.contains(point)) }
 }

@@ -1,6 +1,8 @@
 // Points, boxes and angles on a screen whose y grows downward. An angle is in degrees, clockwise
 // from straight up.
 
+part proofs/geometry
+
 pub data Point { x: F64, y: F64 }
 
 // It includes its left and top edges but not the other two, so boxes that touch share no point.
@@ -8,6 +10,8 @@ pub data Rect { left: F64, top: F64, right: F64, bottom: F64 }
 
 // Returns the same direction as an angle from 0 up to, but not including, 360.
 pub fn wrap(angle: F64) -> F64 {
+  claim if angle.abs() <= 1e10 { 0.0 <= result < 360.0 }
+
   if 0.0 <= angle < 360.0 { return angle }
 
   // This is floor_mod, in a form that proofs can follow.
@@ -99,14 +103,8 @@ pub spec fn Rect.is_at(
     and identical((@top, @bottom), (middle.y - height / 2.0, middle.y + height / 2.0))
 }
 
-pub proof fn wrapping_moves_nothing(box: Rect, center: Point, angle: F64, radius: F64) {
-  claim every width: F64 {
-    every height: F64 {
-      box.is_at(center, wrap(angle), radius, width, height)
-        == box.is_at(center, angle, radius, width, height)
-    }
-  }
+// Whether one angle is greater than another, by more than rounding could undo.
+pub spec fn is_past(later: F64, earlier: F64) -> Bool { earlier + 0.25 <= later }
 
-  prove identical(wrap(wrap(angle)), wrap(angle))
-  prove identical(center.moved(wrap(angle), radius), center.moved(angle, radius))
-}
+// Whether b comes before c, going clockwise from a. The angles are wrapped.
+pub spec fn are_clockwise(a: F64, b: F64, c: F64) -> Bool { a < b < c or b < c < a or c < a < b }

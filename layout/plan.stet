@@ -1,6 +1,8 @@
 // Chooses the radius of a ring, whether to add a second, and which items overflow.
 
-import ./ring { Puzzle, Spot, Wish, are_apart }
+part proofs/plan
+
+import ./ring { Puzzle, Spot, Wish, are_apart, go_around_once }
 
 // Each radius that's tried is this many times the one before.
 const growth = 1.05
@@ -47,7 +49,14 @@ pub fn place(puzzle: Puzzle, radii: [F64]) -> Placement {
     any wish in puzzle.wishes { puzzle.suits(wish, spot) }
   }
 
-  claim are_apart(result.spots, puzzle.room.gap)
+  claim are_apart(result.spots, puzzle.room.gap) and go_around_once(result.spots)
+  claim if is_by_angle(puzzle.wishes) {
+    every i in 0..result.spots.size {
+      every k in 0..i {
+        comes_first(puzzle.wishes, result.spots[k].item, result.spots[i].item)
+      }
+    }
+  }
 
   if best_spots(puzzle, radii) is some(spots) {
     proof same_items(puzzle.wishes, spots)
@@ -63,6 +72,7 @@ pub fn place(puzzle: Puzzle, radii: [F64]) -> Placement {
       any given in puzzle.wishes { identical(each, given) }
     }
 
+    invariant if is_by_angle(puzzle.wishes) { is_by_angle(kept.wishes) }
     invariant every item: Size {
       kept.wishes.count(each => each.item == item) + overflow.count(each => each == item)
         == queue[..at].count(each => each.item == item)
@@ -92,7 +102,14 @@ pub fn place(puzzle: Puzzle, radii: [F64]) -> Placement {
 }
 
 // Sorts wishes as a puzzle needs them. Those that share an angle keep the caller's order.
-pub fn by_angle(wishes: [Wish]) -> List<Wish> { wishes.sorted_by(wish => (wish.angle, wish.item)) }
+pub fn by_angle(wishes: [Wish]) -> List<Wish> {
+  claim if wishes.all(wish => not wish.angle.is_nan()) { is_by_angle(result) }
+  claim every item: Size {
+    result.count(wish => wish.item == item) == wishes.count(wish => wish.item == item)
+  }
+
+  wishes.sorted_by(wish => (wish.angle, wish.item))
+}
 
 // Growing the ring comes before moving any label from its angle, and that comes before adding a
 // second ring.
@@ -174,14 +191,18 @@ fn cost(wishes: [Wish], spots: [Spot], least_radius: F64) -> F64 {
   total + size_weight * (outermost / least_radius).sqrt()
 }
 
-proof fn same_items(wishes: [Wish], spots: [Spot]) {
-  require spots.size == wishes.size, every i in 0..spots.size { spots[i].item == wishes[i].item }
-
-  claim every item: Size {
-    spots.count(spot => spot.item == item) == wishes.count(wish => wish.item == item)
+pub spec fn is_by_angle(wishes: [Wish]) -> Bool {
+  every i in 0..wishes.size {
+    not wishes[i].angle.is_nan() and every k in 0..i { is_no_later(wishes[k], wishes[i]) }
   }
+}
 
-  if spots.size > 0 {
-    same_items(wishes[..spots.size - 1], spots[..spots.size - 1])
+pub spec fn comes_first(wishes: [Wish], first: Int, second: Int) -> Bool {
+  any a in wishes {
+    any b in wishes { a.item == first and b.item == second and is_no_later(a, b) }
   }
+}
+
+spec fn is_no_later(a: Wish, b: Wish) -> Bool {
+  a.angle < b.angle or (a.angle == b.angle and a.item <= b.item)
 }

@@ -4,7 +4,9 @@
 // Angles here aren't wrapped. They rise from the first label to the last, by less than a full turn,
 // so circular order is plain order.
 
-import ./geometry { Point, Rect, turn_between, wrap }
+part proofs/ring
+
+import ./geometry { Point, Rect, is_past, turn_between, wrap }
 import ./room { Arc, Room, Track }
 
 // A label stops this many degrees past a point of contact, so that rounding can't leave it
@@ -38,9 +40,10 @@ pub data Spot { item: Size, radius: F64, angle: F64, box: Rect }
 // The wishes are sorted by angle. Neighbors on a ring are kept `min_wedge` degrees apart, and every
 // label's angle is in the fan.
 pub data Puzzle { room: Room, wishes: List<Wish>, min_wedge: F64, fan: Fan = Fan {} }
+  where 1.0 <= min_wedge <= 180.0
 
-// The least and greatest angles that a label may have.
-pub data Fan { start: F64 = -F64.infinity(), end: F64 = F64.infinity() }
+// The least and greatest angles that a label may have. By default it may go turns past any wish.
+pub data Fan { start: F64 = -1440.0, end: F64 = 1440.0 } where -1440.0 <= start <= end <= 1440.0
 
 // The places that are open to one item on one ring.
 data Lane { item: Size, track: Track, arcs: List<Arc> }
@@ -126,8 +129,17 @@ fn Puzzle.allows(self, spots: [Spot]) -> Bool {
 // Whether the spots are in order and clear of each other.
 fn Puzzle.fit_together(self, spots: [Spot]) -> Bool {
   claim if result { are_apart(spots, @room.gap) }
+  claim if result and spots.all(spot => @fan.start <= spot.angle <= @fan.end) {
+    go_around_once(spots)
+  }
 
   for i, spot in spots {
+    invariant every k in 0..i {
+      if @fan.start <= spots[k].angle <= @fan.end and spot_before(spots, k).angle.abs() <= 1800.0 {
+        is_past(spots[k].angle, spot_before(spots, k).angle)
+      }
+    }
+
     before = spot_before(spots, i)
     if before.angle + @spacing(before.radius, spot.radius) > spot.angle + rounding { return false }
     if not spots[..i].all(other => spot.box.clears(other.box, @room.gap)) { return false }
@@ -279,11 +291,11 @@ fn Puzzle.draw_in(self, lanes: [List<Lane>], edit spots: List<Spot>, slack: F64)
 
 // Returns the free spot between label i's neighbors that's nearest to being within the slack.
 fn Puzzle.nearest_free(self, lane: Lane, i: Size, spots: [Spot], slack: F64) -> Spot? {
-  proved require i < @wishes.size and @is_lane_of(@wishes[i], lane)
+  proved require @is_solved_by(spots) and i < @wishes.size and @is_lane_of(@wishes[i], lane)
 
-  claim if result is some(found) {
-    @suits(@wishes[i], found) and clears_others(spots, i, found, @room.gap)
-  }
+  claim if result is some(found) { @is_free(spots, i, found) }
+
+  claim if result is some(found) { go_around_once(spots.with_item_at(i, found)) }
 
   (before, after) = (spot_before(spots, i), spot_after(spots, i))
   low = max(before.angle + @spacing(before.radius, lane.track.radius), @fan.start)
@@ -296,19 +308,46 @@ fn Puzzle.nearest_free(self, lane: Lane, i: Size, spots: [Spot], slack: F64) -> 
   turns = ((now.angle - wish.angle) / 360.0).floor()
   var best: Spot? = none, least_miss = F64.infinity()
   for preferred in [wish.angle + turns * 360.0, wish.angle + (turns + 1.0) * 360.0] {
+    invariant if best is some(each) { low <= each.angle <= high and @is_free(spots, i, each) }
+
     if (preferred.clamp(low, high) - preferred).abs() > wish.drift(now) { continue }
     aim = now.angle.clamp(preferred - slack, preferred + slack)
-    for (end, way) in [(high, Way.clockwise), (low, Way.counterclockwise)] {
-      spot =
-        @slide(lane, aim.clamp(low, high), end, way, each => @blocker(spots, i, each)) else continue
-      if (spot.angle - aim).abs() < least_miss {
-        best = spot
-        least_miss = (spot.angle - aim).abs()
-      }
+    spot = @free_near(lane, i, spots, aim, low, high) else continue
+    if (spot.angle - aim).abs() < least_miss {
+      best = spot
+      least_miss = (spot.angle - aim).abs()
     }
   }
 
+  prove before.angle.abs() <= 1801.0 and after.angle.abs() <= 1801.0
+  prove before.angle + 0.4 <= low and high <= after.angle - 0.4
+  prove if best is some(each) { go_around_once(spots.with_item_at(i, each)) } by {
+    if best is some(chosen) { staying_between_keeps_order(spots, i, chosen) }
+  }
+
   best
+}
+
+// Returns the free spot for label i, from one angle to another, that's nearest to an aim.
+fn Puzzle.free_near(
+  self,
+  lane: Lane,
+  i: Size,
+  spots: [Spot],
+  aim: F64,
+  low: F64,
+  high: F64,
+) -> Spot? {
+  proved require i < @wishes.size and @is_lane_of(@wishes[i], lane)
+  proved require @fan.start <= low <= high <= @fan.end
+
+  claim if result is some(found) { low <= found.angle <= high and @is_free(spots, i, found) }
+
+  goal = aim.clamp(low, high)
+  ahead = @slide(lane, goal, high, :clockwise, spot => @blocker(spots, i, spot))
+  behind = @slide(lane, low, goal, :counterclockwise, spot => @blocker(spots, i, spot))
+  if ahead is some(a) and behind is some(b) and goal - b.angle < a.angle - goal { return behind }
+  ahead else behind
 }
 
 // Returns the box of a label other than i that's in a spot's way.
@@ -322,13 +361,13 @@ fn Puzzle.blocker(self, spots: [Spot], i: Size, spot: Spot) -> Rect? {
   none
 }
 
-// Returns the first free spot from one angle to another, by jumping to the next usable arc or past
-// the box that's in the way.
+// Returns the first free spot on the way between two angles, by jumping to the next usable arc or
+// past the box that's in the way.
 fn Puzzle.slide(
   self,
   lane: Lane,
-  from: F64,
-  to: F64,
+  low: F64,
+  high: F64,
   way: Way,
   blocker: fn(Spot) -> Rect?,
 ) -> Spot? {
@@ -336,10 +375,11 @@ fn Puzzle.slide(
     identical(found, spot_on(lane.track, lane.item, found.angle))
       and @room.admits(found.box)
       and blocker(found) is none
+      and low <= found.angle <= high
   }
 
-  var angle = from
-  while (to - angle) * way.sign >= 0.0 {
+  var angle = if way is :clockwise { low } else { high }
+  while low <= angle <= high {
     spot = spot_on(lane.track, lane.item, angle)
     marks = if @room.admits(spot.box) {
       box = blocker(spot) else return spot
@@ -365,9 +405,12 @@ fn distance_past_next(marks: [F64], angle: F64, way: Way) -> F64? {
   least
 }
 
-// Whether each wish has a spot of its own, and they all keep the gap from each other.
+// Whether each wish has a spot of its own, and those are apart and in order.
 pub spec fn Puzzle.is_solved_by(self, spots: [Spot]) -> Bool {
-  spots.size == @wishes.size and @suits_each(spots) and are_apart(spots, @room.gap)
+  spots.size == @wishes.size
+    and @suits_each(spots)
+    and are_apart(spots, @room.gap)
+    and go_around_once(spots)
 }
 
 // The later wishes may have no spots yet.
@@ -376,7 +419,9 @@ spec fn Puzzle.suits_each(self, spots: [Spot]) -> Bool {
 }
 
 pub spec fn Puzzle.suits(self, wish: Wish, spot: Spot) -> Bool {
-  is_spot_of(wish, spot, @room.center) and @room.admits(spot.box)
+  is_spot_of(wish, spot, @room.center)
+    and @room.admits(spot.box)
+    and @fan.start <= spot.angle <= @fan.end
 }
 
 spec fn is_spot_of(wish: Wish, spot: Spot, center: Point) -> Bool {
@@ -394,6 +439,12 @@ spec fn Puzzle.is_lane_of(self, wish: Wish, lane: Lane) -> Bool {
   lane.item == wish.item and identical(lane.track, @track(wish, lane.track.radius))
 }
 
+// Whether the angles rise from each spot to the next, and from the last to the first's next turn.
+pub spec fn go_around_once(spots: [Spot]) -> Bool {
+  (every i in 1..spots.size { is_past(spots[i].angle, spots[i - 1].angle) })
+    and (spots.size == 0 or is_past(spots[0].angle, spots[spots.size - 1].angle - 360.0))
+}
+
 pub spec fn are_apart(spots: [Spot], gap: F64) -> Bool {
   every i in 0..spots.size {
     every k in 0..i { spots[i].box.clears(spots[k].box, gap) }
@@ -402,4 +453,8 @@ pub spec fn are_apart(spots: [Spot], gap: F64) -> Bool {
 
 spec fn clears_others(spots: [Spot], i: Int, spot: Spot, gap: F64) -> Bool {
   every k in 0..spots.size { k == i or spot.box.clears(spots[k].box, gap) }
+}
+
+spec fn Puzzle.is_free(self, spots: [Spot], i: Int, spot: Spot) -> Bool {
+  @wishes.get(i) is some(wish) and @suits(wish, spot) and clears_others(spots, i, spot, @room.gap)
 }
