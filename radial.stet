@@ -74,6 +74,14 @@ pub fn open(
   claim if succeeds { result.ends_at(0) and result.has_each_once(0, items.size) }
   claim if succeeds { result.has_sizes(0, items) }
   claim if succeeds { result.is_in_order(0, from_top(items)) }
+  claim if succeeds {
+    result.is_familiar(
+      0,
+      from_top(items),
+      Fan {},
+      plan.radii_between(options.min_radius, options.max_radius),
+    )
+  }
 
   input.check_items(items)
   input.check_scene(at, screen, hand)
@@ -99,6 +107,12 @@ pub fn Menu.open_submenu(edit self, parent: Choice, items: [Item]) fails Problem
   claim every label in old @labels {
     if succeeds and label.choice == parent {
       @is_in_order(parent.level + 1, from_parent(items, label))
+        and @is_familiar(
+          parent.level + 1,
+          from_parent(items, label),
+          Fan.around(label.angle, @options.max_fan),
+          (old self).radii_beyond(parent.level),
+        )
     }
   }
 
@@ -106,17 +120,11 @@ pub fn Menu.open_submenu(edit self, parent: Choice, items: [Item]) fails Problem
   direction = @label(parent)?.angle else fail :parent_not_shown
   proof has_one_label(self, parent)
   prove every label in @labels { label.choice != parent or identical(label.angle, direction) }
+  radii = @radii_beyond(parent.level)
   @close_submenus(parent.level)
 
   aimed = items.map(item => Item { ..item, angle: direction + turn_between(0.0, item.angle) })
-  fan = Fan { start: direction - @options.max_fan / 2.0, end: direction + @options.max_fan / 2.0 }
-
-  // Starting a label's thickness away gives each ring a band of wedges that's deep enough to hit.
-  outermost = @labels.max_by(label => label.radius) else panic("the parent is shown")
-  thickness = min(outermost.box.width(), outermost.box.height()) + @options.gap
-  least = plan.next_ring(outermost.radius, thickness)
-  radii = plan.radii_between(least, least + @options.max_radius)
-  @add_level(parent.level + 1, aimed, fan, radii)
+  @add_level(parent.level + 1, aimed, Fan.around(direction, @options.max_fan), radii)
 }
 
 // Closes every submenu beyond a level, so 0 leaves just the first menu.
@@ -172,6 +180,16 @@ pub fn Menu.select(self, pointer: Point) -> Choice? {
   @labels.first_where(label => label.wedge.covers(angle, distance))?.choice
 }
 
+// Returns the radii to try for a level's submenu. Starting a label's thickness away gives each ring
+// a band of wedges that's deep enough to hit.
+fn Menu.radii_beyond(self, level: Size) -> List<F64> {
+  inside = @labels.filter(label => label.choice.level <= level)
+  outermost = inside.max_by(label => label.radius) else panic("the parent is shown")
+  thickness = min(outermost.box.width(), outermost.box.height()) + @options.gap
+  least = plan.next_ring(outermost.radius, thickness)
+  plan.radii_between(least, least + @options.max_radius)
+}
+
 // Describes the job of placing items among the labels that are already shown.
 fn Menu.puzzle(self, items: [Item], fan: Fan) -> Puzzle {
   claim are_wishes_of(items, result.wishes)
@@ -199,6 +217,7 @@ fn Menu.add_level(edit self, level: Size, items: [Item], fan: Fan, radii: [F64])
   claim @has_each_once(level, items.size)
   claim @has_sizes(level, items)
   claim @is_in_order(level, items)
+  claim @is_familiar(level, items, fan, radii)
 
   puzzle = @puzzle(items, fan)
   placement = plan.place(puzzle, radii)
@@ -236,12 +255,31 @@ fn Menu.add_level(edit self, level: Size, items: [Item], fan: Fan, radii: [F64])
     every spot in placement.spots { is_apart(spot.box, label.box, @options.gap) }
   }
 
+  prove every radius in radii {
+    if @is_unobstructed(level, items, fan, radius) { puzzle.is_unobstructed(radius) }
+  } by {
+    puzzle_is_unobstructed(self, level, items, puzzle, radius)
+  }
+
   proof spots_are_in_order(items, puzzle.wishes, placement.spots)
   @show(placed, overflow)
+  prove every i, label in old @labels { identical(place_of(label), place_of(@labels[i])) }
+  prove every radius in radii {
+    if @is_unobstructed(level, items, fan, radius) {
+      (old self).is_unobstructed(level, items, fan, radius)
+    }
+  }
+
   prove every label in @labels {
     label.choice.level != level or any spot in placement.spots {
       spot.item == label.choice.item
         and identical((label.angle, label.radius), (wrap(spot.angle), spot.radius))
+    }
+  }
+
+  prove every radius in radii {
+    if placement.overflow.is_empty() and puzzle.is_as_preferred(placement.spots, radius) {
+      @is_as_preferred(level, items, radius)
     }
   }
 }
@@ -401,6 +439,51 @@ spec fn precedes(items: [Item], i: Int, k: Int) -> Bool {
   items.get(i) is some(a)
     and items.get(k) is some(b)
     and (a.angle < b.angle or (a.angle == b.angle and i < k))
+}
+
+// If one of the radii has nothing in the way, then the level's items all have their preferred
+// angles, on that ring or an earlier one.
+spec fn Menu.is_familiar(self, level: Int, items: [Item], fan: Fan, radii: [F64]) -> Bool {
+  every i in 0..radii.size {
+    if @is_unobstructed(level, items, fan, radii[i]) {
+      any k in 0..=i { @is_as_preferred(level, items, radii[k]) }
+    }
+  }
+}
+
+// Whether a level's items could all have their preferred angles on a ring, and keep every rule.
+spec fn Menu.is_unobstructed(self, level: Int, items: [Item], fan: Fan, radius: F64) -> Bool {
+  every i, item in items {
+    fan.start <= item.angle <= fan.end
+      and @is_free(level, @preferred_box(item, radius))
+      and every k, other in items {
+        if k != i and other.angle <= item.angle {
+          is_apart(@preferred_box(item, radius), @preferred_box(other, radius), @options.gap)
+            and other.angle + @options.min_wedge <= item.angle
+            and item.angle - 360.0 + @options.min_wedge <= other.angle
+        }
+      }
+  }
+}
+
+// Whether a box would be visible, and apart from the labels of the earlier levels.
+spec fn Menu.is_free(self, level: Int, box: Rect) -> Bool {
+  is_visible(box, @center, @screen, @hand, @options) and every label in @labels {
+    label.choice.level >= level or is_apart(box, label.box, @options.gap)
+  }
+}
+
+spec fn Menu.preferred_box(self, item: Item, radius: F64) -> Rect {
+  Rect.around(@center.moved(item.angle, radius), item.width, item.height)
+}
+
+spec fn Menu.is_as_preferred(self, level: Int, items: [Item], radius: F64) -> Bool {
+  @overflow.all(choice => choice.level != level) and every label in @labels {
+    if label.choice.level == level {
+      items.get(label.choice.item) is some(item)
+        and identical((label.angle, label.radius), (wrap(item.angle), radius))
+    }
+  }
 }
 
 spec fn are_wishes_of(items: [Item], wishes: [Wish]) -> Bool {

@@ -26,15 +26,30 @@ pub data Placement { spots: List<Spot>, overflow: List<Size> }
 
 // Returns the radii to try, from the least to the greatest.
 pub fn radii_between(least: F64, greatest: F64) -> List<F64> {
-  require least >= F64.smallest_normal()
+  require F64.smallest_normal() <= least <= greatest
+
+  claim result.size > 0 and result[0] == least and result[result.size - 1] == greatest
+  claim every i in 1..result.size { result[i - 1] <= result[i] <= result[i - 1] * 1.05 }
 
   var radii = List<F64>(), radius = least
   while radius < greatest {
+    invariant radius >= least
+    invariant if radii.size == 0 {
+      identical(radius, least)
+    } else {
+      radii[0] == least
+        and least <= radii[radii.size - 1] < greatest
+        and identical(radius, radii[radii.size - 1] * 1.05)
+        and radii[radii.size - 1] <= radius
+    }
+
+    invariant every i in 1..radii.size { radii[i - 1] <= radii[i] <= radii[i - 1] * 1.05 }
+
     radii.push(radius)
     radius *= growth
   }
 
-  radii.push(max(least, greatest))
+  radii.push(greatest)
   radii
 }
 
@@ -55,6 +70,12 @@ pub fn place(puzzle: Puzzle, radii: [F64]) -> Placement {
       every k in 0..i {
         comes_first(puzzle.wishes, result.spots[k].item, result.spots[i].item)
       }
+    }
+  }
+
+  claim every i in 0..radii.size {
+    if puzzle.is_unobstructed(radii[i]) {
+      result.overflow.is_empty() and is_familiar(puzzle, result.spots, radii, i)
     }
   }
 
@@ -115,6 +136,11 @@ pub fn by_angle(wishes: [Wish]) -> List<Wish> {
 // second ring.
 fn best_spots(puzzle: Puzzle, radii: [F64]) -> List<Spot>? {
   claim if result is some(found) { puzzle.is_solved_by(found) }
+  claim every i in 0..radii.size {
+    if puzzle.is_unobstructed(radii[i]) {
+      result is some(found) and is_familiar(puzzle, found, radii, i)
+    }
+  }
 
   familiar_spots(puzzle, radii)
     else cheapest(puzzle, single_rings(radii), radii[0])
@@ -132,8 +158,15 @@ fn fitting_choice(puzzle: Puzzle, radii: [F64], likely: Size?, may_search: Bool)
 // Returns the spots on the smallest ring that gives every item its preferred angle.
 fn familiar_spots(puzzle: Puzzle, radii: [F64]) -> List<Spot>? {
   claim if result is some(found) { puzzle.is_solved_by(found) }
+  claim every i in 0..radii.size {
+    if puzzle.is_unobstructed(radii[i]) {
+      result is some(found) and is_familiar(puzzle, found, radii, i)
+    }
+  }
 
-  for radius in radii {
+  for at, radius in radii {
+    invariant every i in 0..at { not puzzle.is_unobstructed(radii[i]) }
+
     if puzzle.as_preferred(radius) is some(spots) { return spots }
   }
 
@@ -205,4 +238,9 @@ pub spec fn comes_first(wishes: [Wish], first: Int, second: Int) -> Bool {
 
 spec fn is_no_later(a: Wish, b: Wish) -> Bool {
   a.angle < b.angle or (a.angle == b.angle and a.item <= b.item)
+}
+
+// Whether every spot is at its preferred angle, on one of the radii up to a position.
+pub spec fn is_familiar(puzzle: Puzzle, spots: [Spot], radii: [F64], last: Int) -> Bool {
+  any k in 0..radii.size { k <= last and puzzle.is_as_preferred(spots, radii[k]) }
 }

@@ -45,6 +45,10 @@ pub data Puzzle { room: Room, wishes: List<Wish>, min_wedge: F64, fan: Fan = Fan
 // The least and greatest angles that a label may have. By default it may go turns past any wish.
 pub data Fan { start: F64 = -1440.0, end: F64 = 1440.0 } where -1440.0 <= start <= end <= 1440.0
 
+pub fn Fan.around(direction: F64, width: F64) -> Fan {
+  Fan { start: direction - width / 2.0, end: direction + width / 2.0 }
+}
+
 // The places that are open to one item on one ring.
 data Lane { item: Size, track: Track, arcs: List<Arc> }
 
@@ -56,8 +60,20 @@ table Way          | sign: F64 {
 // Returns a spot for each wish at exactly its angle, or none if anything is in the way.
 pub fn Puzzle.as_preferred(self, radius: F64) -> List<Spot>? {
   claim if result is some(found) { @is_solved_by(found) }
+  claim if @is_unobstructed(radius) { result is not none }
+  claim if result is some(found) { @is_as_preferred(found, radius) }
 
   spots = @wishes.map(wish => spot_on(@track(wish, radius), wish.item, wish.angle))
+  prove if @is_unobstructed(radius) { are_apart(spots, @room.gap) }
+  prove every i in 0..spots.size {
+    if @is_unobstructed(radius) { @is_spaced(spot_before(spots, i), spots[i]) }
+  } by {
+    prove spots[i].angle.abs() <= 1440.0 and spots[spots.size - 1].angle.abs() <= 1440.0
+    prove spot_before(spots, i).angle.abs() <= 1801.0
+    prove spots[i].angle - 360.0 + @min_wedge <= spots[i].angle
+    prove spot_before(spots, i).angle + @min_wedge <= spots[i].angle
+  }
+
   if @allows(spots) { spots } else { none }
 }
 
@@ -120,6 +136,10 @@ fn Puzzle.spacing(self, radius: F64, next_radius: F64) -> F64 {
   if radius == next_radius { @min_wedge } else { @min_wedge / 2.0 }
 }
 
+fn Puzzle.is_spaced(self, spot: Spot, next: Spot) -> Bool {
+  spot.angle + @spacing(spot.radius, next.radius) <= next.angle + rounding
+}
+
 // Whether the spots keep every rule.
 fn Puzzle.allows(self, spots: [Spot]) -> Bool {
   spots.all(spot => @fan.start <= spot.angle <= @fan.end and @room.admits(spot.box))
@@ -129,6 +149,7 @@ fn Puzzle.allows(self, spots: [Spot]) -> Bool {
 // Whether the spots are in order and clear of each other.
 fn Puzzle.fit_together(self, spots: [Spot]) -> Bool {
   claim if result { are_apart(spots, @room.gap) }
+  claim if are_apart(spots, @room.gap) and @are_spaced(spots) { result }
   claim if result and spots.all(spot => @fan.start <= spot.angle <= @fan.end) {
     go_around_once(spots)
   }
@@ -140,8 +161,7 @@ fn Puzzle.fit_together(self, spots: [Spot]) -> Bool {
       }
     }
 
-    before = spot_before(spots, i)
-    if before.angle + @spacing(before.radius, spot.radius) > spot.angle + rounding { return false }
+    if not @is_spaced(spot_before(spots, i), spot) { return false }
     if not spots[..i].all(other => spot.box.clears(other.box, @room.gap)) { return false }
   }
 
@@ -411,6 +431,34 @@ pub spec fn Puzzle.is_solved_by(self, spots: [Spot]) -> Bool {
     and @suits_each(spots)
     and are_apart(spots, @room.gap)
     and go_around_once(spots)
+}
+
+// Whether nothing is in the way of any wish's own angle, on a ring.
+pub spec fn Puzzle.is_unobstructed(self, radius: F64) -> Bool {
+  every i, wish in @wishes {
+    @fan.start <= wish.angle <= @fan.end
+      and @room.admits(@wished_box(wish, radius))
+      and every k in 0..i {
+        @wished_box(wish, radius).clears(@wished_box(@wishes[k], radius), @room.gap)
+          and @wishes[k].angle + @min_wedge <= wish.angle
+          and wish.angle - 360.0 + @min_wedge <= @wishes[k].angle
+      }
+  }
+}
+
+pub spec fn Puzzle.wished_box(self, wish: Wish, radius: F64) -> Rect {
+  Rect.around(@room.center.moved(wish.angle, radius), wish.width, wish.height)
+}
+
+pub spec fn Puzzle.is_as_preferred(self, spots: [Spot], radius: F64) -> Bool {
+  every spot in spots {
+    identical(spot.radius, radius)
+      and any wish in @wishes { spot.item == wish.item and identical(spot.angle, wish.angle) }
+  }
+}
+
+spec fn Puzzle.are_spaced(self, spots: [Spot]) -> Bool {
+  every i in 0..spots.size { @is_spaced(spot_before(spots, i), spots[i]) }
 }
 
 // The later wishes may have no spots yet.

@@ -37,3 +37,31 @@ proof fn spots_are_in_order(items: [Item], wishes: [Wish], spots: [Spot]) {
     ring.any_three_are_clockwise(spots, i, k, m)
   }
 }
+
+proof fn puzzle_is_unobstructed(
+  menu: Menu,
+  level: Int,
+  items: [Item],
+  puzzle: Puzzle,
+  radius: F64,
+) {
+  require menu.ends_at(level - 1), menu.is_unobstructed(level, items, puzzle.fan, radius)
+  require are_wishes_of(items, puzzle.wishes), plan.is_by_angle(puzzle.wishes)
+  require identical((puzzle.room, puzzle.min_wedge), (menu.room(), menu.options.min_wedge))
+
+  claim puzzle.is_unobstructed(radius)
+
+  prove every wish in puzzle.wishes {
+    identical(puzzle.wished_box(wish, radius), menu.preferred_box(items[wish.item], radius))
+  }
+
+  prove every box: Rect {
+    if menu.is_free(level, box) { puzzle.room.admits(box) }
+  }
+
+  prove every i, wish in puzzle.wishes {
+    every k in 0..i { puzzle.wishes[k].item != wish.item }
+  } by {
+    prove puzzle.wishes.count(each => each.item == wish.item) <= 1
+  }
+}
