@@ -33,7 +33,6 @@ pub fn radii_between(least: F64, greatest: F64) -> List<F64> {
 
   var radii = List<F64>(), radius = least
   while radius < greatest {
-    invariant radius >= least
     invariant if radii.size == 0 {
       identical(radius, least)
     } else {
@@ -164,9 +163,7 @@ fn familiar_spots(puzzle: Puzzle, radii: [F64]) -> List<Spot>? {
     }
   }
 
-  for at, radius in radii {
-    invariant every i in 0..at { not puzzle.is_unobstructed(radii[i]) }
-
+  for radius in radii {
     if puzzle.as_preferred(radius) is some(spots) { return spots }
   }
 

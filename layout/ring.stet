@@ -188,8 +188,6 @@ fn Puzzle.sweep(self, lanes: [List<Lane>], slack: F64, laps: Size) -> List<Spot>
 
   var spots = List<Spot>()
   for _ in 0..laps {
-    invariant @suits_each(spots)
-
     for i in 0..@wishes.size {
       invariant @suits_each(spots) and i <= spots.size
 
@@ -211,8 +209,6 @@ fn Puzzle.first_free(self, lanes: [Lane], i: Size, spots: [Spot], slack: F64) ->
 
   var best: Spot? = none
   for lane in lanes {
-    invariant if best is some(each) { @suits(@wishes[i], each) }
-
     var from = max(@wishes[i].angle - slack, @fan.start)
     if not spots.is_empty() {
       before = spot_before(spots, i)

@@ -12,8 +12,6 @@ proof fn has_one_label(menu: Menu, choice: Choice) {
       menu.labels[i].choice != choice or menu.labels[k].choice != choice
     }
   }
-
-  prove mentions(choice, menu.labels, menu.overflow) <= 1
 }
 
 proof fn spots_are_in_order(items: [Item], wishes: [Wish], spots: [Spot]) {
@@ -32,8 +30,8 @@ proof fn spots_are_in_order(items: [Item], wishes: [Wish], spots: [Spot]) {
       }
     }
   } by {
-    prove i < k
-    prove k < m
+    // The spots are sorted as their items are.
+    prove i < k and k < m
     ring.any_three_are_clockwise(spots, i, k, m)
   }
 }

@@ -21,8 +21,8 @@ pub proof fn wrapping_keeps_order(a: F64, b: F64, c: F64) {
   claim are_clockwise(wrap(a), wrap(b), wrap(c))
 
   wrapping_takes_whole_turns(a)
-  wrapping_takes_whole_turns(b)
-  wrapping_takes_whole_turns(c)
+  wrapping_takes_whole_turns(b)  // It loses as many turns as a does, or one more.
+  wrapping_takes_whole_turns(c)  // So does this, and never fewer than b.
   whole_turns_keep_order(
     [a, b, c],
     [wrap(a), wrap(b), wrap(c)],

@@ -31,8 +31,8 @@ pub proof fn any_three_are_clockwise(spots: [Spot], i: Int, k: Int, m: Int) {
   claim geometry.are_clockwise(wrap(spots[i].angle), wrap(spots[k].angle), wrap(spots[m].angle))
 
   angles_rise(spots, 0, i)
-  angles_rise(spots, i, k)
-  angles_rise(spots, k, m)
+  angles_rise(spots, i, k)  // The second is past the first.
+  angles_rise(spots, k, m)  // The third is past the second.
   angles_rise(spots, m, spots.size - 1)
   geometry.wrapping_keeps_order(spots[i].angle, spots[k].angle, spots[m].angle)
 }
