@@ -4,7 +4,7 @@
 
 pub module
 
-part proofs/radial
+part rules, proofs/radial
 
 import ./layout/geometry { are_clockwise, turn_between, wrap }
 import ./layout/input
@@ -58,7 +58,7 @@ pub type Menu {
   // No item is shown twice, listed twice as overflow, or both shown and listed.
   claim every choice: Choice { mentions(choice, @labels, @overflow) <= 1 }
 
-  // So those are about what the caller gave to open, however many calls have followed.
+  // The center, screen, hand and options stay as the caller gave them to open.
   claim every method { identical(@setting(), (old self).setting()) }
 
 // Lays out a menu at a point. If the items don't all fit, later ones overflow first.
@@ -224,6 +224,7 @@ fn Menu.add_level(edit self, level: Size, items: [Item], fan: Fan, radii: [F64])
   placed = @places() + places_of(level, placement.spots)
   overflow = @overflow + placement.overflow.map(item => Choice { level, item })
 
+  // Each new label is visible, and has its item's size.
   prove every spot in placement.spots {
     is_visible(spot.box, @center, @screen, @hand, @options)
       and items.get(spot.item) is some(item)
@@ -232,6 +233,7 @@ fn Menu.add_level(edit self, level: Size, items: [Item], fan: Fan, radii: [F64])
     geometry.wrapping_moves_nothing(spot.box, @center, spot.angle, spot.radius)
   }
 
+  // Each item of this level is counted once, and the other levels' counts don't change.
   prove every choice: Choice {
     placed.count(each => each.choice == choice) + overflow.count(each => each == choice)
       == if choice.level == level {
@@ -251,10 +253,12 @@ fn Menu.add_level(edit self, level: Size, items: [Item], fan: Fan, radii: [F64])
       }
   }
 
+  // The earlier labels' boxes were taken, so the new ones are apart from them.
   prove every label in @labels {
     every spot in placement.spots { is_apart(spot.box, label.box, @options.gap) }
   }
 
+  // The puzzle has no obstacle that the menu doesn't have.
   prove every radius in radii {
     if @is_unobstructed(level, items, fan, radius) { puzzle.is_unobstructed(radius) }
   } by {
@@ -263,6 +267,8 @@ fn Menu.add_level(edit self, level: Size, items: [Item], fan: Fan, radii: [F64])
 
   proof spots_are_in_order(items, puzzle.wishes, placement.spots)
   @show(placed, overflow)
+
+  // The earlier labels haven't moved, so what's in the way hasn't changed.
   prove every i, label in old @labels { identical(place_of(label), place_of(@labels[i])) }
   prove every radius in radii {
     if @is_unobstructed(level, items, fan, radius) {
@@ -270,6 +276,7 @@ fn Menu.add_level(edit self, level: Size, items: [Item], fan: Fan, radii: [F64])
     }
   }
 
+  // The new labels are at the spots, so they're as orderly and as familiar as those are.
   prove every label in @labels {
     label.choice.level != level or any spot in placement.spots {
       spot.item == label.choice.item
@@ -352,177 +359,4 @@ fn Menu.places(self) -> List<Placed> {
       at: Polar { angle: label.angle, radius: label.radius },
     }
   })
-}
-
-// The claims on Menu are written in these terms, which don't rely on the layout's tests of a box
-// against the screen or another box.
-
-spec fn Menu.setting(self) -> (Point, Rect, Hand?, Options) { (@center, @screen, @hand, @options) }
-
-// Whether the levels up to this one are as they were, apart from their wedges.
-spec fn Menu.keeps_levels(self, before: Menu, level: Int) -> Bool {
-  identical(places_up_to(@labels, level), places_up_to(before.labels, level))
-    and @overflow.filter(choice => choice.level <= level)
-      == before.overflow.filter(choice => choice.level <= level)
-}
-
-spec fn places_up_to(labels: [Label], level: Int) -> [Placed] {
-  labels.map(label => place_of(label)).filter(each => each.choice.level <= level)
-}
-
-// Menu.places doesn't share this, so that a slip there can't change the claims.
-spec fn place_of(label: Label) -> Placed {
-  Placed {
-    choice: label.choice,
-    box: label.box,
-    at: Polar { angle: label.angle, radius: label.radius },
-  }
-}
-
-// Whether nothing is shown or listed beyond a level.
-spec fn Menu.ends_at(self, level: Int) -> Bool {
-  @labels.all(label => label.choice.level <= level)
-    and @overflow.all(choice => choice.level <= level)
-}
-
-// Whether each of a level's items is shown once or listed once as overflow, and nothing else is.
-spec fn Menu.has_each_once(self, level: Int, item_count: Int) -> Bool {
-  every choice: Choice {
-    if choice.level == level {
-      mentions(choice, @labels, @overflow) == Int(choice.item < item_count)
-    }
-  }
-}
-
-spec fn mentions(choice: Choice, labels: [Label], overflow: [Choice]) -> Int {
-  labels.count(label => label.choice == choice) + overflow.count(each => each == choice)
-}
-
-// Whether each box on a level has its item's size, around the point at its angle and radius.
-spec fn Menu.has_sizes(self, level: Int, items: [Item]) -> Bool {
-  every label in @labels {
-    if label.choice.level == level {
-      items.get(label.choice.item) is some(item)
-        and label.box.is_at(@center, label.angle, label.radius, item.width, item.height)
-    }
-  }
-}
-
-// These two give the items with their preferred angles measured from straight up.
-spec fn from_top(items: [Item]) -> [Item] {
-  items.map(item => Item { ..item, angle: wrap(item.angle) })
-}
-
-spec fn from_parent(items: [Item], parent: Label) -> [Item] {
-  items.map(item => Item { ..item, angle: parent.angle + turn_between(0.0, item.angle) })
-}
-
-// Whether any three labels of a level go clockwise in the order of their preferred angles.
-spec fn Menu.is_in_order(self, level: Int, items: [Item]) -> Bool {
-  every a in @labels {
-    every b in @labels {
-      every c in @labels {
-        if a.choice.level == level
-            and b.choice.level == level
-            and c.choice.level == level
-            and precedes(items, a.choice.item, b.choice.item)
-            and precedes(items, b.choice.item, c.choice.item) {
-          are_clockwise(a.angle, b.angle, c.angle)
-        }
-      }
-    }
-  }
-}
-
-// Items that share an angle are in the order of the list.
-spec fn precedes(items: [Item], i: Int, k: Int) -> Bool {
-  items.get(i) is some(a)
-    and items.get(k) is some(b)
-    and (a.angle < b.angle or (a.angle == b.angle and i < k))
-}
-
-// If one of the radii has nothing in the way, then the level's items all have their preferred
-// angles, on that ring or an earlier one.
-spec fn Menu.is_familiar(self, level: Int, items: [Item], fan: Fan, radii: [F64]) -> Bool {
-  every i in 0..radii.size {
-    if @is_unobstructed(level, items, fan, radii[i]) {
-      any k in 0..=i { @is_as_preferred(level, items, radii[k]) }
-    }
-  }
-}
-
-// Whether a level's items could all have their preferred angles on a ring, and keep every rule.
-spec fn Menu.is_unobstructed(self, level: Int, items: [Item], fan: Fan, radius: F64) -> Bool {
-  every i, item in items {
-    fan.start <= item.angle <= fan.end
-      and @is_free(level, @preferred_box(item, radius))
-      and every k, other in items {
-        if k != i and other.angle <= item.angle {
-          is_apart(@preferred_box(item, radius), @preferred_box(other, radius), @options.gap)
-            and other.angle + @options.min_wedge <= item.angle
-            and item.angle - 360.0 + @options.min_wedge <= other.angle
-        }
-      }
-  }
-}
-
-// Whether a box would be visible, and apart from the labels of the earlier levels.
-spec fn Menu.is_free(self, level: Int, box: Rect) -> Bool {
-  is_visible(box, @center, @screen, @hand, @options) and every label in @labels {
-    label.choice.level >= level or is_apart(box, label.box, @options.gap)
-  }
-}
-
-spec fn Menu.preferred_box(self, item: Item, radius: F64) -> Rect {
-  Rect.around(@center.moved(item.angle, radius), item.width, item.height)
-}
-
-spec fn Menu.is_as_preferred(self, level: Int, items: [Item], radius: F64) -> Bool {
-  @overflow.all(choice => choice.level != level) and every label in @labels {
-    if label.choice.level == level {
-      items.get(label.choice.item) is some(item)
-        and identical((label.angle, label.radius), (wrap(item.angle), radius))
-    }
-  }
-}
-
-spec fn are_wishes_of(items: [Item], wishes: [Wish]) -> Bool {
-  (every item: Size {
-    wishes.count(wish => wish.item == item) == Int(item < items.size)
-  })
-    and every wish in wishes {
-      items.get(wish.item) is some(item)
-        and identical((wish.width, wish.height, wish.angle), (item.width, item.height, item.angle))
-    }
-}
-
-spec fn is_in_wedge(pointer: Point, wedge: Wedge, center: Point) -> Bool {
-  (angle, distance) = (center.angle_to(pointer), center.distance_to(pointer))
-  wedge.inner < distance <= wedge.outer
-    and (wedge.start <= angle < wedge.end
-      or angle < wedge.end < wedge.start
-      or wedge.end < wedge.start <= angle)
-}
-
-spec fn is_visible(box: Rect, center: Point, screen: Rect, hand: Hand?, options: Options) -> Bool {
-  dead_zone = Rect.around(center, 2.0 * options.dead_zone, 2.0 * options.dead_zone)
-  box.left >= screen.left
-    and box.right <= screen.right
-    and box.top >= screen.top
-    and box.bottom <= screen.bottom
-    and is_apart(box, dead_zone, options.gap)
-    and (if hand is some(sector) { not sector.hides(box, center) } else { true })
-}
-
-spec fn are_apart(placed: [Placed], gap: F64) -> Bool {
-  every i in 0..placed.size {
-    every k in 0..i { is_apart(placed[i].box, placed[k].box, gap) }
-  }
-}
-
-spec fn is_apart(a: Rect, b: Rect, gap: F64) -> Bool {
-  b.left >= a.right + gap
-    or a.left >= b.right + gap
-    or b.top >= a.bottom + gap
-    or a.top >= b.bottom + gap
 }

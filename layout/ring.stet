@@ -42,7 +42,8 @@ pub data Spot { item: Size, radius: F64, angle: F64, box: Rect }
 pub data Puzzle { room: Room, wishes: List<Wish>, min_wedge: F64, fan: Fan = Fan {} }
   where 1.0 <= min_wedge <= 180.0
 
-// The least and greatest angles that a label may have. By default it may go turns past any wish.
+// The least and greatest angles that a label may have. The defaults are whole turns beyond any
+// wish, so they restrict nothing, but they do limit the rounding that proofs have to allow for.
 pub data Fan { start: F64 = -1440.0, end: F64 = 1440.0 } where -1440.0 <= start <= end <= 1440.0
 
 pub fn Fan.around(direction: F64, width: F64) -> Fan {
@@ -310,7 +311,6 @@ fn Puzzle.nearest_free(self, lane: Lane, i: Size, spots: [Spot], slack: F64) -> 
   proved require @is_solved_by(spots) and i < @wishes.size and @is_lane_of(@wishes[i], lane)
 
   claim if result is some(found) { @is_free(spots, i, found) }
-
   claim if result is some(found) { go_around_once(spots.with_item_at(i, found)) }
 
   (before, after) = (spot_before(spots, i), spot_after(spots, i))
@@ -335,6 +335,7 @@ fn Puzzle.nearest_free(self, lane: Lane, i: Size, spots: [Spot], slack: F64) -> 
     }
   }
 
+  // The spacing is at least half a degree, and rounding can't use that up at these angles.
   prove before.angle.abs() <= 1801.0 and after.angle.abs() <= 1801.0
   prove before.angle + 0.4 <= low and high <= after.angle - 0.4
   prove if best is some(each) { go_around_once(spots.with_item_at(i, each)) } by {

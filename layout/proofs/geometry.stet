@@ -56,6 +56,7 @@ proof fn wrapping_takes_whole_turns(angle: F64) {
   prove (F64(turns.to_int_clamped(-8, 8) + 1) - turns - 1.0).abs() <= 1e-9
 }
 
+// Returns how many turns wrapping takes off an angle.
 spec fn turns_in(angle: F64) -> Int {
   if 0.0 <= angle < 360.0 { return 0 }
   turns = (angle / 360.0).floor()
