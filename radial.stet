@@ -139,6 +139,11 @@ pub fn Menu.close_submenus(edit self, level: Size = 0) {
 
 // Returns an item's label, or none if it isn't shown.
 pub fn Menu.label(self, choice: Choice) -> Label? {
+  claim (result is none) == @labels.all(label => label.choice != choice)
+  claim if result is some(found) {
+    found.choice == choice and any label in @labels { identical(label, found) }
+  }
+
   @labels.first_where(label => label.choice == choice)
 }
 
