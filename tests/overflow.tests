@@ -1,10 +1,10 @@
-// Tries random scenes for an item that overflowed, or a second ring that opened, without need.
+// Looks for an item that overflowed, or a second ring that opened, without need.
 
-import radial { Choice, Label }
+import radial { Choice, Label, Options, Rect }
 import ./measure {
   clearance, error, is_allowed, item_of, label_at, labels_of, margin, nearest_alone, radii_of,
 }
-import ./scenes { Scene, random_scene }
+import ./scenes { Scene, compass, middle, random_scene, rings }
 
 test "an item that overflows has no place on the ring of the items before it" (seed: u32) {
   set_time_limit(120s)
@@ -23,6 +23,20 @@ test "one ring holds every item, if each can go to its nearest free angle" (seed
       and labels.all(label => label.radius == labels[0].radius)
     expect is_one_ring or not radii_of(scene, level).any(radius => all_fit(scene, level, radius))
   }
+}
+
+test "an item that fits nowhere doesn't tie the later ones to the rings found so far" {
+  var items = compass(16, width: 20.0)
+  items[1].width = 2000.0
+  menu = radial.open(items, middle, Rect.around(middle, 300.0, 300.0))
+  expect menu.overflow == [Choice { item: 1 }]
+}
+
+test "two rings interleave on a screen that's too small to keep them a label apart" {
+  options = Options { max_radius: 60.0, min_wedge: 120.0 }
+  menu =
+    radial.open(compass(4, width: 100.0), middle, Rect.around(middle, 300.0, 260.0), none, options)
+  expect menu.overflow.is_empty() and rings(menu).size == 2
 }
 
 // NOTES.md lets such an item overflow without being tried.
