@@ -17,10 +17,6 @@ const size_weight = 0.5
 // the refused times the kept pass this, the rings are settled, and later items have to fit those.
 const search_budget = 100
 
-// A crowded ring turns only a little on each lap, so with few laps it may be left upside down. This
-// many would be slow for every choice of rings, so only the one that's chosen gets them.
-const final_laps = 1024
-
 // The spots are in clockwise order. The overflow has positions in the caller's list, in order.
 pub data Placement { spots: List<Spot>, overflow: List<Size> }
 
@@ -202,7 +198,7 @@ fn cheapest(puzzle: Puzzle, choices: [List<F64>], least_radius: F64) -> List<Spo
   costs =
     choices.filter_map(rings => (rings, cost(puzzle.wishes, try puzzle.solve(rings), least_radius)))
   (best, _) = try costs.min_by(((_, total)) => total)
-  puzzle.solve(best, final_laps)
+  puzzle.solve_carefully(best)
 }
 
 // Weighs how far the labels have turned against the menu's size. The square roots make one long

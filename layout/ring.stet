@@ -26,6 +26,9 @@ const slack_precision = 0.2
 // Labels that haven't settled after this many trips around the circle are taken not to fit.
 const laps_to_fit = 4
 
+// A crowded ring turns only a little on each lap, so with few laps it may be left upside down.
+const careful_laps = 1024
+
 // Labels return toward their preferred angles in this many stages, so that a crowd shares its room.
 const settling_stages = 8
 
@@ -103,6 +106,17 @@ pub fn Puzzle.solve(self, radii: [F64], laps: Size = laps_to_fit) -> List<Spot>?
   }
 
   @settle(lanes, edit spots, slack)
+  spots
+}
+
+// Like solve, but works harder on a crowded ring, which is too slow to do for every choice of
+// radii. Such a ring may only fit at a few rotations, and a sweep can pass over a narrow one.
+pub fn Puzzle.solve_carefully(self, radii: [F64]) -> List<Spot>? {
+  claim if result is some(found) { @is_solved_by(found) }
+
+  var spots = try @solve(radii, careful_laps)
+  whole_degrees = List.filled_by(360, i => F64(i - 180))
+  while @turn_together(edit spots, whole_degrees) { @settle(@lanes(radii), edit spots, 0.0) }
   spots
 }
 
@@ -248,25 +262,26 @@ fn Puzzle.settle(self, lanes: [List<Lane>], edit spots: List<Spot>, slack: F64) 
     _ = @draw_in(lanes, edit spots, slack * F64(stage) / F64(settling_stages))
   }
 
-  while @draw_in(lanes, edit spots, 0.0) or @turn_together(edit spots) {}
+  while @draw_in(lanes, edit spots, 0.0)
+    or @turn_together(edit spots, [slack_precision, -slack_precision]) {}
 }
 
-// Labels that hold each other in place all around a ring can't move one at a time. This turns them
-// all by a step if that brings every one nearer to its preferred angle, and says if it did.
-fn Puzzle.turn_together(self, edit spots: List<Spot>) -> Bool {
+// Labels that hold each other in place all around a ring can't move one at a time. This makes the
+// first of the turns that brings every one nearer to its preferred angle, and says if there was
+// one.
+fn Puzzle.turn_together(self, edit spots: List<Spot>, turns: [F64]) -> Bool {
   proved require @is_solved_by(spots)
 
   claim @is_solved_by(spots)
 
   if spots.is_empty() { return false }
-  for way in Way.all {
+  for turn in turns {
     var turned = List<Spot>()
     for i, wish in @wishes {
       invariant turned.size == i
         and every k in 0..i { is_spot_of(@wishes[k], turned[k], @room.center) }
 
-      angle = spots[i].angle + way.sign * slack_precision
-      spot = spot_on(@track(wish, spots[i].radius), wish.item, angle)
+      spot = spot_on(@track(wish, spots[i].radius), wish.item, spots[i].angle + turn)
       if wish.drift(spot) > wish.drift(spots[i]) - least_gain { break }
       turned.push(spot)
     }

@@ -82,7 +82,7 @@ test "even if it takes many laps to find where it fits" {
 }
 
 test "or if its last lap goes too far, and no label can come back alone" {
-  expect_not_turned(crowded_scene(each(642, 16550, 284453211)))
+  expect_not_turned(crowded_scene(each(642, 16550, 404647, 284453211)))
 }
 
 test "no other radius gives a better balance of size and direction" (seed: u32) {
