@@ -5,6 +5,10 @@ import random
 import ./measure { dot, error, point_at, separation, turn }
 import ./scenes { Scene, random_scene }
 
+// Labels stop 0.001 degrees past an obstacle, so a step of that size from one wedge's edge can land
+// exactly on another's, where rounding decides the side.
+const hair = 0.00073
+
 test "each label is in its own wedge, and no two wedges overlap" (seed: u32) {
   set_time_limit(120s)
   expect_own_wedges(random_scene(seed))
@@ -13,6 +17,10 @@ test "each label is in its own wedge, and no two wedges overlap" (seed: u32) {
 test "a pointer selects the label under it, or else the nearest one" (seed: u32) {
   set_time_limit(120s)
   expect_nearest_selected(random_scene(seed))
+}
+
+test "it does so where two wedges are only 0.001 degrees apart" {
+  expect_nearest_selected(random_scene(2995358071))
 }
 
 fn expect_own_wedges(scene: Scene) {
@@ -45,10 +53,10 @@ fn expect_nearest_selected(scene: Scene) {
 
   for label in menu.labels {
     expect menu.select(point_at(scene, label.angle, label.radius)) == label.choice
-    expect_selection(scene, label.angle + 0.001, 1e6)
+    expect_selection(scene, label.angle + hair, 1e6)
 
     // These are just inside and just outside each of the wedge's sides.
-    for step in [-0.001, 0.001] {
+    for step in [-hair, hair] {
       expect_selection(scene, label.wedge.start + step, label.radius)
       expect_selection(scene, label.wedge.end + step, label.radius)
       expect_selection(scene, label.angle + step, label.wedge.inner + step)
