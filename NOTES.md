@@ -16,6 +16,8 @@
 5. Wherever I point, I select at most one item, and at the center I select none.
 6. When I point at a label, I get that item.
 7. No item is lost: each one is either shown once or reported as overflow.
+8. A label is the size that I measured.
+9. Opening or closing a submenu doesn't move the labels of the menus inside it.
 
 ## Other rules that a user would notice
 - Radii are tried in steps of 5%, so a ring may be that much larger than it has to be. If none of

@@ -69,25 +69,55 @@ demo/main.stet prints an SVG picture of one menu in six places, with its wedges:
 
 ## What's proved
 
-These hold for every menu, after any opening and closing of submenus:
+The proofs cover every call that returns. These hold for every menu, after any opening and closing of
+submenus, and for the point, screen, hand and options that you gave to `open`:
 
-- Every label is wholly on the screen, and outside the dead zone.
-- The labels of any two items are at least the gap apart.
-- Every label passes the package's test for being clear of the hand. That test's trigonometry is only
-  tested, against a version that's written another way.
+- Every label is wholly on the screen, outside the dead zone, and passes the package's test for being
+  clear of the hand.
+- Any two labels are at least the gap apart.
 - `select` returns at most one item, which is one that's shown. It returns none at the center and in
-  the dead zone. Elsewhere, a pointer on a label selects that label's item.
-- A submenu that's refused changes nothing.
+  the dead zone. Elsewhere, a pointer on a label selects that label's item. Any other pointer selects
+  the item of a wedge that it's in, and nothing only if it's in no wedge.
+
+These hold for the level that `open` or `open_submenu` adds:
+
+- Each item is either shown once or listed once as overflow, and nothing else is.
+- A label's box has its item's size, and is centered at its angle and radius.
+- Any three labels go clockwise in the order of their preferred angles, even across two rings. Items
+  that share an angle go in the order of your list.
+- If nothing is in the way at one of the radii that are tried, every item is shown at its preferred
+  angle, on one ring that's no larger. Something is in the way if a label would be off the screen,
+  under the hand or outside its fan, within the gap of the dead zone or another label, or within
+  `min_wedge` of another item's angle. The first menu's radii run from `min_radius` to `max_radius`,
+  in steps of at most 5%.
+
+And these hold for the calls:
+
+- A call is refused only for a number that's out of range, or a parent that isn't shown. A submenu
+  that's refused changes nothing.
+- Opening or closing a submenu removes the levels beyond it. The earlier levels keep their overflow
+  and their labels' boxes, angles and radii, though their wedges may change.
 
 ## What's only tested
 
-Examples and random scenes test that:
+The claims share the package's basic geometry, so a slip there would get past them. That's the test
+for the hand, whether a point is in a box, the turn between two angles, and converting between a point
+and its angle and distance. Random scenes test those against geometry that's written another way.
 
-- A label's box has its item's size, and is centered at its angle and radius.
-- Items keep their circular order, and leave their preferred angles only when something is in the way.
-- Wedges don't overlap, and each holds its own label's center.
-- Submenus lie beyond their parents, and within their fans.
-- Each item is either shown once or listed as overflow.
-- Ordinary menus fit, bad numbers are refused, and no call panics or hangs.
+The scenes vary every option, and open, replace and close submenus. With the examples, they test that:
 
-The search is a heuristic, so a very tight menu may overflow an item that some other layout could hold.
+- Wedges don't overlap, and each holds just the positions that are nearest to its ring and its label,
+  within `max_wedge`.
+- A submenu lies beyond its parent, and in order from one end of its fan to the other. Its fan and its
+  range of radii are the ones that the options and NOTES.md give.
+- Items keep their angles when the only rings that fit lie between two steps, next to the screen's edge.
+- When something is in the way, no label that moved could go back to its angle alone. No run of
+  neighbors could all slide nearer to theirs, and no crowded ring could be turned to bring them all nearer.
+- No other radius balances size and direction better, for up to four labels that don't meet.
+- One ring holds a level if each item can go to its nearest free angle. If the items before one that
+  overflowed are on one ring, it had no place among them, unless an item no larger overflowed first.
+- `labels` and `overflow` are in the order of your lists.
+- Ordinary menus fit, and no call panics or hangs.
+
+The search is a heuristic. A very tight menu, mostly one with two rings, may overflow an item that some
+other layout could hold, and labels that push each other may get a larger ring than they need.
