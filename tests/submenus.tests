@@ -75,3 +75,16 @@ test "a submenu that's refused changes nothing" {
   expect menu.open_submenu(right, [Item { width: -1.0, height: 1.0 }]) fails :bad_item(0)
   expect menu.labels == before
 }
+
+test "children that all but fill their ring settle at once" {
+  options = Options { min_wedge: 89.999999999999, max_fan: 360.0 }
+  var menu = radial.open(compass(4), middle, screen, options: options)
+  wanted = [-179.9995, -89.9996, 0.0005, 90.0005]
+  menu.open_submenu(Choice { item: 0 }, wanted.map(angle => Item {
+    width: 9.0,
+    height: 9.0,
+    angle,
+  }))
+
+  expect level(menu, 1).map(label => label.angle.round()) == [180.0, 270.0, 0.0, 90.0]
+}
