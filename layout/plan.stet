@@ -50,6 +50,7 @@ pub fn radii_between(least: F64, greatest: F64) -> List<F64> {
 
 // Places as many wishes as it can. If they don't all fit, earlier items come first.
 pub fn place(puzzle: Puzzle, radii: [F64]) -> Placement {
+  claim terminates
   claim every item: Size {
     result.spots.count(spot => spot.item == item) + result.overflow.count(each => each == item)
       == puzzle.wishes.count(wish => wish.item == item)

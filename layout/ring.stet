@@ -96,6 +96,9 @@ pub fn Puzzle.solve(self, radii: [F64], laps: Size = laps_to_fit) -> List<Spot>?
   var too_little = 0.0, slack = full_slack
   var spots = try @sweep(lanes, slack, laps_to_fit)
   while slack - too_little > slack_precision {
+    invariant 0.0 <= too_little <= slack <= full_slack
+    decreases ((slack - too_little) * 16.0).to_int_clamped(0, 360 * 16)
+
     middle = (too_little + slack) / 2.0
     if @sweep(lanes, middle, laps) is some(closer) {
       spots = closer
@@ -116,12 +119,21 @@ pub fn Puzzle.solve_carefully(self, radii: [F64]) -> List<Spot>? {
 
   var spots = try @solve(radii, careful_laps)
   whole_degrees = List.filled_by(360, i => F64(i - 180))
-  while @turn_together(edit spots, whole_degrees) { @settle(@lanes(radii), edit spots, 0.0) }
+  while @turn_together(edit spots, whole_degrees) {
+    decreases @moves_left(spots)
+
+    @settle(@lanes(radii), edit spots, 0.0)
+  }
+
   spots
 }
 
 // Returns how many degrees a spot is from the angle that was asked for.
-pub fn Wish.drift(self, spot: Spot) -> F64 { turn_between(@angle, spot.angle).abs() }
+pub fn Wish.drift(self, spot: Spot) -> F64 {
+  claim result.is_nan() or 0.0 <= result <= 180.0
+
+  turn_between(@angle, spot.angle).abs()
+}
 
 fn Puzzle.has_enough_degrees(self, radii: [F64]) -> Bool {
   F64(@wishes.size) * @min_wedge <= F64(radii.size) * 360.0
@@ -257,13 +269,16 @@ fn Puzzle.settle(self, lanes: [List<Lane>], edit spots: List<Spot>, slack: F64) 
   proved require @has_lanes(lanes) and @is_solved_by(spots)
 
   claim @is_solved_by(spots)
+  claim @moves_left(spots) <= @moves_left(old spots)
 
   for stage in reverse 1..settling_stages {
     _ = @draw_in(lanes, edit spots, slack * F64(stage) / F64(settling_stages))
   }
 
   while @draw_in(lanes, edit spots, 0.0)
-    or @turn_together(edit spots, [slack_precision, -slack_precision]) {}
+      or @turn_together(edit spots, [slack_precision, -slack_precision]) {
+    decreases @moves_left(spots)
+  }
 }
 
 // Labels that hold each other in place all around a ring can't move one at a time. This makes the
@@ -273,6 +288,7 @@ fn Puzzle.turn_together(self, edit spots: List<Spot>, turns: [F64]) -> Bool {
   proved require @is_solved_by(spots)
 
   claim @is_solved_by(spots)
+  claim @moves_left(spots) + Int(result) <= @moves_left(old spots)
 
   if spots.is_empty() { return false }
   for turn in turns {
@@ -280,6 +296,7 @@ fn Puzzle.turn_together(self, edit spots: List<Spot>, turns: [F64]) -> Bool {
     for i, wish in @wishes {
       invariant turned.size == i
         and every k in 0..i { is_spot_of(@wishes[k], turned[k], @room.center) }
+      invariant every k in 0..i { @moves_of(turned, k) < @moves_of(spots, k) }
 
       spot = spot_on(@track(wish, spots[i].radius), wish.item, spots[i].angle + turn)
       if wish.drift(spot) > wish.drift(spots[i]) - least_gain { break }
@@ -287,6 +304,7 @@ fn Puzzle.turn_together(self, edit spots: List<Spot>, turns: [F64]) -> Bool {
     }
 
     if turned.size == spots.size and @allows(turned) {
+      proof gaining_uses_a_move(self, spots, turned, 0)
       spots = turned
       return true
     }
@@ -300,10 +318,12 @@ fn Puzzle.draw_in(self, lanes: [List<Lane>], edit spots: List<Spot>, slack: F64)
   proved require @has_lanes(lanes) and @is_solved_by(spots)
 
   claim @is_solved_by(spots)
+  claim @moves_left(spots) + Int(result) <= @moves_left(old spots)
 
   var has_moved = false
   for i in reverse 0..spots.size {
     invariant @is_solved_by(spots)
+    invariant @moves_left(spots) + Int(has_moved) <= @moves_left(old spots)
 
     drift = @wishes[i].drift(spots[i])
     if drift <= slack { continue }
@@ -313,6 +333,7 @@ fn Puzzle.draw_in(self, lanes: [List<Lane>], edit spots: List<Spot>, slack: F64)
     spot = @nearest_free(lane, i, spots, slack) else continue
     new_drift = @wishes[i].drift(spot)
     if new_drift < drift - least_gain or (new_drift < drift and new_drift < nudge) {
+      proof gaining_uses_a_move(self, spots, spots.with_item_at(i, spot), i)
       spots[i] = spot
       has_moved = true
     }
@@ -403,6 +424,8 @@ fn Puzzle.slide(
   way: Way,
   blocker: fn(Spot) -> Rect?,
 ) -> Spot? {
+  proved require not (low < -1440.0 or high > 1440.0)
+
   claim if result is some(found) {
     identical(found, spot_on(lane.track, lane.item, found.angle))
       and @room.admits(found.box)
@@ -412,6 +435,8 @@ fn Puzzle.slide(
 
   var angle = if way is :clockwise { low } else { high }
   while low <= angle <= high {
+    decreases steps_left(angle, way)
+
     spot = spot_on(lane.track, lane.item, angle)
     marks = if @room.admits(spot.box) {
       box = blocker(spot) else return spot
@@ -420,7 +445,9 @@ fn Puzzle.slide(
       lane.arcs.map(arc => if way is :clockwise { arc.start } else { arc.end })
     }
 
-    angle += way.sign * (try distance_past_next(marks, angle, way))
+    distance = try distance_past_next(marks, angle, way)
+    proof sliding_uses_a_step(angle, way, distance)
+    angle += way.sign * distance
   }
 
   none
@@ -428,6 +455,8 @@ fn Puzzle.slide(
 
 // Returns the turn that goes just past the next mark. One that rounding put just behind counts.
 fn distance_past_next(marks: [F64], angle: F64, way: Way) -> F64? {
+  claim if result is some(distance) { not (distance < nudge / 2.0) }
+
   var least: F64? = none
   for mark in marks {
     distance = wrap((mark - angle) * way.sign + nudge / 2.0) + nudge / 2.0

@@ -1,4 +1,4 @@
-// Lemmas about the order of spots.
+// Lemmas about the order of spots, and why the loops that move them end.
 
 part of ring
 
@@ -44,4 +44,58 @@ proof fn angles_rise(spots: [Spot], i: Int, k: Int) {
   claim spots[i].angle <= spots[k].angle and (i == k or is_past(spots[k].angle, spots[i].angle))
 
   if i < k { angles_rise(spots, i, k - 1) }
+}
+
+// An upper limit on how many more moves settling can make.
+spec fn Puzzle.moves_left(self, spots: [Spot]) -> Int {
+  range_list(0, @wishes.size).sum(i => @moves_of(spots, i))
+}
+
+spec fn Puzzle.moves_of(self, spots: [Spot], i: Int) -> Int {
+  wish = @wishes.get(i) else return 0
+  spot = spots.get(i) else return 0
+  moves_to_undo(wish.drift(spot))
+}
+
+// Each move takes a label over a 128th of a degree nearer to its angle, or all the way there.
+spec fn moves_to_undo(drift: F64) -> Int {
+  opaque
+
+  claim result >= 0
+
+  (drift * 128.0).to_int_clamped(0, 180 * 128) + Int(drift >= 1e-9)
+}
+
+proof fn gaining_uses_a_move(puzzle: Puzzle, before: [Spot], after: [Spot], i: Size) {
+  require i < puzzle.wishes.size, puzzle.moves_of(after, i) < puzzle.moves_of(before, i)
+  require every k in 0..puzzle.wishes.size {
+    puzzle.moves_of(after, k) <= puzzle.moves_of(before, k)
+  }
+
+  claim puzzle.moves_left(after) < puzzle.moves_left(before)
+
+  all = range_list(0, puzzle.wishes.size)
+  sum_without(all, i, k => puzzle.moves_of(after, k))
+  sum_without(all, i, k => puzzle.moves_of(before, k))
+  sum_le(all.without(i), k => puzzle.moves_of(after, k), k => puzzle.moves_of(before, k))
+}
+
+// An upper limit on how many more steps a slide can take before it's beyond any fan.
+spec fn steps_left(angle: F64, way: Way) -> Int {
+  degrees = if way is :clockwise { 1441.0 - angle } else { 1441.0 + angle }
+  (degrees * 4096.0).to_int_clamped(0, 1 << 24)
+}
+
+proof fn sliding_uses_a_step(angle: F64, way: Way, distance: F64) {
+  require angle.abs() <= 1440.0, not (distance < nudge / 2.0)
+
+  claim steps_left(angle + way.sign * distance, way) < steps_left(angle, way)
+
+  prove if distance <= 4000.0 {
+    steps_left(angle + 1.0 * distance, :clockwise) < steps_left(angle, :clockwise)
+  }
+
+  prove if distance <= 4000.0 {
+    steps_left(angle + -1.0 * distance, :counterclockwise) < steps_left(angle, :counterclockwise)
+  }
 }
