@@ -135,6 +135,14 @@ pub fn Wish.drift(self, spot: Spot) -> F64 {
   turn_between(@angle, spot.angle).abs()
 }
 
+// Whether a move is worth making. A label can only arrive once, so it can't creep on forever.
+fn Wish.gains_by(self, from: Spot, to: Spot) -> Bool {
+  claim if result { moves_to_undo(@drift(to)) < moves_to_undo(@drift(from)) }
+
+  (drift, new_drift) = (@drift(from), @drift(to))
+  new_drift < drift - least_gain or new_drift < rounding <= drift
+}
+
 fn Puzzle.has_enough_degrees(self, radii: [F64]) -> Bool {
   F64(@wishes.size) * @min_wedge <= F64(radii.size) * 360.0
 }
@@ -299,7 +307,7 @@ fn Puzzle.turn_together(self, edit spots: List<Spot>, turns: [F64]) -> Bool {
       invariant every k in 0..i { @moves_of(turned, k) < @moves_of(spots, k) }
 
       spot = spot_on(@track(wish, spots[i].radius), wish.item, spots[i].angle + turn)
-      if wish.drift(spot) > wish.drift(spots[i]) - least_gain { break }
+      if not wish.gains_by(spots[i], spot) { break }
       turned.push(spot)
     }
 
@@ -325,14 +333,12 @@ fn Puzzle.draw_in(self, lanes: [List<Lane>], edit spots: List<Spot>, slack: F64)
     invariant @is_solved_by(spots)
     invariant @moves_left(spots) + Int(has_moved) <= @moves_left(old spots)
 
-    drift = @wishes[i].drift(spots[i])
-    if drift <= slack { continue }
+    if @wishes[i].drift(spots[i]) <= slack { continue }
     lane = lanes[i].first_where(each => each.track.radius == spots[i].radius)
       else panic("a spot is on one of its own lanes")
 
     spot = @nearest_free(lane, i, spots, slack) else continue
-    new_drift = @wishes[i].drift(spot)
-    if new_drift < drift - least_gain or (new_drift < drift and new_drift < nudge) {
+    if @wishes[i].gains_by(spots[i], spot) {
       proof gaining_uses_a_move(self, spots, spots.with_item_at(i, spot), i)
       spots[i] = spot
       has_moved = true

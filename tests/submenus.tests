@@ -86,5 +86,6 @@ test "children that all but fill their ring settle at once" {
     angle,
   }))
 
-  expect level(menu, 1).map(label => label.angle.round()) == [180.0, 270.0, 0.0, 90.0]
+  expect level(menu, 1).map(label => label.angle.round().floor_mod(360.0))
+    == [180.0, 270.0, 0.0, 90.0]
 }
