@@ -16,6 +16,11 @@ test "an edge moves no label while some ring still fits inside it" {
   expect rings(menu) is [radius] and radius.is_near(97.0, 1e-6)
 }
 
+test "nor if the only ring that fits just touches it" {
+  menu = radial.open(compass(4, width: 100.0), Point { x: 120.0, y: 300.0 }, screen)
+  expect angles(menu) == [0.0, 90.0, 180.0, 270.0] and rings(menu) == [70.0]
+}
+
 test "items that are exactly min_wedge apart keep their angles, however those round" {
   (count, first) = (each(2, 7, 11, 36), each(0.0, 0.1, 3.3))
   items = compass(count).map(item => Item { width: 4.0, height: 4.0, angle: first + item.angle })
