@@ -32,6 +32,34 @@ test "a menu with nothing in its way has every preferred angle, on one ring" (se
   expect_as_preferred(open_scene(items, at, snug, given.hand, options), radius)
 }
 
+test "so does a menu in whole pixels, with none to spare" (seed: u32) {
+  var rng = random.new(seed)
+  var items = compass(4)
+  for edit item in items {
+    item.width = F64(2 * rng.below(80))
+    item.height = F64(2 * rng.below(40))
+  }
+
+  roomy = open_scene(items, middle, screen, none, Options {})
+  radius = List.filled_by(141, i => F64(60 + i)).first_where(each => {
+    is_allowed(
+      roomy,
+      0,
+      roomy.menu.labels.map(label => label_at(roomy, label.choice, label.angle, each)),
+    )
+  }) else panic("the largest ring holds them")
+
+  snug = extent(middle, items.map(item => box_at(roomy, item, item.angle, radius)))
+  exact = Rect {
+    left: snug.left.round(),
+    top: snug.top.round(),
+    right: snug.right.round(),
+    bottom: snug.bottom.round(),
+  }
+
+  expect_as_preferred(open_scene(items, middle, exact, none, Options {}), radius)
+}
+
 test "so does a submenu, around its parent's direction" (seed: u32) {
   set_time_limit(120s)
   var rng = random.new(seed)
