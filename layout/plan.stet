@@ -7,7 +7,7 @@ import ./ring { Puzzle, Spot, Wish, are_apart, go_around_once }
 // Each radius that's tried is this many times the one before.
 const growth = 1.05
 
-// A ring that reaches the screen's edge is scaled by this, so that rounding can't take it over.
+// A ring that reaches the screen's edge is scaled by this, if rounding has taken it over.
 const just_inside = 1.0 - 1e-9
 
 // How much a menu's size counts against it. Less keeps directions better, on larger rings.
@@ -168,8 +168,9 @@ fn familiar_spots(puzzle: Puzzle, radii: [F64]) -> List<Spot>? {
   // them fits, the largest that's on the screen does.
   limits =
     puzzle.wishes.map(wish => puzzle.room.distance_to_edge(wish.angle, wish.width, wish.height))
-  largest = (try limits.min_by(limit => limit)) * just_inside
-  if radii[0] < largest < radii[radii.size - 1] { puzzle.as_preferred(largest) } else { none }
+  largest = try limits.min_by(limit => limit)
+  if not (radii[0] < largest < radii[radii.size - 1]) { return none }
+  puzzle.as_preferred(largest) else puzzle.as_preferred(max(largest * just_inside, radii[0]))
 }
 
 fn single_rings(radii: [F64]) -> List<List<F64>> { radii.map(radius => List.filled(1, radius)) }
