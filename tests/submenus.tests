@@ -89,3 +89,17 @@ test "children that all but fill their ring settle at once" {
   expect level(menu, 1).map(label => label.angle.round().floor_mod(360.0))
     == [180.0, 270.0, 0.0, 90.0]
 }
+
+test "a child at the very end of the fan isn't in anything's way" {
+  options = Options { min_wedge: 1.0, max_fan: 94.6 }
+  var menu = radial.open(compass(4), middle, screen, options: options)
+  menu.open_submenu(Choice { item: 0 }, [-47.3, -45.3].map(angle => Item {
+    width: 2.5,
+    height: 2.5,
+    angle,
+  }))
+
+  expect level(menu, 1) is [first, second]
+    and first.angle.is_near(312.7, 1e-9)
+    and second.angle.is_near(314.7, 1e-9)
+}
