@@ -74,6 +74,24 @@ test "so does a submenu, around its parent's direction" (seed: u32) {
   expect_as_preferred(scene, radius)
 }
 
+test "children that exactly fill their fan are spread across it, on one ring" (seed: u32) {
+  var rng = random.new(seed)
+  (count, min_wedge) = (2 + rng.below(6), between(edit rng, 10.0, 45.0))
+  max_fan = min_wedge * F64(count - 1)
+  item = Item { width: 4.0, height: 4.0, angle: rng.float() * 360.0 }
+  var scene = open_scene([item], middle, screen, none, Options { min_wedge, max_fan })
+
+  // They either ask for these angles, or all ask to be straight outward.
+  spread = List.filled_by(count, i => min_wedge * F64(i) - max_fan / 2.0)
+  share = F64(rng.below(2))
+  parent = scene.menu.labels[0]
+  scene.open_submenu(parent, spread.map(angle => Item { ..item, angle: angle * share }))
+  expect scene.menu.overflow.is_empty() and rings(scene.menu).size == 2
+  for i, label in labels_of(scene, 1) {
+    expect turn(parent.angle + spread[i], label.angle).abs() < error
+  }
+}
+
 test "no run of neighbors could all turn toward their preferred angles" (seed: u32) {
   set_time_limit(120s)
   expect_settled(random_scene(seed))
