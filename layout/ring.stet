@@ -13,8 +13,8 @@ import ./room { Arc, Room, Track }
 // touching.
 const nudge = 0.001
 
-// Neighbors may be this many degrees too close, or rounding would part those that ask for exactly
-// the least spacing.
+// A label may be this many degrees too near its neighbor or outside its fan, or rounding would
+// spoil an exact fit.
 const rounding = 1e-9
 
 // With this much slack, a label may go anywhere.
@@ -50,7 +50,8 @@ pub data Puzzle { room: Room, wishes: List<Wish>, min_wedge: F64, fan: Fan = Fan
 pub data Fan { start: F64 = -1440.0, end: F64 = 1440.0 } where -1440.0 <= start <= end <= 1440.0
 
 pub fn Fan.around(direction: F64, width: F64) -> Fan {
-  Fan { start: direction - width / 2.0, end: direction + width / 2.0 }
+  reach = width / 2.0 + rounding
+  Fan { start: direction - reach, end: direction + reach }
 }
 
 // The places that are open to one item on one ring.
