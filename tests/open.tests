@@ -1,4 +1,4 @@
-import radial { Choice, Hand, Item, Options, Point, Rect }
+import radial { Choice, Hand, Item, Menu, Options, Point, Rect }
 import ./scenes { angles, compass, middle, rings, screen }
 
 test "in the open, every item has exactly its preferred angle" {
@@ -125,4 +125,20 @@ test "the ring grows so that a displaced label pushes its neighbor less" {
 
   // The left item may go to either end of the arc. On the smallest ring it pushes by 58 degrees.
   expect angles(menu) is [up, right, down, _] and right == 90.0 and up + (down - 180.0).abs() < 25.0
+}
+
+test "a label changes rings to keep its angle" {
+  expect angles(on_a_phone(8, Point { x: 120.0, y: 60.0 }))[5] == 225.0
+}
+
+// Opens a menu of narrow and wide labels by turns, under a right hand.
+fn on_a_phone(count: Size, at: Point) -> Menu {
+  var items = compass(count, width: 50.0)
+  for i in 1..count by 2 { items[i].width = 110.0 }
+  radial.open(
+    items,
+    at,
+    Rect { ..screen, right: 360.0, bottom: 640.0 },
+    Hand { direction: 135.0, width: 40.0 },
+  )
 }
