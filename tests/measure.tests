@@ -13,6 +13,12 @@ pub fn labels_of(scene: Scene, level: Size) -> List<Label> {
   scene.menu.labels.filter(label => label.choice.level == level)
 }
 
+pub fn rings_of(scene: Scene, level: Size) -> List<F64> {
+  var radii = List<F64>()
+  for label in labels_of(scene, level) { radii.push_unique(label.radius) }
+  radii
+}
+
 pub fn item_of(scene: Scene, choice: Choice) -> Item {
   scene.levels[choice.level].items[choice.item]
 }

@@ -1,12 +1,17 @@
 // Tries the rules in NOTES.md on random scenes.
 
 import radial { Choice, Label, Rect }
-import ./measure { box_at, clearance, error, is_in_fan, is_in_order, labels_of, turn }
-import ./scenes { Scene, open_scene, random_history }
+import ./measure { box_at, clearance, error, is_in_fan, is_in_order, labels_of, rings_of, turn }
+import ./scenes { Scene, open_scene, phone_scene, random_history }
 
 test "random scenes keep every rule" (seed: u32) {
   set_time_limit(120s)
   for scene in random_history(seed) { expect_rules(scene) }
+}
+
+test "so do ordinary menus on small screens" (seed: u32) {
+  set_time_limit(120s)
+  expect_rules(phone_scene(seed))
 }
 
 test "opening and closing submenus leaves the earlier levels in place" (seed: u32) {
@@ -87,7 +92,8 @@ fn expect_in_order(scene: Scene, level: Size) {
   }
 }
 
-// A label that's away from its preferred angle couldn't be put there without breaking a rule.
+// A label that's away from its preferred angle couldn't be put there, on either ring, without
+// breaking a rule.
 fn expect_familiar(scene: Scene, level: Size) {
   direction = scene.levels[level].direction
   for label in labels_of(scene, level) {
@@ -99,16 +105,18 @@ fn expect_familiar(scene: Scene, level: Size) {
       other => other.choice != label.choice and other.choice.level <= level
     )
     siblings = others.filter(other => other.choice.level == level)
-    is_crowded = siblings.any(other => {
-      share = if other.radius == label.radius { 1.0 } else { 0.5 }
-      turn(angle, other.angle).abs() < scene.options.min_wedge * share + error
-    })
+    for radius in rings_of(scene, level) {
+      is_crowded = siblings.any(other => {
+        share = if other.radius == radius { 1.0 } else { 0.5 }
+        turn(angle, other.angle).abs() < scene.options.min_wedge * share + error
+      })
 
-    moved = siblings + [Label { ..label, angle }]
-    expect is_crowded
-      or clearance(scene, box_at(scene, item, angle, label.radius), others) < error
-      or not is_in_order(scene, moved)
-      or (level > 0 and not is_in_fan(scene, moved, level))
+      moved = siblings + [Label { ..label, angle, radius }]
+      expect is_crowded
+        or clearance(scene, box_at(scene, item, angle, radius), others) < error
+        or not is_in_order(scene, moved)
+        or (level > 0 and not is_in_fan(scene, moved, level))
+    }
   }
 }
 

@@ -67,6 +67,17 @@ pub fn random_history(seed: Int) -> List<Scene> {
   history
 }
 
+// Returns evenly spaced commands on a small screen, where a second ring and overflow are common.
+pub fn phone_scene(seed: Int) -> Scene {
+  var rng = random.new(seed)
+  var items = compass(4 * (1 + rng.below(4)))
+  for edit item in items { item.width = F64(40 + rng.below(80)) }
+  bounds = Rect { ..screen, right: 360.0, bottom: between(edit rng, 320.0, 640.0).round() }
+  at = Point { x: between(edit rng, 0.0, 360.0).round(), y: between(edit rng, 0.0, 200.0).round() }
+  sector = Hand { direction: F64(120 + rng.below(120)), width: F64(30 + rng.below(60)) }
+  open_scene(items, at, bounds, if rng.chance(0.5) { sector } else { none }, Options {})
+}
+
 // Favors what's awkward: edges and corners, points off the screen, tied angles and empty labels.
 fn random_menu(edit rng: Rng) -> Scene {
   (width, height) = (between(edit rng, 150.0, 1200.0), between(edit rng, 150.0, 900.0))
