@@ -322,7 +322,8 @@ fn Puzzle.turn_together(self, edit spots: List<Spot>, turns: [F64]) -> Bool {
   false
 }
 
-// Moves each label toward being within the slack of its preferred angle, and says if any moved.
+// Moves each label toward being within the slack of its preferred angle, on any ring, and says if
+// any moved.
 fn Puzzle.draw_in(self, lanes: [List<Lane>], edit spots: List<Spot>, slack: F64) -> Bool {
   proved require @has_lanes(lanes) and @is_solved_by(spots)
 
@@ -334,15 +335,17 @@ fn Puzzle.draw_in(self, lanes: [List<Lane>], edit spots: List<Spot>, slack: F64)
     invariant @is_solved_by(spots)
     invariant @moves_left(spots) + Int(has_moved) <= @moves_left(old spots)
 
-    if @wishes[i].drift(spots[i]) <= slack { continue }
-    lane = lanes[i].first_where(each => each.track.radius == spots[i].radius)
-      else panic("a spot is on one of its own lanes")
+    for lane in lanes[i] {
+      invariant @is_solved_by(spots)
+      invariant @moves_left(spots) + Int(has_moved) <= @moves_left(old spots)
 
-    spot = @nearest_free(lane, i, spots, slack) else continue
-    if @wishes[i].gains_by(spots[i], spot) {
-      proof gaining_uses_a_move(self, spots, spots.with_item_at(i, spot), i)
-      spots[i] = spot
-      has_moved = true
+      if @wishes[i].drift(spots[i]) <= slack { break }
+      spot = @nearest_free(lane, i, spots, slack) else continue
+      if @wishes[i].gains_by(spots[i], spot) {
+        proof gaining_uses_a_move(self, spots, spots.with_item_at(i, spot), i)
+        spots[i] = spot
+        has_moved = true
+      }
     }
   }
 
