@@ -127,6 +127,11 @@ test "the ring grows so that a displaced label pushes its neighbor less" {
   expect angles(menu) is [up, right, down, _] and right == 90.0 and up + (down - 180.0).abs() < 25.0
 }
 
+test "a label that points straight at an edge goes to the side where it pushes no other" {
+  menu = radial.open(compass(4), Point { x: each(80.0, 720.0), y: 60.0 }, screen)
+  expect angles(menu)[2] == 180.0
+}
+
 test "a label changes rings to keep its angle" {
   expect angles(on_a_phone(8, Point { x: 120.0, y: 60.0 }))[5] == 225.0
 }
