@@ -4,7 +4,7 @@ import radial { Choice, Hand, Item, Label, Options, Point, Rect }
 import random { Rng }
 import ./measure {
   box_at, clearance, dot, drift, error, is_allowed, label_at, labels_of, margin, nearest_alone,
-  radii_of, separation, turn,
+  preferred_angle, radii_of, separation, turn,
 }
 import ./scenes {
   Scene, angles, between, compass, middle, open_scene, random_items, random_scene, rings, screen,
@@ -145,6 +145,38 @@ test "no other radius gives a better balance of size and direction" (seed: u32) 
       expect rings(scene.menu).size == 1 and burden(scene, labels) <= burden(scene, others) + 0.01
     }
   }
+}
+
+test "near a corner, no choice of sides or radius gives a better balance" (seed: u32) {
+  set_time_limit(120s)
+  var rng = random.new(seed)
+  var items = compass(4)
+  for edit item in items { item.width = F64(40 + rng.below(50)) }
+  at = Point { x: 50.0 + rng.float() * 50.0, y: 50.0 + rng.float() * 30.0 }
+  scene = open_scene(items, at, screen, none, Options {})
+  labels = scene.menu.labels
+  if labels.all(label => drift(scene, label) < error) { return }
+
+  for radius in radii_of(scene, 0) {
+    nearest = labels.filter_map(label => nearest_alone(scene, label.choice, radius))
+    if nearest.size < labels.size { continue }
+    for others in on_either_side(scene, nearest) {
+      expect burden(scene, labels) <= burden(scene, others) + 0.01
+        or not is_allowed(scene, 0, others)
+    }
+  }
+}
+
+// Returns every way to put each label as far from its preferred angle as it is, on either side.
+fn on_either_side(scene: Scene, labels: [Label]) -> List<List<Label>> {
+  var layouts: List<List<Label>> = [[]]
+  for label in labels {
+    angle = 2.0 * preferred_angle(scene, label.choice) - label.angle
+    across = label_at(scene, label.choice, angle, label.radius)
+    layouts = layouts.map(layout => layout + [label]) + layouts.map(layout => layout + [across])
+  }
+
+  layouts
 }
 
 // Returns up to four small labels at right angles, near a corner of the screen and under a hand.
