@@ -20,7 +20,12 @@ const rounding = 1e-9
 // With this much slack, a label may go anywhere.
 const full_slack = 360.0
 
-// The search for the least slack stops once it's known to within this many degrees.
+// A label that's within this many degrees of its nearest free angle has hardly been pushed.
+const slight_push = 5.0
+
+// The search for the least slack halves its range this many times, which leaves at most this many
+// degrees.
+const slack_halvings = 11
 const slack_precision = 0.2
 
 // Labels that haven't settled after this many trips around the circle are taken not to fit.
@@ -84,7 +89,7 @@ pub fn Puzzle.as_preferred(self, radius: F64) -> List<Spot>? {
 
 // Whether solve would succeed, which takes much less work to find out.
 pub fn Puzzle.can_solve(self, radii: [F64]) -> Bool {
-  @has_enough_degrees(radii) and @sweep(@lanes(radii), full_slack, laps_to_fit) is not none
+  @has_enough_degrees(radii) and @sweep(@lanes(radii), laps_to_fit, _ => full_slack) is not none
 }
 
 // Returns a spot for each wish, on any of the rings, or none if it finds no way to fit them. More
@@ -94,14 +99,31 @@ pub fn Puzzle.solve(self, radii: [F64], laps: Size = laps_to_fit) -> List<Spot>?
 
   if not @has_enough_degrees(radii) { return none }
   lanes = @lanes(radii)
-  var too_little = 0.0, slack = full_slack
-  var spots = try @sweep(lanes, slack, laps_to_fit)
-  while slack - too_little > slack_precision {
-    invariant 0.0 <= too_little <= slack <= full_slack
-    decreases ((slack - too_little) * 16.0).to_int_clamped(0, 360 * 16)
 
+  // A label that points straight at an obstacle is as near to its angle on either side. Sharing one
+  // slack with the others would let it take the side where it pushes them, so that comes second.
+  detours = List.filled_by(@wishes.size, i => @wishes[i].detour(lanes[i]))
+  @tightest_fit(lanes, detours, slight_push, laps)
+    else @tightest_fit(lanes, List.filled(@wishes.size, 0.0), full_slack, laps)
+}
+
+// Finds the least slack, up to a limit, at which the labels fit. Each also gets its own allowance.
+fn Puzzle.tightest_fit(
+  self,
+  lanes: [List<Lane>],
+  allowances: [F64],
+  limit: F64,
+  laps: Size,
+) -> List<Spot>? {
+  proved require @has_lanes(lanes)
+
+  claim if result is some(found) { @is_solved_by(found) }
+
+  var too_little = 0.0, slack = limit
+  var spots = try @sweep(lanes, laps_to_fit, i => allowances[i] + limit)
+  for _ in 0..slack_halvings {
     middle = (too_little + slack) / 2.0
-    if @sweep(lanes, middle, laps) is some(closer) {
+    if @sweep(lanes, laps, i => allowances[i] + middle) is some(closer) {
       spots = closer
       slack = middle
     } else {
@@ -162,6 +184,19 @@ fn Puzzle.lanes(self, radii: [F64]) -> List<List<Lane>> {
   }))
 }
 
+// Returns how many degrees a wish would have to move if there were no others.
+fn Wish.detour(self, lanes: [Lane]) -> F64 {
+  var least = 180.0
+  for lane in lanes {
+    for arc in lane.arcs {
+      if arc.start <= wrap(@angle) <= arc.end { return 0.0 }
+      for end in [arc.start, arc.end] { least = min(least, turn_between(@angle, end).abs()) }
+    }
+  }
+
+  least
+}
+
 fn spot_on(track: Track, item: Size, angle: F64) -> Spot {
   Spot { item, radius: track.radius, angle, box: track.box_at(angle) }
 }
@@ -215,9 +250,9 @@ fn spot_after(spots: [Spot], i: Size) -> Spot {
   if i + 1 < spots.size { spots[i + 1] } else { Spot { ..spots[0], angle: spots[0].angle + 360.0 } }
 }
 
-// Goes clockwise, putting each label at the first free angle that's within the slack of its
+// Goes clockwise, putting each label at the first free angle that's within its slack of its
 // preferred one. If the last labels run into the first, another lap pushes those along.
-fn Puzzle.sweep(self, lanes: [List<Lane>], slack: F64, laps: Size) -> List<Spot>? {
+fn Puzzle.sweep(self, lanes: [List<Lane>], laps: Size, slack_of: fn(Size) -> F64) -> List<Spot>? {
   proved require @has_lanes(lanes)
 
   claim if result is some(found) { @is_solved_by(found) }
@@ -227,7 +262,7 @@ fn Puzzle.sweep(self, lanes: [List<Lane>], slack: F64, laps: Size) -> List<Spot>
     for i in 0..@wishes.size {
       invariant @suits_each(spots) and i <= spots.size
 
-      spot = try @first_free(lanes[i], i, spots, slack)
+      spot = try @first_free(lanes[i], i, spots, slack_of(i))
       if i < spots.size { spots[i] = spot } else { spots.push(spot) }
     }
 

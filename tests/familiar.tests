@@ -160,11 +160,26 @@ test "near a corner, no choice of sides or radius gives a better balance" (seed:
   for radius in radii_of(scene, 0) {
     nearest = labels.filter_map(label => nearest_alone(scene, label.choice, radius))
     if nearest.size < labels.size { continue }
-    for others in on_either_side(scene, nearest) {
+    for others in on_either_side(scene, nearest.map(label => snug_to_edge(scene, label))) {
       expect burden(scene, labels) <= burden(scene, others) + 0.01
         or not is_allowed(scene, 0, others)
+        or others.any(
+          a => others.any(b => a != b and separation(a.box, b.box) < scene.options.gap + margin)
+        )
     }
   }
+}
+
+// Slides a label back by up to a degree, as far as it can go toward its preferred angle.
+fn snug_to_edge(scene: Scene, label: Label) -> Label {
+  var snug = label, step = turn(label.angle, preferred_angle(scene, label.choice)).clamp(-1.0, 1.0)
+  for _ in 0..12 {
+    step /= 2.0
+    nearer = label_at(scene, label.choice, snug.angle + step, label.radius)
+    if clearance(scene, nearer.box, []) > 0.0 { snug = nearer }
+  }
+
+  snug
 }
 
 // Returns every way to put each label as far from its preferred angle as it is, on either side.
