@@ -101,6 +101,15 @@ test "nor could a label that was pushed nearly half a turn" {
   expect_settled(random_scene(each(0, 2, 16, 7882)))
 }
 
+test "no label could go back to its angle if another changed sides" (seed: u32) {
+  set_time_limit(120s)
+  expect_best_sides(random_scene(seed))
+}
+
+test "even if other labels have to push each other" {
+  expect_best_sides(random_scene(each(699, 1862, 1901)))
+}
+
 test "a ring with no angle to spare is turned so that its worst label moves least" (seed: u32) {
   var rng = random.new(seed)
   count = 2 + rng.below(11)
@@ -186,12 +195,30 @@ fn snug_to_edge(scene: Scene, label: Label) -> Label {
 fn on_either_side(scene: Scene, labels: [Label]) -> List<List<Label>> {
   var layouts: List<List<Label>> = [[]]
   for label in labels {
-    angle = 2.0 * preferred_angle(scene, label.choice) - label.angle
-    across = label_at(scene, label.choice, angle, label.radius)
+    across = on_other_side(scene, label)
     layouts = layouts.map(layout => layout + [label]) + layouts.map(layout => layout + [across])
   }
 
   layouts
+}
+
+fn on_other_side(scene: Scene, label: Label) -> Label {
+  angle = 2.0 * preferred_angle(scene, label.choice) - label.angle
+  label_at(scene, label.choice, angle, label.radius)
+}
+
+fn expect_best_sides(scene: Scene) {
+  labels = labels_of(scene, 0)
+  for i, label in labels {
+    var changed = copy labels
+    changed[i] = on_other_side(scene, label)
+    if drift(scene, label) < error or not is_allowed(scene, 0, changed) { continue }
+    for k, other in labels {
+      var eased = copy changed
+      eased[k] = label_at(scene, other.choice, preferred_angle(scene, other.choice), other.radius)
+      expect drift(scene, other) < 0.5 or not is_allowed(scene, 0, eased)
+    }
+  }
 }
 
 // Returns up to four small labels at right angles, near a corner of the screen and under a hand.
