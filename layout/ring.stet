@@ -141,14 +141,24 @@ pub fn Puzzle.solve_carefully(self, radii: [F64]) -> List<Spot>? {
   claim if result is some(found) { @is_solved_by(found) }
 
   var spots = try @solve(radii, careful_laps)
+  @polish(radii, edit spots)
+  spots
+}
+
+// Looks for the longer moves that settling leaves out.
+fn Puzzle.polish(self, radii: [F64], edit spots: List<Spot>) {
+  proved require @is_solved_by(spots)
+
+  claim @is_solved_by(spots)
+
+  lanes = @lanes(radii)
+  @change_sides(lanes, edit spots)
   whole_degrees = List.filled_by(360, i => F64(i - 180))
   while @turn_together(edit spots, whole_degrees) {
     decreases @moves_left(spots)
 
-    @settle(@lanes(radii), edit spots, 0.0)
+    @settle(lanes, edit spots, 0.0)
   }
-
-  spots
 }
 
 // Returns how many degrees a spot is from the angle that was asked for.
@@ -323,6 +333,33 @@ fn Puzzle.settle(self, lanes: [List<Lane>], edit spots: List<Spot>, slack: F64) 
       or @turn_together(edit spots, [slack_precision, -slack_precision]) {
     decreases @moves_left(spots)
   }
+}
+
+// Tries each label that's away from its angle just as far to the other side, and leaves it there if
+// that lets others come back.
+fn Puzzle.change_sides(self, lanes: [List<Lane>], edit spots: List<Spot>) {
+  proved require @has_lanes(lanes) and @is_solved_by(spots)
+
+  claim @is_solved_by(spots)
+
+  for i, wish in @wishes {
+    invariant @is_solved_by(spots)
+
+    back = turn_between(spots[i].angle, wish.angle)
+    if back.abs() < least_gain { continue }
+
+    var changed = copy spots
+    changed[i] = spot_on(@track(wish, spots[i].radius), wish.item, spots[i].angle + 2.0 * back)
+    if not @allows(changed) { continue }
+    @settle(lanes, edit changed, 0.0)
+    if @total_drift(changed) < @total_drift(spots) - least_gain { spots = changed }
+  }
+}
+
+fn Puzzle.total_drift(self, spots: [Spot]) -> F64 {
+  var total = 0.0
+  for i, wish in @wishes { total += wish.drift(spots[i]) }
+  total
 }
 
 // Labels that hold each other in place all around a ring can't move one at a time. This makes the

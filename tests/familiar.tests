@@ -212,11 +212,11 @@ fn expect_best_sides(scene: Scene) {
   for i, label in labels {
     var changed = copy labels
     changed[i] = on_other_side(scene, label)
-    if drift(scene, label) < error or not is_allowed(scene, 0, changed) { continue }
+    can_change = drift(scene, label) >= error and is_allowed(scene, 0, changed)
     for k, other in labels {
       var eased = copy changed
       eased[k] = label_at(scene, other.choice, preferred_angle(scene, other.choice), other.radius)
-      expect drift(scene, other) < 0.5 or not is_allowed(scene, 0, eased)
+      expect not can_change or drift(scene, other) < 0.5 or not is_allowed(scene, 0, eased)
     }
   }
 }
