@@ -136,6 +136,15 @@ test "a label changes rings to keep its angle" {
   expect angles(on_a_phone(8, Point { x: 120.0, y: 60.0 }))[5] == 225.0
 }
 
+test "an item whose own place is free doesn't overflow" {
+  expect on_a_phone(16, Point { x: 100.0, y: 80.0 }).label(Choice { item: 12 }) is not none
+}
+
+test "even if one of its size overflowed before it" {
+  column = Rect { ..screen, left: 364.0, right: 436.0 }
+  expect angles(radial.open(compass(4), middle, column)) == [0.0, 180.0]
+}
+
 // Opens a menu of narrow and wide labels by turns, under a right hand.
 fn on_a_phone(count: Size, at: Point) -> Menu {
   var items = compass(count, width: 50.0)
