@@ -3,8 +3,9 @@
 import radial { Choice, Label, Options, Rect }
 import ./measure {
   clearance, error, is_allowed, item_of, label_at, labels_of, margin, nearest_alone, radii_of,
+  rings_of,
 }
-import ./scenes { Scene, compass, middle, random_scene, rings }
+import ./scenes { Scene, compass, middle, phone_scene, random_scene, rings }
 
 test "an item that overflows has no place on the ring of the items before it" (seed: u32) {
   set_time_limit(120s)
@@ -12,6 +13,15 @@ test "an item that overflows has no place on the ring of the items before it" (s
   for choice in scene.menu.overflow {
     if not follows_smaller_overflow(scene, choice) { expect_no_place(scene, choice) }
   }
+}
+
+test "nor on any ring that's shown, whatever overflowed before it" (seed: u32) {
+  set_time_limit(120s)
+  expect_no_gaps(each(random_scene(seed), phone_scene(seed)))
+}
+
+test "that holds where later items have to give way, and in submenus" {
+  expect_no_gaps(random_scene(each(378, 395, 893, 987, 1187, 3428)))
 }
 
 test "one ring holds every item, if each can go to its nearest free angle" (seed: u32) {
@@ -52,15 +62,30 @@ fn follows_smaller_overflow(scene: Scene, choice: Choice) -> Bool {
 // Later items would have to give way, so they're left out. With no earlier ones, every radius
 // counts.
 fn expect_no_place(scene: Scene, choice: Choice) {
-  earlier = labels_of(scene, choice.level).filter(label => label.choice.item < choice.item)
+  earlier = labels_before(scene, choice)
   for radius in radii_of(scene, choice.level) {
     if not earlier.all(label => label.radius.is_near(radius, error)) { continue }
-    for degree in 0..360 {
-      label = label_at(scene, choice, F64(degree), earlier.first()?.radius else radius)
-      expect clearance(scene, label.box, earlier) < margin
-        or not is_allowed(scene, choice.level, earlier + [label])
-    }
+    expect_no_place_on(scene, choice, earlier.first()?.radius else radius)
   }
+}
+
+fn expect_no_gaps(scene: Scene) {
+  for choice in scene.menu.overflow {
+    for radius in rings_of(scene, choice.level) { expect_no_place_on(scene, choice, radius) }
+  }
+}
+
+fn expect_no_place_on(scene: Scene, choice: Choice, radius: F64) {
+  earlier = labels_before(scene, choice)
+  for degree in 0..360 {
+    label = label_at(scene, choice, F64(degree), radius)
+    expect clearance(scene, label.box, earlier) < margin
+      or not is_allowed(scene, choice.level, earlier + [label])
+  }
+}
+
+fn labels_before(scene: Scene, choice: Choice) -> List<Label> {
+  labels_of(scene, choice.level).filter(label => label.choice.item < choice.item)
 }
 
 fn all_fit(scene: Scene, level: Size, radius: F64) -> Bool {
