@@ -80,42 +80,40 @@ pub fn place(puzzle: Puzzle, radii: [F64]) -> Placement {
     return Placement { spots, overflow: [] }
   }
 
-  var kept = Puzzle { ..puzzle, wishes: [] }, refused = List<Wish>(), overflow = List<Size>()
+  var shown = items_that_fit(puzzle, radii)
+  var spots = best_spots(puzzle.only(shown), radii) else panic("those items fit")
+  puzzle.fill_gaps(edit shown, edit spots)
+  spec kept = puzzle.only(shown).wishes
+  proof same_items(kept, spots)
+  prove if is_by_angle(puzzle.wishes) { is_by_angle(kept) }
+  prove every each in kept {
+    any given in puzzle.wishes { identical(each, given) }
+  }
+
+  hidden = puzzle.wishes.filter(wish => not shown.has(wish.item))
+  Placement { spots, overflow: hidden.map(wish => wish.item).sorted() }
+}
+
+// Goes down the caller's list, keeping each item that fits with the ones kept so far.
+fn items_that_fit(puzzle: Puzzle, radii: [F64]) -> List<Size> {
+  var kept = List<Wish>(), refused = List<Wish>()
   var last_fit: Size? = none
-  queue = puzzle.wishes.sorted_by(each => each.item)
-  for at, wish in queue {
-    invariant identical(kept, Puzzle { ..puzzle, wishes: kept.wishes })
-    invariant every each in kept.wishes {
-      any given in puzzle.wishes { identical(each, given) }
-    }
-
-    invariant if is_by_angle(puzzle.wishes) { is_by_angle(kept.wishes) }
-    invariant every item: Size {
-      kept.wishes.count(each => each.item == item) + overflow.count(each => each == item)
-        == queue[..at].count(each => each.item == item)
-    }
-
+  for wish in puzzle.wishes.sorted_by(each => each.item) {
     // Once an item is refused, a larger one isn't tried, which makes a long list cheap.
-    if refused.any(other => other.width <= wish.width and other.height <= wish.height) {
-      overflow.push(wish.item)
-      continue
-    }
+    if refused.any(other => other.width <= wish.width and other.height <= wish.height) { continue }
 
-    larger = Puzzle { ..puzzle, wishes: by_angle(copy kept.wishes + [wish]) }
-    may_search = refused.size * kept.wishes.size <= search_budget
+    larger = Puzzle { ..puzzle, wishes: by_angle(copy kept + [wish]) }
+    may_search = refused.size * kept.size <= search_budget
     fit = fitting_choice(larger, radii, last_fit, may_search)
     if fit is not none or (may_search and familiar_spots(larger, radii) is not none) {
-      kept = larger
+      kept = larger.wishes
       last_fit = fit
     } else {
       refused.push(wish)
-      overflow.push(wish.item)
     }
   }
 
-  spots = best_spots(kept, radii) else panic("the kept items fit")
-  proof same_items(kept.wishes, spots)
-  Placement { spots, overflow }
+  kept.map(wish => wish.item)
 }
 
 // Sorts wishes as a puzzle needs them. Those that share an angle keep the caller's order.

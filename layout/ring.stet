@@ -4,7 +4,7 @@
 // Angles here aren't wrapped. They rise from the first label to the last, by less than a full turn,
 // so circular order is plain order.
 
-part proofs/ring
+part gaps, proofs/ring
 
 import ./geometry { Point, Rect, is_past, turn_between, wrap }
 import ./room { Arc, Room, Track }
@@ -188,10 +188,12 @@ fn Puzzle.track(self, wish: Wish, radius: F64) -> Track {
 fn Puzzle.lanes(self, radii: [F64]) -> List<List<Lane>> {
   claim @has_lanes(result)
 
-  @wishes.map(wish => radii.map(radius => {
-    track = @track(wish, radius)
-    Lane { item: wish.item, track, arcs: @room.usable_arcs(track) }
-  }))
+  @wishes.map(wish => radii.map(radius => @lane(wish, radius)))
+}
+
+fn Puzzle.lane(self, wish: Wish, radius: F64) -> Lane {
+  track = @track(wish, radius)
+  Lane { item: wish.item, track, arcs: @room.usable_arcs(track) }
 }
 
 // Returns how many degrees a wish would have to move if there were no others.
