@@ -26,7 +26,7 @@ pub fn Puzzle.fill_gaps(self, edit shown: List<Size>, edit spots: List<Spot>) {
 
     var kept = @only(shown), has_filled = false
     for wish in queue {
-      invariant @only(shown).is_solved_by(spots)
+      invariant identical(kept, @only(shown)) and kept.is_solved_by(spots)
 
       if shown.has(wish.item) { continue }
       proposed = kept.make_room(wish, radii, spots) else continue
@@ -38,7 +38,8 @@ pub fn Puzzle.fill_gaps(self, edit shown: List<Size>, edit spots: List<Spot>) {
     }
 
     if not has_filled { return }
-    @only(shown).polish(radii, edit spots)
+    kept.settle(kept.lanes(radii), edit spots, 0.0)
+    kept.polish(radii, edit spots)
   }
 }
 

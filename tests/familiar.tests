@@ -101,6 +101,8 @@ test "nor could a label that was pushed nearly half a turn" {
   expect_settled(random_scene(each(0, 2, 16, 7882)))
 }
 
+test "nor could one that was put in a gap" { expect_settled(random_scene(8192)) }
+
 test "no label could go back to its angle if another changed sides" (seed: u32) {
   set_time_limit(120s)
   expect_best_sides(random_scene(seed))
