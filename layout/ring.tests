@@ -58,3 +58,20 @@ test "a label that's blocked at one end of a wide fan goes to the other, which i
   blocked = puzzle([170.0], Rect { ..open_screen, right: 5.0 })
   expect solved(Puzzle { ..blocked, fan: Fan { start: -175.0, end: 175.0 } }, [100.0]) == [-175.0]
 }
+
+// Returns each item that's shown and its angle, after starting with just these at their own angles.
+fn filled(given: Puzzle, items: [Size]) -> List<(Size, F64)> {
+  var shown = copy items
+  var spots = given.only(shown).as_preferred(100.0) else panic("they should fit")
+  given.fill_gaps(edit shown, edit spots)
+  spots.map(spot => (spot.item, spot.angle.round()))
+}
+
+test "a hidden item goes in a free gap, and moves no other" {
+  expect filled(puzzle([0.0, 90.0, 95.0]), [0, 2]) == [(0, 0.0), (1, 75.0), (2, 95.0)]
+}
+
+test "if there's no gap, it takes a later item's place but not an earlier one's" {
+  narrow = Puzzle { ..puzzle([90.0, 92.0, 95.0]), fan: Fan.around(90.0, 15.0) }
+  expect filled(narrow, [2]) == [(0, 90.0)]
+}
