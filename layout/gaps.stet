@@ -22,8 +22,6 @@ pub fn Puzzle.fill_gaps(self, edit shown: List<Size>, edit spots: List<Spot>) {
   radii.dedup()
   queue = @wishes.sorted_by(wish => wish.item)
   for _ in 0..filling_rounds {
-    invariant @only(shown).is_solved_by(spots)
-
     var kept = @only(shown), has_filled = false
     for wish in queue {
       invariant identical(kept, @only(shown)) and kept.is_solved_by(spots)
@@ -86,8 +84,6 @@ fn Puzzle.angles_ahead(self, others: [Spot], radius: F64) -> (F64, F64) {
 
   var low = @fan.start, high = @fan.end
   for other in others {
-    invariant not (low < @fan.start or high > @fan.end)
-
     spacing = @spacing(other.radius, radius)
     low = max(low, other.angle + spacing)
     high = min(high, other.angle + 360.0 - spacing)

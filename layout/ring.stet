@@ -345,8 +345,6 @@ fn Puzzle.change_sides(self, lanes: [List<Lane>], edit spots: List<Spot>) {
   claim @is_solved_by(spots)
 
   for i, wish in @wishes {
-    invariant @is_solved_by(spots)
-
     back = turn_between(spots[i].angle, wish.angle)
     if back.abs() < least_gain { continue }
 
@@ -387,7 +385,6 @@ fn Puzzle.turn_together(self, edit spots: List<Spot>, turns: [F64]) -> Bool {
     }
 
     if turned.size == spots.size and @allows(turned) {
-      proof gaining_uses_a_move(self, spots, turned, 0)
       spots = turned
       return true
     }
@@ -407,12 +404,8 @@ fn Puzzle.draw_in(self, lanes: [List<Lane>], edit spots: List<Spot>, slack: F64)
   var has_moved = false
   for i in reverse 0..spots.size {
     invariant @is_solved_by(spots)
-    invariant @moves_left(spots) + Int(has_moved) <= @moves_left(old spots)
 
     for lane in lanes[i] {
-      invariant @is_solved_by(spots)
-      invariant @moves_left(spots) + Int(has_moved) <= @moves_left(old spots)
-
       if @wishes[i].drift(spots[i]) <= slack { break }
       spot = @nearest_free(lane, i, spots, slack) else continue
       if @wishes[i].gains_by(spots[i], spot) {

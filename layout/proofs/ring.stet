@@ -74,6 +74,7 @@ proof fn gaining_uses_a_move(puzzle: Puzzle, before: [Spot], after: [Spot], i: S
 
   claim puzzle.moves_left(after) < puzzle.moves_left(before)
 
+  // Label i has fewer moves left, and the others together have no more.
   all = range_list(0, puzzle.wishes.size)
   sum_without(all, i, k => puzzle.moves_of(after, k))
   sum_without(all, i, k => puzzle.moves_of(before, k))
