@@ -7,6 +7,16 @@
   as one, and later items give way to earlier ones.
 - **What is a submenu item's preferred angle?** It's measured from its parent's direction, so that a
   submenu follows a parent that had to move.
+- **May a submenu leave its fan?** It doesn't, so one whose parent points into a corner can overflow
+  entirely while the rest of the screen is free. It could widen its fan instead, and open inward.
+- **Should the ring grow without limit?** It stops at `max_radius`, which defaults to 200, and then
+  moves labels. So twelve labels 120 wide don't all keep their angles, however large the screen is.
+- **With two rings, should a stroke select by direction alone?** Its length picks the ring first, so
+  a short stroke toward an outer label selects an inner one. Both rings could share one set of
+  narrower wedges instead.
+- **Must a menu show every item that some layout could hold?** The search is a quick one. In about 2%
+  of menus on small screens, it shows a different number of items than in their mirror images. A
+  fuller search would lose fewer, and take longer.
 
 ## Rules that must always hold
 1. I can see every label: it's wholly on the screen, and my hand hides none of it.
@@ -15,7 +25,8 @@
 4. An item is in its familiar direction unless something is in the way.
 5. Wherever I point, I select at most one item, and at the center I select none.
 6. When I point at a label, I get that item.
-7. No item is lost: each one is either shown once or reported as overflow.
+7. No item is lost: each one is either shown once or reported as overflow. None overflows while
+   there's a gap for it on its menu's rings.
 8. A label is the size that I measured.
 9. Opening or closing a submenu doesn't move the labels of the menus inside it.
 
@@ -28,10 +39,11 @@
   label and the gap, or by 5% if that's more.
 - Items with the same preferred angle go clockwise in the order of the list.
 - An item that can't fit doesn't stop a later, smaller one from being shown. One that's at least as
-  wide and as tall as an overflowed item overflows too.
+  wide and as tall as an item that didn't fit is only shown if the layout leaves a gap for it.
+- A free stretch of under a thousandth of a degree may be missed, unless it's at the item's own angle.
 - In a long list, once many items have overflowed, the rest are only tried on the rings found so far.
 - Items whose preferred angles are exactly `min_wedge` apart, to within a billionth of a degree,
-  aren't in each other's way.
+  aren't in each other's way. The ends of a fan allow the same.
 - Labels on different rings are at least half of `min_wedge` apart in direction.
 - Labels stay `gap` away from the square around the dead zone, and may touch the screen's edge or
   the hand's sector.
@@ -40,5 +52,4 @@
   that overshoots still selects.
 - A wedge ends halfway to the next ring, and the outermost ring's have no end. So while a submenu is
   open, a pointer beyond the parent's ring and away from the fan selects nothing.
-- A submenu that has no room in its fan overflows, rather than opening somewhere else.
 - A number beyond a billion either way, or a dead zone under a millionth, is refused.

@@ -61,7 +61,8 @@ pause rather than on hover.
 | `min_wedge`, `max_wedge` | 10, 120 | The narrowest and widest wedge, in degrees. |
 | `max_fan` | 180 | The widest that a submenu spreads, in degrees. |
 
-A menu of 8 to 16 items takes up to about 5 ms to lay out.
+A menu of 8 to 16 items takes under a millisecond to lay out if nothing is in its way. Near the edges of
+a phone's screen it typically takes 5 ms, and the tightest take about 30.
 
 demo/main.stet prints an SVG picture of one menu in six places, with its wedges:
 
@@ -97,6 +98,7 @@ And these hold for the calls:
   that's refused changes nothing.
 - Opening or closing a submenu removes the levels beyond it. The earlier levels keep their overflow
   and their labels' boxes, angles and radii, though their wedges may change.
+- Given its list of radii, the search for a layout can't loop forever. How long it takes is only tested.
 
 ## What's only tested
 
@@ -110,14 +112,17 @@ The scenes vary every option, and open, replace and close submenus. With the exa
   within `max_wedge`.
 - A submenu lies beyond its parent, and in order from one end of its fan to the other. Its fan and its
   range of radii are the ones that the options and NOTES.md give.
-- Items keep their angles when the only rings that fit lie between two steps, next to the screen's edge.
-- When something is in the way, no label that moved could go back to its angle alone. No run of
+- Items keep their angles when the only rings that fit lie between two steps, next to the screen's edge
+  or just touching it. Children that exactly fill their fan are spread across it on one ring.
+- When something is in the way, no label that moved could go back to its angle alone, on either ring.
+  Nor could one in the first menu if another went to the other side of its own angle. No run of
   neighbors could all slide nearer to theirs, and no crowded ring could be turned to bring them all nearer.
 - No other radius balances size and direction better, for up to four labels that don't meet.
-- One ring holds a level if each item can go to its nearest free angle. If the items before one that
-  overflowed are on one ring, it had no place among them, unless an item no larger overflowed first.
+- One ring holds a level if each item can go to its nearest free angle.
+- An item that overflowed has no place among the items before it, on any of its level's rings.
 - `labels` and `overflow` are in the order of your lists.
 - Ordinary menus fit, and no call panics or hangs.
 
 The search is a heuristic. A very tight menu, mostly one with two rings, may overflow an item that some
-other layout could hold, and labels that push each other may get a larger ring than they need.
+other layout could hold, and labels that push each other may move further, or get a larger ring, than
+they need.
