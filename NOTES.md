@@ -44,6 +44,7 @@
 - In a long list, once many items have overflowed, the rest are only tried on the rings found so far.
 - Items whose preferred angles are exactly `min_wedge` apart, to within a billionth of a degree,
   aren't in each other's way. The ends of a fan allow the same.
+- The inner of two rings may be left empty, so a menu's only ring can lie beyond `max_radius`.
 - Labels on different rings are at least half of `min_wedge` apart in direction.
 - Labels stay `gap` away from the square around the dead zone, and may touch the screen's edge or
   the hand's sector.
