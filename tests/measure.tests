@@ -13,6 +13,10 @@ pub fn labels_of(scene: Scene, level: Size) -> List<Label> {
   scene.menu.labels.filter(label => label.choice.level == level)
 }
 
+pub fn labels_before(scene: Scene, choice: Choice) -> List<Label> {
+  labels_of(scene, choice.level).filter(label => label.choice.item < choice.item)
+}
+
 pub fn rings_of(scene: Scene, level: Size) -> List<F64> {
   var radii = List<F64>()
   for label in labels_of(scene, level) { radii.push_unique(label.radius) }

@@ -2,7 +2,7 @@
 
 import radial { Choice, Label, Options, Rect }
 import ./measure {
-  clearance, error, is_allowed, item_of, label_at, labels_of, margin, nearest_alone, radii_of,
+  clearance, error, is_allowed, item_of, label_at, labels_before, labels_of, margin, nearest_alone, radii_of,
   rings_of,
 }
 import ./scenes { Scene, compass, middle, phone_scene, random_scene, rings }
@@ -82,10 +82,6 @@ fn expect_no_place_on(scene: Scene, choice: Choice, radius: F64) {
     expect clearance(scene, label.box, earlier) < margin
       or not is_allowed(scene, choice.level, earlier + [label])
   }
-}
-
-fn labels_before(scene: Scene, choice: Choice) -> List<Label> {
-  labels_of(scene, choice.level).filter(label => label.choice.item < choice.item)
 }
 
 fn all_fit(scene: Scene, level: Size, radius: F64) -> Bool {

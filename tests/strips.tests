@@ -1,7 +1,9 @@
 // Opens menus on screens so thin that a label may have no place but its own.
 
-import radial { Choice, Item, Menu, Options, Point, Rect }
-import ./scenes { compass }
+import radial { Choice, Hand, Item, Menu, Options, Point, Rect }
+import random { Rng }
+import ./measure { is_allowed, item_of, label_at, labels_before, preferred_angle, radii_of }
+import ./scenes { Scene, between, compass, middle, open_scene, random_scene }
 
 const toolbar = Rect { left: 0.0, top: 400.0, right: 390.0, bottom: 428.0 }
 const in_toolbar = Point { x: 195.0, y: 414.0 }
@@ -30,4 +32,76 @@ test "or beyond max_radius" {
 test "the ring grows for a label that fills the strip, beside one that had to move" {
   items = [Item { width: 64.0, height: 20.0 }, Item { width: 100.0, height: 28.0, angle: 90.0 }]
   expect shown(radial.open(items, in_toolbar, toolbar)) is [_, second] and second == (1, 90.0)
+}
+
+test "an item with none shown before it only overflows if it would do so alone" (seed: u32) {
+  set_time_limit(120s)
+  for scene in strip_scenes(seed) + [random_scene(seed)] {
+    for choice in scene.menu.overflow {
+      expect not (labels_before(scene, choice).is_empty() and is_shown_alone(scene, choice))
+    }
+  }
+}
+
+test "no item overflows while a ring has its own place free, however narrowly" (seed: u32) {
+  set_time_limit(120s)
+  for scene in strip_scenes(seed) {
+    for choice in scene.menu.overflow {
+      for radius in radii_of(scene, choice.level) {
+        own = label_at(scene, choice, preferred_angle(scene, choice), radius)
+        earlier = labels_before(scene, choice)
+          .map(label => label_at(scene, label.choice, label.angle, radius))
+        expect not is_allowed(scene, choice.level, earlier + [own])
+      }
+    }
+  }
+}
+
+fn is_shown_alone(scene: Scene, choice: Choice) -> Bool {
+  items = [item_of(scene, choice)]
+  var menu = copy scene.menu
+  if scene.levels[choice.level].parent is some(parent) {
+    menu.open_submenu(parent, items)
+  } else {
+    menu = radial.open(items, menu.center, scene.screen, scene.hand, scene.options)
+  }
+
+  menu.label(Choice { level: choice.level, item: 0 }) is not none
+}
+
+// Returns menus in rows and columns of whole pixels, each with a submenu if it shows a parent.
+fn strip_scenes(seed: Int) -> List<Scene> {
+  var rng = random.new(seed), scenes = List<Scene>()
+  for _ in 0..8 {
+    (is_row, length) = (rng.chance(0.5), F64(200 + 2 * rng.below(300)))
+    strip = if is_row {
+      Rect.around(middle, length, 28.0)
+    } else {
+      Rect.around(middle, 28.0, length)
+    }
+
+    sector = Hand { direction: rng.float() * 360.0, width: rng.float() * 90.0 }
+    hand: Hand? = if rng.chance(0.3) { sector } else { none }
+    options = Options { max_radius: between(edit rng, 60.0, 200.0) }
+    var scene = open_scene(strip_items(edit rng, is_row), middle, strip, hand, options)
+    if rng.choice(scene.menu.labels) is some(parent) {
+      scene.open_submenu(parent, strip_items(edit rng, is_row))
+    }
+
+    scenes.push(scene)
+  }
+
+  scenes
+}
+
+// Most of them are exactly as thick as the strip.
+fn strip_items(edit rng: Rng, is_row: Bool) -> List<Item> {
+  var items = List<Item>()
+  for _ in 0..=rng.below(5) {
+    (along, across) = (F64(20 + rng.below(160)), if rng.chance(0.8) { 28.0 } else { 20.0 })
+    (width, height) = if is_row { (along, across) } else { (across, along) }
+    items.push(Item { width, height, angle: 90.0 * F64(rng.below(4)) })
+  }
+
+  items
 }
