@@ -39,8 +39,10 @@
   label and the gap, or by 5% if that's more.
 - Items with the same preferred angle go clockwise in the order of the list.
 - An item that can't fit doesn't stop a later, smaller one from being shown. One that's at least as
-  wide and as tall as an item that didn't fit is only shown if the layout leaves a gap for it.
+  wide and as tall as an item that didn't fit is only shown if the layout leaves a gap for it, or if
+  its own place is free and either just fits between the screen's edges or would be the first one filled.
 - A free stretch of under a thousandth of a degree may be missed, unless it's at the item's own angle.
+  So a strip that's exactly one label tall shows the items that point along it.
 - In a long list, once many items have overflowed, the rest are only tried on the rings found so far.
 - Items whose preferred angles are exactly `min_wedge` apart, to within a billionth of a degree,
   aren't in each other's way. The ends of a fan allow the same.

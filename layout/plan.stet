@@ -20,6 +20,14 @@ const search_budget = 100
 // The spots are in clockwise order. The overflow has positions in the caller's list, in order.
 pub data Placement { spots: List<Spot>, overflow: List<Size> }
 
+pub fn Placement.shows(self, item: Size) -> Bool { @spots.any(spot => spot.item == item) }
+
+// Whether it shows the first item in the caller's list that only one of the two shows.
+fn Placement.outranks(self, other: Placement) -> Bool {
+  gained = other.overflow.first_where(item => @shows(item)) else return false
+  other.spots.all(spot => spot.item > gained or @shows(spot.item))
+}
+
 // Returns the radii to try, from the least to the greatest.
 pub fn radii_between(least: F64, greatest: F64) -> List<F64> {
   require F64.smallest_normal() <= least <= greatest
@@ -51,29 +59,25 @@ pub fn radii_between(least: F64, greatest: F64) -> List<F64> {
 // Places as many wishes as it can. If they don't all fit, earlier items come first.
 pub fn place(puzzle: Puzzle, radii: [F64]) -> Placement {
   claim terminates
-  claim every item: Size {
-    result.spots.count(spot => spot.item == item) + result.overflow.count(each => each == item)
-      == puzzle.wishes.count(wish => wish.item == item)
-  }
+  claim result.is_sound(puzzle) and result.is_familiar(puzzle, radii)
 
-  claim every spot in result.spots {
-    any wish in puzzle.wishes { puzzle.suits(wish, spot) }
-  }
+  // A thorough search can go a different way and lose an item, so it's only a second try.
+  quick = search(puzzle, radii)
+  if not may_have_missed(puzzle, radii, quick) { return quick }
+  thorough = search(Puzzle { ..puzzle, is_thorough: true }, radii)
+  if thorough.outranks(quick) { thorough } else { quick }
+}
 
-  claim are_apart(result.spots, puzzle.room.gap) and go_around_once(result.spots)
-  claim if is_by_angle(puzzle.wishes) {
-    every i in 0..result.spots.size {
-      every k in 0..i {
-        comes_first(puzzle.wishes, result.spots[k].item, result.spots[i].item)
-      }
-    }
-  }
+// A wish that's shown counts too, since a sweep that misses its place refuses the others.
+fn may_have_missed(puzzle: Puzzle, radii: [F64], placement: Placement) -> Bool {
+  not placement.overflow.is_empty() and puzzle.wishes.any(wish => {
+    is_first = placement.spots.all(spot => spot.item > wish.item)
+    has_narrow_place(puzzle, wish, radii, is_first)
+  })
+}
 
-  claim every i in 0..radii.size {
-    if puzzle.is_unobstructed(radii[i]) {
-      result.overflow.is_empty() and is_familiar(puzzle, result.spots, radii, i)
-    }
-  }
+fn search(puzzle: Puzzle, radii: [F64]) -> Placement {
+  claim result.is_sound(puzzle) and result.is_familiar(puzzle, radii)
 
   if best_spots(puzzle, radii) is some(spots) {
     proof same_items(puzzle.wishes, spots)
@@ -99,8 +103,7 @@ fn items_that_fit(puzzle: Puzzle, radii: [F64]) -> List<Size> {
   var kept = List<Wish>(), refused = List<Wish>()
   var last_fit: Size? = none
   for wish in puzzle.wishes.sorted_by(each => each.item) {
-    // Once an item is refused, a larger one isn't tried, which makes a long list cheap.
-    if refused.any(other => other.width <= wish.width and other.height <= wish.height) { continue }
+    if is_ruled_out(puzzle, wish, radii, kept, refused) { continue }
 
     larger = Puzzle { ..puzzle, wishes: by_angle(copy kept + [wish]) }
     may_search = refused.size * kept.size <= search_budget
@@ -114,6 +117,33 @@ fn items_that_fit(puzzle: Puzzle, radii: [F64]) -> List<Size> {
   }
 
   kept.map(wish => wish.item)
+}
+
+// Once an item is refused, a larger one isn't tried, which makes a long list cheap. A thorough
+// search still tries it if it has a place that the smaller ones weren't offered.
+fn is_ruled_out(puzzle: Puzzle, wish: Wish, radii: [F64], kept: [Wish], refused: [Wish]) -> Bool {
+  if not refused.any(other => other.is_no_larger(wish)) { return false }
+  if not (puzzle.is_thorough and has_narrow_place(puzzle, wish, radii, kept.is_empty())) {
+    return true
+  }
+
+  // A long list may have any number of items that want that same place.
+  refused.size > search_budget
+    and refused.any(other => other.angle == wish.angle and other.is_no_larger(wish))
+}
+
+// Whether a wish has a place at its own angle that a quick search can miss. That's one that's
+// pinched, or any at all if it would be the first item shown, since the ones that were refused
+// before it can't have been tried on that ring.
+fn has_narrow_place(puzzle: Puzzle, wish: Wish, radii: [F64], is_first: Bool) -> Bool {
+  // The hand and the other labels leave the most room on the largest ring that's on the screen.
+  largest = min(
+    puzzle.room.distance_to_edge(wish.angle, wish.width, wish.height),
+    next_ring(radii[radii.size - 1], diagonal(wish, puzzle.room.gap)),
+  )
+  largest >= radii[0] and [largest, largest * just_inside].any(radius => {
+    if is_first { puzzle.has_own_place(wish, radius) } else { puzzle.is_pinched(wish, radius) }
+  })
 }
 
 // Sorts wishes as a puzzle needs them. Those that share an angle keep the caller's order.
@@ -176,9 +206,8 @@ fn single_rings(radii: [F64]) -> List<List<F64>> { radii.map(radius => List.fill
 // Rings that are a label's diagonal apart never touch. Closer ones can still interleave, and may be
 // all that a small screen has room for.
 fn double_rings(puzzle: Puzzle, radii: [F64]) -> List<List<F64>> {
-  gap = puzzle.room.gap
-  diagonals = puzzle.wishes.map(wish => (wish.width + gap).hypot(wish.height + gap))
-  widest = diagonals.max_by(diagonal => diagonal) else return []
+  diagonals = puzzle.wishes.map(wish => diagonal(wish, puzzle.room.gap))
+  widest = diagonals.max_by(length => length) else return []
 
   var choices = List<List<F64>>()
   for radius in radii {
@@ -187,6 +216,8 @@ fn double_rings(puzzle: Puzzle, radii: [F64]) -> List<List<F64>> {
 
   choices
 }
+
+fn diagonal(wish: Wish, gap: F64) -> F64 { (wish.width + gap).hypot(wish.height + gap) }
 
 // Returns the radius that's a distance beyond another. Even the tiniest labels leave a band of some
 // depth for the wedges.
@@ -215,6 +246,31 @@ fn cost(wishes: [Wish], spots: [Spot], least_radius: F64) -> F64 {
   }
 
   total + size_weight * (outermost / least_radius).sqrt()
+}
+
+// Whether each wish is either shown or overflow, and the spots keep every rule.
+pub spec fn Placement.is_sound(self, puzzle: Puzzle) -> Bool {
+  (every item: Size {
+    @spots.count(spot => spot.item == item) + @overflow.count(each => each == item)
+      == puzzle.wishes.count(wish => wish.item == item)
+  })
+    and (every spot in @spots {
+      any wish in puzzle.wishes { puzzle.suits(wish, spot) }
+    })
+    and are_apart(@spots, puzzle.room.gap)
+    and go_around_once(@spots)
+    and (not is_by_angle(puzzle.wishes) or every i in 0..@spots.size {
+      every k in 0..i { comes_first(puzzle.wishes, @spots[k].item, @spots[i].item) }
+    })
+}
+
+// If one of the radii has nothing in the way, every wish has its angle, on a ring that's no larger.
+pub spec fn Placement.is_familiar(self, puzzle: Puzzle, radii: [F64]) -> Bool {
+  every i in 0..radii.size {
+    if puzzle.is_unobstructed(radii[i]) {
+      @overflow.size == 0 and is_familiar(puzzle, @spots, radii, i)
+    }
+  }
 }
 
 pub spec fn is_by_angle(wishes: [Wish]) -> Bool {

@@ -43,12 +43,22 @@ const least_gain = 0.01
 // What one item asks for. `item` is its position in the caller's list.
 pub data Wish { item: Size, width: F64, height: F64, angle: F64 }
 
+pub fn Wish.is_no_larger(self, other: Wish) -> Bool {
+  @width <= other.width and @height <= other.height
+}
+
 pub data Spot { item: Size, radius: F64, angle: F64, box: Rect }
 
 // The wishes are sorted by angle. Neighbors on a ring are kept `min_wedge` degrees apart, and every
-// label's angle is in the fan.
-pub data Puzzle { room: Room, wishes: List<Wish>, min_wedge: F64, fan: Fan = Fan {} }
-  where 1.0 <= min_wedge <= 180.0
+// label's angle is in the fan. A thorough search also tries the narrow places at the wishes' own
+// angles.
+pub data Puzzle {
+  room: Room,
+  wishes: List<Wish>,
+  min_wedge: F64,
+  fan: Fan = Fan {},
+  is_thorough: Bool = false,
+} where 1.0 <= min_wedge <= 180.0
 
 // The least and greatest angles that a label may have. The defaults are whole turns beyond any
 // wish, so they restrict nothing, but they do limit the rounding that proofs have to allow for.
@@ -59,8 +69,9 @@ pub fn Fan.around(direction: F64, width: F64) -> Fan {
   Fan { start: direction - reach, end: direction + reach }
 }
 
-// The places that are open to one item on one ring.
-data Lane { item: Size, track: Track, arcs: List<Arc> }
+// The places that are open to one item on one ring. If its own is pinched, the arcs may not have
+// it.
+data Lane { item: Size, track: Track, arcs: List<Arc>, is_pinched: Bool }
 
 table Way          | sign: F64 {
   clockwise        | 1.0
@@ -193,13 +204,28 @@ fn Puzzle.lanes(self, radii: [F64]) -> List<List<Lane>> {
 
 fn Puzzle.lane(self, wish: Wish, radius: F64) -> Lane {
   track = @track(wish, radius)
-  Lane { item: wish.item, track, arcs: @room.usable_arcs(track) }
+  arcs = @room.usable_arcs(track)
+  Lane { item: wish.item, track, arcs, is_pinched: @is_thorough and @is_pinched(wish, radius) }
+}
+
+// Whether a wish's own place on a ring is free, but so tight between the screen's edges that a
+// slide could step over it.
+pub fn Puzzle.is_pinched(self, wish: Wish, radius: F64) -> Bool {
+  track = @track(wish, radius)
+  not [-nudge, nudge].any(step => @room.screen.encloses(track.box_at(wish.angle + step)))
+    and @has_own_place(wish, radius)
+}
+
+// Whether a wish could have its angle on a ring, if there were no others.
+pub fn Puzzle.has_own_place(self, wish: Wish, radius: F64) -> Bool {
+  @fan.start <= wish.angle <= @fan.end and @room.admits(@track(wish, radius).box_at(wish.angle))
 }
 
 // Returns how many degrees a wish would have to move if there were no others.
 fn Wish.detour(self, lanes: [Lane]) -> F64 {
   var least = 180.0
   for lane in lanes {
+    if lane.is_pinched { return 0.0 }
     for arc in lane.arcs {
       if arc.start <= wrap(@angle) <= arc.end { return 0.0 }
       for end in [arc.start, arc.end] { least = min(least, turn_between(@angle, end).abs()) }
@@ -299,7 +325,15 @@ fn Puzzle.first_free(self, lanes: [Lane], i: Size, spots: [Spot], slack: F64) ->
     }
 
     to = min(@wishes[i].angle + slack, @fan.end)
-    found = @slide(lane, from, to, :clockwise, spot => @blocker_behind(spots, i, spot))
+    var found = @slide(lane, from, to, :clockwise, spot => @blocker_behind(spots, i, spot))
+    if lane.is_pinched {
+      own = @wishes[i].angle + ((from - @wishes[i].angle) / 360.0).ceil() * 360.0
+      if from <= own <= (found?.angle else to) {
+        found =
+          @slide(lane, own, own, :clockwise, spot => @blocker_behind(spots, i, spot)) else found
+      }
+    }
+
     if found is some(spot) and not (best is some(other) and other.angle <= spot.angle) {
       best = spot
     }

@@ -2,8 +2,8 @@
 
 import radial { Choice, Label, Options, Rect }
 import ./measure {
-  clearance, error, is_allowed, item_of, label_at, labels_before, labels_of, margin, nearest_alone, radii_of,
-  rings_of,
+  clearance, error, is_allowed, item_of, label_at, labels_before, labels_of, margin, nearest_alone,
+  radii_of, rings_of,
 }
 import ./scenes { Scene, compass, middle, phone_scene, random_scene, rings }
 

@@ -2,7 +2,9 @@
 
 import radial { Choice, Hand, Item, Menu, Options, Point, Rect }
 import random { Rng }
-import ./measure { is_allowed, item_of, label_at, labels_before, preferred_angle, radii_of }
+import ./measure {
+  clearance, drift, error, is_allowed, item_of, label_at, labels_before, preferred_angle, radii_of,
+}
 import ./scenes { Scene, between, compass, middle, open_scene, random_scene }
 
 const toolbar = Rect { left: 0.0, top: 400.0, right: 390.0, bottom: 428.0 }
@@ -29,9 +31,21 @@ test "or beyond max_radius" {
   expect shown(menu) == [(1, 90.0), (3, 270.0)]
 }
 
+test "or past the hand, where only a larger item's second ring reaches" {
+  items = [21.0, 114.0].map(width => Item { width, height: 28.0, angle: 270.0 })
+  (strip, hand) = (Rect.around(in_toolbar, 540.0, 28.0), Hand { direction: 321.0, width: 87.5 })
+  menu = radial.open(items, in_toolbar, strip, hand, Options { max_radius: 72.0 })
+  expect shown(menu) == [(0, 270.0)]
+}
+
 test "the ring grows for a label that fills the strip, beside one that had to move" {
   items = [Item { width: 64.0, height: 20.0 }, Item { width: 100.0, height: 28.0, angle: 90.0 }]
   expect shown(radial.open(items, in_toolbar, toolbar)) is [_, second] and second == (1, 90.0)
+}
+
+test "a label that fills the strip doesn't keep a shorter one from the other side" {
+  items = [Item { width: 91.0, height: 28.0, angle: 90.0 }, Item { width: 105.0, height: 20.0 }]
+  expect radial.open(items, in_toolbar, Rect.around(in_toolbar, 794.0, 28.0)).overflow.is_empty()
 }
 
 test "an item with none shown before it only overflows if it would do so alone" (seed: u32) {
@@ -45,14 +59,23 @@ test "an item with none shown before it only overflows if it would do so alone" 
 
 test "no item overflows while a ring has its own place free, however narrowly" (seed: u32) {
   set_time_limit(120s)
-  for scene in strip_scenes(seed) {
-    for choice in scene.menu.overflow {
-      for radius in radii_of(scene, choice.level) {
-        own = label_at(scene, choice, preferred_angle(scene, choice), radius)
-        earlier = labels_before(scene, choice)
-          .map(label => label_at(scene, label.choice, label.angle, radius))
-        expect not is_allowed(scene, choice.level, earlier + [own])
-      }
+  for scene in strip_scenes(seed) { expect_own_places_used(scene) }
+}
+
+test "unless another would have to find a narrow place that isn't its own" {
+  for scene in strip_scenes(2505046606) { expect_own_places_used(scene) }
+}
+
+fn expect_own_places_used(scene: Scene) {
+  for choice in scene.menu.overflow {
+    for radius in radii_of(scene, choice.level) {
+      own = label_at(scene, choice, preferred_angle(scene, choice), radius)
+      earlier = labels_before(scene, choice)
+        .map(label => label_at(scene, label.choice, label.angle, radius))
+      expect not is_allowed(scene, choice.level, earlier + [own])
+        or earlier.any(
+          label => drift(scene, label) > error and clearance(scene, label.box, []) < error
+        )
     }
   }
 }
