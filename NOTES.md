@@ -1,27 +1,16 @@
 # Notes
 
 ## Open questions about the spec
-- **Does circular order hold within each ring, or across both?** Across both, which is the stronger
-  reading. Read clockwise, the labels of a two-ring menu come in the order of their preferred angles.
-- **Which items overflow?** The spec gives no priorities, so the order of the caller's list is taken
-  as one, and later items give way to earlier ones.
-- **What is a submenu item's preferred angle?** It's measured from its parent's direction, so that a
-  submenu follows a parent that had to move.
-- **May a submenu leave its fan?** It doesn't, so one whose parent points into a corner can overflow
-  entirely while the rest of the screen is free. It could widen its fan instead, and open inward.
-- **Should the ring grow without limit?** It stops at `max_radius`, which defaults to 200, and then
-  moves labels. So twelve labels 120 wide don't all keep their angles, however large the screen is.
-- **With two rings, should a stroke select by direction alone?** Its length picks the ring first, so
-  a short stroke toward an outer label selects an inner one. Both rings could share one set of
-  narrower wedges instead.
-- **Must a menu show every item that some layout could hold?** The search is a quick one. In about 2%
-  of menus on small screens, it shows a different number of items than in their mirror images. A
-  fuller search would lose fewer, and take longer.
+- **May an item take a tiny free stretch at another item's angle?** It isn't offered one. So in a
+  strip that's exactly one label tall, a later item that points along it is shown and an earlier one
+  that points across it overflows. A menu whose items all point across it can still open empty.
+- **Do the earlier levels move on the endless screen that decides whether a fan turns?** They stay
+  where they are, and only the edges and the hand are taken away.
 
 ## Rules that must always hold
 1. I can see every label: it's wholly on the screen, and my hand hides none of it.
 2. No label covers another, or the center.
-3. The items go around in the same order wherever I open the menu.
+3. The items go around in the same order wherever I open the menu, even across two rings.
 4. An item is in its familiar direction unless something is in the way.
 5. Wherever I point, I select at most one item, and at the center I select none.
 6. When I point at a label, I get that item.
@@ -29,8 +18,23 @@
    there's a gap for it on its menu's rings.
 8. A label is the size that I measured.
 9. Opening or closing a submenu doesn't move the labels of the menus inside it.
+10. Turning a fan never costs me a child that I'd have seen without it.
+11. However a fan turns, its children are on the screen, clear of my hand and of every other label,
+    in order, and no more than `max_fan` from first to last.
 
 ## Other rules that a user would notice
+- The order of the caller's list is the priority for overflow, so later items give way to earlier ones.
+- A child's preferred angle is measured from its parent's direction, even in a fan that has turned.
+- The first ring stops growing at `max_radius`, and then moves labels, however large the screen is.
+- With two rings, the pointer's distance picks the ring, so a short stroke toward an outer label
+  selects an inner one.
+- The search is a quick one, and may overflow an item that some layout could hold. README.md has to
+  give its limits.
+- A submenu that shows all its children in the fan around its parent stays there. Otherwise the fan
+  may turn about the center, keeping its width, in steps of 15 degrees up to 180 either way.
+- A turn counts only if it shows every child that the unturned fan does, and more. The one that
+  shows the most is taken, then the smallest, then the clockwise one.
+- A fan doesn't turn if, unturned, it would show no more children on an endless screen with no hand.
 - Radii are tried in steps of 5%, so a ring may be that much larger than it has to be. If none of
   those keeps every preferred angle, the largest ring that's on the screen is tried too.
 - When some label has to move, the ring may grow to let the others keep their directions. It takes
