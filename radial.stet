@@ -11,6 +11,7 @@ import ./layout/input
 import ./layout/plan
 import ./layout/ring { Fan, Puzzle, Spot, Wish }
 import ./layout/room { Room }
+import ./layout/turning
 import ./layout/wedges { Polar }
 
 pub type Point = geometry.Point
@@ -93,8 +94,9 @@ pub fn open(
   menu
 }
 
-// Fans items outward from a parent, beyond the rings of its level, which don't move. This replaces
-// any submenus beyond that level. A call that fails changes nothing.
+// Fans items outward from a parent, beyond the rings of its level, which don't move. The fan turns
+// if an edge or the hand would cost it some of them. This replaces any submenus beyond that level.
+// A call that fails changes nothing.
 pub fn Menu.open_submenu(edit self, parent: Choice, items: [Item]) fails Problem {
   claim succeeds == (input.are_valid(items) and (old @labels).any(label => label.choice == parent))
   claim if fails { identical(self, old self) }
@@ -225,7 +227,12 @@ fn Menu.add_level(edit self, level: Size, items: [Item], fan: Fan, radii: [F64])
   claim @is_familiar(level, items, fan, radii)
 
   puzzle = @puzzle(items, fan)
-  placement = plan.place(puzzle, radii)
+  placement = if level == 0 {
+    plan.place(puzzle, radii)
+  } else {
+    turning.place(puzzle, radii).placement
+  }
+
   placed = @places() + places_of(level, placement.spots)
   overflow = @overflow + placement.overflow.map(item => Choice { level, item })
 

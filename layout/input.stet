@@ -25,7 +25,8 @@ pub data Options {
   min_wedge: F64 = 10.0,
   // The widest that a wedge may be, from min_wedge to 180. Directions beyond it select nothing.
   max_wedge: F64 = 120.0,
-  // The widest that a submenu may spread, centered on its parent's direction, from 0 to 360.
+  // The widest that a submenu may spread, from 0 to 360. Its fan is centered on its parent's
+  // direction, unless it has to turn away from an edge or the hand.
   max_fan: F64 = 180.0,
 }
 

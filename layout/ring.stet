@@ -17,13 +17,10 @@ const nudge = 0.001
 // spoil an exact fit.
 const rounding = 1e-9
 
-// With this much slack, a label may go anywhere.
-const full_slack = 360.0
-
 // A label that's within this many degrees of its nearest free angle has hardly been pushed.
 const slight_push = 5.0
 
-// The search for the least slack halves its range this many times, which leaves at most this many
+// The search for the least slack halves its range this many times, which leaves about this many
 // degrees.
 const slack_halvings = 11
 const slack_precision = 0.2
@@ -62,12 +59,21 @@ pub data Puzzle {
 
 // The least and greatest angles that a label may have. The defaults are whole turns beyond any
 // wish, so they restrict nothing, but they do limit the rounding that proofs have to allow for.
-pub data Fan { start: F64 = -1440.0, end: F64 = 1440.0 } where -1440.0 <= start <= end <= 1440.0
+// `turn` is how far a submenu's fan has turned clockwise from its parent.
+pub data Fan { start: F64 = -1440.0, end: F64 = 1440.0, turn: F64 = 0.0 }
+  where -1440.0 <= start <= end <= 1440.0
 
 pub fn Fan.around(direction: F64, width: F64) -> Fan {
   reach = width / 2.0 + rounding
   Fan { start: direction - reach, end: direction + reach }
 }
+
+pub fn Fan.turned(self, turn: F64) -> Fan {
+  Fan { start: @start + turn, end: @end + turn, turn: @turn + turn }
+}
+
+// With this much slack, a label may go anywhere in the fan.
+fn Fan.full_slack(self) -> F64 { 360.0 + @turn.abs() }
 
 // The places that are open to one item on one ring. If its own is pinched, the arcs may not have
 // it.
@@ -100,7 +106,8 @@ pub fn Puzzle.as_preferred(self, radius: F64) -> List<Spot>? {
 
 // Whether solve would succeed, which takes much less work to find out.
 pub fn Puzzle.can_solve(self, radii: [F64]) -> Bool {
-  @has_enough_degrees(radii) and @sweep(@lanes(radii), laps_to_fit, _ => full_slack) is not none
+  @has_enough_degrees(radii)
+    and @sweep(@lanes(radii), laps_to_fit, _ => @fan.full_slack()) is not none
 }
 
 // Returns a spot for each wish, on any of the rings, or none if it finds no way to fit them. More
@@ -115,7 +122,7 @@ pub fn Puzzle.solve(self, radii: [F64], laps: Size = laps_to_fit) -> List<Spot>?
   // slack with the others would let it take the side where it pushes them, so that comes second.
   detours = List.filled_by(@wishes.size, i => @wishes[i].detour(lanes[i]))
   @tightest_fit(lanes, detours, slight_push, laps)
-    else @tightest_fit(lanes, List.filled(@wishes.size, 0.0), full_slack, laps)
+    else @tightest_fit(lanes, List.filled(@wishes.size, 0.0), @fan.full_slack(), laps)
 }
 
 // Finds the least slack, up to a limit, at which the labels fit. Each also gets its own allowance.

@@ -7,7 +7,8 @@ import ./measure {
   preferred_angle, radii_of, separation, turn,
 }
 import ./scenes {
-  Scene, angles, between, compass, middle, open_scene, random_items, random_scene, rings, screen,
+  Scene, angles, between, compass, corner_scene, middle, open_scene, random_items, random_scene,
+  rings, screen,
 }
 
 test "a menu with nothing in its way has every preferred angle, on one ring" (seed: u32) {
@@ -102,6 +103,11 @@ test "nor could a label that was pushed nearly half a turn" {
 }
 
 test "nor could one that was put in a gap" { expect_settled(random_scene(8192)) }
+
+test "so children gather toward the parent's end of a turned fan" (seed: u32) {
+  set_time_limit(120s)
+  expect_settled(corner_scene(seed))
+}
 
 test "no label could go back to its angle if another changed sides" (seed: u32) {
   set_time_limit(120s)

@@ -104,13 +104,18 @@ pub fn is_in_order(scene: Scene, labels: [Label]) -> Bool {
 
 // Whether a submenu's labels are within its fan, and in order from one end of it to the other.
 pub fn is_in_fan(scene: Scene, labels: [Label], level: Size) -> Bool {
-  direction = scene.levels[level].direction
+  direction = fan_direction(scene, level)
   across = labels.sorted_by(label => turn(direction, label.angle))
   labels.all(label => turn(direction, label.angle).abs() < scene.options.max_fan / 2.0 - error)
     and across.map(label => rank(scene, label.choice)).is_sorted()
 }
 
-fn rank(scene: Scene, choice: Choice) -> (Int, Size) {
+pub fn fan_direction(scene: Scene, level: Size) -> F64 {
+  scene.levels[level].direction + scene.levels[level].turn
+}
+
+// Returns a key that sorts a level's items in the order that they should go around.
+pub fn rank(scene: Scene, choice: Choice) -> (Int, Size) {
   angle = scene.levels[choice.level].items[choice.item].angle
   key = if choice.level == 0 { angle.floor_mod(360.0) } else { turn(0.0, angle) }
   ((key * 1e9).round().to_int() else panic("it's small"), choice.item)

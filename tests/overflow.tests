@@ -5,7 +5,7 @@ import ./measure {
   clearance, error, is_allowed, item_of, label_at, labels_before, labels_of, margin, nearest_alone,
   radii_of, rings_of,
 }
-import ./scenes { Scene, compass, middle, phone_scene, random_scene, rings }
+import ./scenes { Scene, compass, corner_scene, middle, phone_scene, random_scene, rings }
 
 test "an item that overflows has no place on the ring of the items before it" (seed: u32) {
   set_time_limit(120s)
@@ -18,6 +18,11 @@ test "an item that overflows has no place on the ring of the items before it" (s
 test "nor on any ring that's shown, whatever overflowed before it" (seed: u32) {
   set_time_limit(120s)
   expect_no_gaps(each(random_scene(seed), phone_scene(seed)))
+}
+
+test "nor in a fan that has turned" (seed: u32) {
+  set_time_limit(120s)
+  expect_no_gaps(corner_scene(seed))
 }
 
 test "that holds where later items have to give way, and in submenus" {

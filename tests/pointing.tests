@@ -3,7 +3,7 @@
 import radial { Choice, Wedge }
 import random
 import ./measure { dot, error, point_at, separation, turn }
-import ./scenes { Scene, random_scene }
+import ./scenes { Scene, corner_scene, random_scene }
 
 // Labels stop 0.001 degrees past an obstacle, so a step of that size from one wedge's edge can land
 // exactly on another's, where rounding decides the side.
@@ -21,6 +21,13 @@ test "a pointer selects the label under it, or else the nearest one" (seed: u32)
 
 test "it does so where two wedges are only 0.001 degrees apart" {
   expect_nearest_selected(random_scene(2995358071))
+}
+
+test "both hold in a fan that has turned" (seed: u32) {
+  set_time_limit(120s)
+  scene = corner_scene(seed)
+  expect_own_wedges(scene)
+  expect_nearest_selected(scene)
 }
 
 fn expect_own_wedges(scene: Scene) {

@@ -1,8 +1,10 @@
 // Tries the rules in NOTES.md on random scenes.
 
 import radial { Choice, Label, Rect }
-import ./measure { box_at, clearance, error, is_in_fan, is_in_order, labels_of, rings_of, turn }
-import ./scenes { Scene, open_scene, phone_scene, random_history }
+import ./measure {
+  box_at, clearance, error, fan_direction, is_in_fan, is_in_order, labels_of, rings_of, turn,
+}
+import ./scenes { Scene, corner_scene, open_scene, phone_scene, random_history }
 
 test "random scenes keep every rule" (seed: u32) {
   set_time_limit(120s)
@@ -12,6 +14,11 @@ test "random scenes keep every rule" (seed: u32) {
 test "so do ordinary menus on small screens" (seed: u32) {
   set_time_limit(120s)
   expect_rules(phone_scene(seed))
+}
+
+test "and submenus near corners" (seed: u32) {
+  set_time_limit(120s)
+  expect_rules(corner_scene(seed))
 }
 
 test "opening and closing submenus leaves the earlier levels in place" (seed: u32) {
@@ -86,7 +93,7 @@ fn expect_in_order(scene: Scene, level: Size) {
   expect is_in_order(scene, labels)
   if level == 0 { return }
   for label in labels {
-    expect turn(scene.levels[level].direction, label.angle).abs()
+    expect turn(fan_direction(scene, level), label.angle).abs()
       <= scene.options.max_fan / 2.0 + error
     expect labels_of(scene, level - 1).all(inner => inner.radius < label.radius)
   }

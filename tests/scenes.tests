@@ -2,8 +2,10 @@
 
 import radial { Choice, Hand, Item, Label, Menu, Options, Point, Rect }
 import random { Rng }
+import ./fans { Request, boxes_of, turns }
 
 pub const screen = Rect { left: 0.0, top: 0.0, right: 800.0, bottom: 600.0 }
+pub const phone = Rect { left: 0.0, top: 0.0, right: 390.0, bottom: 844.0 }
 pub const middle = Point { x: 400.0, y: 300.0 }
 
 // Returns items of one size, evenly spaced from straight up.
@@ -24,7 +26,8 @@ pub fn rings(menu: Menu) -> List<F64> {
 pub data Scene { menu: Menu, screen: Rect, hand: Hand?, options: Options, levels: List<Level> }
 
 // Its items' angles are measured from the direction. For the first menu that's 0, with no parent.
-pub data Level { items: List<Item>, parent: Choice? = none, direction: F64 = 0.0 }
+// The middle of its fan is `turn` degrees clockwise from there.
+pub data Level { items: List<Item>, parent: Choice? = none, direction: F64 = 0.0, turn: F64 = 0.0 }
 
 pub fn open_scene(items: [Item], at: Point, bounds: Rect, hand: Hand?, options: Options) -> Scene {
   menu = radial.open(items, at, bounds, hand, options) catch e { panic("{e}") }
@@ -35,6 +38,19 @@ pub fn Scene.open_submenu(edit self, parent: Label, items: [Item]) {
   @menu.open_submenu(parent.choice, items) catch e { panic("{e}") }
   @levels.truncate(parent.choice.level + 1)
   @levels.push(Level { items, parent: parent.choice, direction: parent.angle })
+
+  // A menu doesn't say how far a fan has turned, so this finds the turn that gives its layout.
+  level = parent.choice.level + 1
+  (request, boxes) = (@request(level), boxes_of(@menu, level))
+  @levels[level].turn = turns.first_where(turn => request.boxes_at(turn) == boxes)
+    else panic("no turn gives this layout")
+}
+
+pub fn Scene.request(self, level: Size) -> Request {
+  parent = @menu.labels.first_where(label => label.choice == @levels[level].parent)
+    else panic("a submenu's parent is shown")
+  items = @levels[level].items
+  Request { menu: @menu, parent, items, screen: @screen, hand: @hand, options: @options }
 }
 
 pub fn Scene.close_submenus(edit self, level: Size) {
@@ -76,6 +92,31 @@ pub fn phone_scene(seed: Int) -> Scene {
   at = Point { x: between(edit rng, 0.0, 360.0).round(), y: between(edit rng, 0.0, 200.0).round() }
   sector = Hand { direction: F64(120 + rng.below(120)), width: F64(30 + rng.below(60)) }
   open_scene(items, at, bounds, if rng.chance(0.5) { sector } else { none }, Options {})
+}
+
+// Returns a submenu of the item that's nearest to a corner of a phone, where fans often turn.
+pub fn corner_scene(seed: Int) -> Scene {
+  var rng = random.new(seed)
+  corner = Point { x: phone.right * F64(rng.below(2)), y: phone.bottom * F64(rng.below(2)) }
+  at = Point {
+    x: (corner.x - F64(20 + rng.below(120))).abs(),
+    y: (corner.y - F64(20 + rng.below(120))).abs(),
+  }
+
+  sector = Hand { direction: F64(120 + rng.below(120)), width: F64(30 + rng.below(60)) }
+  hand: Hand? = if rng.chance(0.5) { sector } else { none }
+  options = Options { max_fan: if rng.chance(0.5) { 180.0 } else { between(edit rng, 0.0, 360.0) } }
+  var scene = open_scene(compass(4, width: 64.0), at, phone, hand, options)
+  parent =
+    scene.menu.labels.min_by(label => corner.distance_to(label.box.center())) else return scene
+
+  var children = random_items(edit rng, 6)
+  if rng.chance(0.5) {
+    for edit child in children { child.angle = 0.0 }
+  }
+
+  scene.open_submenu(parent, children)
+  scene
 }
 
 // Favors what's awkward: edges and corners, points off the screen, tied angles and empty labels.

@@ -2,6 +2,7 @@
 
 import radial { Choice, Hand, Item, Menu, Options, Point, Rect }
 import random { Rng }
+import ./fans { Request }
 import ./measure {
   clearance, drift, error, is_allowed, item_of, label_at, labels_before, preferred_angle, radii_of,
 }
@@ -80,16 +81,16 @@ fn expect_own_places_used(scene: Scene) {
   }
 }
 
+// A submenu's fan is held where it is.
 fn is_shown_alone(scene: Scene, choice: Choice) -> Bool {
-  items = [item_of(scene, choice)]
-  var menu = copy scene.menu
-  if scene.levels[choice.level].parent is some(parent) {
-    menu.open_submenu(parent, items)
-  } else {
-    menu = radial.open(items, menu.center, scene.screen, scene.hand, scene.options)
+  items: List<Item> = [item_of(scene, choice)]
+  if choice.level == 0 {
+    return radial.open(items, scene.menu.center, scene.screen, scene.hand, scene.options).overflow
+      .is_empty()
   }
 
-  menu.label(Choice { level: choice.level, item: 0 }) is not none
+  Request { ..scene.request(choice.level), items }.boxes_at(scene.levels[choice.level].turn).size
+    == 1
 }
 
 // Returns menus in rows and columns of whole pixels, each with a submenu if it shows a parent.
