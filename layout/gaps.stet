@@ -23,16 +23,25 @@ pub fn Puzzle.fill_gaps(self, edit shown: List<Size>, edit spots: List<Spot>) {
   queue = @wishes.sorted_by(wish => wish.item)
   for _ in 0..filling_rounds {
     var kept = @only(shown), has_filled = false
+    var misfits = no_misfits(spots)
     for wish in queue {
       invariant identical(kept, @only(shown)) and kept.is_solved_by(spots)
 
       if shown.has(wish.item) { continue }
-      proposed = kept.make_room(wish, radii, spots) else continue
+      at = kept.position_of(wish)
+      if kept.is_hopeless(wish, radii, spots, misfits[at]) { continue }
+      proposed = kept.make_room(wish, at, radii, spots) else {
+        misfits[at].retain(other => not wish.is_no_larger(other))
+        misfits[at].push(wish)
+        continue
+      }
+
       items = proposed.map(spot => spot.item)
       spots = @only(items).checked(proposed) else continue
       shown = items
       kept = @only(shown)
       has_filled = true
+      misfits = no_misfits(spots)
     }
 
     if not has_filled { return }
@@ -41,10 +50,28 @@ pub fn Puzzle.fill_gaps(self, edit shown: List<Size>, edit spots: List<Spot>) {
   }
 }
 
+// The wishes that had no room are listed by their positions among the spots.
+fn no_misfits(spots: [Spot]) -> List<List<Wish>> { List.filled(spots.size + 1, List<Wish>()) }
+
+// Returns how many of the wishes come before a new one.
+fn Puzzle.position_of(self, wish: Wish) -> Size {
+  @wishes.count(other => (other.angle, other.item) < (wish.angle, wish.item))
+}
+
+// Whether a wish needn't be tried, because one that's no larger had no room between the same
+// neighbors. That one may have stepped over a narrow place at this one's angle.
+fn Puzzle.is_hopeless(self, wish: Wish, radii: [F64], spots: [Spot], misfits: [Wish]) -> Bool {
+  smaller = misfits.first_where(other => other.is_no_larger(wish)) else return false
+  smaller.angle == wish.angle or radii.all(radius => {
+    box = @track(wish, radius).box_at(wish.angle)
+    spots.any(spot => spot.item < wish.item and not box.clears(spot.box, @room.gap))
+      or not @has_own_place(wish, radius)
+  })
+}
+
 // Returns the spots with one more, for a new wish, and without any later items that are in its way.
-fn Puzzle.make_room(self, wish: Wish, radii: [F64], spots: [Spot]) -> List<Spot>? {
+fn Puzzle.make_room(self, wish: Wish, at: Size, radii: [F64], spots: [Spot]) -> List<Spot>? {
   // These are the spots again, all on the turn of the circle that ends at the new one.
-  at = @wishes.count(other => (other.angle, other.item) < (wish.angle, wish.item))
   behind = spots[..at] + spots[at..].map(spot => Spot { ..spot, angle: spot.angle - 360.0 })
 
   among_earlier = try @spot_ahead(wish, radii, behind.filter(spot => spot.item < wish.item))

@@ -188,6 +188,7 @@ fn familiar_spots(puzzle: Puzzle, radii: [F64]) -> List<Spot>? {
     }
   }
 
+  if puzzle.has_rivals() { return none }
   for radius in radii {
     if puzzle.as_preferred(radius) is some(spots) { return spots }
   }

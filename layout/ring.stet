@@ -104,6 +104,19 @@ pub fn Puzzle.as_preferred(self, radius: F64) -> List<Spot>? {
   if @allows(spots) { spots } else { none }
 }
 
+// Whether two wishes are too near in angle for any ring to give them both their own.
+pub fn Puzzle.has_rivals(self) -> Bool {
+  claim every radius: F64 {
+    if result { not @is_unobstructed(radius) }
+  }
+
+  for i in 1..@wishes.size {
+    if @wishes[i - 1].angle + @min_wedge > @wishes[i].angle + rounding { return true }
+  }
+
+  false
+}
+
 // Whether solve would succeed, which takes much less work to find out.
 pub fn Puzzle.can_solve(self, radii: [F64]) -> Bool {
   @has_enough_degrees(radii)

@@ -71,6 +71,13 @@ test "a hidden item goes in a free gap, and moves no other" {
   expect filled(puzzle([0.0, 90.0, 95.0]), [0, 2]) == [(0, 0.0), (1, 75.0), (2, 95.0)]
 }
 
+test "an item with no room doesn't rule out a smaller one, or one between other neighbors" {
+  var given = puzzle([0.0, 30.0, 15.0, 90.0, 90.0])
+  given.wishes[3].width = 2000.0
+  given.wishes.sort_by(wish => wish.angle)
+  expect filled(given, [0, 1]) == [(0, 0.0), (1, 30.0), (4, 90.0)]
+}
+
 test "if there's no gap, it takes a later item's place but not an earlier one's" {
   narrow = Puzzle { ..puzzle([90.0, 92.0, 95.0]), fan: Fan.around(90.0, 15.0) }
   expect filled(narrow, [2]) == [(0, 90.0)]

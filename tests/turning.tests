@@ -56,6 +56,16 @@ test "a fan doesn't turn if no edge or hand is in its way" {
   expect scene.request(1).boxes_at(90.0).size > 2
 }
 
+test "a very long list turns for the few at its end that fit" {
+  set_time_limit(120s)
+  var menu = four_items(320.0, 80.0).menu
+  menu.open_submenu(
+    Choice { item: 1 },
+    List.filled(9_996, Item { ..child, width: 400.0 }) + List.filled(4, child),
+  )
+  expect boxes_of(menu, 1).map(((item, _)) => item) == [9_996, 9_997, 9_998, 9_999]
+}
+
 test "a submenu takes the turn that a plain search of them all would" (seed: u32) {
   set_time_limit(120s)
   scene = each(corner_scene(seed), random_scene(seed))
