@@ -9,7 +9,14 @@ const filling_rounds = 8
 // Returns the same puzzle for just some of its items.
 pub fn Puzzle.only(self, items: [Size]) -> Puzzle {
   wishes = @wishes.filter(wish => items.has(wish.item))
-  Puzzle { room: @room, wishes, min_wedge: @min_wedge, fan: @fan, is_thorough: @is_thorough }
+  Puzzle {
+    room: @room,
+    wishes,
+    min_wedge: @min_wedge,
+    fan: @fan,
+    is_thorough: @is_thorough,
+    survey: @survey,
+  }
 }
 
 // Shows each hidden item that has a place on the rings, among the items before it in the list.

@@ -3,6 +3,7 @@
 part proofs/plan
 
 import ./ring { Puzzle, Spot, Wish, are_apart, go_around_once }
+import ./room { Track }
 
 // Each radius that's tried is this many times the one before.
 const growth = 1.05
@@ -16,6 +17,10 @@ const size_weight = 0.5
 // Searching every choice of rings only to refuse an item takes longer the more items are kept. Once
 // the refused times the kept pass this, the rings are settled, and later items have to fit those.
 const search_budget = 100
+
+// A fan seldom holds more items than this, so the later ones' tracks aren't worth working out
+// ahead.
+const surveyed_items = 32
 
 // The spots are in clockwise order. The overflow has positions in the caller's list, in order.
 pub data Placement { spots: List<Spot>, overflow: List<Size> }
@@ -202,6 +207,24 @@ fn familiar_spots(puzzle: Puzzle, radii: [F64]) -> List<Spot>? {
   puzzle.as_preferred(largest) else puzzle.as_preferred(max(largest * just_inside, radii[0]))
 }
 
+// Returns the tracks that a search is likely to try, in any fan. The second rings depend on the
+// widest item that it has kept.
+pub fn likely_tracks(puzzle: Puzzle, radii: [F64]) -> List<Track> {
+  queue = puzzle.wishes.filter(wish => wish.item < surveyed_items).sorted_by(wish => wish.item)
+  var tracks = List<Track>(), widest = 0.0
+  for i, wish in queue {
+    widest = max(widest, diagonal(wish, puzzle.room.gap))
+    if queue.get(i + 1) is some(next) and diagonal(next, puzzle.room.gap) <= widest { continue }
+    for rings in ring_pairs(radii, widest) {
+      for radius in rings {
+        tracks.append(queue[..i + 1].map(each => puzzle.track(each, radius)))
+      }
+    }
+  }
+
+  tracks
+}
+
 fn single_rings(radii: [F64]) -> List<List<F64>> { radii.map(radius => List.filled(1, radius)) }
 
 // Rings that are a label's diagonal apart never touch. Closer ones can still interleave, and may be
@@ -209,7 +232,10 @@ fn single_rings(radii: [F64]) -> List<List<F64>> { radii.map(radius => List.fill
 fn double_rings(puzzle: Puzzle, radii: [F64]) -> List<List<F64>> {
   diagonals = puzzle.wishes.map(wish => diagonal(wish, puzzle.room.gap))
   widest = diagonals.max_by(length => length) else return []
+  ring_pairs(radii, widest)
+}
 
+fn ring_pairs(radii: [F64], widest: F64) -> List<List<F64>> {
   var choices = List<List<F64>>()
   for radius in radii {
     for share in [0.4, 0.7, 1.0] { choices.push([radius, next_ring(radius, widest * share)]) }

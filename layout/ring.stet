@@ -7,7 +7,7 @@
 part gaps, proofs/ring
 
 import ./geometry { Point, Rect, is_past, turn_between, wrap }
-import ./room { Arc, Room, Track }
+import ./room { Arc, Room, Survey, Track }
 
 // A label stops this many degrees past a point of contact, so that rounding can't leave it
 // touching.
@@ -55,6 +55,8 @@ pub data Puzzle {
   min_wedge: F64,
   fan: Fan = Fan {},
   is_thorough: Bool = false,
+  // This only saves time, and has to be of the same room.
+  survey: Frozen<Survey>? = none,
 } where 1.0 <= min_wedge <= 180.0
 
 // The least and greatest angles that a label may have. The defaults are whole turns beyond any
@@ -211,7 +213,7 @@ fn Puzzle.has_enough_degrees(self, radii: [F64]) -> Bool {
   F64(@wishes.size) * @min_wedge <= F64(radii.size) * 360.0
 }
 
-fn Puzzle.track(self, wish: Wish, radius: F64) -> Track {
+pub fn Puzzle.track(self, wish: Wish, radius: F64) -> Track {
   Track { center: @room.center, radius, width: wish.width, height: wish.height }
 }
 
@@ -224,7 +226,7 @@ fn Puzzle.lanes(self, radii: [F64]) -> List<List<Lane>> {
 
 fn Puzzle.lane(self, wish: Wish, radius: F64) -> Lane {
   track = @track(wish, radius)
-  arcs = @room.usable_arcs(track)
+  arcs = @survey?.arcs_on(track) else @room.usable_arcs(track)
   Lane { item: wish.item, track, arcs, is_pinched: @is_thorough and @is_pinched(wish, radius) }
 }
 

@@ -17,6 +17,22 @@ pub data Track { center: Point, radius: F64, width: F64, height: F64 }
 // It runs clockwise, and 0 <= start < end <= 360.
 pub data Arc { start: F64, end: F64 }
 
+// The usable arcs on some of a room's tracks, by their radii and sizes.
+pub type Survey { arcs: Map<(u64, u64, u64), List<Arc>> }
+
+pub fn Room.survey(self, tracks: [Track]) -> Survey {
+  var arcs = Map<(u64, u64, u64), List<Arc>>()
+  for track in tracks {
+    if not arcs.has(track.key()) { arcs[track.key()] = @usable_arcs(track) }
+  }
+
+  Survey { arcs }
+}
+
+pub fn Survey.arcs_on(self, track: Track) -> List<Arc>? { @arcs.get(track.key()) }
+
+fn Track.key(self) -> (u64, u64, u64) { (@radius.bits(), @width.bits(), @height.bits()) }
+
 pub fn Track.box_at(self, angle: F64) -> Rect {
   claim result.is_at(@center, angle, @radius, @width, @height)
 

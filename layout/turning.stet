@@ -21,7 +21,9 @@ pub fn place(puzzle: Puzzle, radii: [F64]) -> Turned {
     return best
   }
 
-  var turned = copy puzzle
+  // Finding the usable arcs is most of a search's work, and they're the same for every turn.
+  survey = puzzle.room.survey(plan.likely_tracks(puzzle, radii))
+  var turned = Puzzle { ..puzzle, survey: Frozen.of(survey) }
   for steps in 1..=most_steps {
     for turn in [step * F64(steps), -step * F64(steps)] {
       turned.fan = puzzle.fan.turned(turn)
