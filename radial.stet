@@ -11,7 +11,7 @@ import ./layout/input
 import ./layout/plan
 import ./layout/ring { Fan, Puzzle, Spot, Wish }
 import ./layout/room { Room }
-import ./layout/turning
+import ./layout/turning { Turned }
 import ./layout/wedges { Polar }
 
 pub type Point = geometry.Point
@@ -109,6 +109,11 @@ pub fn Menu.open_submenu(edit self, parent: Choice, items: [Item]) fails Problem
   claim every label in old @labels {
     if succeeds and label.choice == parent {
       @is_in_order(parent.level + 1, from_parent(items, label))
+        and @is_fanned(
+          parent.level + 1,
+          from_parent(items, label),
+          Fan.around(label.angle, @options.max_fan),
+        )
         and @is_familiar(
           parent.level + 1,
           from_parent(items, label),
@@ -225,16 +230,24 @@ fn Menu.add_level(edit self, level: Size, items: [Item], fan: Fan, radii: [F64])
   claim @has_sizes(level, items)
   claim @is_in_order(level, items)
   claim @is_familiar(level, items, fan, radii)
+  claim @is_fanned(level, items, fan)
+
+  // Turning the fan costs no item that it would have shown.
+  claim every spot in plan.place((old self).puzzle(items, fan), radii).spots {
+    @labels.any(label => label.choice == Choice { level, item: spot.item })
+  }
 
   puzzle = @puzzle(items, fan)
-  placement = if level == 0 {
-    plan.place(puzzle, radii)
+  Turned { fan: turned, placement } = if level == 0 {
+    Turned { fan: fan.turned(0.0), placement: plan.place(puzzle, radii) }
   } else {
-    turning.place(puzzle, radii).placement
+    turning.place(puzzle, radii)
   }
 
   placed = @places() + places_of(level, placement.spots)
   overflow = @overflow + placement.overflow.map(item => Choice { level, item })
+
+  prove every spot in plan.place(puzzle, radii).spots { placement.shows(spot.item) }
 
   // Each new label is visible, and has its item's size.
   prove every spot in placement.spots {
@@ -278,6 +291,7 @@ fn Menu.add_level(edit self, level: Size, items: [Item], fan: Fan, radii: [F64])
   }
 
   proof spots_are_in_order(items, puzzle.wishes, placement.spots)
+  proof spots_are_within(items, puzzle.wishes, placement.spots, turned.start, turned.end)
   @show(placed, overflow)
 
   // The earlier labels haven't moved, so what's in the way hasn't changed.
@@ -296,6 +310,14 @@ fn Menu.add_level(edit self, level: Size, items: [Item], fan: Fan, radii: [F64])
     }
   }
 
+  prove every spot in placement.spots {
+    @labels.any(label => label.choice == Choice { level, item: spot.item })
+  } by {
+    prove placement.spots.count(each => each.item == spot.item) > 0
+    prove @labels.count(label => label.choice == Choice { level, item: spot.item }) > 0
+  }
+
+  prove @is_in_turned_fan(level, items, fan, turned.turn)
   prove every radius in radii {
     if placement.overflow.is_empty() and puzzle.is_as_preferred(placement.spots, radius) {
       @is_as_preferred(level, items, radius)

@@ -80,6 +80,35 @@ spec fn Menu.is_in_order(self, level: Int, items: [Item]) -> Bool {
   }
 }
 
+// Whether a level's labels are all in a fan that has turned by up to half a circle, and go in order
+// from its start to its end.
+spec fn Menu.is_fanned(self, level: Int, items: [Item], fan: Fan) -> Bool {
+  any turn: F64 {
+    turn.abs() <= 180.0 and @is_in_turned_fan(level, items, fan, turn)
+  }
+}
+
+spec fn Menu.is_in_turned_fan(self, level: Int, items: [Item], fan: Fan, turn: F64) -> Bool {
+  every a in @labels {
+    every b in @labels {
+      if a.choice.level == level
+          and b.choice.level == level
+          and precedes(items, a.choice.item, b.choice.item) {
+        are_within(a.angle, b.angle, fan.start + turn, fan.end + turn)
+      }
+    }
+  }
+}
+
+// Whether going clockwise from start to end passes one direction and then another.
+spec fn are_within(first: F64, second: F64, start: F64, end: F64) -> Bool {
+  any x: F64 {
+    any y: F64 {
+      start <= x < y <= end and identical((wrap(x), wrap(y)), (first, second))
+    }
+  }
+}
+
 // Items that share an angle are in the order of the list.
 spec fn precedes(items: [Item], i: Int, k: Int) -> Bool {
   items.get(i) is some(a)

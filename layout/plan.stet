@@ -2,8 +2,8 @@
 
 part proofs/plan
 
-import ./ring { Puzzle, Spot, Wish, are_apart, go_around_once }
-import ./room { Track }
+import ./ring { Fan, Puzzle, Spot, Wish, are_apart, go_around_once, is_spot_of }
+import ./room { Room, Track }
 
 // Each radius that's tried is this many times the one before.
 const growth = 1.05
@@ -64,7 +64,9 @@ pub fn radii_between(least: F64, greatest: F64) -> List<F64> {
 // Places as many wishes as it can. If they don't all fit, earlier items come first.
 pub fn place(puzzle: Puzzle, radii: [F64]) -> Placement {
   claim terminates
-  claim result.is_sound(puzzle) and result.is_familiar(puzzle, radii)
+  claim result.has_each_once(puzzle.wishes)
+  claim result.is_sound(puzzle.wishes, puzzle.room) and result.is_within(puzzle.fan)
+  claim result.is_familiar(puzzle, radii)
 
   // A thorough search can go a different way and lose an item, so it's only a second try.
   quick = search(puzzle, radii)
@@ -82,7 +84,9 @@ fn may_have_missed(puzzle: Puzzle, radii: [F64], placement: Placement) -> Bool {
 }
 
 fn search(puzzle: Puzzle, radii: [F64]) -> Placement {
-  claim result.is_sound(puzzle) and result.is_familiar(puzzle, radii)
+  claim result.has_each_once(puzzle.wishes)
+  claim result.is_sound(puzzle.wishes, puzzle.room) and result.is_within(puzzle.fan)
+  claim result.is_familiar(puzzle, radii)
 
   if best_spots(puzzle, radii) is some(spots) {
     proof same_items(puzzle.wishes, spots)
@@ -99,8 +103,16 @@ fn search(puzzle: Puzzle, radii: [F64]) -> Placement {
     any given in puzzle.wishes { identical(each, given) }
   }
 
-  hidden = puzzle.wishes.filter(wish => not shown.has(wish.item))
-  Placement { spots, overflow: hidden.map(wish => wish.item).sorted() }
+  Placement { spots, overflow: other_items(puzzle, shown) }
+}
+
+fn other_items(puzzle: Puzzle, shown: [Size]) -> List<Size> {
+  claim every item: Size {
+    puzzle.only(shown).wishes.count(wish => wish.item == item) + result.count(each => each == item)
+      == puzzle.wishes.count(wish => wish.item == item)
+  }
+
+  puzzle.wishes.filter(wish => not shown.has(wish.item)).map(wish => wish.item).sorted()
 }
 
 // Goes down the caller's list, keeping each item that fits with the ones kept so far.
@@ -275,20 +287,28 @@ fn cost(wishes: [Wish], spots: [Spot], least_radius: F64) -> F64 {
   total + size_weight * (outermost / least_radius).sqrt()
 }
 
-// Whether each wish is either shown or overflow, and the spots keep every rule.
-pub spec fn Placement.is_sound(self, puzzle: Puzzle) -> Bool {
-  (every item: Size {
+// Whether each wish is either shown or overflow, and nothing else is.
+pub spec fn Placement.has_each_once(self, wishes: [Wish]) -> Bool {
+  every item: Size {
     @spots.count(spot => spot.item == item) + @overflow.count(each => each == item)
-      == puzzle.wishes.count(wish => wish.item == item)
+      == wishes.count(wish => wish.item == item)
+  }
+}
+
+// Whether the spots have their wishes' sizes, and are in the room, apart and in order.
+pub spec fn Placement.is_sound(self, wishes: [Wish], room: Room) -> Bool {
+  (every spot in @spots {
+    room.admits(spot.box) and any wish in wishes { is_spot_of(wish, spot, room.center) }
   })
-    and (every spot in @spots {
-      any wish in puzzle.wishes { puzzle.suits(wish, spot) }
-    })
-    and are_apart(@spots, puzzle.room.gap)
+    and are_apart(@spots, room.gap)
     and go_around_once(@spots)
-    and (not is_by_angle(puzzle.wishes) or every i in 0..@spots.size {
-      every k in 0..i { comes_first(puzzle.wishes, @spots[k].item, @spots[i].item) }
+    and (not is_by_angle(wishes) or every i in 0..@spots.size {
+      every k in 0..i { comes_first(wishes, @spots[k].item, @spots[i].item) }
     })
+}
+
+pub spec fn Placement.is_within(self, fan: Fan) -> Bool {
+  every spot in @spots { fan.start <= spot.angle <= fan.end }
 }
 
 // If one of the radii has nothing in the way, every wish has its angle, on a ring that's no larger.

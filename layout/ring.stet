@@ -70,9 +70,8 @@ pub fn Fan.around(direction: F64, width: F64) -> Fan {
   Fan { start: direction - reach, end: direction + reach }
 }
 
-pub fn Fan.turned(self, turn: F64) -> Fan {
-  Fan { start: @start + turn, end: @end + turn, turn: @turn + turn }
-}
+// Turns a fan that's centered on its parent.
+pub fn Fan.turned(self, turn: F64) -> Fan { Fan { start: @start + turn, end: @end + turn, turn } }
 
 // With this much slack, a label may go anywhere in the fan.
 fn Fan.full_slack(self) -> F64 { 360.0 + @turn.abs() }
@@ -646,7 +645,7 @@ pub spec fn Puzzle.suits(self, wish: Wish, spot: Spot) -> Bool {
     and @fan.start <= spot.angle <= @fan.end
 }
 
-spec fn is_spot_of(wish: Wish, spot: Spot, center: Point) -> Bool {
+pub spec fn is_spot_of(wish: Wish, spot: Spot, center: Point) -> Bool {
   spot.item == wish.item
     and spot.box.is_at(center, spot.angle, spot.radius, wish.width, wish.height)
 }

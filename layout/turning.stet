@@ -2,21 +2,29 @@
 
 import ./geometry { Rect }
 import ./plan { Placement }
-import ./ring { Puzzle }
+import ./ring { Fan, Puzzle }
 import ./room { Room }
 
-// A fan turns by up to this many steps either way, each of this many degrees.
-const most_steps = 12
-const step = 15.0
+// The turns to try, in degrees clockwise: 15, -15, 30, -30 and so on, up to 180 either way.
+const turns: List<F64> = List.filled_by(12, i => 15.0 * F64(i + 1)).flat_map(turn => [turn, -turn])
 
-// A layout in a fan that has turned this many degrees clockwise.
-pub data Turned { turn: F64, placement: Placement }
+// A layout, and the fan that it's in.
+pub data Turned { fan: Fan, placement: Placement }
 
 // Of the turns that keep every child of the unturned fan, takes the one that shows the most, then
 // the smallest, then the clockwise one.
 pub fn place(puzzle: Puzzle, radii: [F64]) -> Turned {
+  claim terminates
+  claim result.solves(puzzle)
+  claim result.placement.is_familiar(puzzle, radii)
+
+  // Turning costs no child, and the layout only changes to gain one.
+  spec plain = plan.place(puzzle, radii)
+  claim every spot in plain.spots { result.placement.shows(spot.item) }
+  claim identical(result.placement, plain) or result.placement.spots.size > plain.spots.size
+
   unturned = plan.place(puzzle, radii)
-  var best = Turned { turn: 0.0, placement: unturned }
+  var best = Turned { fan: puzzle.fan.turned(0.0), placement: unturned }
   if unturned.overflow.is_empty() or shown_in_the_open(puzzle, radii) <= unturned.spots.size {
     return best
   }
@@ -24,15 +32,15 @@ pub fn place(puzzle: Puzzle, radii: [F64]) -> Turned {
   // Finding the usable arcs is most of a search's work, and they're the same for every turn.
   survey = puzzle.room.survey(plan.likely_tracks(puzzle, radii))
   var turned = Puzzle { ..puzzle, survey: Frozen.of(survey) }
-  for steps in 1..=most_steps {
-    for turn in [step * F64(steps), -step * F64(steps)] {
-      turned.fan = puzzle.fan.turned(turn)
-      placement = plan.place(turned, radii)
-      if placement.spots.size > best.placement.spots.size
-          and unturned.spots.all(spot => placement.shows(spot.item)) {
-        best = Turned { turn, placement }
-        if best.placement.overflow.is_empty() { return best }
-      }
+  for turn in turns {
+    invariant best.solves(puzzle)
+
+    turned.fan = puzzle.fan.turned(turn)
+    placement = plan.place(turned, radii)
+    if placement.spots.size > best.placement.spots.size
+        and unturned.spots.all(spot => placement.shows(spot.item)) {
+      best = Turned { fan: turned.fan, placement }
+      if best.placement.overflow.is_empty() { break }
     }
   }
 
@@ -46,4 +54,16 @@ fn shown_in_the_open(puzzle: Puzzle, radii: [F64]) -> Size {
     Puzzle { ..puzzle, room: Room { ..puzzle.room, screen, hand: none } },
     radii,
   ).spots.size
+}
+
+// Whether the layout keeps every rule, in the puzzle's fan turned by at most half a circle.
+pub spec fn Turned.solves(self, puzzle: Puzzle) -> Bool {
+  @fan.turn.abs() <= 180.0
+    and identical(
+      (@fan.start, @fan.end),
+      (puzzle.fan.start + @fan.turn, puzzle.fan.end + @fan.turn),
+    )
+    and @placement.is_within(@fan)
+    and @placement.has_each_once(puzzle.wishes)
+    and @placement.is_sound(puzzle.wishes, puzzle.room)
 }

@@ -10,7 +10,7 @@ fn beside(hand: Hand, width: F64, angles: [F64]) -> (F64, List<F64>) {
   var wishes = List<Wish>()
   for item, angle in angles { wishes.push(Wish { item, width: 0.1, height: 0.1, angle }) }
   found = place(Puzzle { room, wishes, min_wedge: 20.0, fan: Fan.around(0.0, width) }, [100.0])
-  (found.turn, found.placement.spots.map(spot => spot.angle.round()))
+  (found.fan.turn, found.placement.spots.map(spot => spot.angle.round()))
 }
 
 test "of two turns that are as good and as small, the clockwise one is taken" {

@@ -36,6 +36,24 @@ proof fn spots_are_in_order(items: [Item], wishes: [Wish], spots: [Spot]) {
   }
 }
 
+proof fn spots_are_within(items: [Item], wishes: [Wish], spots: [Spot], start: F64, end: F64) {
+  require are_wishes_of(items, wishes), ring.go_around_once(spots)
+  require every spot in spots { spot.angle.abs() <= 1440.0 and start <= spot.angle <= end }
+  require every i in 0..spots.size {
+    every k in 0..i { plan.comes_first(wishes, spots[k].item, spots[i].item) }
+  }
+
+  claim every i, a in spots {
+    every k, b in spots {
+      if precedes(items, a.item, b.item) { are_within(wrap(a.angle), wrap(b.angle), start, end) }
+    }
+  } by {
+    prove i < k
+    ring.angles_rise(spots, i, k)
+    prove start <= a.angle < b.angle <= end
+  }
+}
+
 proof fn puzzle_is_unobstructed(
   menu: Menu,
   level: Int,

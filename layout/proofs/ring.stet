@@ -37,7 +37,7 @@ pub proof fn any_three_are_clockwise(spots: [Spot], i: Int, k: Int, m: Int) {
   geometry.wrapping_keeps_order(spots[i].angle, spots[k].angle, spots[m].angle)
 }
 
-proof fn angles_rise(spots: [Spot], i: Int, k: Int) {
+pub proof fn angles_rise(spots: [Spot], i: Int, k: Int) {
   require 0 <= i <= k < spots.size, go_around_once(spots)
   require every spot in spots { spot.angle.abs() <= 1440.0 }
 
