@@ -267,9 +267,6 @@ fn Menu.add_level(edit self, level: Size, items: [Item], fan: Fan, radii: [F64])
         mentions(choice, @labels, @overflow)
       }
   } by {
-    prove @places().count(each => each.choice == choice)
-      == @labels.count(label => label.choice == choice)
-    prove if choice.level == level { mentions(choice, @labels, @overflow) == 0 }
     prove placement.overflow.map(item => Choice { level, item }).count(each => each == choice)
       == if choice.level == level {
         placement.overflow.count(each => each == choice.item)
@@ -294,8 +291,10 @@ fn Menu.add_level(edit self, level: Size, items: [Item], fan: Fan, radii: [F64])
   proof spots_are_within(items, puzzle.wishes, placement.spots, turned.start, turned.end)
   @show(placed, overflow)
 
-  // The earlier labels haven't moved, so what's in the way hasn't changed.
+  // The earlier labels haven't moved.
   prove every i, label in old @labels { identical(place_of(label), place_of(@labels[i])) }
+
+  // So what's in the way hasn't changed.
   prove every radius in radii {
     if @is_unobstructed(level, items, fan, radius) {
       (old self).is_unobstructed(level, items, fan, radius)
@@ -313,7 +312,6 @@ fn Menu.add_level(edit self, level: Size, items: [Item], fan: Fan, radii: [F64])
   prove every spot in placement.spots {
     @labels.any(label => label.choice == Choice { level, item: spot.item })
   } by {
-    prove placement.spots.count(each => each.item == spot.item) > 0
     prove @labels.count(label => label.choice == Choice { level, item: spot.item }) > 0
   }
 
