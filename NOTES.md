@@ -44,7 +44,7 @@
 - Items with the same preferred angle go clockwise in the order of the list.
 - An item that can't fit doesn't stop a later, smaller one from being shown. One that's at least as
   wide and as tall as an item that didn't fit is only shown if the layout leaves a gap for it, or if
-  its own place is free and either just fits between the screen's edges or would be the first one filled.
+  its own place is free and either it just fits between the screen's edges or no item before it is shown.
 - A free stretch of under a thousandth of a degree may be missed, unless it's at the item's own angle.
   So a strip that's exactly one label tall shows the items that point along it.
 - In a long list, once many items have overflowed, the rest are only tried on the rings found so far.

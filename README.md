@@ -8,6 +8,9 @@ It grows the ring until every label can have its preferred direction. If an edge
 the way, it slides labels into the arcs that are left, keeping their order. If one ring can't hold
 them, it opens a second, and if two can't, the items at the end of your list overflow.
 
+A submenu fans outward around its parent. If an edge or the hand would cost it some children, the fan
+turns about the center to show more of them, and they gather toward the parent's end of it.
+
 ## Use it
 
     stet add path/to/radial ui/radial
@@ -59,10 +62,26 @@ pause rather than on hover.
 | `min_radius`, `max_radius` | 60, 200 | The range of the first ring. A second ring and submenus lie beyond it. |
 | `gap` | 4 | The least space between labels. For a margin at the edges, pass a smaller screen. |
 | `min_wedge`, `max_wedge` | 10, 120 | The narrowest and widest wedge, in degrees. |
-| `max_fan` | 180 | The widest that a submenu spreads, in degrees. |
+| `max_fan` | 180 | The widest that a submenu spreads, in degrees, however its fan turns. |
 
 A menu of 8 to 16 items takes under a millisecond to lay out if nothing is in its way. Near the edges of
 a phone's screen it typically takes 5 ms, and the tightest take about 30.
+
+A submenu that doesn't fit around its parent may be laid out at each of 24 turns. These times are for
+labels about 64 by 28, all over a phone's screen, with and without a hand:
+
+| Children | If they fit around the parent | If not, typically | The slowest |
+|-|-|-|-|
+| 4 | 0.4 ms | 4 ms | 16 ms |
+| 8 | 0.5 ms | 10 ms | 30 ms |
+| 16 | 2 ms | 25 ms | 90 ms |
+| 30 | 3 ms | 55 ms | 150 ms |
+| 100,000, all alike | | 0.5 s | 0.8 s |
+| 100,000, of random sizes and angles | | 1.5 s | 2 s |
+
+The slow case is a list of thousands of different sizes, each narrower or shorter than all those before
+it, since every one has to be tried. 10,000 such items take under a second as a first menu, and from 4 to
+25 seconds as a submenu that tries its turns.
 
 demo/main.stet prints an SVG picture of one menu in six places, with its wedges:
 
@@ -86,6 +105,9 @@ These hold for the level that `open` or `open_submenu` adds:
 - A label's box has its item's size, and is centered at its angle and radius.
 - Any three labels go clockwise in the order of their preferred angles, even across two rings. Items
   that share an angle go in the order of your list.
+- A submenu's children go in that order from one end of a fan to the other, however it has turned. The
+  fan is `max_fan` wide, and a billionth of a degree more at each end.
+- Turning loses no child: a submenu shows every one that the same search shows in the unturned fan.
 - If nothing is in the way at one of the radii that are tried, every item is shown at its preferred
   angle, on one ring that's no larger. Something is in the way if a label would be off the screen,
   under the hand or outside its fan, within the gap of the dead zone or another label, or within
@@ -110,8 +132,9 @@ The scenes vary every option, and open, replace and close submenus. With the exa
 
 - Wedges don't overlap, and each holds just the positions that are nearest to its ring and its label,
   within `max_wedge`.
-- A submenu lies beyond its parent, and in order from one end of its fan to the other. Its fan and its
-  range of radii are the ones that the options and NOTES.md give.
+- A submenu lies beyond its parent. The unturned fan and the range of radii that its search is given are
+  the ones that the options and NOTES.md give.
+- A fan turns just when NOTES.md says, and takes the turn that a plain search of them all would.
 - Items keep their angles when the only rings that fit lie between two steps, next to the screen's edge
   or just touching it. Children that exactly fill their fan are spread across it on one ring.
 - When something is in the way, no label that moved could go back to its angle alone, on either ring.
@@ -120,9 +143,13 @@ The scenes vary every option, and open, replace and close submenus. With the exa
 - No other radius balances size and direction better, for up to four labels that don't meet.
 - One ring holds a level if each item can go to its nearest free angle.
 - An item that overflowed has no place among the items before it, on any of its level's rings.
+- An item with none shown before it only overflows if it would do so alone. On a screen that's just one
+  label thick, none overflows while a ring has its own place free.
 - `labels` and `overflow` are in the order of your lists.
 - Ordinary menus fit, and no call panics or hangs.
 
 The search is a heuristic. A very tight menu, mostly one with two rings, may overflow an item that some
 other layout could hold, and labels that push each other may move further, or get a larger ring, than
-they need.
+they need. About 2% of menus on small screens show a different number of items than their mirror images.
+A free stretch of under a thousandth of a degree may be missed, unless it's at the item's own angle. A fan
+only turns in steps of 15 degrees, so a narrow one can miss room that lies between two steps.
