@@ -143,8 +143,8 @@ The scenes vary every option, and open, replace and close submenus. With the exa
 - No other radius balances size and direction better, for up to four labels that don't meet.
 - One ring holds a level if each item can go to its nearest free angle.
 - An item that overflowed has no place among the items before it, on any of its level's rings.
-- An item with none shown before it only overflows if it would do so alone. On a screen that's just one
-  label thick, none overflows while a ring has its own place free.
+- An item with none shown before it only overflows if it would do so alone, in the same fan. On a screen
+  that's just one label thick, none overflows while a ring has its own place free.
 - `labels` and `overflow` are in the order of your lists.
 - Ordinary menus fit, and no call panics or hangs.
 
