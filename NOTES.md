@@ -1,11 +1,10 @@
 # Notes
 
 ## Open questions about the spec
-- **May an item take a tiny free stretch at another item's angle?** It isn't offered one. So in a
-  strip that's exactly one label tall, a later item that points along it is shown and an earlier one
-  that points across it overflows. A menu whose items all point across it can still open empty.
-- **Do the earlier levels move on the endless screen that decides whether a fan turns?** They stay
-  where they are, and only the edges and the hand are taken away.
+- **Is a flicked parent open before the menu shows?** It isn't: a gesture has open parents only while
+  it has a menu to draw.
+- **Does pausing on a parent whose submenu is already open count as opening it?** It does, so the
+  parent loses its highlight until the pen moves on.
 
 ## Rules that must always hold
 1. I can see every label: it's wholly on the screen, and my hand hides none of it.
@@ -21,6 +20,11 @@
 10. Turning a fan never costs me a child that I'd have seen without it.
 11. However a fan turns, its children are on the screen, clear of my hand and of every other label,
     in order, and no more than `max_fan` from first to last.
+12. The same flicks pick the same command wherever I start, whatever the screen, and however I hold
+    my hand.
+13. Only lifting the pen picks, and it picks one command at most. Once the menu shows, lifting without
+    moving picks only what was highlighted.
+14. Every menu that a gesture shows is the one I'd get by opening it and those submenus myself.
 
 ## Other rules that a user would notice
 - The order of the caller's list is the priority for overflow, so later items give way to earlier ones.
@@ -34,7 +38,8 @@
   may turn about the center, keeping its width, in steps of 15 degrees up to 180 either way.
 - A turn counts only if it shows every child that the unturned fan does, and more. The one that
   shows the most is taken, then the smallest, then the clockwise one.
-- A fan doesn't turn if, unturned, it would show no more children on an endless screen with no hand.
+- A fan doesn't turn if, unturned, it would show no more children on an endless screen with no hand,
+  with the earlier levels where they are.
 - Radii are tried in steps of 5%, so a ring may be that much larger than it has to be. If none of
   those keeps every preferred angle, the largest ring that's on the screen is tried too.
 - When some label has to move, the ring may grow to let the others keep their directions. It takes
@@ -46,7 +51,8 @@
   wide and as tall as an item that didn't fit is only shown if the layout leaves a gap for it, or if
   its own place is free and either it just fits between the screen's edges or no item before it is shown.
 - A free stretch of under a thousandth of a degree may be missed, unless it's at the item's own angle.
-  So a strip that's exactly one label tall shows the items that point along it.
+  So a strip that's exactly one label tall shows the items that point along it, and may open empty if
+  they all point across it.
 - In a long list, once many items have overflowed, the rest are only tried on the rings found so far.
 - Items whose preferred angles are exactly `min_wedge` apart, to within a billionth of a degree,
   aren't in each other's way. The ends of a fan allow the same.
@@ -59,4 +65,10 @@
   that overshoots still selects.
 - A wedge ends halfway to the next ring, and the outermost ring's have no end. So while a submenu is
   open, a pointer beyond the parent's ring and away from the fan selects nothing.
-- A number beyond a billion either way, or a dead zone under a millionth, is refused.
+- A number beyond a billion either way, or a dead zone under a millionth, is refused. A time only has
+  to be finite. Only a gesture reads `jitter` and `pause`, so `open` doesn't check them.
+- A flick may be a billionth of a degree more than half of `max_wedge` from a home direction.
+- The move that begins a rest is that rest's first, so with a `pause` of 0 it's a pause.
+- A press always highlights what it selects, even where a pause has just opened the menu.
+- A move with the pen up is refused if its point is out of range, though it's otherwise a tick.
+- Once a gesture has ended, even a report that would have been refused is ignored.
