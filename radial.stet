@@ -6,6 +6,7 @@ pub module
 
 part rules, proofs/radial
 
+import ./gesture/tree
 import ./layout/geometry { are_clockwise, turn_between, wrap }
 import ./layout/input
 import ./layout/plan
@@ -21,6 +22,7 @@ pub type Item = input.Item
 pub type Options = input.Options
 pub type Problem = input.Problem
 pub type Wedge = wedges.Wedge
+pub type Node = tree.Node
 
 // Names an item by its position in the list that it came from. The first menu is level 0, its
 // submenu is level 1, and so on.

@@ -41,6 +41,9 @@ pub type Problem =
   | bad_option(Text)
   // A submenu's parent has no label in the menu.
   | parent_not_shown
+  // An item in a gesture's tree has a negative size or a bad number. This has its position on each
+  // level.
+  | bad_node(List<Size>)
 
 Problem is Shown {
   fn text(self) -> Text {
@@ -51,15 +54,14 @@ Problem is Shown {
       :bad_hand => "the hand needs a width from 0 to 360, and a direction from -1e9 to 1e9"
       :bad_option(name) => "the option {name} is outside its range"
       :parent_not_shown => "a submenu can only open from an item that's shown"
+      :bad_node(path) => "item {path} needs a size from 0 to 1e9, and an angle from -1e9 to 1e9"
     }
   }
 }
 
 pub fn check_items(items: [Item]) fails Problem {
   for i, item in items {
-    if not (is_length(item.width) and is_length(item.height) and is_number(item.angle)) {
-      fail :bad_item(i)
-    }
+    if not is_item(item) { fail :bad_item(i) }
   }
 }
 
@@ -86,6 +88,10 @@ pub fn check_options(options: Options) fails Problem {
 
 fn check(option: Str, is_in_range: Bool) fails Problem {
   if not is_in_range { fail :bad_option(option) }
+}
+
+pub fn is_item(item: Item) -> Bool {
+  is_length(item.width) and is_length(item.height) and is_number(item.angle)
 }
 
 fn is_number(x: F64) -> Bool { x.abs() <= max_magnitude }
