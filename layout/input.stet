@@ -30,7 +30,8 @@ pub data Options {
   max_fan: F64 = 180.0,
 }
 
-// What was wrong with a call. No number may be NaN, or beyond a billion either way.
+// What was wrong with a call. No number may be NaN, and only a time may be beyond a billion either
+// way.
 pub type Problem =
   // The item at this position has a negative size or a bad number.
   | bad_item(Size)
@@ -44,6 +45,12 @@ pub type Problem =
   // An item in a gesture's tree has a negative size or a bad number. This has its position on each
   // level.
   | bad_node(List<Size>)
+  // A time isn't finite, or is earlier than the gesture's last report.
+  | bad_time
+  // The point of a move, a release or a later press.
+  | bad_pointer
+  | already_down
+  | already_up
 
 Problem is Shown {
   fn text(self) -> Text {
@@ -55,6 +62,10 @@ Problem is Shown {
       :bad_option(name) => "the option {name} is outside its range"
       :parent_not_shown => "a submenu can only open from an item that's shown"
       :bad_node(path) => "item {path} needs a size from 0 to 1e9, and an angle from -1e9 to 1e9"
+      :bad_time => "a time has to be finite, and no earlier than the last one"
+      :bad_pointer => "the pen needs coordinates from -1e9 to 1e9"
+      :already_down => "the pen can't be pressed while it's down"
+      :already_up => "the pen can't be released while it's up"
     }
   }
 }
@@ -66,7 +77,7 @@ pub fn check_items(items: [Item]) fails Problem {
 }
 
 pub fn check_scene(at: Point, screen: Rect, hand: Hand?) fails Problem {
-  if not (is_number(at.x) and is_number(at.y)) { fail :bad_point }
+  if not is_point(at) { fail :bad_point }
   if not (is_span(screen.left, screen.right) and is_span(screen.top, screen.bottom)) {
     fail :bad_screen
   }
@@ -93,6 +104,8 @@ fn check(option: Str, is_in_range: Bool) fails Problem {
 pub fn is_item(item: Item) -> Bool {
   is_length(item.width) and is_length(item.height) and is_number(item.angle)
 }
+
+pub fn is_point(at: Point) -> Bool { is_number(at.x) and is_number(at.y) }
 
 fn is_number(x: F64) -> Bool { x.abs() <= max_magnitude }
 

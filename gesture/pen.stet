@@ -1,0 +1,61 @@
+// Tracks the pen and its rests. A report that's refused changes nothing.
+
+import ../layout/geometry { Point }
+import ../layout/input { Problem }
+
+// `at` is where it last touched the screen, and `time` is that of the last report.
+pub data Pen { at: Point, time: F64, is_down: Bool, pressed_at: Point, rest: Rest }
+
+// Where and when a rest began, whether it has had its one pause, and whether that opened a menu.
+pub data Rest { at: Point, since: F64, has_paused: Bool = false, has_opened: Bool = false }
+
+// Returns a pen that has just been pressed.
+pub fn Pen.new(at: Point, time: F64) -> Pen fails Problem {
+  if not time.is_finite() { fail :bad_time }
+  check_point(at)
+  Pen { at, time, is_down: true, pressed_at: at, rest: Rest { at, since: time } }
+}
+
+pub fn Pen.press(edit self, at: Point, time: F64) fails Problem {
+  @check_time(time)
+  if @is_down { fail :already_down }
+  self = Pen(at, time)
+}
+
+pub fn Pen.release(edit self, at: Point, time: F64) fails Problem {
+  @check_time(time)
+  if not @is_down { fail :already_up }
+  check_point(at)
+  self = Pen { ..self, at, time, is_down: false, rest: Rest { at, since: time } }
+}
+
+pub fn Pen.move(edit self, to: Point, time: F64, jitter: F64) fails Problem {
+  check_point(to)
+  @tick(time)
+  if not @is_down { return }
+  @at = to
+  if @rest.is_left(to, jitter) { @rest = Rest { at: to, since: time } }
+}
+
+pub fn Pen.tick(edit self, time: F64) fails Problem {
+  @check_time(time)
+  @time = time
+}
+
+// Whether the last move or tick was a pause. It's true at most once in each rest.
+pub fn Pen.take_pause(edit self, pause: F64) -> Bool {
+  if @rest.has_paused or @time - @rest.since < pause { return false }
+  @rest.has_paused = true
+  true
+}
+
+// Whether a pen at this point has gone too far to be in the same rest.
+pub fn Rest.is_left(self, point: Point, jitter: F64) -> Bool { @at.distance_to(point) > jitter }
+
+fn Pen.check_time(self, time: F64) fails Problem {
+  if not time.is_finite() or time < @time { fail :bad_time }
+}
+
+fn check_point(point: Point) fails Problem {
+  if not input.is_point(point) { fail :bad_pointer }
+}
