@@ -91,8 +91,20 @@ pub fn open(
   input.check_options(options)
 
   var menu = Menu { center: at, labels: [], overflow: [], screen, hand, options }
-  aimed = items.map(item => Item { ..item, angle: wrap(item.angle) })
-  menu.add_level(0, aimed, Fan {}, plan.radii_between(options.min_radius, options.max_radius))
+  menu.add_first_level(items)
+  menu
+}
+
+// Lays out a menu on an endless screen with no hand. It's always around the origin, so that not
+// even rounding depends on where a gesture starts.
+internal fn open_endless(items: [Item], options: Options) -> Menu fails Problem {
+  input.check_items(items)
+  input.check_options(options)
+
+  center = Point { x: 0.0, y: 0.0 }
+  screen = Rect.around(center, F64.infinity(), F64.infinity())
+  var menu = Menu { center, labels: [], overflow: [], screen, hand: none, options }
+  menu.add_first_level(items)
   menu
 }
 
@@ -221,6 +233,13 @@ fn Menu.room(self) -> Room {
   dead_zone = Rect.around(@center, 2.0 * @options.dead_zone, 2.0 * @options.dead_zone)
   taken = @labels.map(label => label.box) + [dead_zone]
   Room { center: @center, screen: @screen, hand: @hand, taken, gap: @options.gap }
+}
+
+fn Menu.add_first_level(edit self, items: [Item]) {
+  proved require @ends_at(-1) and input.are_valid(items)
+
+  aimed = items.map(item => Item { ..item, angle: wrap(item.angle) })
+  @add_level(0, aimed, Fan {}, plan.radii_between(@options.min_radius, @options.max_radius))
 }
 
 // The items' angles are from straight up, even in a submenu.

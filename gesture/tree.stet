@@ -5,6 +5,9 @@ import ../layout/input { Item, Problem }
 // An item and its submenu. One without children is a command.
 pub data Node { item: Item, children: List<Node> = [] }
 
+// What has come of a gesture. A command that's picked is given by its position on each level.
+pub type Outcome = going | cancelled | picked(List<Size>)
+
 // This keeps its own stack, since a tree may be too deep to recurse over.
 pub fn check(roots: [Node]) fails Problem {
   var above = List<([Node], Size)>(), siblings = roots, next: Size = 0
