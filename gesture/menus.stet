@@ -1,0 +1,52 @@
+// Opens and closes the menus that a gesture shows, by the calls that a user would make.
+
+import ../radial { Choice, Hand, Item, Menu, Options, Point, Rect }
+import ./tree { Node }
+
+// What a gesture was started with. Its numbers have all been checked.
+pub data Setup { roots: List<Node>, at: Point, screen: Rect, hand: Hand?, options: Options }
+
+// The open parents, and the menu as it was before and after each one opened. Keeping those makes
+// closing a submenu free.
+pub type Menus { pub readonly parents: List<Size>, stack: List<Menu> }
+
+// Opens the first menu and then each parent, as far as the first that overflows.
+pub fn Menus.new(setup: Setup, parents: [Size]) -> Menus {
+  var menus = Menus { parents: [], stack: [first_menu(setup) else panic("the setup was checked")] }
+  for level, item in parents {
+    parent = Choice { level, item }
+    if menus.shown().label(parent) is none { break }
+    menus.enter(setup, parent)
+  }
+
+  menus
+}
+
+pub fn Menus.shown(self) -> read Menu { @stack[@parents.size] }
+
+// Returns the path to an item that's shown.
+pub fn Menus.path_to(self, choice: Choice) -> List<Size> {
+  copy @parents[..choice.level] + [choice.item]
+}
+
+// Closes the levels beyond an item that's shown, and opens its submenu, if it has one.
+pub fn Menus.enter(edit self, setup: Setup, choice: Choice) {
+  children = tree.items(setup.roots, @path_to(choice))
+  @parents.truncate(choice.level)
+  @stack.truncate(choice.level + 1)
+  if children.is_empty() { return }
+
+  menu = with_submenu(@stack[choice.level], choice, children) else panic("the parent is shown")
+  @parents.push(choice.item)
+  @stack.push(menu)
+}
+
+fn first_menu(setup: Setup) -> Menu? {
+  items = tree.items(setup.roots, [])
+  radial.open(items, setup.at, setup.screen, setup.hand, setup.options) catch _ { return none }
+}
+
+fn with_submenu(take menu: Menu, parent: Choice, items: [Item]) -> Menu? {
+  menu.open_submenu(parent, items) catch _ { return none }
+  menu
+}
