@@ -1,4 +1,5 @@
-// Lays out a radial menu around a point, within the screen and clear of the hand.
+// Lays out a radial menu around a point, within the screen and clear of the hand. A Gesture
+// follows the pen through one.
 //
 // The screen's y grows downward, and angles are in degrees, clockwise from straight up.
 
@@ -6,6 +7,7 @@ pub module
 
 part rules, proofs/radial
 
+import ./gesture/gesture
 import ./gesture/tree
 import ./layout/geometry { are_clockwise, turn_between, wrap }
 import ./layout/input
@@ -23,6 +25,8 @@ pub type Options = input.Options
 pub type Problem = input.Problem
 pub type Wedge = wedges.Wedge
 pub type Node = tree.Node
+pub type Gesture = gesture.Gesture
+pub type Outcome = tree.Outcome
 
 // Names an item by its position in the list that it came from. The first menu is level 0, its
 // submenu is level 1, and so on.

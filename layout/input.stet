@@ -28,6 +28,10 @@ pub data Options {
   // The widest that a submenu may spread, from 0 to 360. Its fan is centered on its parent's
   // direction, unless it has to turn away from an edge or the hand.
   max_fan: F64 = 180.0,
+  // In a gesture, the pen is resting until it goes further than this from where the rest began.
+  jitter: F64 = 8.0,
+  // In a gesture, a rest of this many milliseconds is a pause.
+  pause: F64 = 300.0,
 }
 
 // What was wrong with a call. No number may be NaN, and only a time may be beyond a billion either
@@ -95,6 +99,12 @@ pub fn check_options(options: Options) fails Problem {
   check("min_wedge", 1.0 <= options.min_wedge <= 180.0)
   check("max_wedge", options.min_wedge <= options.max_wedge <= 180.0)
   check("max_fan", 0.0 <= options.max_fan <= 360.0)
+}
+
+pub fn check_gesture_options(options: Options) fails Problem {
+  check_options(options)
+  check("jitter", is_length(options.jitter))
+  check("pause", is_length(options.pause))
 }
 
 fn check(option: Str, is_in_range: Bool) fails Problem {
