@@ -134,7 +134,7 @@ fn random_menu(edit rng: Rng) -> Scene {
   open_scene(random_items(edit rng, 14), at, bounds, hand, options)
 }
 
-fn random_options(edit rng: Rng) -> Options {
+pub fn random_options(edit rng: Rng) -> Options {
   dead_zone = between(edit rng, 0.01, 50.0)
   min_radius = dead_zone + between(edit rng, 0.01, 100.0)
   Options {
