@@ -2,7 +2,7 @@
 // gesture started, so those can't change what a flick takes.
 
 import ../layout/geometry { turn_between }
-import ../radial { Choice, Menu, Options, Problem }
+import ../radial { Choice, Menu, Options }
 import ./tree { Node, Outcome }
 
 // Turns that differ by no more than this many degrees count as the same.
@@ -11,18 +11,20 @@ const rounding = 1e-9
 // The parents that have been flicked, and the menu that has them open on an endless screen.
 pub type Flicks { pub readonly parents: List<Size>, home: Menu }
 
-pub fn Flicks.new(roots: [Node], options: Options) -> Flicks fails Problem {
-  Flicks { parents: [], home: radial.open_endless(tree.items(roots, []), options) }
+// The tree and the options have to have been checked.
+pub fn Flicks.new(roots: [Node], options: Options) -> Flicks {
+  home = radial.open_endless(tree.items(roots, []), options) catch e { panic("{e}") }
+  Flicks { parents: [], home }
 }
 
-// Follows a flick in a direction, through a tree that has been checked.
+// Follows a flick in a direction, through the tree that it was started with.
 pub fn Flicks.follow(edit self, roots: [Node], direction: F64, max_wedge: F64) -> Outcome {
   choice = @nearest(direction, max_wedge) else return :cancelled
   path = copy @parents + [choice.item]
   children = tree.items(roots, path)
   if children.is_empty() { return :picked(path) }
 
-  @home.open_submenu(choice, children) catch e { panic("the tree was checked, but {e}") }
+  @home.open_submenu(choice, children) catch e { panic("{e}") }
   @parents = path
   :going
 }

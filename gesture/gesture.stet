@@ -10,6 +10,21 @@ import ./tree { Node, Outcome }
 // Times are in milliseconds. A report that's refused changes nothing, and all are ignored once the
 // gesture has ended.
 pub type Gesture { setup: Setup, pen: Pen, stage: Stage }
+  // What the checks on the input established, and that the pen is always within its rest.
+  claim @setup.options.jitter >= 0.0 and not @pen.rest.is_left(@pen.at, @setup.options.jitter)
+
+  // The menu that's shown is the one that opening it and each open parent would give.
+  claim if @stage is :showing(open) { open.are_opened_from(@setup) }
+  claim every method { identical(@setup, old @setup) }
+
+  claim every pub method {
+    if fails or old @stage is :ended(_) { identical(self, old self) }
+  }
+
+  // Only lifting the pen picks or cancels. Any other report leaves the flicks alone, unless it
+  // shows the menu.
+  claim every method except [release] { @outcome() == (old self).outcome() }
+  claim every method except [release] { @stage is :showing(_) or identical(@stage, old @stage) }
 
 type Stage = flicking(Flicks) | showing(Menus) | ended(Outcome)
 
@@ -22,6 +37,13 @@ pub fn Gesture.new(
   hand: Hand? = none,
   options: Options = Options {},
 ) -> Gesture fails Problem {
+  claim if succeeds {
+    identical(result.setup, Setup { roots, at, screen, hand, options })
+  }
+
+  claim if succeeds { identical(result.stage, :flicking(Flicks(roots, options))) }
+  claim if succeeds { result.pen.is_pressed(at, time) }
+
   tree.check(roots)
   input.check_scene(at, screen, hand)
   input.check_gesture_options(options)
@@ -34,12 +56,19 @@ pub fn Gesture.new(
 }
 
 pub fn Gesture.press(edit self, at: Point, time: F64) fails Problem {
+  claim fails == ((old self).is_going() and (old @pen.is_down or not (old @pen).allows(at, time)))
+  claim if succeeds and @is_going() { @pen.is_pressed(at, time) }
+
   if @stage is :ended(_) { return }
   @pen.press(at, time)
 }
 
 // With the pen up, this is just a tick.
 pub fn Gesture.move(edit self, to: Point, time: F64) fails Problem {
+  claim fails == ((old self).is_going() and not (old @pen).allows(to, time))
+  claim if succeeds and @is_going() and @pen.is_down { identical(@pen.at, to) }
+  claim identical(@pen.pressed_at, old @pen.pressed_at)
+
   if @stage is :ended(_) { return }
   @pen.move(to, time, @setup.options.jitter)
   if @pen.take_pause(@setup.options.pause) { @pause() }
@@ -47,12 +76,38 @@ pub fn Gesture.move(edit self, to: Point, time: F64) fails Problem {
 
 // Reports that time has passed, so that a pen that's quite still can pause.
 pub fn Gesture.tick(edit self, time: F64) fails Problem {
+  claim fails == ((old self).is_going() and not (old @pen).allows_time(time))
+  claim identical((@pen.at, @pen.pressed_at), (old @pen.at, old @pen.pressed_at))
+
   if @stage is :ended(_) { return }
   @pen.tick(time)
   if @pen.take_pause(@setup.options.pause) { @pause() }
 }
 
 pub fn Gesture.release(edit self, at: Point, time: F64) fails Problem {
+  spec before = old self
+  spec from = before.pen.pressed_at
+  claim fails == (before.is_going() and not (before.pen.is_down and before.pen.allows(at, time)))
+
+  // What a flick does depends only on its direction, the earlier flicks, the tree and the options.
+  claim if succeeds
+      and before.stage is :flicking(earlier)
+      and from.distance_to(at) > @setup.options.dead_zone {
+    identical(@stage, after_flick(earlier, from.angle_to(at), @setup.roots, @setup.options))
+  }
+
+  // A parent is never picked.
+  claim if before.is_going() and @outcome() is :picked(found) {
+    tree.children(@setup.roots, found).is_empty()
+  }
+
+  // Once the menu shows, lifting without moving picks only what was highlighted.
+  claim if before.menu() is not none
+      and identical(at, before.pen.at)
+      and @outcome() is :picked(found) {
+    before.highlighted() is some(lit) and found == before.open_parents()[..lit.level] + [lit.item]
+  }
+
   if @stage is :ended(_) { return }
   is_held = @is_held(at)
   @pen.release(at, time)
@@ -60,9 +115,7 @@ pub fn Gesture.release(edit self, at: Point, time: F64) fails Problem {
   match edit @stage {
     :flicking(flicked) => {
       if @pen.pressed_at.distance_to(at) > @setup.options.dead_zone {
-        direction = @pen.pressed_at.angle_to(at)
-        outcome = flicked.follow(@setup.roots, direction, @setup.options.max_wedge)
-        if outcome is not :going { @stage = :ended(outcome) }
+        @stage = after_flick(flicked, @pen.pressed_at.angle_to(at), @setup.roots, @setup.options)
       } else {
         @stage = :showing(Menus(@setup, flicked.parents))
       }
@@ -87,6 +140,12 @@ pub fn Gesture.release(edit self, at: Point, time: F64) fails Problem {
 
 // Returns the menu to draw. There's none before it shows, or once the gesture has ended.
 pub fn Gesture.menu(self) -> read Menu? {
+  claim if @stage is :showing(levels) {
+    result is some(shown) and levels.end_with(shown) and @open_parents() == levels.parents
+  } else {
+    result is none
+  }
+
   :showing(open) = @stage else return none
   open.shown()
 }
@@ -104,6 +163,11 @@ pub fn Gesture.highlighted(self) -> Choice? {
 
 pub fn Gesture.outcome(self) -> Outcome {
   if @stage is :ended(outcome) { outcome } else { :going }
+}
+
+fn after_flick(take flicked: Flicks, direction: F64, roots: [Node], options: Options) -> Stage {
+  outcome = flicked.follow(roots, direction, options.max_wedge)
+  if outcome is :going { :flicking(flicked) } else { :ended(outcome) }
 }
 
 fn Gesture.pause(edit self) {
@@ -127,3 +191,5 @@ fn Gesture.pause(edit self) {
 fn Gesture.is_held(self, at: Point) -> Bool {
   @pen.rest.has_opened and not @pen.rest.is_left(at, @setup.options.jitter)
 }
+
+spec fn Gesture.is_going(self) -> Bool { @stage is not :ended(_) }

@@ -12,6 +12,8 @@ pub type Menus { pub readonly parents: List<Size>, stack: List<Menu> }
 
 // Opens the first menu and then each parent, as far as the first that overflows.
 pub fn Menus.new(setup: Setup, parents: [Size]) -> Menus {
+  claim result.are_opened_from(setup)
+
   var menus = Menus { parents: [], stack: [first_menu(setup) else panic("the setup was checked")] }
   for level, item in parents {
     parent = Choice { level, item }
@@ -31,6 +33,13 @@ pub fn Menus.path_to(self, choice: Choice) -> List<Size> {
 
 // Closes the levels beyond an item that's shown, and opens its submenu, if it has one.
 pub fn Menus.enter(edit self, setup: Setup, choice: Choice) {
+  proved require @are_opened_from(setup)
+
+  spec path = (old self).path_to(choice)
+  claim @parents
+    == if tree.children(setup.roots, path).is_empty() { path[..choice.level] } else { path }
+  claim @are_opened_from(setup)
+
   children = tree.items(setup.roots, @path_to(choice))
   @parents.truncate(choice.level)
   @stack.truncate(choice.level + 1)
@@ -49,4 +58,25 @@ fn first_menu(setup: Setup) -> Menu? {
 fn with_submenu(take menu: Menu, parent: Choice, items: [Item]) -> Menu? {
   menu.open_submenu(parent, items) catch _ { return none }
   menu
+}
+
+// Whether the first menu is what open gives, and each of the others is what open_submenu makes of
+// the one before it.
+pub spec fn Menus.are_opened_from(self, setup: Setup) -> Bool {
+  @stack.size == @parents.size + 1
+    and identical(first_menu(setup), some(@stack[0]))
+    and every level, item in @parents {
+      identical(
+        with_submenu(
+          @stack[level],
+          Choice { level, item },
+          tree.items(setup.roots, @parents[..level + 1]),
+        ),
+        some(@stack[level + 1]),
+      )
+    }
+}
+
+pub spec fn Menus.end_with(self, menu: Menu) -> Bool {
+  @stack.last() is some(last) and identical(last, menu)
 }

@@ -59,3 +59,15 @@ fn Pen.check_time(self, time: F64) fails Problem {
 fn check_point(point: Point) fails Problem {
   if not input.is_point(point) { fail :bad_pointer }
 }
+
+pub spec fn Pen.is_pressed(self, at: Point, time: F64) -> Bool {
+  @is_down and identical((@at, @pressed_at, @time), (at, at, time))
+}
+
+// These say what's accepted, without using the checks above.
+
+pub spec fn Pen.allows(self, at: Point, time: F64) -> Bool {
+  at.x.abs() <= 1e9 and at.y.abs() <= 1e9 and @allows_time(time)
+}
+
+pub spec fn Pen.allows_time(self, time: F64) -> Bool { time.is_finite() and not (time < @time) }
