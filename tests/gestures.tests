@@ -172,3 +172,31 @@ test "a bad jitter or pause is refused by a gesture, and not by open" {
   expect Gesture([], at(0, 0), 0.0, phone, hand, options) fails :bad_option(found) and found == name
   expect radial.open([child], at(195, 422), phone, hand, options).labels.size == 1
 }
+
+fn chain(depth: Size, item: Item) -> List<Node> {
+  var nodes = List<Node>()
+  for _ in 0..depth { nodes = [Node { item, children: nodes }] }
+  nodes
+}
+
+fn flick_up(edit gesture: Gesture, count: Size) {
+  for _ in 0..count {
+    gesture.release(at(195, 400), 0.0)
+    gesture.press(at(195, 422), 0.0)
+  }
+}
+
+test "flicks reach deeper than any screen could show, with labels of any size" {
+  size = each(0.0, 28.0, 1e9)
+  var gesture = Gesture(chain(400, Item { width: size, height: size }), at(195, 422), 0.0, phone)
+  flick_up(edit gesture, 400)
+  expect gesture.outcome() == :picked(List.filled(400, 0))
+}
+
+test "in a very deep tree, a pause keeps the flicks before the first parent that overflows" {
+  var gesture = Gesture(chain(100_000, child), at(195, 422), 0.0, phone)
+  flick_up(edit gesture, 30)
+  gesture.tick(300.0)
+  depth = gesture.open_parents().size
+  expect 0 < depth < 30 and gesture.menu()?.overflow == [Choice { level: depth, item: 0 }]
+}
