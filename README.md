@@ -2,7 +2,8 @@
 
 Lays out a radial menu for a pen or touch interface. You give it measured labels with preferred
 directions, the opening point, the screen and the sector that the hand hides. It returns a box and a
-selection wedge for each item, and lists any that didn't fit. Drawing and input are up to you.
+selection wedge for each item, and lists any that didn't fit. It can also follow the pen for you,
+so that a flick that you've learned works anywhere. Drawing is up to you.
 
 It grows the ring until every label can have its preferred direction. If an edge or the hand is in
 the way, it slides labels into the arcs that are left, keeping their order. If one ring can't hold
@@ -63,6 +64,8 @@ pause rather than on hover.
 | `gap` | 4 | The least space between labels. For a margin at the edges, pass a smaller screen. |
 | `min_wedge`, `max_wedge` | 10, 120 | The narrowest and widest wedge, in degrees. |
 | `max_fan` | 180 | The widest that a submenu spreads, in degrees, however its fan turns. |
+| `jitter` | 8 | In a gesture, the pen is resting until it goes further than this from where the rest began. |
+| `pause` | 300 | In a gesture, a rest of this many milliseconds is a pause. |
 
 A menu of 8 to 16 items takes under a millisecond to lay out if nothing is in its way. Near the edges of
 a phone's screen it typically takes 5 ms, and the tightest take about 30.
@@ -86,6 +89,78 @@ it, since every one has to be tried. 10,000 such items take under a second as a 
 demo/main.stet prints an SVG picture of one menu in six places, with its wedges:
 
     stet build demo/main.stet -o tmp/demo && tmp/demo > tmp/menus.svg
+
+## Follow a gesture
+
+Start a `Gesture` at the first press, with a tree of `Node`s of any depth, and report what the pen does.
+A node without children is a command. Times are in milliseconds. A gesture has no clock, so keep
+sending it ticks, even while the pen is up.
+
+```stet
+import ui/radial { Gesture, Item, Node, Point, Rect }
+
+fn main() {
+  screen = Rect { left: 0.0, top: 0.0, right: 390.0, bottom: 844.0 }
+  label = Item { width: 64.0, height: 28.0 }
+  var tree = [0.0, 90.0, 180.0, 270.0].map(angle => Node { item: Item { ..label, angle } })
+  tree[0].children = List.filled(3, Node { item: label })
+
+  // A flick to the left picks item 3, though there's no room for its label on that side.
+  var flick = Gesture(tree, Point { x: 40.0, y: 300.0 }, 0.0, screen)
+  flick.release(Point { x: 10.0, y: 300.0 }, 120.0)
+  if flick.outcome() is :picked(path) { Console.print("the flick picked {path}") }
+
+  // A drag waits for the menu, pauses on item 0 to open its submenu, and lifts on child 2.
+  var drag = Gesture(tree, Point { x: 195.0, y: 422.0 }, 0.0, screen)
+  drag.tick(300.0)
+  drag.move(Point { x: 195.0, y: 362.0 }, 400.0)
+  drag.tick(700.0)
+  drag.move(Point { x: 263.0, y: 353.0 }, 800.0)
+  if drag.menu() is some(menu) and drag.highlighted() is some(choice) {
+    Console.print("draw {menu.labels.size} labels, and highlight child {choice.item}")
+  }
+
+  drag.release(Point { x: 263.0, y: 353.0 }, 900.0)
+  if drag.outcome() is :picked(path) { Console.print("the drag picked {path}") }
+}
+```
+
+| Call | What it does |
+|-|-|
+| `Gesture(tree, at, time, screen, hand, options)` | Starts at the first press. The last two are optional. It fails with a `Problem` if a number is out of range, anywhere in the tree. |
+| `move(to, time)`, `release(at, time)`, `press(at, time)`, `tick(time)` | The reports. One fails, and changes nothing, if its time goes backward or isn't finite, its point is out of range, or it presses while down or releases while up. They're ignored once the gesture has ended. |
+| `menu()` | The menu to draw, or none before it shows and after the end. |
+| `open_parents()` | The position of each parent that's open in that menu, by level. |
+| `highlighted()` | The `Choice` to highlight, or none. |
+| `outcome()` | `:going`, `:cancelled`, or `:picked(path)` with a position for each level. |
+
+- **Pauses.** A rest begins at each press and release, and at any move over `jitter` from where the last
+  began. Its first move or tick that's at least `pause` into it is a pause. A move with the pen up is a tick.
+- **Flicks.** Until the menu shows, a release over `dead_zone` from its press is a flick. It takes the item
+  whose home direction is nearest, or the earlier of two that tie, and cancels if there's none within half
+  of `max_wedge`. A home direction is the label's angle on an endless screen with no hand, so an item that
+  overflows even there can't be flicked. After a parent, the next flick, from anywhere, chooses a child.
+- **Showing the menu.** A pause, or a release that's no flick, shows the menu at the first press. The
+  flicked parents are open, as far as the first one that overflows.
+- **Once it shows,** a pen that's down highlights what it selects. Releasing on a command picks it, and on
+  nothing cancels. Releasing on a parent, or pausing on a highlighted item, closes the levels beyond it and
+  opens its submenu, if it has one.
+- **What a pause opens may land under the pen.** So until the pen leaves that rest, nothing is highlighted,
+  and releasing just leaves the menu open for taps.
+
+test/large_tree.stet prints these times, for 100,000 items, eight to a level:
+
+| Job | Time |
+|-|-|
+| Starting, which checks and copies the tree | 4 ms |
+| Flicking a parent | 1 ms |
+| Flicking a command | 0.002 ms |
+| A move that opens nothing, and reading the highlight | 60 ns |
+| `select` alone, on the same menu | 50 ns |
+
+Showing a menu or a submenu costs what opening it does. Flicking a parent of 100,000 children takes 0.1 s.
+A flick also slows with the square of the number before it: with eight to a level, the 30th in one gesture
+takes 1 ms, the 100th 9 ms and the 300th 40 ms.
 
 ## What's proved
 
@@ -122,6 +197,17 @@ And these hold for the calls:
   and their labels' boxes, angles and radii, though their wedges may change.
 - Given its list of radii, the search for a layout can't loop forever. How long it takes is only tested.
 
+These hold for every gesture:
+
+- What a flick does depends only on its direction, the flicks before it, the tree and the options. So
+  where you start, the screen and the hand can't change what it picks.
+- Only a release picks or cancels, and it never picks an item that has children. After that there's no
+  menu to draw, and no report changes anything.
+- Once the menu shows, a release where the pen already was picks nothing but the highlighted item.
+- The menu to draw is just what `open` gives for your first press, screen, hand and options, followed by
+  `open_submenu` for each open parent. Finding a parent's items in your tree is only tested.
+- Until it ends, a report is refused for just the reasons given above, and then changes nothing.
+
 ## What's only tested
 
 The claims share the package's basic geometry, so a slip there would get past them. That's the test
@@ -147,6 +233,10 @@ The scenes vary every option, and open, replace and close submenus. With the exa
   that's just one label thick, none overflows while a ring has its own place free.
 - `labels` and `overflow` are in the order of your lists.
 - Ordinary menus fit, and no call panics or hangs.
+
+Random gestures are compared, after every report, with a slow model of the rules above. With the examples,
+that tests which item a flick takes, when a pause comes, which parents open, what's highlighted, that a
+release does pick or cancel when it should, and what's refused at the start.
 
 The search is a heuristic. A very tight menu, mostly one with two rings, may overflow an item that some
 other layout could hold, and labels that push each other may move further, or get a larger ring, than
