@@ -1,10 +1,10 @@
 # Notes
 
 ## Open questions about the spec
-- **Is a flicked parent open before the menu shows?** It isn't: a gesture has open parents only while
-  it has a menu to draw.
-- **Does pausing on a parent whose submenu is already open count as opening it?** It does, so the
-  parent loses its highlight until the pen moves on.
+- **Should the part of a label that's beyond the limit select it?** It does. The ticket for `reach`
+  says that a pointer beyond the limit selects nothing, but rule 6 says that pointing at a label gets
+  that item, and the ticket doesn't name that rule. They clash when `reach` is small: a label 64 by 28
+  can stick out with any under 35, and about half of it does with 0. A tap there picks, and doesn't cancel.
 
 ## Rules that must always hold
 1. I can see every label: it's wholly on the screen, and my hand hides none of it.
@@ -25,6 +25,8 @@
 13. Only lifting the pen picks, and it picks one command at most. Once the menu shows, lifting without
     moving picks only what was highlighted.
 14. Every menu that a gesture shows is the one I'd get by opening it and those submenus myself.
+15. Setting `reach` never moves or hides a label.
+16. Wherever I point, `reach` leaves me either the item that I'd have selected without it, or nothing.
 
 ## Other rules that a user would notice
 - The order of the caller's list is the priority for overflow, so later items give way to earlier ones.
@@ -62,13 +64,22 @@
   the hand's sector.
 - The hand's sector starts at the opening point and has no far end. A width of 0 hides nothing.
 - The opening point may be off the screen. Wedges aren't cut to the screen or the hand, so a stroke
-  that overshoots still selects.
-- A wedge ends halfway to the next ring, and the outermost ring's have no end. So while a submenu is
-  open, a pointer beyond the parent's ring and away from the fan selects nothing.
+  that overshoots still selects, as far as the limit.
+- A wedge ends halfway to the next ring, and the outermost ring's end at the limit. So while a submenu
+  is open, a pointer beyond the parent's ring and away from the fan selects nothing.
+- A menu's limit is the radius of its outermost ring that has a label, on any open level, plus `reach`.
+  There's none if `reach` is unset, or before a gesture's menu shows. A pointer beyond it selects
+  nothing, unless it's on a label.
+- Pausing on a command closes the submenus beyond it, which draws the limit in. If that leaves the pen
+  outside, the command loses its highlight, and a release there cancels.
 - A number beyond a billion either way, or a dead zone under a millionth, is refused. A time only has
-  to be finite. Only a gesture reads `jitter` and `pause`, so `open` doesn't check them.
+  to be finite. Only a gesture reads `jitter` and `pause`, so `open` doesn't check them. Both
+  refuse a negative `reach`.
 - A flick may be a billionth of a degree more than half of `max_wedge` from a home direction.
 - The move that begins a rest is that rest's first, so with a `pause` of 0 it's a pause.
+- A gesture has open parents only while it has a menu to draw, so a flicked parent isn't open before then.
+- Pausing on a parent whose submenu is already open counts as opening it, so the parent loses its
+  highlight until the pen moves on.
 - A press always highlights what it selects, even where a pause has just opened the menu.
 - A move with the pen up is refused if its point is out of range, though it's otherwise a tick.
 - Once a gesture has ended, even a report that would have been refused is ignored.
