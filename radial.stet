@@ -392,7 +392,7 @@ fn Menu.show(edit self, placed: [Placed], overflow: [Choice]) {
   @overflow = overflow
   places = placed.map(each => each.at)
   @labels = placed.map(each => {
-    wedge = wedges.wedge_of(each.at, places, @options.dead_zone, @options.max_wedge)
+    wedge = wedges.wedge_of(each.at, places, @options)
     Label {
       choice: each.choice,
       box: each.box,

@@ -32,6 +32,9 @@ pub data Options {
   jitter: F64 = 8.0,
   // In a gesture, a rest of this many milliseconds is a pause.
   pause: F64 = 300.0,
+  // A pointer more than this beyond the outermost ring selects nothing, unless it's on a label. It
+  // may be 0, and if it's unset there's no limit.
+  reach: F64? = none,
 }
 
 // What was wrong with a call. No number may be NaN, and only a time may be beyond a billion either
@@ -99,6 +102,7 @@ pub fn check_options(options: Options) fails Problem {
   check("min_wedge", 1.0 <= options.min_wedge <= 180.0)
   check("max_wedge", options.min_wedge <= options.max_wedge <= 180.0)
   check("max_fan", 0.0 <= options.max_fan <= 360.0)
+  if options.reach is some(reach) { check("reach", is_length(reach)) }
 }
 
 pub fn check_gesture_options(options: Options) fails Problem {
@@ -145,4 +149,5 @@ pub spec fn is_valid_setting(at: Point, screen: Rect, hand: Hand?, options: Opti
     and 0.0 <= options.gap <= 1e9
     and 1.0 <= options.min_wedge <= options.max_wedge <= 180.0
     and 0.0 <= options.max_fan <= 360.0
+    and (if options.reach is some(reach) { 0.0 <= reach <= 1e9 } else { true })
 }

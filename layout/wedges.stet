@@ -1,13 +1,15 @@
 // Divides the area around the center among the labels.
 
 import ./geometry { wrap }
+import ./input { Options }
 
 // Two wedges that come within this many degrees share an edge, so rounding can't overlap them.
 const seam = 1e-6
 
 // The pointer positions that select an item. It runs clockwise from the angle `start` up to, but
 // not including, `end`, which is the smaller of the two if it passes straight up. It covers the
-// distances beyond `inner`, up to and including `outer`, which is infinite on the outermost ring.
+// distances beyond `inner`, up to and including `outer`. On the outermost ring that's the menu's
+// limit, which is infinite unless the option `reach` is set.
 pub data Wedge { start: F64, end: F64, inner: F64, outer: F64 }
 
 // Where a label's center is. The angle is wrapped.
@@ -26,8 +28,9 @@ fn Wedge.spans(self, angle: F64) -> Bool {
 }
 
 // Returns the wedge for one of a menu's labels. It reaches halfway to the neighbors on its ring,
-// within max_wedge, and halfway to the rings on either side.
-pub fn wedge_of(own: Polar, labels: [Polar], dead_zone: F64, max_wedge: F64) -> Wedge {
+// within max_wedge, and halfway to the rings on either side, or to the limit if none is outside.
+pub fn wedge_of(own: Polar, labels: [Polar], options: Options) -> Wedge {
+  Options { dead_zone, max_wedge, reach, .. } = options
   neighbors = labels.filter(other => other.radius == own.radius and other.angle != own.angle)
   before = neighbors.min_by(other => wrap(own.angle - other.angle))
   after = neighbors.min_by(other => wrap(other.angle - own.angle))
@@ -36,11 +39,12 @@ pub fn wedge_of(own: Polar, labels: [Polar], dead_zone: F64, max_wedge: F64) -> 
 
   start = if before is some(other) { shared_edge(other.angle, own.angle, max_wedge) } else { none }
   end = if after is some(other) { shared_edge(own.angle, other.angle, max_wedge) } else { none }
+  limit = if reach is some(length) { own.radius + length } else { F64.infinity() }
   Wedge {
     start: start else wrap(own.angle - max_wedge / 2.0),
     end: end else wrap(own.angle + max_wedge / 2.0),
     inner: if inside is some(other) { (other.radius + own.radius) / 2.0 } else { dead_zone },
-    outer: if outside is some(other) { (own.radius + other.radius) / 2.0 } else { F64.infinity() },
+    outer: if outside is some(other) { (own.radius + other.radius) / 2.0 } else { limit },
   }
 }
 

@@ -30,6 +30,13 @@ test "both hold in a fan that has turned" (seed: u32) {
   expect_nearest_selected(scene)
 }
 
+test "both hold with a reach" (seed: u32, reach: u8) {
+  set_time_limit(120s)
+  scene = random_scene(seed, F64(reach) / 3.0)
+  expect_own_wedges(scene)
+  expect_nearest_selected(scene)
+}
+
 fn expect_own_wedges(scene: Scene) {
   menu = scene.menu
   for label in menu.labels {
@@ -59,7 +66,12 @@ fn expect_nearest_selected(scene: Scene) {
   }
 
   for label in menu.labels {
-    expect menu.select(point_at(scene, label.angle, label.radius)) == label.choice
+    // A label with no area holds no point, so rounding can leave its center beyond the limit.
+    middle = point_at(scene, label.angle, label.radius)
+    is_outside = label.box.width() * label.box.height() == 0.0
+      and scene.options.reach == 0.0
+      and menu.labels.all(other => menu.center.distance_to(middle) > other.radius)
+    expect menu.select(middle) == if is_outside { none } else { label.choice }
     expect_selection(scene, label.angle + hair, 1e6)
 
     // These are just inside and just outside each of the wedge's sides.
@@ -72,8 +84,13 @@ fn expect_nearest_selected(scene: Scene) {
   }
 }
 
-fn expect_selection(scene: Scene, angle: F64, distance: F64) {
-  (labels, pointer) = (scene.menu.labels, point_at(scene, angle, distance))
+fn expect_selection(scene: Scene, angle: F64, radius: F64) {
+  (labels, pointer) = (scene.menu.labels, point_at(scene, angle, radius))
+
+  // With a reach of 0, rounding can put a point on the outermost ring just beyond the limit.
+  distance = scene.menu.center.distance_to(pointer)
+  expect distance.is_near(radius, error)
+
   boxes = labels.filter(label => separation(label.box, dot(pointer)) < 0.0)
   wedges = labels.filter(label => is_in_wedge(label.wedge, angle.floor_mod(360.0), distance))
   expect boxes.size <= 1 and wedges.size <= 1
@@ -85,6 +102,11 @@ fn expect_selection(scene: Scene, angle: F64, distance: F64) {
 // On the nearest ring, returns the item that's nearest in direction, if its wedge may be that wide.
 fn nearest(scene: Scene, angle: F64, distance: F64) -> Choice? {
   if distance <= scene.options.dead_zone { return none }
+  if scene.options.reach is some(reach)
+      and scene.menu.labels.all(label => distance > label.radius + reach) {
+    return none
+  }
+
   radius = try scene.menu.labels.min_by(label => (label.radius - distance).abs())?.radius
   ring = scene.menu.labels.filter(label => label.radius == radius)
   best = try ring.min_by(label => turn(label.angle, angle).abs())

@@ -58,14 +58,14 @@ pub fn Scene.close_submenus(edit self, level: Size) {
   @levels.truncate(level + 1)
 }
 
-pub fn random_scene(seed: Int) -> Scene {
-  random_history(seed).last() else panic("it starts with the first menu")
+pub fn random_scene(seed: Int, reach: F64? = none) -> Scene {
+  random_history(seed, reach).last() else panic("it starts with the first menu")
 }
 
 // Opens a menu, and then opens, replaces and closes submenus. Returns the scene after each call.
-pub fn random_history(seed: Int) -> List<Scene> {
+pub fn random_history(seed: Int, reach: F64? = none) -> List<Scene> {
   var rng = random.new(seed)
-  var scene = random_menu(edit rng)
+  var scene = random_menu(edit rng, reach)
   var history: List<Scene> = [scene]
   for _ in 0..rng.below(7) {
     if rng.chance(0.25) {
@@ -120,7 +120,7 @@ pub fn corner_scene(seed: Int) -> Scene {
 }
 
 // Favors what's awkward: edges and corners, points off the screen, tied angles and empty labels.
-fn random_menu(edit rng: Rng) -> Scene {
+fn random_menu(edit rng: Rng, reach: F64?) -> Scene {
   (width, height) = (between(edit rng, 150.0, 1200.0), between(edit rng, 150.0, 900.0))
   bounds = Rect { left: -100.0, top: 50.0, right: width - 100.0, bottom: height + 50.0 }
   at = Point {
@@ -130,7 +130,7 @@ fn random_menu(edit rng: Rng) -> Scene {
 
   sector = Hand { direction: rng.float() * 720.0 - 360.0, width: between(edit rng, 0.0, 220.0) }
   hand: Hand? = if rng.chance(0.6) { sector } else { none }
-  options = random_options(edit rng)
+  options = Options { ..random_options(edit rng), reach }
   open_scene(random_items(edit rng, 14), at, bounds, hand, options)
 }
 
