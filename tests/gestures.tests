@@ -135,6 +135,67 @@ test "pausing on a command closes the submenu, and keeps the highlight" {
   expect gesture.outcome() == :picked([1]) and returned.outcome() == :cancelled
 }
 
+fn with_reach(reach: F64?) -> Gesture {
+  Gesture(tree_of(4), at(195, 422), 0.0, phone, options: Options { reach })
+}
+
+test "a tap beyond the limit cancels, where without a reach it picks" {
+  reach: F64? = each(some(50.0), none)
+  var gesture = with_reach(reach)
+  gesture.release(at(195, 422), 80.0)
+  expect gesture.menu() is not none
+  gesture.press(at(195, 800), 900.0)
+  expect gesture.highlighted() == if reach is none { Choice { item: 2 } } else { none }
+  gesture.release(at(195, 800), 980.0)
+  expect gesture.outcome() == if reach is none { :picked([2]) } else { :cancelled }
+}
+
+test "a pause beyond the limit opens and closes nothing, and the pen can come back in" {
+  var gesture = with_reach(50.0)
+  gesture.tick(300.0)
+  gesture.move(at(195, 280), 400.0)
+  expect gesture.menu() is not none and gesture.highlighted() is none
+  gesture.tick(700.0)
+  expect gesture.highlighted() is none and gesture.open_parents() == []
+  gesture.move(at(195, 362), 800.0)
+  gesture.tick(1100.0)
+  expect gesture.open_parents() == [0]
+  gesture.move(at(195, 200), 1200.0)
+  gesture.tick(1500.0)
+  expect gesture.highlighted() is none and gesture.open_parents() == [0]
+  gesture.move(at(195, 280), 1600.0)
+  gesture.release(at(195, 280), 1700.0)
+  expect gesture.outcome() == :picked([0, 1])
+}
+
+test "a flick has no limit" {
+  var gesture = with_reach(50.0)
+  gesture.release(at(195, 800), 100.0)
+  expect gesture.outcome() == :picked([2])
+}
+
+test "lifting beyond the limit, where a pause showed the menu, leaves it open" {
+  var gesture = with_reach(50.0)
+  gesture.move(at(195, 800), 100.0)
+  gesture.tick(400.0)
+  expect gesture.menu() is not none
+  gesture.release(at(195, 800), 450.0)
+  expect gesture.menu() is not none and gesture.outcome() == :going
+}
+
+test "a pause that closes a submenu can leave the pen beyond the limit, unless it's on the label" {
+  (pen, is_on_label) = each((at(265, 422), true), (at(265, 442), false))
+  var gesture = with_reach(0.0)
+  gesture.release(at(195, 362), 100.0)
+  gesture.tick(400.0)
+  gesture.press(pen, 500.0)
+  expect gesture.highlighted() == Choice { item: 1 } and gesture.open_parents() == [0]
+  gesture.tick(800.0)
+  expect (gesture.highlighted() is not none) == is_on_label and gesture.open_parents() == []
+  gesture.release(pen, 900.0)
+  expect gesture.outcome() == if is_on_label { :picked([1]) } else { :cancelled }
+}
+
 test "a refused report changes nothing, and a slow release is still a flick" {
   start = 1_800_000_000_000.0
   var gesture = Gesture(tree_of(4), at(195, 422), start, phone)

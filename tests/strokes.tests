@@ -21,12 +21,22 @@ data Report { kind: Kind, at: Point, time: F64 }
 
 test "a gesture agrees with the model after every report" (seed: u32) {
   set_time_limit(120s)
+  expect_agreement(seed, reach: none)
+}
+
+test "it does so with a reach" (seed: u32, reach: u8) {
+  set_time_limit(120s)
+  expect_agreement(seed, F64(reach) / 3.0)
+}
+
+fn expect_agreement(seed: Int, reach: F64?) {
   var rng = random.new(seed)
   (roots, place) = (random_tree(edit rng, 3), random_place(edit rng))
   options = Options {
     ..random_options(edit rng),
     jitter: F64(4 * rng.below(5)),
     pause: F64(100 * rng.below(4)),
+    reach,
   }
 
   var gesture = Gesture(roots, place.at, 0.0, place.screen, place.hand, options)
