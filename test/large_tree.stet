@@ -1,6 +1,7 @@
-// Flicks and drags through a tree of 100,000 items, eight to a level, and prints the times.
+// Flicks and drags through a tree of 100,000 items, eight to a level, with and without a reach, and
+// prints the times.
 
-import radial { Gesture, Item, Node, Point, Rect }
+import radial { Gesture, Item, Node, Options, Point, Rect }
 
 const phone = Rect { left: 0.0, top: 0.0, right: 390.0, bottom: 844.0 }
 const center = Point { x: 195.0, y: 422.0 }
@@ -22,9 +23,16 @@ fn timed(job: Str, work: fn() fails radial.Problem) fails radial.Problem {
 }
 
 fn main() -> u8 {
+  Console.print("with no reach:")
+  if not is_followed(Options {}) { return 1 }
+  Console.print("with a reach of 50:")
+  if is_followed(Options { reach: 50.0 }) { 0 } else { 1 }
+}
+
+fn is_followed(options: Options) -> Bool {
   roots = children_of(0)
   start = Clock.monotonic()
-  var flicks = Gesture(roots, center, 0.0, phone)
+  var flicks = Gesture(roots, center, 0.0, phone, options: options)
   Console.print("starting took {(Clock.monotonic() - start).micros()} us")
 
   var flick_count = 0
@@ -34,11 +42,11 @@ fn main() -> u8 {
     flicks.press(center, 0.0)
   }
 
-  var drag = Gesture(roots, center, 0.0, phone)
+  var drag = Gesture(roots, center, 0.0, phone, options: options)
   drag.tick(300.0)
   drag.move(center.moved(0.0, 50.0), 300.0)
   drag.tick(600.0)
-  menu = copy (drag.menu() else return 1)
+  menu = copy (drag.menu() else return false)
 
   points = List.filled_by(move_count, i => center.moved(F64(i % 360), F64(i % 200)))
   var highlighted = 0, selected = 0
@@ -50,6 +58,5 @@ fn main() -> u8 {
   })
 
   timed("{move_count} selects", () => selected = points.count(at => menu.select(at) is not none))
-  is_right = flick_count == 6 and flicks.outcome() is :picked(_) and highlighted == selected
-  if is_right { 0 } else { 1 }
+  flick_count == 6 and flicks.outcome() is :picked(_) and highlighted == selected
 }
