@@ -5,7 +5,7 @@
 
 pub module
 
-part rules, proofs/radial
+part rules, proofs/radial, proofs/reach
 
 import ./gesture/gesture
 import ./gesture/tree
@@ -56,6 +56,10 @@ pub type Menu {
 
   // Every label's angle is wrapped.
   claim every label in @labels { 0.0 <= label.angle < 360.0 }
+
+  // Every label is on a ring, and its wedge follows from where the labels are now.
+  claim every label in @labels { not label.radius.is_nan() }
+  claim have_wedges(@labels, @options)
 
   // Any two labels, even on different levels, are at least the gap apart.
   claim every i in 0..@labels.size {
@@ -262,6 +266,16 @@ fn Menu.add_level(edit self, level: Size, items: [Item], fan: Fan, radii: [F64])
     @labels.any(label => label.choice == Choice { level, item: spot.item })
   }
 
+  // The layout depends only on the puzzle and the radii, and so not on `reach`.
+  spec solved = if level == 0 {
+    plan.place((old self).puzzle(items, fan), radii)
+  } else {
+    turning.place((old self).puzzle(items, fan), radii).placement
+  }
+
+  claim identical(@places(), (old self).places() + places_of(level, solved.spots))
+  claim @overflow == old @overflow + solved.overflow.map(item => Choice { level, item })
+
   puzzle = @puzzle(items, fan)
   Turned { fan: turned, placement } = if level == 0 {
     Turned { fan: fan.turned(0.0), placement: plan.place(puzzle, radii) }
@@ -281,6 +295,17 @@ fn Menu.add_level(edit self, level: Size, items: [Item], fan: Fan, radii: [F64])
       and spot.box.is_at(@center, wrap(spot.angle), spot.radius, item.width, item.height)
   } by {
     geometry.wrapping_moves_nothing(spot.box, @center, spot.angle, spot.radius)
+  }
+
+  prove every spot in placement.spots { not spot.radius.is_nan() } by {
+    geometry.radius_is_a_number(
+      spot.box,
+      @center,
+      wrap(spot.angle),
+      spot.radius,
+      items[spot.item].width,
+      items[spot.item].height,
+    )
   }
 
   // Each item of this level is counted once, and the other levels' counts don't change.
@@ -379,6 +404,7 @@ fn places_of(level: Size, spots: [Spot]) -> List<Placed> {
 fn Menu.show(edit self, placed: [Placed], overflow: [Choice]) {
   proved require every each in placed { is_visible(each.box, @center, @screen, @hand, @options) }
   proved require every each in placed { 0.0 <= each.at.angle < 360.0 }
+  proved require every each in placed { not each.at.radius.is_nan() }
   proved require are_apart(placed, @options.gap)
   proved require every choice: Choice {
     placed.count(each => each.choice == choice) + overflow.count(each => each == choice) <= 1

@@ -172,6 +172,16 @@ spec fn are_wishes_of(items: [Item], wishes: [Wish]) -> Bool {
     }
 }
 
+spec fn have_wedges(labels: [Label], options: Options) -> Bool {
+  opaque
+
+  every label in labels { identical(label.wedge, wedge_among(label, labels, options)) }
+}
+
+spec fn wedge_among(label: Label, labels: [Label], options: Options) -> Wedge {
+  wedges.wedge_of(place_of(label).at, labels.map(each => place_of(each).at), options)
+}
+
 spec fn is_in_wedge(pointer: Point, wedge: Wedge, center: Point) -> Bool {
   (angle, distance) = (center.angle_to(pointer), center.distance_to(pointer))
   wedge.inner < distance <= wedge.outer

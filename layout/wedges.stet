@@ -1,5 +1,7 @@
 // Divides the area around the center among the labels.
 
+part proofs/wedges
+
 import ./geometry { wrap }
 import ./input { Options }
 

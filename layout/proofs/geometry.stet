@@ -14,6 +14,19 @@ pub proof fn wrapping_moves_nothing(box: Rect, center: Point, angle: F64, radius
   prove identical(center.moved(wrap(angle), radius), center.moved(angle, radius))
 }
 
+pub proof fn radius_is_a_number(
+  box: Rect,
+  center: Point,
+  angle: F64,
+  radius: F64,
+  width: F64,
+  height: F64,
+) {
+  require box.is_at(center, angle, radius, width, height), not box.left.is_nan()
+
+  claim not radius.is_nan()
+}
+
 pub proof fn wrapping_keeps_order(a: F64, b: F64, c: F64) {
   require a.abs() <= 1440.0, b.abs() <= 1440.0, c.abs() <= 1440.0
   require is_past(b, a), is_past(c, b), is_past(a, c - 360.0)
