@@ -156,7 +156,6 @@ proof fn wedges_end_at_limit(menu: Menu, plain: Menu) {
     )
   }
 
-  twins_have_same_places(menu, plain)
   prove identical(
     menu.labels.map(each => place_of(each).at),
     plain.labels.map(each => place_of(each).at),
@@ -209,8 +208,6 @@ proof fn twins_have_same_room(menu: Menu, plain: Menu) {
   require menu.is_twin_of(plain)
 
   claim identical(menu.room(), plain.room())
-
-  twins_have_same_places(menu, plain)
 }
 
 proof fn wedges_agree_within(menu: Menu, plain: Menu, outermost: Label, distance: F64) {

@@ -44,12 +44,11 @@ proof fn halfway_rises(a: F64, b: F64, c: F64, d: F64) {
 
   claim not ((c + d) / 2.0 < (a + b) / 2.0)
 
-  sum_rises(a, c, b)
-  sum_rises(b, d, c)
+  sum_rises(a, c, b)  // From a + b up to c + b.
+  sum_rises(b, d, c)  // And from there up to c + d.
 
-  // The sum between those two is only NaN if it adds opposite infinities.
+  // The middle sum is only NaN if it adds opposite infinities.
   prove if (c + b).is_nan() { not (a + b > -F64.infinity() and c + d < F64.infinity()) }
-  prove not (c + d < a + b)
 }
 
 proof fn sum_rises(low: F64, high: F64, x: F64) {
