@@ -64,8 +64,15 @@ pause rather than on hover.
 | `gap` | 4 | The least space between labels. For a margin at the edges, pass a smaller screen. |
 | `min_wedge`, `max_wedge` | 10, 120 | The narrowest and widest wedge, in degrees. |
 | `max_fan` | 180 | The widest that a submenu spreads, in degrees, however its fan turns. |
+| `reach` | unset | How far the wedges go beyond the outermost ring, from 0 to a billion. Unset, they have no end. |
 | `jitter` | 8 | In a gesture, the pen is resting until it goes further than this from where the rest began. |
 | `pause` | 300 | In a gesture, a rest of this many milliseconds is a pause. |
+
+To let a tap away from the menu dismiss it, pass `options: radial.Options { reach: 50.0 }`. The menu's *limit*
+is then `reach` plus the radius of its outermost ring that has a label, on any open level, so it moves as
+submenus open and close. That ring's wedges end there, at `wedge.outer`, and a pointer that's further from
+the center selects nothing, unless it's on a label. A ring runs through its labels' centers, so a label can
+stick out past the limit if `reach` is under half its diagonal.
 
 A menu of 8 to 16 items takes under a millisecond to lay out if nothing is in its way. Near the edges of
 a phone's screen it typically takes 5 ms, and the tightest take about 30.
@@ -145,10 +152,12 @@ fn main() {
 - **Once it shows,** a pen that's down highlights what it selects. Releasing on a command picks it, and on
   nothing cancels. Releasing on a parent, or pausing on a highlighted item, closes the levels beyond it and
   opens its submenu, if it has one.
+- **The limit** that `reach` sets only applies once the menu shows, so a flick can be any length. Beyond it,
+  and off the labels, nothing is highlighted, a pause does nothing and a release cancels. The pen can come back in.
 - **What a pause opens may land under the pen.** So until the pen leaves that rest, nothing is highlighted,
   and releasing just leaves the menu open for taps.
 
-test/large_tree.stet prints these times, for 100,000 items, eight to a level:
+test/large_tree.stet prints these times, for 100,000 items, eight to a level. `reach` doesn't slow them:
 
 | Job | Time |
 |-|-|
@@ -197,6 +206,12 @@ And these hold for the calls:
   and their labels' boxes, angles and radii, though their wedges may change.
 - Given its list of radii, the search for a layout can't loop forever. How long it takes is only tested.
 
+These compare a menu that has a `reach` with one that has none, after the same calls:
+
+- They show the same labels in the same places, and have the same overflow.
+- The outermost ring's wedges end at the limit, and no wedge differs in any other way.
+- Any pointer selects the item that it would without `reach`, or nothing. At the limit or nearer, the two agree.
+
 These hold for every gesture:
 
 - What a flick does depends only on its direction, the flicks before it, the tree and the options. So
@@ -218,6 +233,7 @@ The scenes vary every option, and open, replace and close submenus. With the exa
 
 - Wedges don't overlap, and each holds just the positions that are nearest to its ring and its label,
   within `max_wedge`.
+- The inner rings' wedges end within the limit, so that a pointer beyond it and off the labels selects nothing.
 - A submenu lies beyond its parent. The unturned fan and the range of radii that its search is given are
   the ones that the options and NOTES.md give.
 - A fan turns just when NOTES.md says, and takes the turn that a plain search of them all would.
@@ -234,9 +250,10 @@ The scenes vary every option, and open, replace and close submenus. With the exa
 - `labels` and `overflow` are in the order of your lists.
 - Ordinary menus fit, and no call panics or hangs.
 
-Random gestures are compared, after every report, with a slow model of the rules above. With the examples,
-that tests which item a flick takes, when a pause comes, which parents open, what's highlighted, that a
-release does pick or cancel when it should, and what's refused at the start.
+Random gestures, with and without a `reach`, are compared after every report with a slow model of the
+rules above. With the examples, that tests which item a flick takes, when a pause comes, which parents
+open, what's highlighted, that a release does pick or cancel when it should, and what's refused at the
+start.
 
 The search is a heuristic. A very tight menu, mostly one with two rings, may overflow an item that some
 other layout could hold, and labels that push each other may move further, or get a larger ring, than
