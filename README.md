@@ -185,17 +185,18 @@ submenus, and for the point, screen, hand and options that you gave to `open`:
 
 These hold for the level that `open` or `open_submenu` adds:
 
-- Each item is either shown once or listed once as overflow, and nothing else is.
+- Each item is either shown once or listed once as overflow, and nothing else is. It isn't proved that
+  an item only overflows when there's no room for it.
 - A label's box has its item's size, and is centered at its angle and radius.
 - Any three labels go clockwise in the order of their preferred angles, even across two rings. Items
   that share an angle go in the order of your list.
-- A submenu's children go in that order from one end of a fan to the other, however it has turned. The
-  fan is `max_fan` wide, and a billionth of a degree more at each end.
+- A submenu's children go in that order from one end of a fan to the other, and turning doesn't widen
+  the fan. That it's `max_fan` wide to begin with is only tested.
 - Turning loses no child: a submenu shows every one that the same search shows in the unturned fan.
-- If nothing is in the way at one of the radii that are tried, every item is shown at its preferred
-  angle, on one ring that's no larger. Something is in the way if a label would be off the screen,
+- If one of the rings that are tried has nothing in any item's way, every item is shown at its preferred
+  angle, all on that ring or a smaller one. Something is in the way if a label would be off the screen,
   under the hand or outside its fan, within the gap of the dead zone or another label, or within
-  `min_wedge` of another item's angle. The first menu's radii run from `min_radius` to `max_radius`,
+  `min_wedge` of another item's angle. The first menu tries rings from `min_radius` to `max_radius`,
   in steps of at most 5%.
 
 And these hold for the calls:
@@ -212,22 +213,24 @@ These compare a menu that has a `reach` with one that has none, after the same c
 - The outermost ring's wedges end at the limit, and no wedge differs in any other way.
 - Any pointer selects the item that it would without `reach`, or nothing. At the limit or nearer, the two agree.
 
-These hold for every gesture:
+These hold for every gesture. Looking items up in your tree is only tested, and so is that a picked path
+leads to one of them.
 
 - What a flick does depends only on its direction, the flicks before it, the tree and the options. So
   where you start, the screen and the hand can't change what it picks.
 - Only a release picks or cancels, and it never picks an item that has children. After that there's no
   menu to draw, and no report changes anything.
 - Once the menu shows, a release where the pen already was picks nothing but the highlighted item.
-- The menu to draw is just what `open` gives for your first press, screen, hand and options, followed by
-  `open_submenu` for each open parent. Finding a parent's items in your tree is only tested.
+- The menu to draw is the same as one that's opened afresh with the same parents, whatever the pen did
+  on the way. That it's opened with your first press, screen, hand and options is only tested.
 - Until it ends, a report is refused for just the reasons given above, and then changes nothing.
 
 ## What's only tested
 
 The claims share the package's basic geometry, so a slip there would get past them. That's the test
-for the hand, whether a point is in a box, the turn between two angles, and converting between a point
-and its angle and distance. Random scenes test those against geometry that's written another way.
+for the hand, whether a point is in a box, bringing an angle into 0 to 360, the turn between two angles,
+and converting between a point and its angle and distance. Random scenes test those against geometry
+that's written another way.
 
 The scenes vary every option, and open, replace and close submenus. With the examples, they test that:
 
