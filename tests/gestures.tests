@@ -121,6 +121,29 @@ test "a child that opens under the pen is only picked once the pen has gone over
   expect moved.menu() is none and moved.open_parents() == [] and moved.highlighted() is none
 }
 
+test "the jitter is measured from where the pen was when a pause opened the submenu" {
+  (y, is_picked) = each((321, false), (314, false), (313, true), (331, true))
+  var gesture = Gesture(tree_of(4), at(195, 422), 0.0, phone)
+  gesture.tick(300.0)
+  gesture.move(at(195, 330), 400.0)
+  gesture.move(at(195, 322), 420.0)
+  gesture.tick(700.0)
+  expect gesture.open_parents() == [0]
+  gesture.release(at(195, y), 750.0)
+  expect gesture.outcome() == if is_picked { :picked([0, 1]) } else { :going }
+  expect is_picked or gesture.open_parents() == [0]
+}
+
+test "or from the move that was the pause, when that showed the menu" {
+  (x, is_picked) = each((264, false), (271, false), (272, true))
+  var gesture = Gesture(tree_of(4), at(195, 422), 0.0, phone)
+  gesture.move(at(255, 422), 100.0)
+  gesture.move(at(263, 422), 400.0)
+  expect gesture.menu() is not none
+  gesture.release(at(x, 422), 450.0)
+  expect gesture.outcome() == if is_picked { :picked([1]) } else { :going }
+}
+
 test "pausing on a command closes the submenu, and keeps the highlight" {
   var gesture = paused_on_the_parent()
   gesture.move(at(255, 422), 800.0)
