@@ -26,6 +26,12 @@ pub type Gesture { setup: Setup, pen: Pen, stage: Stage }
   claim every method except [release] { @outcome() == (old self).outcome() }
   claim every method except [release] { @stage is :showing(_) or identical(@stage, old @stage) }
 
+  // A pause that opens a menu holds the pen at the point where it is. While it's held, nothing is
+  // highlighted or picked.
+  claim every pub method except [release] {
+    if @has_opened_since(old self) { @pen.is_held_at(@pen.at) }
+  }
+
 type Stage = flicking(Flicks) | showing(Menus) | ended(Outcome)
 
 // Starts a gesture at its first press, which is where the menu will show if it's needed.
@@ -68,6 +74,7 @@ pub fn Gesture.move(edit self, to: Point, time: F64) fails Problem {
   claim fails == ((old self).is_going() and not (old @pen).allows(to, time))
   claim if succeeds and @is_going() and @pen.is_down { identical(@pen.at, to) }
   claim identical(@pen.pressed_at, old @pen.pressed_at)
+  claim if (old self).is_held_near(to) { identical(@pen.rest, old @pen.rest) }
 
   if @stage is :ended(_) { return }
   @pen.move(to, time, @setup.options.jitter)
@@ -78,6 +85,7 @@ pub fn Gesture.move(edit self, to: Point, time: F64) fails Problem {
 pub fn Gesture.tick(edit self, time: F64) fails Problem {
   claim fails == ((old self).is_going() and not (old @pen).allows_time(time))
   claim identical((@pen.at, @pen.pressed_at), (old @pen.at, old @pen.pressed_at))
+  claim if (old self).is_held_near(@pen.at) { identical(@pen.rest, old @pen.rest) }
 
   if @stage is :ended(_) { return }
   @pen.tick(time)
@@ -107,6 +115,9 @@ pub fn Gesture.release(edit self, at: Point, time: F64) fails Problem {
       and @outcome() is :picked(found) {
     before.highlighted() is some(lit) and found == before.open_parents()[..lit.level] + [lit.item]
   }
+
+  // Lifting near where a pause opened a menu leaves it open.
+  claim if before.menu() is not none and before.is_held_near(at) { identical(@stage, before.stage) }
 
   if @stage is :ended(_) { return }
   is_held = @is_held(at)
@@ -157,6 +168,8 @@ pub fn Gesture.open_parents(self) -> [Size] {
 }
 
 pub fn Gesture.highlighted(self) -> Choice? {
+  claim if @is_held_near(@pen.at) { result is none }
+
   if not @pen.is_down or @is_held(@pen.at) { return none }
   @menu()?.select(@pen.at)
 }
@@ -193,3 +206,15 @@ fn Gesture.is_held(self, at: Point) -> Bool {
 }
 
 spec fn Gesture.is_going(self) -> Bool { @stage is not :ended(_) }
+
+// Whether it shows a menu or a submenu that it didn't before.
+spec fn Gesture.has_opened_since(self, before: Gesture) -> Bool {
+  :showing(now) = @stage else return false
+  :showing(earlier) = before.stage else return true
+  any level, parent in now.parents { earlier.parents.get(level) != parent }
+}
+
+// Whether the pen is held, at no more than the jitter from a point.
+spec fn Gesture.is_held_near(self, point: Point) -> Bool {
+  @pen.is_held_at(@pen.rest.at) and @pen.rest.at.distance_to(point) <= @setup.options.jitter
+}

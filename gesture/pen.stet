@@ -64,6 +64,11 @@ pub spec fn Pen.is_pressed(self, at: Point, time: F64) -> Bool {
   @is_down and identical((@at, @pressed_at, @time), (at, at, time))
 }
 
+// Whether this rest's pause has opened a menu, and the jitter is measured from this point.
+pub spec fn Pen.is_held_at(self, point: Point) -> Bool {
+  @rest.has_paused and @rest.has_opened and identical(@rest.at, point)
+}
+
 // These say what's accepted, without using the checks above.
 
 pub spec fn Pen.allows(self, at: Point, time: F64) -> Bool {

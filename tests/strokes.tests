@@ -29,7 +29,12 @@ test "it does so with a reach" (seed: u32, reach: u8) {
   expect_agreement(seed, F64(reach) / 3.0)
 }
 
-fn expect_agreement(seed: Int, reach: F64?) {
+test "it does so when the pen creeps and hesitates" (seed: u32) {
+  set_time_limit(120s)
+  expect_agreement(seed, reach: none, is_hesitant: true)
+}
+
+fn expect_agreement(seed: Int, reach: F64?, is_hesitant: Bool = false) {
   var rng = random.new(seed)
   (roots, place) = (random_tree(edit rng, 3), random_place(edit rng))
   options = Options {
@@ -43,7 +48,12 @@ fn expect_agreement(seed: Int, reach: F64?) {
   first = Report { kind: :press, at: place.at, time: 0.0 }
   var model = Model { roots, place, options, last: first, press: first, rest: first, pen: place.at }
   for _ in 0..40 {
-    report = model.random_report(edit rng)
+    report = if is_hesitant {
+      model.hesitant_report(edit rng)
+    } else {
+      model.random_report(edit rng)
+    }
+
     var next = copy gesture, expected = copy model
     expect is_accepted(edit next, report) == expected.follow(report)
     expect next.outcome() == expected.outcome and next.highlighted() == expected.highlighted()
@@ -134,6 +144,15 @@ fn Model.random_report(self, edit rng: Rng) -> Report {
   Report { kind, at, time: @last.time + F64(50 * (rng.below(8) - 1)) }
 }
 
+// Favors ticks, and steps that are within the jitter.
+fn Model.hesitant_report(self, edit rng: Rng) -> Report {
+  here = @pen else return @random_report(edit rng)
+  if rng.chance(0.3) { return @random_report(edit rng) }
+  kind = [Kind.move, :move, :tick, :release][rng.below(4)]
+  at = here.moved(rng.float() * 360.0, between(edit rng, 0.5, 1.0) * @options.jitter)
+  Report { kind, at, time: @last.time + F64(100 * rng.below(3)) }
+}
+
 // `rest` is the report that began the rest, and `pen` is none while the pen is up. Nothing is
 // highlighted until the pen leaves `held`.
 data Model {
@@ -185,13 +204,19 @@ fn Model.pause(edit self) {
   @has_paused = true
   if @menu is none {
     @show(@flicked)
-    if @pen is not none { @held = @rest.at }
+    @hold()
   } else if @highlighted() is some(choice) {
     path = copy @open[..choice.level] + [choice.item]
     is_command = under(@roots, path).is_empty()
     @show(if is_command { path[..choice.level] } else { path[..] })
-    if not is_command { @held = @rest.at }
+    if not is_command { @hold() }
   }
+}
+
+// For the rest of this rest, the jitter is measured from where the pen is now.
+fn Model.hold(edit self) {
+  @held = @pen
+  if @pen is some(point) { @rest.at = point }
 }
 
 fn Model.lift(edit self, at: Point) {
