@@ -27,6 +27,8 @@
 14. Every menu that a gesture shows is the one I'd get by opening it and those submenus myself.
 15. Setting `reach` never moves or hides a label.
 16. Wherever I point, `reach` leaves me either the item that I'd have selected without it, or nothing.
+17. Once a pause opens a menu, that stroke highlights and picks nothing until the pen has gone further
+    than `jitter` from where it was at the pause.
 
 ## Other rules that a user would notice
 - The order of the caller's list is the priority for overflow, so later items give way to earlier ones.

@@ -65,7 +65,7 @@ pause rather than on hover.
 | `min_wedge`, `max_wedge` | 10, 120 | The narrowest and widest wedge, in degrees. |
 | `max_fan` | 180 | The widest that a submenu spreads, in degrees, however its fan turns. |
 | `reach` | unset | How far the wedges go beyond the outermost ring, from 0 to a billion. Unset, they have no end. |
-| `jitter` | 8 | In a gesture, the pen is resting until it goes further than this from where the rest began. |
+| `jitter` | 8 | In a gesture, the pen is resting until it goes further than this from where the rest began, or from where it was when the rest's pause opened a menu. |
 | `pause` | 300 | In a gesture, a rest of this many milliseconds is a pause. |
 
 To let a tap away from the menu dismiss it, pass `options: radial.Options { reach: 50.0 }`. The menu's *limit*
@@ -154,8 +154,9 @@ fn main() {
   opens its submenu, if it has one.
 - **The limit** that `reach` sets only applies once the menu shows, so a flick can be any length. Beyond it,
   and off the labels, nothing is highlighted, a pause does nothing and a release cancels. The pen can come back in.
-- **What a pause opens may land under the pen.** So until the pen leaves that rest, nothing is highlighted,
-  and releasing just leaves the menu open for taps.
+- **What a pause opens may land under the pen.** So when a pause shows the menu or opens a submenu, that
+  rest's `jitter` is measured from where the pen is then. Until it goes further, nothing is highlighted, and
+  releasing just leaves the menu open for taps.
 
 test/large_tree.stet prints these times, for 100,000 items, eight to a level. `reach` doesn't slow them:
 
@@ -221,6 +222,8 @@ leads to one of them.
 - Only a release picks or cancels, and it never picks an item that has children. After that there's no
   menu to draw, and no report changes anything.
 - Once the menu shows, a release where the pen already was picks nothing but the highlighted item.
+- Once a pause shows the menu, or opens a submenu that wasn't open, that stroke highlights and picks nothing
+  until the pen has gone further than `jitter` from where it was at the pause.
 - The menu to draw is the same as one that's opened afresh with the same parents, whatever the pen did
   on the way. That it's opened with your first press, screen, hand and options is only tested.
 - Until it ends, a report is refused for just the reasons given above, and then changes nothing.

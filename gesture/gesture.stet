@@ -188,12 +188,12 @@ fn Gesture.pause(edit self) {
   match edit @stage {
     :flicking(flicked) => {
       @stage = :showing(Menus(@setup, flicked.parents))
-      @pen.rest.has_opened = true
+      @pen.hold()
     }
     :showing(open) => {
       choice = highlighted else return
       open.enter(@setup, choice)
-      @pen.rest.has_opened = open.parents.size > choice.level
+      if open.parents.size > choice.level { @pen.hold() }
     }
     :ended(_) => {}
   }

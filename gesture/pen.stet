@@ -6,7 +6,8 @@ import ../layout/input { Problem }
 // `at` is where it last touched the screen, and `time` is that of the last report.
 pub data Pen { at: Point, time: F64, is_down: Bool, pressed_at: Point, rest: Rest }
 
-// Where and when a rest began, whether it has had its one pause, and whether that opened a menu.
+// The point that a rest's jitter is measured from, when the rest began, whether it has had its one
+// pause, and whether that opened a menu.
 pub data Rest { at: Point, since: F64, has_paused: Bool = false, has_opened: Bool = false }
 
 // Returns a pen that has just been pressed.
@@ -47,6 +48,15 @@ pub fn Pen.take_pause(edit self, pause: F64) -> Bool {
   if @rest.has_paused or @time - @rest.since < pause { return false }
   @rest.has_paused = true
   true
+}
+
+// Notes that the pause opened a menu. The pen may have drifted since the rest began, so it gets the
+// whole of the jitter again.
+pub fn Pen.hold(edit self) {
+  claim not (@rest.at.distance_to(@at) > 0.0)
+
+  @rest.at = @at
+  @rest.has_opened = true
 }
 
 // Whether a pen at this point has gone too far to be in the same rest.

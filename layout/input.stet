@@ -28,7 +28,8 @@ pub data Options {
   // The widest that a submenu may spread, from 0 to 360. Its fan is centered on its parent's
   // direction, unless it has to turn away from an edge or the hand.
   max_fan: F64 = 180.0,
-  // In a gesture, the pen is resting until it goes further than this from where the rest began.
+  // In a gesture, the pen is resting until it goes further than this from where the rest began,
+  // or from where it was when the rest's pause opened a menu.
   jitter: F64 = 8.0,
   // In a gesture, a rest of this many milliseconds is a pause.
   pause: F64 = 300.0,
