@@ -206,7 +206,24 @@ test "lifting beyond the limit, where a pause showed the menu, leaves it open" {
   expect gesture.menu() is not none and gesture.outcome() == :going
 }
 
-test "a pause that closes a submenu can leave the pen beyond the limit, unless it's on the label" {
+test "a pause on a command leaves the submenu open, if closing it would lose the highlight" {
+  (pen, stays_open) = each((at(195, 540), true), (at(195, 532), false))
+  var roots = tree_of(4)
+  roots[0].children = [-20.0, 0.0, 20.0].map(angle => Node { item: Item { ..child, angle } })
+  var gesture = Gesture(roots, at(195, 422), 0.0, phone, options: Options { reach: 50.0 })
+  gesture.tick(300.0)
+  gesture.move(at(195, 362), 400.0)
+  gesture.tick(700.0)
+  gesture.move(pen, 800.0)
+  expect gesture.highlighted() == Choice { item: 2 } and gesture.open_parents() == [0]
+  gesture.tick(1100.0)
+  expect gesture.highlighted() == Choice { item: 2 }
+  expect (gesture.open_parents() == [0]) == stays_open
+  gesture.release(pen, 1200.0)
+  expect gesture.outcome() == :picked([2])
+}
+
+test "it closes the submenu if the pen is on the label, even beyond the new limit" {
   (pen, is_on_label) = each((at(265, 422), true), (at(265, 442), false))
   var gesture = with_reach(0.0)
   gesture.release(at(195, 362), 100.0)
@@ -214,9 +231,10 @@ test "a pause that closes a submenu can leave the pen beyond the limit, unless i
   gesture.press(pen, 500.0)
   expect gesture.highlighted() == Choice { item: 1 } and gesture.open_parents() == [0]
   gesture.tick(800.0)
-  expect (gesture.highlighted() is not none) == is_on_label and gesture.open_parents() == []
+  expect gesture.highlighted() == Choice { item: 1 }
+  expect (gesture.open_parents() == []) == is_on_label
   gesture.release(pen, 900.0)
-  expect gesture.outcome() == if is_on_label { :picked([1]) } else { :cancelled }
+  expect gesture.outcome() == :picked([1])
 }
 
 test "a refused report changes nothing, and a slow release is still a flick" {
