@@ -32,6 +32,15 @@ pub type Gesture { setup: Setup, pen: Pen, stage: Stage }
     if @has_opened_since(old self) { @pen.is_held_at(@pen.at) }
   }
 
+  // Holding still on a highlighted command never loses its highlight.
+  claim every method except [release] {
+    if (old self).highlighted() is some(lit)
+        and (old self).is_command(lit)
+        and identical(@pen.at, old @pen.at) {
+      @highlighted() == lit
+    }
+  }
+
 type Stage = flicking(Flicks) | showing(Menus) | ended(Outcome)
 
 // Starts a gesture at its first press, which is where the menu will show if it's needed.
@@ -206,6 +215,12 @@ fn Gesture.is_held(self, at: Point) -> Bool {
 }
 
 spec fn Gesture.is_going(self) -> Bool { @stage is not :ended(_) }
+
+spec fn Gesture.is_command(self, choice: Choice) -> Bool {
+  @stage is :showing(open)
+    and choice.level <= open.parents.size
+    and tree.children(@setup.roots, open.path_to(choice)).is_empty()
+}
 
 // Whether it shows a menu or a submenu that it didn't before.
 spec fn Gesture.has_opened_since(self, before: Gesture) -> Bool {

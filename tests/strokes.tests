@@ -31,7 +31,7 @@ test "it does so with a reach" (seed: u32, reach: u8) {
 
 test "it does so when the pen creeps and hesitates" (seed: u32) {
   set_time_limit(120s)
-  expect_agreement(seed, reach: none, is_hesitant: true)
+  expect_agreement(seed, reach: each(none, some(F64(seed % 20))), is_hesitant: true)
 }
 
 fn expect_agreement(seed: Int, reach: F64?, is_hesitant: Bool = false) {
@@ -144,12 +144,17 @@ fn Model.random_report(self, edit rng: Rng) -> Report {
   Report { kind, at, time: @last.time + F64(50 * (rng.below(8) - 1)) }
 }
 
-// Favors ticks, and steps that are within the jitter.
+// Favors ticks, steps that are within the jitter, and the far ends of wedges.
 fn Model.hesitant_report(self, edit rng: Rng) -> Report {
   here = @pen else return @random_report(edit rng)
   if rng.chance(0.3) { return @random_report(edit rng) }
   kind = [Kind.move, :move, :tick, :release][rng.below(4)]
-  at = here.moved(rng.float() * 360.0, between(edit rng, 0.5, 1.0) * @options.jitter)
+  var at = here.moved(rng.float() * 360.0, between(edit rng, 0.5, 1.0) * @options.jitter)
+  if rng.chance(0.3) and @menu is some(menu) and rng.choice(menu.labels) is some(label) {
+    angle = label.wedge.start + rng.float() * label.wedge.width()
+    at = menu.center.moved(angle, min(label.wedge.outer, 2.0 * label.radius) - 0.5)
+  }
+
   Report { kind, at, time: @last.time + F64(100 * rng.below(3)) }
 }
 
@@ -208,8 +213,10 @@ fn Model.pause(edit self) {
   } else if @highlighted() is some(choice) {
     path = copy @open[..choice.level] + [choice.item]
     is_command = under(@roots, path).is_empty()
-    @show(if is_command { path[..choice.level] } else { path[..] })
-    if not is_command { @hold() }
+    var changed = copy self
+    changed.show(if is_command { path[..choice.level] } else { path[..] })
+    if not is_command { changed.hold() }
+    if not is_command or changed.highlighted() == choice { self = changed }
   }
 }
 
