@@ -29,6 +29,7 @@
 16. Wherever I point, `reach` leaves me either the item that I'd have selected without it, or nothing.
 17. Once a pause opens a menu, that stroke highlights and picks nothing until the pen has gone further
     than `jitter` from where it was at the pause.
+18. Holding still on a highlighted command never loses its highlight.
 
 ## Other rules that a user would notice
 - The order of the caller's list is the priority for overflow, so later items give way to earlier ones.
@@ -72,8 +73,6 @@
 - A menu's limit is the radius of its outermost ring that has a label, on any open level, plus `reach`.
   There's none if `reach` is unset, or before a gesture's menu shows. A pointer beyond it selects
   nothing, unless it's on a label.
-- Pausing on a command closes the submenus beyond it, which draws the limit in. If that leaves the pen
-  outside, the command loses its highlight, and a release there cancels.
 - A number beyond a billion either way, or a dead zone under a millionth, is refused. A time only has
   to be finite. Only a gesture reads `jitter` and `pause`, so `open` doesn't check them. Both
   refuse a negative `reach`.

@@ -151,7 +151,8 @@ fn main() {
   flicked parents are open, as far as the first one that overflows.
 - **Once it shows,** a pen that's down highlights what it selects. Releasing on a command picks it, and on
   nothing cancels. Releasing on a parent, or pausing on a highlighted item, closes the levels beyond it and
-  opens its submenu, if it has one.
+  opens its submenu, if it has one. But closing them draws the limit in, so a pause on a command changes
+  nothing unless the pen would still select that command afterwards.
 - **The limit** that `reach` sets only applies once the menu shows, so a flick can be any length. Beyond it,
   and off the labels, nothing is highlighted, a pause does nothing and a release cancels. The pen can come back in.
 - **What a pause opens may land under the pen.** So when a pause shows the menu or opens a submenu, that
@@ -224,6 +225,7 @@ leads to one of them.
 - Once the menu shows, a release where the pen already was picks nothing but the highlighted item.
 - Once a pause shows the menu, or opens a submenu that wasn't open, that stroke highlights and picks nothing
   until the pen has gone further than `jitter` from where it was at the pause.
+- A highlighted command keeps its highlight for as long as the pen stays down at that point.
 - The menu to draw is the same as one that's opened afresh with the same parents, whatever the pen did
   on the way. That it's opened with your first press, screen, hand and options is only tested.
 - Until it ends, a report is refused for just the reasons given above, and then changes nothing.

@@ -201,6 +201,7 @@ fn Gesture.pause(edit self) {
     }
     :showing(open) => {
       choice = highlighted else return
+      if open.would_lose_command(@setup, choice, @pen.at) { return }
       open.enter(@setup, choice)
       if open.parents.size > choice.level { @pen.hold() }
     }

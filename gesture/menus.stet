@@ -39,6 +39,7 @@ pub fn Menus.enter(edit self, setup: Setup, choice: Choice) {
   claim @parents
     == if tree.children(setup.roots, path).is_empty() { path[..choice.level] } else { path }
   claim @are_opened_from(setup)
+  claim identical(@stack[choice.level], old @stack[choice.level])
 
   children = tree.items(setup.roots, @path_to(choice))
   @parents.truncate(choice.level)
@@ -48,6 +49,13 @@ pub fn Menus.enter(edit self, setup: Setup, choice: Choice) {
   menu = with_submenu(@stack[choice.level], choice, children) else panic("the parent is shown")
   @parents.push(choice.item)
   @stack.push(menu)
+}
+
+// Whether an item is a command that the pointer wouldn't select once it's entered. Closing the
+// levels beyond it draws the limit in.
+pub fn Menus.would_lose_command(self, setup: Setup, choice: Choice, pointer: Point) -> Bool {
+  tree.children(setup.roots, @path_to(choice)).is_empty()
+    and @stack[choice.level].select(pointer) != choice
 }
 
 fn first_menu(setup: Setup) -> Menu? {
