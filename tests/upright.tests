@@ -1,8 +1,9 @@
 // Opens crowded menus on a phone, and looks for one that's needlessly turned around.
 
-import radial { Hand, Item, Options, Point }
-import ./measure { drift }
-import ./scenes { compass, open_scene, phone, rings }
+import radial { Hand, Item, Options, Point, Rect }
+import random { Rng }
+import ./measure { box_at, clearance, drift, margin, radii_of, separation, turn }
+import ./scenes { Scene, compass, open_scene, phone, rings }
 
 const left_hand = Hand { direction: 220.0, width: 60.0 }
 
@@ -19,6 +20,44 @@ test "it does so without a hand" {
 test "and when its last item was put in a gap" {
   items = evenly_spaced([160, 80, 100, 60, 160, 60, 100, 140, 60], height: 28.0)
   expect_upright(items, Point { x: 181.0, y: 825.0 }, left_hand)
+}
+
+// One label may go far to spare the others, so this goes by their mean.
+test "labels aren't left much further from their directions than one ring holds them" (seed: u32) {
+  set_time_limit(120s)
+  var rng = random.new(seed)
+  for _ in 0..10 {
+    at = Point { x: F64(140 + rng.below(110)), y: F64(100 + rng.below(644)) }
+    hand: Hand? = if rng.chance(0.5) { left_hand } else { none }
+    packed = packed_ring(edit rng, open_scene([], at, phone, hand, Options {}))
+    shift = F64(rng.below(121) - 60)
+    items = packed.map(item => Item { ..item, angle: item.angle + shift })
+
+    scene = open_scene(items, at, phone, hand, Options {})
+    var total = 0.0
+    for label in scene.menu.labels { total += drift(scene, label) }
+    expect total / F64(scene.menu.labels.size) <= shift.abs() + 30.0
+  }
+}
+
+// Returns wide items at angles where they fill one of the rings that are tried.
+fn packed_ring(edit rng: Rng, scene: Scene) -> List<Item> {
+  radius = radii_of(scene, 0)[14 + rng.below(7)]
+  height = F64(28 + rng.below(17))
+  var items = List<Item>(), boxes = List<Rect>(), width = F64(60 + rng.below(101))
+  for degree in 0..360 {
+    item = Item { width, height, angle: F64(degree) }
+    box = box_at(scene, item, item.angle, radius)
+    if clearance(scene, box, []) > margin
+        and boxes.all(other => separation(box, other) > scene.options.gap + margin)
+        and items.all(other => turn(other.angle, item.angle).abs() > scene.options.min_wedge) {
+      items.push(item)
+      boxes.push(box)
+      width = F64(60 + rng.below(101))
+    }
+  }
+
+  items
 }
 
 fn evenly_spaced(widths: [Int], height: F64) -> List<Item> {
