@@ -49,6 +49,9 @@
   those keeps every preferred angle, the largest ring that's on the screen is tried too.
 - When some label has to move, the ring may grow to let the others keep their directions. It takes
   the radius with the least sum of √(radians moved) for each label and ½√(radius / least radius).
+- A first menu isn't left turned around. If the search finds one ring on which its worst placed label
+  is 30 degrees nearer and that sum is less, it takes that ring. README.md has to say how often, and how
+  far, labels still move needlessly.
 - A submenu's least radius is beyond the outermost ring by the shorter side of that ring's first
   label and the gap, or by 5% if that's more.
 - Items with the same preferred angle go clockwise in the order of the list.

@@ -251,6 +251,8 @@ The scenes vary every option, and open, replace and close submenus. With the exa
   Nor could one in the first menu if another went to the other side of its own angle. No run of
   neighbors could all slide nearer to theirs, and no crowded ring could be turned to bring them all nearer.
 - No other radius balances size and direction better, for up to four labels that don't meet.
+- Where a full ring is known to hold a first menu's labels within some angle of their directions, their
+  mean distance from those is at most 30 degrees more.
 - One ring holds a level if each item can go to its nearest free angle.
 - An item that overflowed has no place among the items before it, on any of its level's rings.
 - An item with none shown before it only overflows if it would do so alone, in the same fan. On a screen
@@ -268,3 +270,18 @@ other layout could hold, and labels that push each other may move further, or ge
 they need. About 2% of menus on small screens show a different number of items than their mirror images.
 A free stretch of under a thousandth of a degree may be missed, unless it's at the item's own angle. A fan
 only turns in steps of 15 degrees, so a narrow one can miss room that lies between two steps.
+
+These figures for needless moves are from 47,000 wholly shown menus of 6 to 12 labels, 60 to 160 wide, all
+over a phone, with and without a hand. A slow search found the least angle within which one ring could hold
+each menu's labels. They count the moves where one label goes far so that others can keep their directions.
+
+| The worst placed label is beyond that angle by | Menus |
+|-|-|
+| 30 degrees or more | 1 in 90 |
+| 45 or more | 1 in 370 |
+| 60 or more | 1 in 6,000 |
+| Over 76 | None |
+
+In those menus, the labels' mean distance from their directions was at most 7 degrees beyond it. A crowded
+menu can still open upside down if the search finds no other way to hold it on one ring, since one ring is
+preferred to two, and two to overflow.

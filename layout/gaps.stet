@@ -15,6 +15,7 @@ pub fn Puzzle.only(self, items: [Size]) -> Puzzle {
     min_wedge: @min_wedge,
     fan: @fan,
     is_thorough: @is_thorough,
+    is_pinned: @is_pinned,
     survey: @survey,
   }
 }

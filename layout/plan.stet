@@ -14,6 +14,13 @@ const just_inside = 1.0 - 1e-9
 // How much a menu's size counts against it. Less keeps directions better, on larger rings.
 const size_weight = 0.5
 
+// A finished layout is compared with those whose worst placed label is this many degrees nearer.
+const much_nearer = 30.0
+
+// Pinning one label finds most of those. Up to three more are tried, a quarter of the way around
+// from each other, while the labels are over this many degrees from their angles on average.
+const turned_around = 60.0
+
 // Searching every choice of rings only to refuse an item takes longer the more items are kept. Once
 // the refused times the kept pass this, the rings are settled, and later items have to fit those.
 const search_budget = 100
@@ -88,7 +95,14 @@ fn search(puzzle: Puzzle, radii: [F64]) -> Placement {
   claim result.is_sound(puzzle.wishes, puzzle.room) and result.is_within(puzzle.fan)
   claim result.is_familiar(puzzle, radii)
 
-  if best_spots(puzzle, radii) is some(spots) {
+  if familiar_spots(puzzle, radii) is some(spots) {
+    proof same_items(puzzle.wishes, spots)
+    return Placement { spots, overflow: [] }
+  }
+
+  if moved_spots(puzzle, radii) is some(moved) {
+    var spots = moved
+    _ = straighten(puzzle, radii, edit spots)
     proof same_items(puzzle.wishes, spots)
     return Placement { spots, overflow: [] }
   }
@@ -96,6 +110,7 @@ fn search(puzzle: Puzzle, radii: [F64]) -> Placement {
   var shown = items_that_fit(puzzle, radii)
   var spots = best_spots(puzzle.only(shown), radii) else panic("those items fit")
   puzzle.fill_gaps(edit shown, edit spots)
+  if straighten(puzzle.only(shown), radii, edit spots) { puzzle.fill_gaps(edit shown, edit spots) }
   spec kept = puzzle.only(shown).wishes
   proof same_items(kept, spots)
   prove if is_by_angle(puzzle.wishes) { is_by_angle(kept) }
@@ -177,15 +192,46 @@ pub fn by_angle(wishes: [Wish]) -> List<Wish> {
 // second ring.
 fn best_spots(puzzle: Puzzle, radii: [F64]) -> List<Spot>? {
   claim if result is some(found) { puzzle.is_solved_by(found) }
-  claim every i in 0..radii.size {
-    if puzzle.is_unobstructed(radii[i]) {
-      result is some(found) and is_familiar(puzzle, found, radii, i)
+
+  familiar_spots(puzzle, radii) else moved_spots(puzzle, radii)
+}
+
+fn moved_spots(puzzle: Puzzle, radii: [F64]) -> List<Spot>? {
+  claim if result is some(found) { puzzle.is_solved_by(found) }
+
+  cheapest(puzzle, single_rings(radii), radii[0])
+    else cheapest(puzzle, double_rings(puzzle, radii), radii[0])
+}
+
+// A crowded first menu may have been turned around, because the sweeps missed a ring that only just
+// holds it. This moves it to such a ring, if that's much nearer and costs less, and says if it did.
+fn straighten(puzzle: Puzzle, radii: [F64], edit spots: List<Spot>) -> Bool {
+  proved require puzzle.is_solved_by(spots)
+
+  claim puzzle.is_solved_by(spots)
+
+  if not puzzle.fan.is_endless() { return false }
+  var has_moved = false
+  for quarter in [0, 2, 1, 3] {
+    invariant puzzle.is_solved_by(spots)
+
+    limit = puzzle.worst_drift(spots) - much_nearer
+    if limit <= 0.0 { break }
+    for radius in radii {
+      invariant puzzle.is_solved_by(spots)
+
+      nearer = puzzle.solve_within(radius, limit, spots.size * quarter / 4) else continue
+      if cost(puzzle.wishes, nearer, radii[0]) < cost(puzzle.wishes, spots, radii[0]) {
+        spots = nearer
+        puzzle.polish([radius], edit spots)
+        has_moved = true
+      }
     }
+
+    if puzzle.total_drift(spots) <= turned_around * F64(spots.size) { break }
   }
 
-  familiar_spots(puzzle, radii)
-    else cheapest(puzzle, single_rings(radii), radii[0])
-    else cheapest(puzzle, double_rings(puzzle, radii), radii[0])
+  has_moved
 }
 
 // Returns the position of a choice of rings that best_spots could use. It tries the likely one, and

@@ -4,7 +4,7 @@
 // Angles here aren't wrapped. They rise from the first label to the last, by less than a full turn,
 // so circular order is plain order.
 
-part gaps, proofs/ring
+part gaps, pinned, proofs/ring
 
 import ./geometry { Point, Rect, is_past, turn_between, wrap }
 import ./room { Arc, Room, Survey, Track }
@@ -55,6 +55,8 @@ pub data Puzzle {
   min_wedge: F64,
   fan: Fan = Fan {},
   is_thorough: Bool = false,
+  // Whether its sweeps hold the first label still, which finds more ways to fill a circle.
+  is_pinned: Bool = false,
   // This only saves time, and has to be of the same room.
   survey: Frozen<Survey>? = none,
 } where 1.0 <= min_wedge <= 180.0
@@ -72,6 +74,9 @@ pub fn Fan.around(direction: F64, width: F64) -> Fan {
 
 // Turns a fan that's centered on its parent.
 pub fn Fan.turned(self, turn: F64) -> Fan { Fan { start: @start + turn, end: @end + turn, turn } }
+
+// Whether its labels can go all the way around, as a first menu's can. A submenu's fan has ends.
+pub fn Fan.is_endless(self) -> Bool { @end - @start > 720.0 }
 
 // With this much slack, a label may go anywhere in the fan.
 fn Fan.full_slack(self) -> F64 { 360.0 + @turn.abs() }
@@ -125,7 +130,7 @@ pub fn Puzzle.can_solve(self, radii: [F64]) -> Bool {
 }
 
 // Returns a spot for each wish, on any of the rings, or none if it finds no way to fit them. More
-// laps don't change whether they fit, but may find a fit that's nearer to the preferred angles.
+// laps are only used to look for a fit that's nearer to the preferred angles.
 pub fn Puzzle.solve(self, radii: [F64], laps: Size = laps_to_fit) -> List<Spot>? {
   claim if result is some(found) { @is_solved_by(found) }
 
@@ -178,7 +183,7 @@ pub fn Puzzle.solve_carefully(self, radii: [F64]) -> List<Spot>? {
 }
 
 // Looks for the longer moves that settling leaves out.
-fn Puzzle.polish(self, radii: [F64], edit spots: List<Spot>) {
+pub fn Puzzle.polish(self, radii: [F64], edit spots: List<Spot>) {
   proved require @is_solved_by(spots)
 
   claim @is_solved_by(spots)
@@ -316,6 +321,7 @@ fn Puzzle.sweep(self, lanes: [List<Lane>], laps: Size, slack_of: fn(Size) -> F64
 
   claim if result is some(found) { @is_solved_by(found) }
 
+  if @is_pinned { return @pinned_sweep(lanes, slack_of) }
   var spots = List<Spot>()
   for _ in 0..laps {
     for i in 0..@wishes.size {
@@ -411,10 +417,16 @@ fn Puzzle.change_sides(self, lanes: [List<Lane>], edit spots: List<Spot>) {
   }
 }
 
-fn Puzzle.total_drift(self, spots: [Spot]) -> F64 {
+pub fn Puzzle.total_drift(self, spots: [Spot]) -> F64 {
   var total = 0.0
   for i, wish in @wishes { total += wish.drift(spots[i]) }
   total
+}
+
+pub fn Puzzle.worst_drift(self, spots: [Spot]) -> F64 {
+  var worst = 0.0
+  for i, wish in @wishes { worst = max(worst, wish.drift(spots[i])) }
+  worst
 }
 
 // Labels that hold each other in place all around a ring can't move one at a time. This makes the

@@ -22,6 +22,11 @@ test "and when its last item was put in a gap" {
   expect_upright(items, Point { x: 181.0, y: 825.0 }, left_hand)
 }
 
+test "and when it only fits with a label near the bottom held still" {
+  items = evenly_spaced([160, 61, 94, 152, 60, 80, 65, 132, 80, 92, 140, 140], height: 32.0)
+  expect_upright(items, Point { x: 168.0, y: 726.0 }, none)
+}
+
 // One label may go far to spare the others, so this goes by their mean.
 test "labels aren't left much further from their directions than one ring holds them" (seed: u32) {
   set_time_limit(120s)

@@ -1,0 +1,88 @@
+// Fits a crowded first menu, by holding its first label still while the others go around.
+//
+// A plain sweep lets the last labels push the first along, lap after lap. On a ring that's nearly
+// full, it can run out of laps before the ends meet, or pass over the few places where they do.
+
+part of ring
+
+// The first label is pinned at every multiple of this many degrees.
+const pin_step = 1.0
+
+// Returns spots on one ring that are all within a limit of their angles, if pinning the wish at a
+// position finds them.
+pub fn Puzzle.solve_within(self, radius: F64, limit: F64, pin: Size) -> List<Spot>? {
+  claim if result is some(found) { @is_solved_by(found) }
+
+  // The pinned wish has to come first, so the ones before it are a turn later for now.
+  later = @wishes[..pin].map(wish => Wish { ..wish, angle: wish.angle + 360.0 })
+  pinned = Puzzle { ..self, wishes: @wishes[pin..] + later, is_pinned: true }
+  allowances = List.filled(@wishes.size, 0.0)
+  var spots = try pinned.tightest_fit(pinned.lanes([radius]), allowances, limit, laps_to_fit)
+  for i in spots.size - pin..spots.size { spots[i].angle -= 360.0 }
+  @checked(spots)
+}
+
+// Tries the first label at each place within its slack, until the others fit in one lap from it.
+fn Puzzle.pinned_sweep(self, lanes: [List<Lane>], slack_of: fn(Size) -> F64) -> List<Spot>? {
+  proved require @has_lanes(lanes)
+
+  claim if result is some(found) { @is_solved_by(found) }
+
+  wish = @wishes.first() else return []
+  slack = min(slack_of(0), 180.0)
+  for lane in lanes[0] {
+    var from = wish.angle - slack
+
+    // There's at most one pin to a degree, besides the first.
+    for attempt in 0..=360 {
+      first = @pin_between(lane, from, wish.angle + slack) else break
+      from = ((first.angle / pin_step).floor() + 1.0) * pin_step
+      lap = @lap_from(first, lanes, slack_of)
+
+      // If even the earliest pin pushes a label out of its slack, a later one seldom helps.
+      if lap is none and attempt == 0 { break }
+      spots = lap else continue
+      if spots.size == @wishes.size and @fit_together(spots) { return spots }
+    }
+  }
+
+  none
+}
+
+// Returns the first wish's earliest spot from one angle to another.
+fn Puzzle.pin_between(self, lane: Lane, from: F64, to: F64) -> Spot? {
+  proved require @wishes.size > 0 and @is_lane_of(@wishes[0], lane)
+
+  claim if result is some(found) { @suits(@wishes[0], found) }
+
+  @slide(lane, max(from, @fan.start), min(to, @fan.end), :clockwise, _ => none)
+}
+
+// Puts each label after the first at its earliest spot, and stops if one would run into the first.
+// Returns none if one runs out of slack instead.
+fn Puzzle.lap_from(
+  self,
+  first: Spot,
+  lanes: [List<Lane>],
+  slack_of: fn(Size) -> F64,
+) -> List<Spot>? {
+  proved require @has_lanes(lanes) and @wishes.size > 0 and @suits(@wishes[0], first)
+
+  claim if result is some(found) { @suits_each(found) }
+
+  var spots: List<Spot> = [first]
+  for i in 1..@wishes.size {
+    invariant @suits_each(spots) and spots.size == i
+
+    spot = try @first_free(lanes[i], i, spots, slack_of(i))
+    if not @may_follow(spots, spot) { break }
+    spots.push(spot)
+  }
+
+  spots
+}
+
+// Whether a new last spot is clear of all the others, and short of the first one's next turn.
+fn Puzzle.may_follow(self, spots: [Spot], spot: Spot) -> Bool {
+  @is_spaced(spot, spot_after(spots, spots.size)) and @blocker(spots, spots.size, spot) is none
+}
