@@ -1,9 +1,12 @@
 // Adds and removes the items of first menus that have no edge or hand in their way.
 
 import radial { Gesture, Item, Node, Options, Point, Rect }
-import ./scenes { compass, phone }
+import random { Rng }
+import ./scenes { between, compass, phone, random_options }
 
 const desktop = Rect { left: 0.0, top: 0.0, right: 1920.0, bottom: 1080.0 }
+const wall = Rect { left: 0.0, top: 0.0, right: 4000.0, bottom: 4000.0 }
+const most_items = 20
 
 test "an odd number of items is wholly shown, as one more would be" {
   set_time_limit(120s)
@@ -24,6 +27,29 @@ test "so a flick toward the last one picks it" {
   var gesture = Gesture(roots, phone.center(), 0.0, phone, options: Options { min_wedge: 60.0 })
   gesture.release(Point { x: 41.0, y: 299.0 }, 100.0)
   expect gesture.outcome() == :picked([6])
+}
+
+test "if evenly spaced labels of one size are wholly shown, so are fewer" (seed: u32) {
+  set_time_limit(120s)
+  var rng = random.new(seed)
+  options = tight_options(edit rng)
+  (width, height) = (between(edit rng, 0.0, 200.0), between(edit rng, 0.0, 100.0))
+  var has_overflowed = false
+  for count in 1..=most_items {
+    first = between(edit rng, 0.0, 360.0)
+    items = compass(count).map(item => Item { width, height, angle: first + item.angle })
+    is_whole = overflow(items, options, wall).is_empty()
+    expect not (is_whole and has_overflowed)
+    has_overflowed = not is_whole
+  }
+}
+
+// Two rings hold no more than most_items with these, which keeps the tests quick.
+fn tight_options(edit rng: Rng) -> Options {
+  options = random_options(edit rng)
+  min_wedge = 720.0 / (F64(4 + rng.below(most_items - 4)) + between(edit rng, 0.0, 1.0))
+  max_radius = options.min_radius * between(edit rng, 1.0, 1.3)
+  Options { ..options, max_radius, min_wedge, max_wedge: 180.0 }
 }
 
 fn overflow(items: [Item], options: Options, screen: Rect = desktop) -> List<Size> {
