@@ -39,6 +39,8 @@
   selects an inner one.
 - The search is a quick one, and may overflow an item that some layout could hold. README.md has to
   give its limits.
+- Where no edge or hand is in the way, if a first menu of evenly spaced labels of one size is wholly
+  shown, so is any such menu with fewer of them.
 - A submenu that shows all its children in the fan around its parent stays there. Otherwise the fan
   may turn about the center, keeping its width, in steps of 15 degrees up to 180 either way.
 - A turn counts only if it shows every child that the unturned fan does, and more. The one that

@@ -257,6 +257,8 @@ The scenes vary every option, and open, replace and close submenus. With the exa
 - An item that overflowed has no place among the items before it, on any of its level's rings.
 - An item with none shown before it only overflows if it would do so alone, in the same fan. On a screen
   that's just one label thick, none overflows while a ring has its own place free.
+- With no edge or hand in the way, if a first menu of evenly spaced labels of one size is wholly shown, so
+  is one with fewer.
 - `labels` and `overflow` are in the order of your lists.
 - Ordinary menus fit, and no call panics or hangs.
 

@@ -1,12 +1,15 @@
 // Fits a crowded first menu, by holding its first label still while the others go around.
 //
 // A plain sweep lets the last labels push the first along, lap after lap. On a ring that's nearly
-// full, it can run out of laps before the ends meet, or pass over the few places where they do.
+// full, it can run out of laps before the ends meet, or pass over the few places where they do. On
+// two rings, an odd number of labels can swap rings on every lap, and never meet.
 
 part of ring
 
-// The first label is pinned at every multiple of this many degrees.
-const pin_step = 1.0
+// The first label is pinned at every multiple of this many degrees. There are more pairs of rings
+// to try, and they leave more ways to fit.
+const one_ring_step = 1.0
+const two_ring_step = 10.0
 
 // Returns spots on one ring that are all within a limit of their angles, if pinning the wish at a
 // position finds them.
@@ -30,23 +33,31 @@ fn Puzzle.pinned_sweep(self, lanes: [List<Lane>], slack_of: fn(Size) -> F64) -> 
 
   wish = @wishes.first() else return []
   slack = min(slack_of(0), 180.0)
+  has_two_rings = lanes[0].size > 1
+  step = if has_two_rings { two_ring_step } else { one_ring_step }
   for lane in lanes[0] {
     var from = wish.angle - slack
 
     // There's at most one pin to a degree, besides the first.
     for attempt in 0..=360 {
       first = @pin_between(lane, from, wish.angle + slack) else break
-      from = ((first.angle / pin_step).floor() + 1.0) * pin_step
+      from = ((first.angle / step).floor() + 1.0) * step
       lap = @lap_from(first, lanes, slack_of)
 
       // If even the earliest pin pushes a label out of its slack, a later one seldom helps.
       if lap is none and attempt == 0 { break }
       spots = lap else continue
       if spots.size == @wishes.size and @fit_together(spots) { return spots }
+      if has_two_rings and @is_far_short(spots) { break }
     }
   }
 
   none
+}
+
+// Whether a lap left out more labels than another pin could make room for, on open rings.
+fn Puzzle.is_far_short(self, spots: [Spot]) -> Bool {
+  @wishes.size - spots.size > 2 + spots.size / 20
 }
 
 // Returns the first wish's earliest spot from one angle to another.
@@ -58,8 +69,8 @@ fn Puzzle.pin_between(self, lane: Lane, from: F64, to: F64) -> Spot? {
   @slide(lane, max(from, @fan.start), min(to, @fan.end), :clockwise, _ => none)
 }
 
-// Puts each label after the first at its earliest spot, and stops if one would run into the first.
-// Returns none if one runs out of slack instead.
+// Puts each label after the first at its earliest spot, and stops if one would run into the first
+// on every ring. Returns none if one runs out of slack instead.
 fn Puzzle.lap_from(
   self,
   first: Spot,
@@ -74,9 +85,18 @@ fn Puzzle.lap_from(
   for i in 1..@wishes.size {
     invariant @suits_each(spots) and spots.size == i
 
-    spot = try @first_free(lanes[i], i, spots, slack_of(i))
-    if not @may_follow(spots, spot) { break }
-    spots.push(spot)
+    var best: Spot? = none, has_slack = false
+    for k in 0..lanes[i].size {
+      invariant if best is some(each) { @suits(@wishes[i], each) }
+
+      spot = @first_free(lanes[i][k..k + 1], i, spots, slack_of(i)) else continue
+      has_slack = true
+      if best is some(other) and other.angle <= spot.angle { continue }
+      if @may_follow(spots, spot) { best = spot }
+    }
+
+    if not has_slack { return none }
+    spots.push(best else break)
   }
 
   spots

@@ -140,7 +140,7 @@ fn items_that_fit(puzzle: Puzzle, radii: [F64]) -> List<Size> {
     larger = Puzzle { ..puzzle, wishes: by_angle(copy kept + [wish]) }
     may_search = refused.size * kept.size <= search_budget
     fit = fitting_choice(larger, radii, last_fit, may_search)
-    if fit is not none or (may_search and familiar_spots(larger, radii) is not none) {
+    if fit is not none or (may_search and fits_otherwise(larger, radii)) {
       kept = larger.wishes
       last_fit = fit
     } else {
@@ -201,6 +201,7 @@ fn moved_spots(puzzle: Puzzle, radii: [F64]) -> List<Spot>? {
 
   cheapest(puzzle, single_rings(radii), radii[0])
     else cheapest(puzzle, double_rings(puzzle, radii), radii[0])
+    else cheapest(Puzzle { ..puzzle, is_pinned: true }, whole_rings(puzzle, radii), radii[0])
 }
 
 // A crowded first menu may have been turned around, because the sweeps missed a ring that only just
@@ -240,6 +241,13 @@ fn fitting_choice(puzzle: Puzzle, radii: [F64], likely: Size?, may_search: Bool)
   choices = single_rings(radii) + double_rings(puzzle, radii)
   if likely is some(i) and puzzle.can_solve(choices[i]) { return i }
   if may_search { choices.find_last_where(rings => puzzle.can_solve(rings)) } else { none }
+}
+
+// Whether best_spots would succeed where no plain sweep does.
+fn fits_otherwise(puzzle: Puzzle, radii: [F64]) -> Bool {
+  pinned = Puzzle { ..puzzle, is_pinned: true }
+  familiar_spots(puzzle, radii) is not none
+    or whole_rings(puzzle, radii).reversed().any(rings => pinned.can_solve(rings))
 }
 
 // Returns the spots on the smallest ring that gives every item its preferred angle.
@@ -291,6 +299,13 @@ fn double_rings(puzzle: Puzzle, radii: [F64]) -> List<List<F64>> {
   diagonals = puzzle.wishes.map(wish => diagonal(wish, puzzle.room.gap))
   widest = diagonals.max_by(length => length) else return []
   ring_pairs(radii, widest)
+}
+
+// Returns the pairs of rings that neither an edge nor a fan cuts. Only those need pinned sweeps,
+// since a cut gives a plain one somewhere to start.
+fn whole_rings(puzzle: Puzzle, radii: [F64]) -> List<List<F64>> {
+  if not puzzle.fan.is_endless() { return [] }
+  double_rings(puzzle, radii).filter(rings => puzzle.room.holds_circle(rings[1]))
 }
 
 fn ring_pairs(radii: [F64], widest: F64) -> List<List<F64>> {

@@ -46,6 +46,11 @@ pub fn Room.admits(self, box: Rect) -> Bool {
     and not (@hand is some(hand) and hand.hides(box, @center))
 }
 
+// Whether a circle around the center is wholly on the screen.
+pub fn Room.holds_circle(self, radius: F64) -> Bool {
+  @screen.encloses(Rect.around(@center, 2.0 * radius, 2.0 * radius))
+}
+
 // Returns how far a label can go from the center in a direction before it leaves the screen.
 pub fn Room.distance_to_edge(self, angle: F64, width: F64, height: F64) -> F64 {
   step = unit(angle)
