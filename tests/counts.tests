@@ -44,6 +44,29 @@ test "if evenly spaced labels of one size are wholly shown, so are fewer" (seed:
   }
 }
 
+test "a ninth item doesn't cost the seventh and eighth their places" {
+  options = Options { min_wedge: 60.0 }
+  items = compass(7, width: 64.0) + [item_at(335.0)]
+  expect overflow(items, options) == []
+  expect overflow(items + [item_at(350.0, width: each(64.0, 2000.0))], options) is [] | [8]
+}
+
+test "nor does a 55th cost the two before it" {
+  set_time_limit(120s)
+  items = compass(54, width: 64.0)
+  expect overflow(items, Options {}) == []
+  expect overflow(items + [item_at(20.0)], Options {}) is [] | [54]
+}
+
+test "nor does a new item cost those that only fit because a later one widened the rings" {
+  options = Options { max_radius: 60.0 }
+  items = compass(32, width: 64.0) + [item_at(20.0, width: 160.0)]
+  expect overflow(items, options) == []
+  expect overflow(items + [item_at(350.0, width: 2000.0)], options) == [33]
+}
+
+fn item_at(angle: F64, width: F64 = 64.0) -> Item { Item { width, height: 28.0, angle } }
+
 // Two rings hold no more than most_items with these, which keeps the tests quick.
 fn tight_options(edit rng: Rng) -> Options {
   options = random_options(edit rng)
