@@ -65,6 +65,23 @@ test "nor does a new item cost those that only fit because a later one widened t
   expect overflow(items + [item_at(350.0, width: 2000.0)], options) == [33]
 }
 
+test "adding an item to a menu that's wholly shown overflows no other" (seed: u32) {
+  set_time_limit(120s)
+  var rng = random.new(seed)
+  var options = tight_options(edit rng)
+  if rng.chance(0.7) { options.min_wedge = between(edit rng, 1.0, 30.0) }
+  var items = List<Item>(), was_whole = true
+  for last in 0..=most_items {
+    // Some are wide enough to move the second ring, and a few are too wide for the screen.
+    stretch = if rng.below(60) >= last { 1.0 } else if rng.chance(0.8) { 2.5 } else { 50.0 }
+    (width, height) = (stretch * between(edit rng, 120.0, 160.0), between(edit rng, 80.0, 120.0))
+    items.push(Item { width, height, angle: F64(5 * rng.below(72)) })
+    lost = overflow(items, options, wall)
+    expect not was_whole or lost.all(item => item == last)
+    was_whole = lost.is_empty()
+  }
+}
+
 fn item_at(angle: F64, width: F64 = 64.0) -> Item { Item { width, height: 28.0, angle } }
 
 // Two rings hold no more than most_items with these, which keeps the tests quick.
