@@ -41,6 +41,8 @@
   give its limits.
 - Where no edge or hand is in the way, if a first menu of evenly spaced labels of one size is wholly
   shown, so is any such menu with fewer of them.
+- Where no edge or hand is in the way, adding an item to the end of a first menu that's wholly shown
+  overflows only the new item, if any.
 - A submenu that shows all its children in the fan around its parent stays there. Otherwise the fan
   may turn about the center, keeping its width, in steps of 15 degrees up to 180 either way.
 - A turn counts only if it shows every child that the unturned fan does, and more. The one that

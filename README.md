@@ -75,7 +75,8 @@ the center selects nothing, unless it's on a label. A ring runs through its labe
 stick out past the limit if `reach` is under half its diagonal.
 
 A menu of 8 to 16 items takes under a millisecond to lay out if nothing is in its way. Near the edges of
-a phone's screen it typically takes 5 ms, and the tightest take about 30.
+a phone's screen it typically takes 5 ms, and the tightest take about 30. One of 60 or so items,
+which overflows even in the open, takes about 0.2 s.
 
 A submenu that doesn't fit around its parent may be laid out at each of 24 turns. These times are for
 labels about 64 by 28, all over a phone's screen, with and without a hand:
@@ -258,7 +259,9 @@ The scenes vary every option, and open, replace and close submenus. With the exa
 - An item with none shown before it only overflows if it would do so alone, in the same fan. On a screen
   that's just one label thick, none overflows while a ring has its own place free.
 - With no edge or hand in the way, if a first menu of evenly spaced labels of one size is wholly shown, so
-  is one with fewer.
+  is one with fewer. And adding an item to the end of any that's wholly shown overflows only the new item,
+  if any. For that, a menu that overflows is searched again without its last one to four items, so a longer
+  run of items that each only fit in a gap could defeat it. No test has found one.
 - `labels` and `overflow` are in the order of your lists.
 - Ordinary menus fit, and no call panics or hangs.
 

@@ -129,7 +129,7 @@ fn Puzzle.angles_ahead(self, others: [Spot], radius: F64) -> (F64, F64) {
 
 // Returns each wish's spot at the place that's proposed for its item, if they keep every rule. Only
 // rounding can break one, in the spacing of two labels that weren't neighbors before.
-fn Puzzle.checked(self, proposed: [Spot]) -> List<Spot>? {
+pub fn Puzzle.checked(self, proposed: [Spot]) -> List<Spot>? {
   claim if result is some(found) { @is_solved_by(found) }
 
   spots = @wishes.map(wish => {

@@ -25,6 +25,9 @@ const turned_around = 60.0
 // the refused times the kept pass this, the rings are settled, and later items have to fit those.
 const search_budget = 100
 
+// A first menu that overflows in the open is searched again without up to this many last items.
+const shorter_lists = 4
+
 // A fan seldom holds more items than this, so the later ones' tracks aren't worth working out
 // ahead.
 const surveyed_items = 32
@@ -75,6 +78,44 @@ pub fn place(puzzle: Puzzle, radii: [F64]) -> Placement {
   claim result.is_sound(puzzle.wishes, puzzle.room) and result.is_within(puzzle.fan)
   claim result.is_familiar(puzzle, radii)
 
+  placement = best_search(puzzle, radii)
+  first_lost = placement.overflow.first() else return placement
+  if not is_in_the_open(puzzle, radii) { return placement }
+
+  // An item can be refused among the ones before it, and yet fit along with some later ones, which
+  // may move the second ring. Adding more items to that list mustn't lose it again.
+  size = puzzle.wishes.size
+  for count in reverse max(first_lost + 1, size - shorter_lists)..size {
+    if not puzzle.has_degrees_for(count, ring_count: 2) { break }
+    items: List<Size> = List.filled_by(count, i => i)
+    spots = whole_spots(puzzle.only(items), radii, placement) else continue
+    return finished(puzzle, radii, items, spots)
+  }
+
+  placement
+}
+
+// Whether it's a first menu whose first ring can grow to its full size. Nearer to an edge, overflow
+// is common, and searching again would slow ordinary menus.
+fn is_in_the_open(puzzle: Puzzle, radii: [F64]) -> Bool {
+  puzzle.fan.is_endless() and puzzle.room.holds_circle(radii[radii.size - 1])
+}
+
+// Returns the spots for the start of a longer list, if it's wholly shown alone.
+fn whole_spots(puzzle: Puzzle, radii: [F64], longer: Placement) -> List<Spot>? {
+  claim if result is some(found) { puzzle.is_solved_by(found) }
+
+  // If the later items took no room, going down the list again would refuse the same ones.
+  if longer.spots.all(spot => spot.item < puzzle.wishes.size) { return best_spots(puzzle, radii) }
+  placement = best_search(puzzle, radii)
+  if placement.overflow.is_empty() { puzzle.checked(placement.spots) } else { none }
+}
+
+fn best_search(puzzle: Puzzle, radii: [F64]) -> Placement {
+  claim result.has_each_once(puzzle.wishes)
+  claim result.is_sound(puzzle.wishes, puzzle.room) and result.is_within(puzzle.fan)
+  claim result.is_familiar(puzzle, radii)
+
   // A thorough search can go a different way and lose an item, so it's only a second try.
   quick = search(puzzle, radii)
   if not may_have_missed(puzzle, radii, quick) { return quick }
@@ -107,8 +148,23 @@ fn search(puzzle: Puzzle, radii: [F64]) -> Placement {
     return Placement { spots, overflow: [] }
   }
 
-  var shown = items_that_fit(puzzle, radii)
-  var spots = best_spots(puzzle.only(shown), radii) else panic("those items fit")
+  shown = items_that_fit(puzzle, radii)
+  spots = best_spots(puzzle.only(shown), radii) else panic("those items fit")
+  finished(puzzle, radii, shown, spots)
+}
+
+// Fills the gaps in a layout of some of the items, and lists the rest as overflow.
+fn finished(
+  puzzle: Puzzle,
+  radii: [F64],
+  take shown: List<Size>,
+  take spots: List<Spot>,
+) -> Placement {
+  proved require puzzle.only(shown).is_solved_by(spots)
+
+  claim result.has_each_once(puzzle.wishes)
+  claim result.is_sound(puzzle.wishes, puzzle.room) and result.is_within(puzzle.fan)
+
   puzzle.fill_gaps(edit shown, edit spots)
   if straighten(puzzle.only(shown), radii, edit spots) { puzzle.fill_gaps(edit shown, edit spots) }
   spec kept = puzzle.only(shown).wishes
@@ -201,7 +257,7 @@ fn moved_spots(puzzle: Puzzle, radii: [F64]) -> List<Spot>? {
 
   cheapest(puzzle, single_rings(radii), radii[0])
     else cheapest(puzzle, double_rings(puzzle, radii), radii[0])
-    else cheapest(Puzzle { ..puzzle, is_pinned: true }, whole_rings(puzzle, radii), radii[0])
+    else cheapest(Puzzle { ..puzzle, is_pinned: true }, uncut_rings(puzzle, radii), radii[0])
 }
 
 // A crowded first menu may have been turned around, because the sweeps missed a ring that only just
@@ -247,7 +303,7 @@ fn fitting_choice(puzzle: Puzzle, radii: [F64], likely: Size?, may_search: Bool)
 fn fits_otherwise(puzzle: Puzzle, radii: [F64]) -> Bool {
   pinned = Puzzle { ..puzzle, is_pinned: true }
   familiar_spots(puzzle, radii) is not none
-    or whole_rings(puzzle, radii).reversed().any(rings => pinned.can_solve(rings))
+    or uncut_rings(puzzle, radii).reversed().any(rings => pinned.can_solve(rings))
 }
 
 // Returns the spots on the smallest ring that gives every item its preferred angle.
@@ -303,7 +359,7 @@ fn double_rings(puzzle: Puzzle, radii: [F64]) -> List<List<F64>> {
 
 // Returns the pairs of rings that neither an edge nor a fan cuts. Only those need pinned sweeps,
 // since a cut gives a plain one somewhere to start.
-fn whole_rings(puzzle: Puzzle, radii: [F64]) -> List<List<F64>> {
+fn uncut_rings(puzzle: Puzzle, radii: [F64]) -> List<List<F64>> {
   if not puzzle.fan.is_endless() { return [] }
   double_rings(puzzle, radii).filter(rings => puzzle.room.holds_circle(rings[1]))
 }

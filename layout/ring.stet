@@ -125,7 +125,7 @@ pub fn Puzzle.has_rivals(self) -> Bool {
 
 // Whether solve would succeed, which takes much less work to find out.
 pub fn Puzzle.can_solve(self, radii: [F64]) -> Bool {
-  @has_enough_degrees(radii)
+  @has_degrees_for(@wishes.size, radii.size)
     and @sweep(@lanes(radii), laps_to_fit, _ => @fan.full_slack()) is not none
 }
 
@@ -134,7 +134,7 @@ pub fn Puzzle.can_solve(self, radii: [F64]) -> Bool {
 pub fn Puzzle.solve(self, radii: [F64], laps: Size = laps_to_fit) -> List<Spot>? {
   claim if result is some(found) { @is_solved_by(found) }
 
-  if not @has_enough_degrees(radii) { return none }
+  if not @has_degrees_for(@wishes.size, radii.size) { return none }
   lanes = @lanes(radii)
 
   // A label that points straight at an obstacle is as near to its angle on either side. Sharing one
@@ -213,8 +213,8 @@ fn Wish.gains_by(self, from: Spot, to: Spot) -> Bool {
   new_drift < drift - least_gain or new_drift < rounding <= drift
 }
 
-fn Puzzle.has_enough_degrees(self, radii: [F64]) -> Bool {
-  F64(@wishes.size) * @min_wedge <= F64(radii.size) * 360.0
+pub fn Puzzle.has_degrees_for(self, label_count: Size, ring_count: Size) -> Bool {
+  F64(label_count) * @min_wedge <= F64(ring_count) * 360.0
 }
 
 pub fn Puzzle.track(self, wish: Wish, radius: F64) -> Track {
