@@ -17,7 +17,7 @@ test "it does so without a hand" {
   expect_upright(items, Point { x: 150.0, y: 430.0 }, none)
 }
 
-test "and when its last item was put in a gap" {
+test "and when its first label has to go further for the others to fit" {
   items = evenly_spaced([160, 80, 100, 60, 160, 60, 100, 140, 60], height: 28.0)
   expect_upright(items, Point { x: 181.0, y: 825.0 }, left_hand)
 }
@@ -25,6 +25,14 @@ test "and when its last item was put in a gap" {
 test "and when it only fits with a label near the bottom held still" {
   items = evenly_spaced([160, 61, 94, 152, 60, 80, 65, 132, 80, 92, 140, 140], height: 32.0)
   expect_upright(items, Point { x: 168.0, y: 726.0 }, none)
+}
+
+test "and when another item overflows" {
+  items = evenly_spaced([60, 160, 140, 100, 160, 120, 60, 120], height: 44.0)
+  too_wide = Item { width: 2000.0, height: 44.0 }
+  scene = open_scene(items + [too_wide], Point { x: 210.0, y: 460.0 }, phone, left_hand, Options {})
+  expect scene.menu.labels.size == 8
+  for label in scene.menu.labels { expect drift(scene, label) <= 90.0 }
 }
 
 // One label may go far to spare the others, so this goes by their mean.
