@@ -1,10 +1,7 @@
 # Notes
 
 ## Open questions about the spec
-- **Should the part of a label that's beyond the limit select it?** It does. The ticket for `reach`
-  says that a pointer beyond the limit selects nothing, but rule 6 says that pointing at a label gets
-  that item, and the ticket doesn't name that rule. They clash when `reach` is small: a label 64 by 28
-  can stick out with any under 35, and about half of it does with 0. A tap there picks, and doesn't cancel.
+None.
 
 ## Rules that must always hold
 1. I can see every label: it's wholly on the screen, and my hand hides none of it.
@@ -63,8 +60,9 @@
   wide and as tall as an item that didn't fit is only shown if the layout leaves a gap for it, or if
   its own place is free and either it just fits between the screen's edges or no item before it is shown.
 - A free stretch of under a thousandth of a degree may be missed, unless it's at the item's own angle.
-  So a strip that's exactly one label tall shows the items that point along it, and may open empty if
-  they all point across it.
+  So a strip that's exactly one label tall shows the items that point along it, if it lies on whole pixels
+  and is pressed on its center line. It may open empty if it's pressed off that line, if it lies at a
+  fractional position, or if the items all point across it.
 - In a long list, once many items have overflowed, the rest are only tried on the rings found so far.
 - Items whose preferred angles are exactly `min_wedge` apart, to within a billionth of a degree,
   aren't in each other's way. The ends of a fan allow the same.

@@ -273,8 +273,10 @@ start.
 The search is a heuristic. A very tight menu, mostly one with two rings, may overflow an item that some
 other layout could hold, and labels that push each other may move further, or get a larger ring, than
 they need. About 2% of menus on small screens show a different number of items than their mirror images.
-A free stretch of under a thousandth of a degree may be missed, unless it's at the item's own angle. A fan
-only turns in steps of 15 degrees, so a narrow one can miss room that lies between two steps.
+A free stretch of under a thousandth of a degree may be missed, unless it's at the item's own angle. So a
+strip that's exactly one label tall may open empty if it's pressed off its center line, or lies at a
+fractional position. A fan only turns in steps of 15 degrees, so a narrow one can miss room that lies
+between two steps.
 
 These figures for needless moves are from 47,000 wholly shown menus of 6 to 12 labels, 60 to 160 wide, all
 over a phone, with and without a hand. A slow search found the least angle within which one ring could hold
