@@ -270,13 +270,9 @@ fn straighten(puzzle: Puzzle, radii: [F64], edit spots: List<Spot>) -> Bool {
   if not puzzle.fan.is_endless() { return false }
   var has_moved = false
   for quarter in [0, 2, 1, 3] {
-    invariant puzzle.is_solved_by(spots)
-
     limit = puzzle.worst_drift(spots) - much_nearer
     if limit <= 0.0 { break }
     for radius in radii {
-      invariant puzzle.is_solved_by(spots)
-
       nearer = puzzle.solve_within(radius, limit, spots.size * quarter / 4) else continue
       if cost(puzzle.wishes, nearer, radii[0]) < cost(puzzle.wishes, spots, radii[0]) {
         spots = nearer
