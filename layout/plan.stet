@@ -248,6 +248,11 @@ pub fn by_angle(wishes: [Wish]) -> List<Wish> {
 // second ring.
 fn best_spots(puzzle: Puzzle, radii: [F64]) -> List<Spot>? {
   claim if result is some(found) { puzzle.is_solved_by(found) }
+  claim every i in 0..radii.size {
+    if puzzle.is_unobstructed(radii[i]) {
+      result is some(found) and is_familiar(puzzle, found, radii, i)
+    }
+  }
 
   familiar_spots(puzzle, radii) else moved_spots(puzzle, radii)
 }
