@@ -287,7 +287,7 @@ each menu's labels. They count the moves where one label goes far so that others
 | 30 degrees or more | 1 in 90 |
 | 45 or more | 1 in 370 |
 | 60 or more | 1 in 6,000 |
-| Over 76 | None |
+| 80 or more | None |
 
 In those menus, the labels' mean distance from their directions was at most 7 degrees beyond it. A crowded
 menu can still open upside down if the search finds no other way to hold it on one ring, since one ring is

@@ -273,12 +273,15 @@ fn straighten(puzzle: Puzzle, radii: [F64], edit spots: List<Spot>) -> Bool {
   claim puzzle.is_solved_by(spots)
 
   if not puzzle.fan.is_endless() { return false }
-  var has_moved = false
+  var has_moved = false, solved = List<F64>()
   for quarter in [0, 2, 1, 3] {
     limit = puzzle.worst_drift(spots) - much_nearer
     if limit <= 0.0 { break }
     for radius in radii {
+      // Another pin would find much the same layout there, and can take far longer.
+      if solved.has(radius) { continue }
       nearer = puzzle.solve_within(radius, limit, spots.size * quarter / 4) else continue
+      solved.push(radius)
       if cost(puzzle.wishes, nearer, radii[0]) < cost(puzzle.wishes, spots, radii[0]) {
         spots = nearer
         puzzle.polish([radius], edit spots)
