@@ -7,9 +7,10 @@ import ./measure {
   preferred_angle, radii_of, separation, turn,
 }
 import ./scenes {
-  Scene, angles, between, compass, corner_scene, middle, open_scene, random_items, random_scene,
-  rings, screen,
+  Scene, angles, between, compass, corner_scene, crowded_scene, middle, open_scene, random_items,
+  random_scene, rings, screen,
 }
+import ./seeds
 
 test "a menu with nothing in its way has every preferred angle, on one ring" (seed: u32) {
   set_time_limit(120s)
@@ -99,10 +100,12 @@ test "no run of neighbors could all turn toward their preferred angles" (seed: u
 }
 
 test "nor could a label that was pushed nearly half a turn" {
-  expect_settled(random_scene(each(0, 2, 16, 7882)))
+  expect_settled(random_scene(each(seeds.pushed_half_a_turn)))
 }
 
-test "nor could one that was put in a gap" { expect_settled(random_scene(8192)) }
+test "nor could one that was put in a gap" {
+  expect_settled(random_scene(seeds.unsettled_in_a_gap))
+}
 
 test "so children gather toward the parent's end of a turned fan" (seed: u32) {
   set_time_limit(120s)
@@ -115,7 +118,7 @@ test "no label could go back to its angle if another changed sides" (seed: u32) 
 }
 
 test "even if other labels have to push each other" {
-  expect_best_sides(random_scene(each(699, 1862, 1901)))
+  expect_best_sides(random_scene(each(seeds.on_the_wrong_side)))
 }
 
 test "a ring with no angle to spare is turned so that its worst label moves least" (seed: u32) {
@@ -141,11 +144,12 @@ test "a crowded ring isn't left turned away from every preferred angle" (seed: u
 }
 
 test "even if it takes many laps to find where it fits" {
-  expect_not_turned(each(random_scene(20500), random_scene(20825), crowded_scene(3414366875)))
+  expect_not_turned(random_scene(each(seeds.needing_many_laps)))
+  expect_not_turned(crowded_scene(seeds.crowd_needing_many_laps))
 }
 
 test "or if its last lap goes too far, and no label can come back alone" {
-  expect_not_turned(crowded_scene(each(642, 16550, 404647, 284453211)))
+  expect_not_turned(crowded_scene(each(seeds.crowds_turned_too_far)))
 }
 
 test "no other radius gives a better balance of size and direction" (seed: u32) {
@@ -249,14 +253,6 @@ fn burden(scene: Scene, labels: [Label]) -> F64 {
   var total = (labels[0].radius / scene.options.min_radius).sqrt() / 2.0
   for label in labels { total += drift(scene, label).to_radians().sqrt() }
   total
-}
-
-// Returns a menu whose wedges take all of the circle, or nearly all.
-fn crowded_scene(seed: Int) -> Scene {
-  var rng = random.new(seed)
-  items = random_items(edit rng, 14)
-  min_wedge = between(edit rng, 320.0, 360.0) / F64(max(items.size, 2))
-  open_scene(items, middle, screen, none, Options { min_wedge, max_wedge: 180.0 })
 }
 
 // No turn of the whole ring brings every label nearer to its preferred angle.

@@ -6,6 +6,7 @@ import ./measure {
   radii_of, rings_of,
 }
 import ./scenes { Scene, compass, corner_scene, middle, phone_scene, random_scene, rings }
+import ./seeds
 
 test "an item that overflows has no place on the ring of the items before it" (seed: u32) {
   set_time_limit(120s)
@@ -26,7 +27,7 @@ test "nor in a fan that has turned" (seed: u32) {
 }
 
 test "that holds where later items have to give way, and in submenus" {
-  expect_no_gaps(random_scene(each(378, 395, 893, 987, 1187, 3428)))
+  expect_no_gaps(random_scene(each(seeds.overflow_beside_a_gap)))
 }
 
 test "one ring holds every item, if each can go to its nearest free angle" (seed: u32) {

@@ -4,6 +4,7 @@ import radial { Choice, Wedge }
 import random
 import ./measure { dot, error, point_at, separation, turn }
 import ./scenes { Scene, corner_scene, random_scene }
+import ./seeds
 
 // Labels stop 0.001 degrees past an obstacle, so a step of that size from one wedge's edge can land
 // exactly on another's, where rounding decides the side.
@@ -20,7 +21,7 @@ test "a pointer selects the label under it, or else the nearest one" (seed: u32)
 }
 
 test "it does so where two wedges are only 0.001 degrees apart" {
-  expect_nearest_selected(random_scene(2995358071))
+  expect_nearest_selected(random_scene(seeds.wedges_nearly_touching))
 }
 
 test "both hold in a fan that has turned" (seed: u32) {

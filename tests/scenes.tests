@@ -1,4 +1,7 @@
 // Inputs that the tests share.
+//
+// seeds.tests keeps old bugs as seeds for these scenes. Changing what's drawn here, or the order in
+// which it's drawn, would lose them, so write a new function for a new kind of scene.
 
 import radial { Choice, Hand, Item, Label, Menu, Options, Point, Rect }
 import random { Rng }
@@ -117,6 +120,51 @@ pub fn corner_scene(seed: Int) -> Scene {
 
   scene.open_submenu(parent, children)
   scene
+}
+
+// Returns a menu whose wedges take all of the circle, or nearly all.
+pub fn crowded_scene(seed: Int) -> Scene {
+  var rng = random.new(seed)
+  items = random_items(edit rng, 14)
+  min_wedge = between(edit rng, 320.0, 360.0) / F64(max(items.size, 2))
+  open_scene(items, middle, screen, none, Options { min_wedge, max_wedge: 180.0 })
+}
+
+// Returns menus in rows and columns of whole pixels, each with a submenu if it shows a parent.
+pub fn strip_scenes(seed: Int) -> List<Scene> {
+  var rng = random.new(seed), scenes = List<Scene>()
+  for _ in 0..8 {
+    (is_row, length) = (rng.chance(0.5), F64(200 + 2 * rng.below(300)))
+    strip = if is_row {
+      Rect.around(middle, length, 28.0)
+    } else {
+      Rect.around(middle, 28.0, length)
+    }
+
+    sector = Hand { direction: rng.float() * 360.0, width: rng.float() * 90.0 }
+    hand: Hand? = if rng.chance(0.3) { sector } else { none }
+    options = Options { max_radius: between(edit rng, 60.0, 200.0) }
+    var scene = open_scene(strip_items(edit rng, is_row), middle, strip, hand, options)
+    if rng.choice(scene.menu.labels) is some(parent) {
+      scene.open_submenu(parent, strip_items(edit rng, is_row))
+    }
+
+    scenes.push(scene)
+  }
+
+  scenes
+}
+
+// Most of them are exactly as thick as the strip.
+fn strip_items(edit rng: Rng, is_row: Bool) -> List<Item> {
+  var items = List<Item>()
+  for _ in 0..=rng.below(5) {
+    (along, across) = (F64(20 + rng.below(160)), if rng.chance(0.8) { 28.0 } else { 20.0 })
+    (width, height) = if is_row { (along, across) } else { (across, along) }
+    items.push(Item { width, height, angle: 90.0 * F64(rng.below(4)) })
+  }
+
+  items
 }
 
 // Favors what's awkward: edges and corners, points off the screen, tied angles and empty labels.

@@ -6,7 +6,8 @@ import ./fans { Request }
 import ./measure {
   clearance, drift, error, is_allowed, item_of, label_at, labels_before, preferred_angle, radii_of,
 }
-import ./scenes { Scene, between, compass, middle, open_scene, random_scene }
+import ./scenes { Scene, between, compass, middle, open_scene, random_scene, strip_scenes }
+import ./seeds
 
 const toolbar = Rect { left: 0.0, top: 400.0, right: 390.0, bottom: 428.0 }
 const in_toolbar = Point { x: 195.0, y: 414.0 }
@@ -64,7 +65,7 @@ test "no item overflows while a ring has its own place free, however narrowly" (
 }
 
 test "unless another would have to find a narrow place that isn't its own" {
-  for scene in strip_scenes(2505046606) { expect_own_places_used(scene) }
+  for scene in strip_scenes(seeds.narrow_place_elsewhere) { expect_own_places_used(scene) }
 }
 
 fn expect_own_places_used(scene: Scene) {
@@ -91,41 +92,4 @@ fn is_shown_alone(scene: Scene, choice: Choice) -> Bool {
 
   Request { ..scene.request(choice.level), items }.boxes_at(scene.levels[choice.level].turn).size
     == 1
-}
-
-// Returns menus in rows and columns of whole pixels, each with a submenu if it shows a parent.
-fn strip_scenes(seed: Int) -> List<Scene> {
-  var rng = random.new(seed), scenes = List<Scene>()
-  for _ in 0..8 {
-    (is_row, length) = (rng.chance(0.5), F64(200 + 2 * rng.below(300)))
-    strip = if is_row {
-      Rect.around(middle, length, 28.0)
-    } else {
-      Rect.around(middle, 28.0, length)
-    }
-
-    sector = Hand { direction: rng.float() * 360.0, width: rng.float() * 90.0 }
-    hand: Hand? = if rng.chance(0.3) { sector } else { none }
-    options = Options { max_radius: between(edit rng, 60.0, 200.0) }
-    var scene = open_scene(strip_items(edit rng, is_row), middle, strip, hand, options)
-    if rng.choice(scene.menu.labels) is some(parent) {
-      scene.open_submenu(parent, strip_items(edit rng, is_row))
-    }
-
-    scenes.push(scene)
-  }
-
-  scenes
-}
-
-// Most of them are exactly as thick as the strip.
-fn strip_items(edit rng: Rng, is_row: Bool) -> List<Item> {
-  var items = List<Item>()
-  for _ in 0..=rng.below(5) {
-    (along, across) = (F64(20 + rng.below(160)), if rng.chance(0.8) { 28.0 } else { 20.0 })
-    (width, height) = if is_row { (along, across) } else { (across, along) }
-    items.push(Item { width, height, angle: 90.0 * F64(rng.below(4)) })
-  }
-
-  items
 }
