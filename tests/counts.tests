@@ -2,7 +2,8 @@
 
 import radial { Gesture, Item, Node, Options, Point, Rect }
 import random { Rng }
-import ./scenes { between, compass, phone, random_options }
+import ./common { compass, phone }
+import ./scenes { between, random_options }
 
 const desktop = Rect { left: 0.0, top: 0.0, right: 1920.0, bottom: 1080.0 }
 const wall = Rect { left: 0.0, top: 0.0, right: 4000.0, bottom: 4000.0 }

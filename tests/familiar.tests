@@ -1,14 +1,15 @@
 // Tries random scenes for a layout that keeps the preferred angles better than the one returned.
 
-import radial { Choice, Hand, Item, Label, Options, Point, Rect }
+import radial { Hand, Item, Label, Options, Point, Rect }
 import random { Rng }
+import ./common { compass, labels_of, middle, rings, screen }
 import ./measure {
-  box_at, clearance, dot, drift, error, is_allowed, label_at, labels_of, margin, nearest_alone,
+  box_at, clearance, dot, drift, error, is_allowed, label_at, margin, nearest_alone,
   preferred_angle, radii_of, separation, turn,
 }
+import ./packing { Packing }
 import ./scenes {
-  Scene, angles, between, compass, corner_scene, crowded_scene, middle, open_scene, random_items,
-  random_scene, rings, screen,
+  Scene, between, corner_scene, crowded_scene, open_scene, random_items, random_scene,
 }
 import ./seeds
 
@@ -19,7 +20,7 @@ test "a menu with nothing in its way has every preferred angle, on one ring" (se
   (at, options) = (given.menu.center, given.options)
   empty = open_scene([], at, given.screen, given.hand, options)
   radius = between(edit rng, options.min_radius, options.max_radius)
-  items = items_that_fit(edit rng, empty, 0.0, radius, fan: 361.0)
+  items = unobstructed_items(edit rng, empty, 0.0, radius, fan: 361.0)
   expect_as_preferred(open_scene(items, at, given.screen, given.hand, options), radius)
 
   // This screen only just holds the ring.
@@ -71,7 +72,7 @@ test "so does a submenu, around its parent's direction" (seed: u32) {
 
   radii = radii_of(scene, scene.levels.size)
   radius = between(edit rng, radii[0], radii[radii.size - 1])
-  items = items_that_fit(edit rng, scene, parent.angle, radius, scene.options.max_fan)
+  items = unobstructed_items(edit rng, scene, parent.angle, radius, scene.options.max_fan)
   scene.open_submenu(parent, items)
   expect_as_preferred(scene, radius)
 }
@@ -88,8 +89,8 @@ test "children that exactly fill their fan are spread across it, on one ring" (s
   share = F64(rng.below(2))
   parent = scene.menu.labels[0]
   scene.open_submenu(parent, spread.map(angle => Item { ..item, angle: angle * share }))
-  expect scene.menu.overflow.is_empty() and rings(scene.menu).size == 2
-  for i, label in labels_of(scene, 1) {
+  expect scene.menu.overflow.is_empty() and rings(scene.menu.labels).size == 2
+  for i, label in labels_of(scene.menu, 1) {
     expect turn(parent.angle + spread[i], label.angle).abs() < error
   }
 }
@@ -133,7 +134,7 @@ test "a ring with no angle to spare is turned so that its worst label moves leas
   }
 
   scene = open_scene(items, middle, screen, none, Options { min_wedge: spacing, max_wedge: 180.0 })
-  expect scene.menu.overflow.is_empty() and rings(scene.menu) == [60.0]
+  expect scene.menu.overflow.is_empty() and rings(scene.menu.labels) == [60.0]
   least = (offsets[count - 1] - offsets[0]) / 2.0
   for label in scene.menu.labels { expect drift(scene, label) <= least + 0.2 }
 }
@@ -163,7 +164,8 @@ test "no other radius gives a better balance of size and direction" (seed: u32) 
   for radius in radii_of(scene, 0) {
     others = labels.filter_map(label => nearest_alone(scene, label.choice, radius, reach))
     if others.size == labels.size {
-      expect rings(scene.menu).size == 1 and burden(scene, labels) <= burden(scene, others) + 0.01
+      expect rings(scene.menu.labels).size == 1
+        and burden(scene, labels) <= burden(scene, others) + 0.01
     }
   }
 }
@@ -220,7 +222,7 @@ fn on_other_side(scene: Scene, label: Label) -> Label {
 }
 
 fn expect_best_sides(scene: Scene) {
-  labels = labels_of(scene, 0)
+  labels = labels_of(scene.menu, 0)
   for i, label in labels {
     var changed = copy labels
     changed[i] = on_other_side(scene, label)
@@ -257,7 +259,7 @@ fn burden(scene: Scene, labels: [Label]) -> F64 {
 
 // No turn of the whole ring brings every label nearer to its preferred angle.
 fn expect_not_turned(scene: Scene) {
-  labels = labels_of(scene, 0)
+  labels = labels_of(scene.menu, 0)
   for degrees in 1..360 {
     turned = labels.filter_map(label => {
       moved = label_at(scene, label.choice, label.angle + F64(degrees), label.radius)
@@ -270,7 +272,7 @@ fn expect_not_turned(scene: Scene) {
 
 fn expect_settled(scene: Scene) {
   for level in 0..scene.levels.size {
-    labels = labels_of(scene, level).sorted_by(label => label.angle)
+    labels = labels_of(scene.menu, level).sorted_by(label => label.angle)
     for first in 0..labels.size {
       for step in [-0.5, 0.5] {
         var turned = labels[first..] + labels[..first]
@@ -287,29 +289,20 @@ fn expect_settled(scene: Scene) {
 
 // Returns random items that can all have their preferred angles on a ring, outside the box around
 // the scene's labels.
-fn items_that_fit(
+fn unobstructed_items(
   edit rng: Rng,
   scene: Scene,
   direction: F64,
   radius: F64,
   fan: F64,
 ) -> List<Item> {
-  var items = List<Item>()
-  var taken: List<Rect> = [extent(scene.menu.center, scene.menu.labels.map(label => label.box))]
+  inside = extent(scene.menu.center, scene.menu.labels.map(label => label.box))
+  var packing = Packing { radius, direction, taken: [inside] }
   for item in random_items(edit rng, 30) {
-    box = box_at(scene, item, direction + item.angle, radius)
-    if clearance(scene, box, []) > margin
-        and turn(0.0, item.angle).abs() < fan / 2.0 - margin
-        and taken.all(other => separation(box, other) > scene.options.gap + margin)
-        and items.all(
-          other => turn(other.angle, item.angle).abs() > scene.options.min_wedge + margin
-        ) {
-      items.push(item)
-      taken.push(box)
-    }
+    if turn(0.0, item.angle).abs() < fan / 2.0 - margin { _ = packing.offer(scene, item) }
   }
 
-  items
+  packing.items
 }
 
 fn extent(center: Point, boxes: [Rect]) -> Rect {
@@ -329,7 +322,7 @@ fn extent(center: Point, boxes: [Rect]) -> Rect {
 // The last level is as its items asked, on a ring that's at most a step beyond one that holds them.
 fn expect_as_preferred(scene: Scene, radius: F64) {
   level = scene.levels.size - 1
-  (given, labels) = (scene.levels[level], labels_of(scene, level))
+  (given, labels) = (scene.levels[level], labels_of(scene.menu, level))
   expect labels.size == given.items.size and scene.menu.overflow.all(each => each.level < level)
   for i, label in labels {
     expect turn(given.direction + given.items[i].angle, label.angle).abs() < error

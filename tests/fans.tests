@@ -5,6 +5,7 @@ import ../layout/geometry { turn_between }
 import ../layout/plan
 import ../layout/ring { Fan, Puzzle, Wish }
 import ../layout/room { Room }
+import ./common { labels_of }
 
 // Every turn that a fan may take, the smallest first, and clockwise before counterclockwise.
 pub const turns: List<F64> =
@@ -48,6 +49,5 @@ pub fn Request.boxes_at(self, turn: F64) -> List<(Size, Rect)> {
 }
 
 pub fn boxes_of(menu: Menu, level: Size) -> List<(Size, Rect)> {
-  labels = menu.labels.filter(label => label.choice.level == level)
-  labels.map(label => (label.choice.item, label.box))
+  labels_of(menu, level).map(label => (label.choice.item, label.box))
 }

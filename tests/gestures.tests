@@ -1,25 +1,15 @@
 // Follows gestures on a phone, one report at a time.
 
-import radial { Choice, Gesture, Hand, Item, Menu, Node, Options, Point, Rect }
-import ./scenes { compass, phone }
+import radial { Choice, Gesture, Hand, Item, Node, Options, Point, Rect }
+import ./common { at, child, compass, menu_of_four, phone, strip }
 
-const child = Item { width: 64.0, height: 28.0 }
 const hand = Hand { direction: 140.0, width: 60.0 }
-const strip = Rect { left: 0.0, top: 400.0, right: 390.0, bottom: 428.0 }
-
-fn at(x: Int, y: Int) -> Point { Point { x: F64(x), y: F64(y) } }
 
 // Item 0 has three children, and the others are commands.
 fn tree_of(count: Size) -> List<Node> {
   var roots = compass(count, width: 64.0).map(item => Node { item })
   roots[0].children = List.filled(3, Node { item: child })
   roots
-}
-
-fn menu_of_four(center: Point, screen: Rect, has_submenu: Bool) -> Menu {
-  var menu = radial.open(compass(4, width: 64.0), center, screen)
-  if has_submenu { menu.open_submenu(Choice { item: 0 }, [child; 3]) }
-  menu
 }
 
 test "a flick picks the item whose home it points to, though its label has moved" {

@@ -1,6 +1,7 @@
 // Measures a scene. The geometry here is written apart from the package's, and calls none of it.
 
 import radial { Choice, Hand, Item, Label, Point, Rect, Wedge }
+import ./common { labels_of }
 import ./scenes { Scene }
 
 // How far this file's rounding may differ from the package's, in pixels or degrees.
@@ -9,18 +10,8 @@ pub const error = 1e-7
 // A layout only counts against the package's if it has this much to spare, in pixels and degrees.
 pub const margin = 0.01
 
-pub fn labels_of(scene: Scene, level: Size) -> List<Label> {
-  scene.menu.labels.filter(label => label.choice.level == level)
-}
-
 pub fn labels_before(scene: Scene, choice: Choice) -> List<Label> {
-  labels_of(scene, choice.level).filter(label => label.choice.item < choice.item)
-}
-
-pub fn rings_of(scene: Scene, level: Size) -> List<F64> {
-  var radii = List<F64>()
-  for label in labels_of(scene, level) { radii.push_unique(label.radius) }
-  radii
+  labels_of(scene.menu, choice.level).filter(label => label.choice.item < choice.item)
 }
 
 pub fn item_of(scene: Scene, choice: Choice) -> Item {

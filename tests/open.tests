@@ -1,5 +1,5 @@
 import radial { Choice, Hand, Item, Menu, Options, Point, Rect }
-import ./scenes { angles, compass, middle, rings, screen }
+import ./common { angles, compass, largest_screen, middle, rings, screen }
 
 test "in the open, every item has exactly its preferred angle" {
   items = compass(each(0..=12))
@@ -13,12 +13,12 @@ test "an edge moves no label while some ring still fits inside it" {
   (x, y) = each((129.0, 300.0), (671.0, 300.0), (400.0, 111.0), (400.0, 489.0))
   menu = radial.open(items, Point { x, y }, screen)
   expect angles(menu) == items.map(item => item.angle)
-  expect rings(menu) is [radius] and radius.is_near(97.0, 1e-6)
+  expect rings(menu.labels) is [radius] and radius.is_near(97.0, 1e-6)
 }
 
 test "nor if the only ring that fits just touches it" {
   menu = radial.open(compass(4, width: 100.0), Point { x: 120.0, y: 300.0 }, screen)
-  expect angles(menu) == [0.0, 90.0, 180.0, 270.0] and rings(menu) == [70.0]
+  expect angles(menu) == [0.0, 90.0, 180.0, 270.0] and rings(menu.labels) == [70.0]
 }
 
 test "items that are exactly min_wedge apart keep their angles, however those round" {
@@ -26,7 +26,7 @@ test "items that are exactly min_wedge apart keep their angles, however those ro
   items = compass(count).map(item => Item { width: 4.0, height: 4.0, angle: first + item.angle })
   options = Options { min_wedge: 360.0 / F64(count), max_wedge: 180.0 }
   menu = radial.open(items, middle, screen, options: options)
-  expect angles(menu) == items.map(item => item.angle) and rings(menu).size == 1
+  expect angles(menu) == items.map(item => item.angle) and rings(menu.labels).size == 1
 }
 
 test "a label is centered on its ring" {
@@ -48,8 +48,8 @@ test "at an edge, the menu opens into an arc" {
 }
 
 test "a label that exactly fills the screen's height is shown" {
-  strip = Rect { ..screen, top: 286.0, bottom: 314.0 }
-  expect angles(radial.open([compass(4)[1]], middle, strip)) == [90.0]
+  row = Rect { ..screen, top: 286.0, bottom: 314.0 }
+  expect angles(radial.open([compass(4)[1]], middle, row)) == [90.0]
 }
 
 test "everything overflows if there's no room" {
@@ -90,25 +90,25 @@ test "a bad option is refused by name" {
 
 test "in a corner, a second ring opens before anything overflows" {
   corner = Point { x: 0.0, y: 0.0 }
-  expect rings(radial.open(compass(4), corner, screen)).size == 1
+  expect rings(radial.open(compass(4), corner, screen).labels).size == 1
   menu = radial.open(compass(8), corner, screen)
-  expect rings(menu).size == 2 and menu.overflow.is_empty()
+  expect rings(menu.labels).size == 2 and menu.overflow.is_empty()
 }
 
 test "what two rings can't hold overflows from the end of the list" {
   menu = radial.open(compass(20), Point { x: 800.0, y: 600.0 }, screen)
-  expect menu.labels.size >= 10 and rings(menu).size == 2
+  expect menu.labels.size >= 10 and rings(menu.labels).size == 2
   expect menu.overflow
     == List.filled_by(20 - menu.labels.size, i => Choice { item: menu.labels.size + i })
 }
 
 test "numbers at the ends of their ranges are laid out" {
   set_time_limit(120s)
-  world = Rect { left: -1e9, top: -1e9, right: 1e9, bottom: 1e9 }
   size = each(0.0, 1e-7, 1e8)
   items = List.filled(3, Item { width: size, height: size, angle: each(1e9, -1e-300) })
   options = Options { dead_zone: 1e-6, min_radius: 2e-6, max_radius: 1e9, gap: 0.0 }
-  var menu = radial.open(items, Point { x: each(0.0, 1e9), y: 0.0 }, world, options: options)
+  var menu =
+    radial.open(items, Point { x: each(0.0, 1e9), y: 0.0 }, largest_screen, options: options)
   menu.open_submenu(Choice { item: 0 }, items)
   expect menu.labels.size == 6 and menu.select(menu.center) is none
 }

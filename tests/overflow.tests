@@ -1,11 +1,11 @@
 // Looks for an item that overflowed, or a second ring that opened, without need.
 
 import radial { Choice, Label, Options, Rect }
+import ./common { compass, labels_of, middle, rings }
 import ./measure {
-  clearance, error, is_allowed, item_of, label_at, labels_before, labels_of, margin, nearest_alone,
-  radii_of, rings_of,
+  clearance, error, is_allowed, item_of, label_at, labels_before, margin, nearest_alone, radii_of,
 }
-import ./scenes { Scene, compass, corner_scene, middle, phone_scene, random_scene, rings }
+import ./scenes { Scene, corner_scene, phone_scene, random_scene }
 import ./seeds
 
 test "an item that overflows has no place on the ring of the items before it" (seed: u32) {
@@ -34,7 +34,7 @@ test "one ring holds every item, if each can go to its nearest free angle" (seed
   set_time_limit(120s)
   scene = random_scene(seed)
   for level in 0..scene.levels.size {
-    labels = labels_of(scene, level)
+    labels = labels_of(scene.menu, level)
     is_one_ring = labels.size == scene.levels[level].items.size
       and labels.all(label => label.radius == labels[0].radius)
     expect is_one_ring or not radii_of(scene, level).any(radius => all_fit(scene, level, radius))
@@ -52,7 +52,7 @@ test "two rings interleave on a screen that's too small to keep them a label apa
   options = Options { max_radius: 60.0, min_wedge: 120.0 }
   menu =
     radial.open(compass(4, width: 100.0), middle, Rect.around(middle, 300.0, 260.0), none, options)
-  expect menu.overflow.is_empty() and rings(menu).size == 2
+  expect menu.overflow.is_empty() and rings(menu.labels).size == 2
 }
 
 // NOTES.md lets such an item overflow without being tried.
@@ -77,7 +77,9 @@ fn expect_no_place(scene: Scene, choice: Choice) {
 
 fn expect_no_gaps(scene: Scene) {
   for choice in scene.menu.overflow {
-    for radius in rings_of(scene, choice.level) { expect_no_place_on(scene, choice, radius) }
+    for radius in rings(labels_of(scene.menu, choice.level)) {
+      expect_no_place_on(scene, choice, radius)
+    }
   }
 }
 

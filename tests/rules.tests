@@ -1,9 +1,8 @@
 // Tries the rules in NOTES.md on random scenes.
 
 import radial { Choice, Label, Rect }
-import ./measure {
-  box_at, clearance, error, fan_direction, is_in_fan, is_in_order, labels_of, rings_of, turn,
-}
+import ./common { labels_of, rings }
+import ./measure { box_at, clearance, error, fan_direction, is_in_fan, is_in_order, turn }
 import ./scenes { Scene, corner_scene, open_scene, phone_scene, random_history }
 
 test "random scenes keep every rule" (seed: u32) {
@@ -53,7 +52,7 @@ test "a submenu that was closed or replaced leaves no trace" (seed: u32) {
 }
 
 fn places(scene: Scene, level: Size) -> List<(Choice, Rect, F64, F64)> {
-  labels_of(scene, level).map(label => (label.choice, label.box, label.angle, label.radius))
+  labels_of(scene.menu, level).map(label => (label.choice, label.box, label.angle, label.radius))
 }
 
 fn expect_rules(scene: Scene) {
@@ -82,20 +81,20 @@ fn expect_visible(scene: Scene) {
 }
 
 fn expect_none_lost(scene: Scene, level: Size) {
-  shown = labels_of(scene, level).map(label => label.choice.item)
+  shown = labels_of(scene.menu, level).map(label => label.choice.item)
   hidden = scene.menu.overflow.filter(choice => choice.level == level).map(choice => choice.item)
   expect shown.is_sorted() and hidden.is_sorted()
   expect (shown + hidden).sorted() == List.filled_by(scene.levels[level].items.size, i => i)
 }
 
 fn expect_in_order(scene: Scene, level: Size) {
-  labels = labels_of(scene, level)
+  labels = labels_of(scene.menu, level)
   expect is_in_order(scene, labels)
   if level == 0 { return }
   for label in labels {
     expect turn(fan_direction(scene, level), label.angle).abs()
       <= scene.options.max_fan / 2.0 + error
-    expect labels_of(scene, level - 1).all(inner => inner.radius < label.radius)
+    expect labels_of(scene.menu, level - 1).all(inner => inner.radius < label.radius)
   }
 }
 
@@ -103,7 +102,7 @@ fn expect_in_order(scene: Scene, level: Size) {
 // breaking a rule.
 fn expect_familiar(scene: Scene, level: Size) {
   direction = scene.levels[level].direction
-  for label in labels_of(scene, level) {
+  for label in labels_of(scene.menu, level) {
     item = scene.levels[level].items[label.choice.item]
     angle = (direction + item.angle).floor_mod(360.0)
     if turn(angle, label.angle).abs() < error { continue }
@@ -112,7 +111,7 @@ fn expect_familiar(scene: Scene, level: Size) {
       other => other.choice != label.choice and other.choice.level <= level
     )
     siblings = others.filter(other => other.choice.level == level)
-    for radius in rings_of(scene, level) {
+    for radius in rings(labels_of(scene.menu, level)) {
       is_crowded = siblings.any(other => {
         share = if other.radius == radius { 1.0 } else { 0.5 }
         turn(angle, other.angle).abs() < scene.options.min_wedge * share + error

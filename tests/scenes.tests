@@ -5,25 +5,8 @@
 
 import radial { Choice, Hand, Item, Label, Menu, Options, Point, Rect }
 import random { Rng }
+import ./common { compass, middle, phone, screen }
 import ./fans { Request, boxes_of, turns }
-
-pub const screen = Rect { left: 0.0, top: 0.0, right: 800.0, bottom: 600.0 }
-pub const phone = Rect { left: 0.0, top: 0.0, right: 390.0, bottom: 844.0 }
-pub const middle = Point { x: 400.0, y: 300.0 }
-
-// Returns items of one size, evenly spaced from straight up.
-pub fn compass(count: Size, width: F64 = 72.0) -> List<Item> {
-  List.filled_by(count, i => Item { width, height: 28.0, angle: 360.0 * F64(i) / F64(count) })
-}
-
-pub fn angles(menu: Menu) -> List<F64> { menu.labels.map(label => label.angle) }
-
-// Returns the radius of each ring, from the inside out.
-pub fn rings(menu: Menu) -> List<F64> {
-  var radii = menu.labels.map(label => label.radius).sorted_by(radius => radius)
-  radii.dedup()
-  radii
-}
 
 // A menu with its open submenus, and everything that it was made from.
 pub data Scene { menu: Menu, screen: Rect, hand: Hand?, options: Options, levels: List<Level> }

@@ -1,5 +1,5 @@
 import radial { Item, Options, Point, Wedge }
-import ./scenes { compass, middle, rings, screen }
+import ./common { compass, middle, rings, screen }
 
 test "wedges meet halfway between labels, and reach outward without end" {
   menu = radial.open(compass(4), middle, screen)
@@ -43,7 +43,7 @@ test "a wide label is selected where it reaches into its neighbor's wedge" {
 
 test "two rings divide the distance halfway between them" {
   menu = radial.open(compass(8), Point { x: 0.0, y: 0.0 }, screen)
-  [inner, outer] = rings(menu) else panic("there should be two rings")
+  [inner, outer] = rings(menu.labels) else panic("there should be two rings")
   halfway = (inner + outer) / 2.0
   for label in menu.labels {
     band = if label.radius == inner { (16.0, halfway) } else { (halfway, F64.infinity()) }

@@ -1,53 +1,54 @@
 // Opens menus on screens so thin that a label may have no place but its own.
 
-import radial { Choice, Hand, Item, Menu, Options, Point, Rect }
-import random { Rng }
+import radial { Choice, Hand, Item, Menu, Options, Rect }
+import random
+import ./common { compass, strip }
 import ./fans { Request }
 import ./measure {
   clearance, drift, error, is_allowed, item_of, label_at, labels_before, preferred_angle, radii_of,
 }
-import ./scenes { Scene, between, compass, middle, open_scene, random_scene, strip_scenes }
+import ./scenes { Scene, random_scene, strip_scenes }
 import ./seeds
-
-const toolbar = Rect { left: 0.0, top: 400.0, right: 390.0, bottom: 428.0 }
-const in_toolbar = Point { x: 195.0, y: 414.0 }
 
 fn shown(menu: Menu) -> List<(Size, F64)> {
   menu.labels.map(label => (label.choice.item, label.angle))
 }
 
 test "a strip that's one label tall shows a label on each side" {
-  menu = radial.open(compass(4, width: 64.0), in_toolbar, toolbar)
+  menu = radial.open(compass(4, width: 64.0), strip.center(), strip)
   expect shown(menu) == [(1, 90.0), (3, 270.0)]
   expect menu.overflow == [Choice { item: 0 }, Choice { item: 2 }]
 }
 
 test "even if their only ring lies between two steps" {
-  strip = Rect.around(in_toolbar, 390.0, each(28.0, 30.0))
-  expect shown(radial.open(compass(4, width: 175.0), in_toolbar, strip)) == [(1, 90.0), (3, 270.0)]
+  bounds = Rect.around(strip.center(), 390.0, each(28.0, 30.0))
+  expect shown(radial.open(compass(4, width: 175.0), strip.center(), bounds))
+    == [(1, 90.0), (3, 270.0)]
 }
 
 test "or beyond max_radius" {
   options = Options { max_radius: 60.0 }
-  menu = radial.open(compass(4, width: 100.0), in_toolbar, toolbar, none, options)
+  menu = radial.open(compass(4, width: 100.0), strip.center(), strip, none, options)
   expect shown(menu) == [(1, 90.0), (3, 270.0)]
 }
 
 test "or past the hand, where only a larger item's second ring reaches" {
   items = [21.0, 114.0].map(width => Item { width, height: 28.0, angle: 270.0 })
-  (strip, hand) = (Rect.around(in_toolbar, 540.0, 28.0), Hand { direction: 321.0, width: 87.5 })
-  menu = radial.open(items, in_toolbar, strip, hand, Options { max_radius: 72.0 })
+  (bounds, hand) =
+    (Rect.around(strip.center(), 540.0, 28.0), Hand { direction: 321.0, width: 87.5 })
+  menu = radial.open(items, strip.center(), bounds, hand, Options { max_radius: 72.0 })
   expect shown(menu) == [(0, 270.0)]
 }
 
 test "the ring grows for a label that fills the strip, beside one that had to move" {
   items = [Item { width: 64.0, height: 20.0 }, Item { width: 100.0, height: 28.0, angle: 90.0 }]
-  expect shown(radial.open(items, in_toolbar, toolbar)) is [_, second] and second == (1, 90.0)
+  expect shown(radial.open(items, strip.center(), strip)) is [_, second] and second == (1, 90.0)
 }
 
 test "a label that fills the strip doesn't keep a shorter one from the other side" {
   items = [Item { width: 91.0, height: 28.0, angle: 90.0 }, Item { width: 105.0, height: 20.0 }]
-  expect radial.open(items, in_toolbar, Rect.around(in_toolbar, 794.0, 28.0)).overflow.is_empty()
+  expect radial.open(items, strip.center(), Rect.around(strip.center(), 794.0, 28.0)).overflow
+    .is_empty()
 }
 
 test "an item with none shown before it only overflows if it would do so alone" (seed: u32) {

@@ -2,15 +2,11 @@
 
 import radial { Choice, Gesture, Hand, Menu, Node, Options, Outcome, Point, Rect }
 import random { Rng }
+import ./common { largest_screen }
 import ./measure { turn }
 import ./scenes { between, random_items, random_options }
 
-const origin = Point { x: 0.0, y: 0.0 }
-
-const endless = Place {
-  at: origin,
-  screen: Rect { left: -1e9, top: -1e9, right: 1e9, bottom: 1e9 },
-}
+const endless = Place { at: largest_screen.center(), screen: largest_screen }
 
 data Place { at: Point, screen: Rect, hand: Hand? = none }
 

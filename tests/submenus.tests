@@ -1,18 +1,14 @@
-import radial { Choice, Item, Label, Menu, Options, Point }
-import ./scenes { compass, middle, screen }
+import radial { Choice, Item, Options, Point }
+import ./common { compass, labels_of, middle, screen }
 
 const right = Choice { item: 1 }
 
 fn children(count: Size) -> List<Item> { List.filled(count, Item { width: 72.0, height: 28.0 }) }
 
-fn level(menu: Menu, number: Size) -> List<Label> {
-  menu.labels.filter(label => label.choice.level == number)
-}
-
 test "a submenu fans evenly around its parent's direction, in the order of its list" {
   var menu = radial.open(compass(4), middle, screen)
   menu.open_submenu(right, children(3))
-  expect level(menu, 1) is [first, second, third]
+  expect labels_of(menu, 1) is [first, second, third]
     and second.angle.is_near(90.0, 0.5)
     and 70.0 < first.angle < second.angle < third.angle < 110.0
     and first.box.left > 496.0
@@ -26,19 +22,20 @@ test "a child's angle is measured from its parent's" {
     angle,
   }))
 
-  expect level(menu, 1).map(label => label.angle) == [330.0, 45.0]
+  expect labels_of(menu, 1).map(label => label.angle) == [330.0, 45.0]
 }
 
 test "a submenu slides away from an edge" {
   var menu = radial.open(compass(4), Point { x: 400.0, y: 90.0 }, screen)
   menu.open_submenu(right, children(8))
-  expect level(menu, 1).size == 8 and level(menu, 1).all(label => 0.0 < label.angle <= 180.0)
+  expect labels_of(menu, 1).size == 8
+    and labels_of(menu, 1).all(label => 0.0 < label.angle <= 180.0)
 }
 
 test "children that don't fit in the fan overflow" {
   var menu = radial.open(compass(4), middle, screen, options: Options { max_fan: 0.0 })
   menu.open_submenu(right, children(2))
-  expect level(menu, 1).map(label => label.angle) == [90.0]
+  expect labels_of(menu, 1).map(label => label.angle) == [90.0]
   expect menu.overflow == [Choice { level: 1, item: 1 }]
 }
 
@@ -55,14 +52,14 @@ test "opening a submenu replaces those beyond its parent, and closing undoes it"
   menu.open_submenu(right, children(3))
   second = copy menu
   menu.open_submenu(Choice { level: 1, item: 1 }, children(60))
-  expect level(menu, 2).size > 0 and menu.overflow.size > 0
+  expect labels_of(menu, 2).size > 0 and menu.overflow.size > 0
 
   var closed = copy menu
   closed.close_submenus(1)
   expect closed.labels == second.labels and closed.overflow.is_empty()
 
   menu.open_submenu(Choice { item: 3 }, children(2))
-  expect level(menu, 1).size == 2 and level(menu, 2).is_empty() and menu.overflow.is_empty()
+  expect labels_of(menu, 1).size == 2 and labels_of(menu, 2).is_empty() and menu.overflow.is_empty()
   menu.close_submenus()
   expect menu.labels == first.labels
 }
@@ -86,7 +83,7 @@ test "children that all but fill their ring settle at once" {
     angle,
   }))
 
-  expect level(menu, 1).map(label => label.angle.round().floor_mod(360.0))
+  expect labels_of(menu, 1).map(label => label.angle.round().floor_mod(360.0))
     == [180.0, 270.0, 0.0, 90.0]
 }
 
@@ -99,7 +96,7 @@ test "a child at the very end of the fan isn't in anything's way" {
     angle,
   }))
 
-  expect level(menu, 1) is [first, second]
+  expect labels_of(menu, 1) is [first, second]
     and first.angle.is_near(312.7, 1e-9)
     and second.angle.is_near(314.7, 1e-9)
 }

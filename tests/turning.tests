@@ -1,11 +1,10 @@
 // Opens submenus whose fans may have to turn.
 
 import radial { Choice, Hand, Item, Options, Point, Rect }
+import ./common { child, compass, labels_of, largest_screen, phone }
 import ./fans { Request, boxes_of, turns }
-import ./measure { clearance, error, labels_of, rank }
-import ./scenes { Scene, compass, corner_scene, open_scene, phone, random_scene }
-
-const child = Item { width: 64.0, height: 28.0 }
+import ./measure { clearance, error, rank }
+import ./scenes { Scene, corner_scene, open_scene, random_scene }
 
 fn four_items(
   x: F64,
@@ -17,7 +16,7 @@ fn four_items(
   open_scene(compass(4, width: 64.0), Point { x, y }, bounds, hand, Options { max_fan })
 }
 
-fn shown(scene: Scene) -> List<Size> { labels_of(scene, 1).map(label => label.choice.item) }
+fn shown(scene: Scene) -> List<Size> { labels_of(scene.menu, 1).map(label => label.choice.item) }
 
 test "near a corner, the fan turns to show every child" {
   (first, parent) = each(
@@ -31,7 +30,9 @@ test "near a corner, the fan turns to show every child" {
   expect shown(scene) == [0, 1, 2, 3] and scene.menu.overflow.is_empty()
   expect boxes_of(scene.menu, 0) == boxes_of(first.menu, 0)
   expect_usable(scene, 1)
-  for label in labels_of(scene, 1) { expect scene.menu.select(label.box.center()) == label.choice }
+  for label in labels_of(scene.menu, 1) {
+    expect scene.menu.select(label.box.center()) == label.choice
+  }
 }
 
 test "a fan of no width turns too, and shows one child" {
@@ -43,7 +44,7 @@ test "a fan of no width turns too, and shows one child" {
 test "a child that no turn can show leaves the others where they are" {
   var scene = four_items(195.0, 422.0)
   scene.open_submenu(scene.menu.labels[0], [child, child, child, Item { ..child, width: 400.0 }])
-  expect labels_of(scene, 1).map(label => label.angle.to_fixed(1)) == ["315.3", "0.0", "44.7"]
+  expect labels_of(scene.menu, 1).map(label => label.angle.to_fixed(1)) == ["315.3", "0.0", "44.7"]
   expect scene.menu.overflow == [Choice { level: 1, item: 3 }]
 }
 
@@ -52,7 +53,7 @@ test "a fan doesn't turn if no edge or hand is in its way" {
   var scene = four_items(1000.0, 1000.0, max_fan: 20.0, bounds: wide)
   scene.open_submenu(scene.menu.labels[0], List.filled(8, Item { ..child, width: 120.0 }))
   expect shown(scene) == [0, 1] and scene.menu.overflow.size == 6
-  expect labels_of(scene, 1).map(label => label.angle.round()) == [355.0, 0.0]
+  expect labels_of(scene.menu, 1).map(label => label.angle.round()) == [355.0, 0.0]
   expect scene.request(1).boxes_at(90.0).size > 2
 }
 
@@ -88,9 +89,8 @@ test "turning never costs a child, and leaves them all usable" (seed: u32) {
 // This is the rule as NOTES.md gives it.
 fn best_boxes(request: Request) -> List<(Size, Rect)> {
   unturned = request.boxes_at(0.0)
-  endless = Rect { left: -1e9, top: -1e9, right: 1e9, bottom: 1e9 }
-  in_the_open = Request { ..request, screen: endless, hand: none }.boxes_at(0.0)
-  if in_the_open.size <= unturned.size { return unturned }
+  without_edges = Request { ..request, screen: largest_screen, hand: none }.boxes_at(0.0)
+  if without_edges.size <= unturned.size { return unturned }
 
   counted = turns.map(degrees => request.boxes_at(degrees)).filter(boxes => {
     boxes.size > unturned.size and unturned.all(kept => boxes.any(box => box.0 == kept.0))
@@ -103,7 +103,7 @@ fn best_boxes(request: Request) -> List<(Size, Rect)> {
 // The children are visible and apart, and go clockwise by at most max_fan from the first to the
 // last.
 fn expect_usable(scene: Scene, level: Size) {
-  labels = labels_of(scene, level).sorted_by(label => rank(scene, label.choice))
+  labels = labels_of(scene.menu, level).sorted_by(label => rank(scene, label.choice))
   var spread = 0.0
   for i, label in labels {
     expect clearance(scene, label.box, scene.menu.labels.filter(other => other != label)) >= -error

@@ -1,9 +1,11 @@
 // Opens crowded menus on a phone, and looks for one that's needlessly turned around.
 
-import radial { Hand, Item, Options, Point, Rect }
+import radial { Hand, Item, Options, Point }
 import random { Rng }
-import ./measure { box_at, clearance, drift, margin, radii_of, separation, turn }
-import ./scenes { Scene, compass, open_scene, phone, rings }
+import ./common { compass, phone, rings }
+import ./measure { drift, radii_of }
+import ./packing { Packing }
+import ./scenes { Scene, open_scene }
 
 const left_hand = Hand { direction: 220.0, width: 60.0 }
 
@@ -55,22 +57,15 @@ test "labels aren't left much further from their directions than one ring holds 
 
 // Returns wide items at angles where they fill one of the rings that are tried.
 fn packed_ring(edit rng: Rng, scene: Scene) -> List<Item> {
-  radius = radii_of(scene, 0)[14 + rng.below(7)]
+  var packing = Packing { radius: radii_of(scene, 0)[14 + rng.below(7)] }
   height = F64(28 + rng.below(17))
-  var items = List<Item>(), boxes = List<Rect>(), width = F64(60 + rng.below(101))
+  var width = F64(60 + rng.below(101))
   for degree in 0..360 {
     item = Item { width, height, angle: F64(degree) }
-    box = box_at(scene, item, item.angle, radius)
-    if clearance(scene, box, []) > margin
-        and boxes.all(other => separation(box, other) > scene.options.gap + margin)
-        and items.all(other => turn(other.angle, item.angle).abs() > scene.options.min_wedge) {
-      items.push(item)
-      boxes.push(box)
-      width = F64(60 + rng.below(101))
-    }
+    if packing.offer(scene, item) { width = F64(60 + rng.below(101)) }
   }
 
-  items
+  packing.items
 }
 
 fn evenly_spaced(widths: [Int], height: F64) -> List<Item> {
@@ -81,6 +76,6 @@ fn evenly_spaced(widths: [Int], height: F64) -> List<Item> {
 
 fn expect_upright(items: [Item], at: Point, hand: Hand?) {
   scene = open_scene(items, at, phone, hand, Options {})
-  expect scene.menu.overflow.is_empty() and rings(scene.menu).size == 1
+  expect scene.menu.overflow.is_empty() and rings(scene.menu.labels).size == 1
   for label in scene.menu.labels { expect drift(scene, label) <= 90.0 }
 }
