@@ -78,7 +78,7 @@ test "an item with no room doesn't rule out a smaller one, or one between other 
   expect filled(given, [0, 1]) == [(0, 0.0), (1, 30.0), (4, 90.0)]
 }
 
-test "if there's no gap, it takes a later item's place but not an earlier one's" {
+test "a hidden item with no gap takes a later item's place, but not an earlier one's" {
   narrow = Puzzle { ..puzzle([90.0, 92.0, 95.0]), fan: Fan.around(90.0, 15.0) }
   expect filled(narrow, [2]) == [(0, 90.0)]
 }

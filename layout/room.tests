@@ -12,7 +12,7 @@ fn rounded(arcs: [Arc]) -> List<(F64, F64)> {
   arcs.map(arc => (arc.start.round(), arc.end.round()))
 }
 
-test "in the open, the whole circle is usable" {
+test "with nothing in the way, the whole circle is usable" {
   expect rounded(open_room().usable_arcs(track)) == [(0.0, 360.0)]
 }
 

@@ -21,7 +21,7 @@ test "a smaller turn comes before a clockwise one" {
   expect beside(Hand { direction: 10.0, width: 100.0 }, 60.0, [0.0]) == (-15.0, [-40.0])
 }
 
-test "showing more comes before a smaller turn" {
+test "a turn that shows more children comes before a smaller one" {
   expect beside(Hand { direction: 0.0, width: 100.0 }, 60.0, [0.0, 0.0, 0.0, 0.0])
     == (60.0, [50.0, 60.0, 70.0, 80.0])
 }

@@ -9,7 +9,7 @@ const desktop = Rect { left: 0.0, top: 0.0, right: 1920.0, bottom: 1080.0 }
 const wall = Rect { left: 0.0, top: 0.0, right: 4000.0, bottom: 4000.0 }
 const most_items = 20
 
-test "an odd number of items is wholly shown, as one more would be" {
+test "two rings hold an odd number of items, as they do one more" {
   set_time_limit(120s)
   (count, width, height, min_wedge) = each(
     (7, 64.0, 28.0, 60.0),
@@ -23,7 +23,7 @@ test "an odd number of items is wholly shown, as one more would be" {
   expect overflow(items, Options { min_wedge }) == []
 }
 
-test "so a flick toward the last one picks it" {
+test "a flick picks the last of an odd number of items on two rings" {
   roots = compass(7, width: 64.0).map(item => Node { item })
   var gesture = Gesture(roots, phone.center(), 0.0, phone, options: Options { min_wedge: 60.0 })
   gesture.release(Point { x: 41.0, y: 299.0 }, 100.0)
@@ -52,14 +52,14 @@ test "a ninth item doesn't cost the seventh and eighth their places" {
   expect overflow(items + [item_at(350.0, width: each(64.0, 2000.0))], options) is [] | [8]
 }
 
-test "nor does a 55th cost the two before it" {
+test "a 55th item doesn't cost the two before it their places" {
   set_time_limit(120s)
   items = compass(54, width: 64.0)
   expect overflow(items, Options {}) == []
   expect overflow(items + [item_at(20.0)], Options {}) is [] | [54]
 }
 
-test "nor does a new item cost those that only fit because a later one widened the rings" {
+test "a new item doesn't cost those that only fit because a later one widened the rings" {
   options = Options { max_radius: 60.0 }
   items = compass(32, width: 64.0) + [item_at(20.0, width: 160.0)]
   expect overflow(items, options) == []

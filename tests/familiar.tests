@@ -35,7 +35,7 @@ test "a menu with nothing in its way has every preferred angle, on one ring" (se
   expect_as_preferred(open_scene(items, at, snug, given.hand, options), radius)
 }
 
-test "so does a menu in whole pixels, with none to spare" (seed: u32) {
+test "a menu has every preferred angle on a screen without a pixel to spare" (seed: u32) {
   var rng = random.new(seed)
   var items = compass(4)
   for edit item in items {
@@ -63,7 +63,7 @@ test "so does a menu in whole pixels, with none to spare" (seed: u32) {
   expect_as_preferred(open_scene(items, middle, exact, none, Options {}), radius)
 }
 
-test "so does a submenu, around its parent's direction" (seed: u32) {
+test "a submenu with nothing in its way has every preferred angle, on one ring" (seed: u32) {
   set_time_limit(120s)
   var rng = random.new(seed)
   var scene = random_scene(rng.below(1 << 32))
@@ -100,15 +100,15 @@ test "no run of neighbors could all turn toward their preferred angles" (seed: u
   expect_settled(random_scene(seed))
 }
 
-test "nor could a label that was pushed nearly half a turn" {
+test "a label that was pushed nearly half a turn comes back as far as it can" {
   expect_settled(random_scene(each(seeds.pushed_half_a_turn)))
 }
 
-test "nor could one that was put in a gap" {
+test "a label that was put in a gap settles toward its preferred angle" {
   expect_settled(random_scene(seeds.unsettled_in_a_gap))
 }
 
-test "so children gather toward the parent's end of a turned fan" (seed: u32) {
+test "children gather toward the parent's end of a turned fan" (seed: u32) {
   set_time_limit(120s)
   expect_settled(corner_scene(seed))
 }
@@ -118,7 +118,7 @@ test "no label could go back to its angle if another changed sides" (seed: u32) 
   expect_best_sides(random_scene(seed))
 }
 
-test "even if other labels have to push each other" {
+test "a label takes the side that frees another's angle, even where labels push each other" {
   expect_best_sides(random_scene(each(seeds.on_the_wrong_side)))
 }
 
@@ -144,12 +144,12 @@ test "a crowded ring isn't left turned away from every preferred angle" (seed: u
   expect_not_turned(crowded_scene(seed))
 }
 
-test "even if it takes many laps to find where it fits" {
+test "a crowded ring isn't left turned where its best fit takes many laps to find" {
   expect_not_turned(random_scene(each(seeds.needing_many_laps)))
   expect_not_turned(crowded_scene(seeds.crowd_needing_many_laps))
 }
 
-test "or if its last lap goes too far, and no label can come back alone" {
+test "a crowded ring that its last lap turned too far comes back as a whole" {
   expect_not_turned(crowded_scene(each(seeds.crowds_turned_too_far)))
 }
 

@@ -124,7 +124,7 @@ test "the jitter is measured from where the pen was when a pause opened the subm
   expect is_picked or gesture.open_parents() == [0]
 }
 
-test "or from the move that was the pause, when that showed the menu" {
+test "the jitter is measured from the move whose pause showed the menu" {
   (x, is_picked) = each((264, false), (271, false), (272, true))
   var gesture = Gesture(tree_of(4), at(195, 422), 0.0, phone)
   gesture.move(at(255, 422), 100.0)
@@ -181,7 +181,7 @@ test "a pause beyond the limit opens and closes nothing, and the pen can come ba
   expect gesture.outcome() == :picked([0, 1])
 }
 
-test "a flick has no limit" {
+test "a flick picks from beyond the limit that a reach sets" {
   var gesture = with_reach(50.0)
   gesture.release(at(195, 800), 100.0)
   expect gesture.outcome() == :picked([2])
@@ -213,7 +213,7 @@ test "a pause on a command leaves the submenu open, if closing it would lose the
   expect gesture.outcome() == :picked([2])
 }
 
-test "it closes the submenu if the pen is on the label, even beyond the new limit" {
+test "a pause on a command's label closes the submenu, even beyond the new limit" {
   (pen, is_on_label) = each((at(265, 422), true), (at(265, 442), false))
   var gesture = with_reach(0.0)
   gesture.release(at(195, 362), 100.0)
@@ -245,7 +245,7 @@ test "a refused report changes nothing, and a slow release is still a flick" {
   expect gesture.outcome() == :picked([3]) and gesture.menu() is none
 }
 
-test "bad numbers are refused at the start" {
+test "a gesture refuses bad numbers at its start" {
   (roots, point) = (tree_of(4), at(195, 422))
   var bad = copy roots
   bad[0].children[2].item.angle = F64.infinity()

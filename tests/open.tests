@@ -1,7 +1,7 @@
 import radial { Choice, Hand, Item, Menu, Options, Point, Rect }
 import ./common { angles, compass, largest_screen, middle, rings, screen }
 
-test "in the open, every item has exactly its preferred angle" {
+test "in the middle of the screen, every item has exactly its preferred angle" {
   items = compass(each(0..=12))
   menu = radial.open(items, middle, screen)
   expect angles(menu) == items.map(item => item.angle) and menu.overflow.is_empty()
@@ -16,7 +16,7 @@ test "an edge moves no label while some ring still fits inside it" {
   expect rings(menu.labels) is [radius] and radius.is_near(97.0, 1e-6)
 }
 
-test "nor if the only ring that fits just touches it" {
+test "an edge moves no label if the only ring that fits just touches it" {
   menu = radial.open(compass(4, width: 100.0), Point { x: 120.0, y: 300.0 }, screen)
   expect angles(menu) == [0.0, 90.0, 180.0, 270.0] and rings(menu.labels) == [70.0]
 }
@@ -59,7 +59,7 @@ test "everything overflows if there's no room" {
     == all
 }
 
-test "bad numbers are refused" {
+test "open refuses bad numbers" {
   bad = each(F64.nan(), F64.infinity(), -2e9)
   good = Item { width: 1.0, height: 1.0 }
   item =
@@ -140,7 +140,7 @@ test "an item whose own place is free doesn't overflow" {
   expect on_a_phone(16, Point { x: 100.0, y: 80.0 }).label(Choice { item: 12 }) is not none
 }
 
-test "even if one of its size overflowed before it" {
+test "an item whose own place is free is shown, though one of its size overflowed before it" {
   column = Rect { ..screen, left: 364.0, right: 436.0 }
   expect angles(radial.open(compass(4), middle, column)) == [0.0, 180.0]
 }

@@ -16,17 +16,17 @@ test "an item that overflows has no place on the ring of the items before it" (s
   }
 }
 
-test "nor on any ring that's shown, whatever overflowed before it" (seed: u32) {
+test "no item overflows while one of its level's rings has a gap for it" (seed: u32) {
   set_time_limit(120s)
   expect_no_gaps(each(random_scene(seed), phone_scene(seed)))
 }
 
-test "nor in a fan that has turned" (seed: u32) {
+test "no child overflows while a fan that has turned has a gap for it" (seed: u32) {
   set_time_limit(120s)
   expect_no_gaps(corner_scene(seed))
 }
 
-test "that holds where later items have to give way, and in submenus" {
+test "an item gets its gap where later items have to give way, and in submenus" {
   expect_no_gaps(random_scene(each(seeds.overflow_beside_a_gap)))
 }
 

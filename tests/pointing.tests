@@ -20,18 +20,18 @@ test "a pointer selects the label under it, or else the nearest one" (seed: u32)
   expect_nearest_selected(random_scene(seed))
 }
 
-test "it does so where two wedges are only 0.001 degrees apart" {
+test "a pointer selects the nearest label where two wedges are only 0.001 degrees apart" {
   expect_nearest_selected(random_scene(seeds.wedges_nearly_touching))
 }
 
-test "both hold in a fan that has turned" (seed: u32) {
+test "in a turned fan, wedges don't overlap and the nearest label is selected" (seed: u32) {
   set_time_limit(120s)
   scene = corner_scene(seed)
   expect_own_wedges(scene)
   expect_nearest_selected(scene)
 }
 
-test "both hold with a reach" (seed: u32, reach: u8) {
+test "with a reach, wedges don't overlap and the nearest label is selected" (seed: u32, reach: u8) {
   set_time_limit(120s)
   scene = random_scene(seed, F64(reach) / 3.0)
   expect_own_wedges(scene)

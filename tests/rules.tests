@@ -10,12 +10,12 @@ test "random scenes keep every rule" (seed: u32) {
   for scene in random_history(seed) { expect_rules(scene) }
 }
 
-test "so do ordinary menus on small screens" (seed: u32) {
+test "ordinary menus on small screens keep every rule" (seed: u32) {
   set_time_limit(120s)
   expect_rules(phone_scene(seed))
 }
 
-test "and submenus near corners" (seed: u32) {
+test "submenus near corners keep every rule" (seed: u32) {
   set_time_limit(120s)
   expect_rules(corner_scene(seed))
 }

@@ -20,19 +20,19 @@ test "a strip that's one label tall shows a label on each side" {
   expect menu.overflow == [Choice { item: 0 }, Choice { item: 2 }]
 }
 
-test "even if their only ring lies between two steps" {
+test "a strip shows both labels when their only ring lies between two steps" {
   bounds = Rect.around(strip.center(), 390.0, each(28.0, 30.0))
   expect shown(radial.open(compass(4, width: 175.0), strip.center(), bounds))
     == [(1, 90.0), (3, 270.0)]
 }
 
-test "or beyond max_radius" {
+test "a strip shows both labels when their only ring lies beyond max_radius" {
   options = Options { max_radius: 60.0 }
   menu = radial.open(compass(4, width: 100.0), strip.center(), strip, none, options)
   expect shown(menu) == [(1, 90.0), (3, 270.0)]
 }
 
-test "or past the hand, where only a larger item's second ring reaches" {
+test "a strip shows a label past the hand, where only a larger item's second ring reaches" {
   items = [21.0, 114.0].map(width => Item { width, height: 28.0, angle: 270.0 })
   (bounds, hand) =
     (Rect.around(strip.center(), 540.0, 28.0), Hand { direction: 321.0, width: 87.5 })
@@ -65,7 +65,7 @@ test "no item overflows while a ring has its own place free, however narrowly" (
   for scene in strip_scenes(seed) { expect_own_places_used(scene) }
 }
 
-test "unless another would have to find a narrow place that isn't its own" {
+test "an item gets its own place, unless another would need a narrow place that isn't its own" {
   for scene in strip_scenes(seeds.narrow_place_elsewhere) { expect_own_places_used(scene) }
 }
 

@@ -20,12 +20,12 @@ test "a gesture agrees with the model after every report" (seed: u32) {
   expect_agreement(seed, reach: none)
 }
 
-test "it does so with a reach" (seed: u32, reach: u8) {
+test "a gesture with a reach agrees with the model" (seed: u32, reach: u8) {
   set_time_limit(120s)
   expect_agreement(seed, F64(reach) / 3.0)
 }
 
-test "it does so when the pen creeps and hesitates" (seed: u32) {
+test "a gesture agrees with the model when the pen creeps and hesitates" (seed: u32) {
   set_time_limit(120s)
   expect_agreement(seed, reach: each(none, some(F64(seed % 20))), is_hesitant: true)
 }

@@ -14,22 +14,22 @@ test "a crowded menu opens the right way up, on a smaller ring if need be" {
   expect_upright(items, Point { x: 210.0, y: 460.0 }, left_hand)
 }
 
-test "it does so without a hand" {
+test "a crowded menu opens the right way up without a hand" {
   items = evenly_spaced([120, 140, 60, 120, 160, 160, 140, 160, 160, 100, 60, 80], height: 32.0)
   expect_upright(items, Point { x: 150.0, y: 430.0 }, none)
 }
 
-test "and when its first label has to go further for the others to fit" {
+test "a crowded menu opens upright when its first label has to go further for the others to fit" {
   items = evenly_spaced([160, 80, 100, 60, 160, 60, 100, 140, 60], height: 28.0)
   expect_upright(items, Point { x: 181.0, y: 825.0 }, left_hand)
 }
 
-test "and when it only fits with a label near the bottom held still" {
+test "a crowded menu opens upright when it only fits with a label near the bottom pinned" {
   items = evenly_spaced([160, 61, 94, 152, 60, 80, 65, 132, 80, 92, 140, 140], height: 32.0)
   expect_upright(items, Point { x: 168.0, y: 726.0 }, none)
 }
 
-test "and when another item overflows" {
+test "a crowded menu opens upright when another item overflows" {
   items = evenly_spaced([60, 160, 140, 100, 160, 120, 60, 120], height: 44.0)
   too_wide = Item { width: 2000.0, height: 44.0 }
   scene = open_scene(items + [too_wide], Point { x: 210.0, y: 460.0 }, phone, left_hand, Options {})
