@@ -148,6 +148,45 @@ test "pausing on a command closes the submenu, and keeps the highlight" {
   expect gesture.outcome() == :picked([1]) and returned.outcome() == :cancelled
 }
 
+test "pausing on a parent whose submenu is already open counts as opening it" {
+  var gesture = Gesture(tree_of(4), at(195, 422), 0.0, phone)
+  gesture.tick(300.0)
+  gesture.move(at(195, 362), 400.0)
+  gesture.tick(700.0)
+  expect gesture.open_parents() == [0]
+  gesture.move(at(205, 362), 800.0)
+  expect gesture.highlighted() == Choice { item: 0 }
+  gesture.tick(1100.0)
+  expect gesture.highlighted() is none and gesture.open_parents() == [0]
+  gesture.release(at(205, 362), 1150.0)
+  expect gesture.outcome() == :going and gesture.menu() == menu_of_four(has_submenu: true)
+}
+
+test "with no items, a flick cancels" {
+  var gesture = Gesture([], at(195, 422), 0.0, phone)
+  gesture.release(at(255, 422), 100.0)
+  expect gesture.outcome() == :cancelled
+}
+
+test "with no items, a tap shows a menu with no labels, and the next tap cancels" {
+  var gesture = Gesture([], at(195, 422), 0.0, phone)
+  gesture.release(at(195, 422), 100.0)
+  expect gesture.menu()?.labels.size == 0 and gesture.outcome() == :going
+  gesture.press(at(255, 422), 200.0)
+  gesture.release(at(255, 422), 250.0)
+  expect gesture.outcome() == :cancelled
+}
+
+test "with a pause of 0, the first move shows the menu, and one over the jitter highlights" {
+  var gesture = Gesture(tree_of(4), at(195, 422), 0.0, phone, options: Options { pause: 0.0 })
+  gesture.move(at(255, 422), 0.0)
+  expect gesture.menu() is not none and gesture.highlighted() is none
+  gesture.move(at(264, 422), 10.0)
+  expect gesture.highlighted() == Choice { item: 1 }
+  gesture.release(at(264, 422), 20.0)
+  expect gesture.outcome() == :picked([1])
+}
+
 fn with_reach(reach: F64?) -> Gesture {
   Gesture(tree_of(4), at(195, 422), 0.0, phone, options: Options { reach })
 }

@@ -1,5 +1,5 @@
 import radial { Item, Options, Point, Wedge }
-import ./common { compass, middle, rings, screen }
+import ./common { at, compass, menu_of_four, middle, rings, screen }
 
 test "wedges meet halfway between labels, and reach outward without end" {
   menu = radial.open(compass(4), middle, screen)
@@ -49,4 +49,16 @@ test "two rings divide the distance halfway between them" {
     band = if label.radius == inner { (16.0, halfway) } else { (halfway, F64.infinity()) }
     expect (label.wedge.inner, label.wedge.outer) == band
   }
+}
+
+test "a menu that's opened just off the screen shows every item, and selects as usual" {
+  menu = menu_of_four(at(-20, 422))
+  expect menu.labels.size == 4 and menu.labels[1].angle == 90.0
+  expect menu.select(at(200, 422))?.item == 1 and menu.select(at(-20, 422)) is none
+}
+
+test "a menu that's opened far off the screen overflows, and selects nothing" {
+  menu = menu_of_four(at(-400, 422))
+  expect menu.labels.is_empty() and menu.overflow.size == 4
+  expect menu.select(at(100, 422)) is none
 }

@@ -1,5 +1,5 @@
 import radial { Choice, Item, Options, Point }
-import ./common { compass, labels_of, middle, screen }
+import ./common { at, compass, labels_of, menu_of_four, middle, screen }
 
 const right = Choice { item: 1 }
 
@@ -99,4 +99,18 @@ test "a child at the very end of the fan isn't in anything's way" {
   expect labels_of(menu, 1) is [first, second]
     and first.angle.is_near(312.7, 1e-9)
     and second.angle.is_near(314.7, 1e-9)
+}
+
+test "closing the submenus beyond a level that isn't open changes nothing" {
+  var menu = menu_of_four(has_submenu: true)
+  menu.close_submenus(5)
+  expect menu == menu_of_four(has_submenu: true)
+  expect menu.select(at(195, 280)) == Choice { level: 1, item: 1 }
+}
+
+test "a submenu of no items replaces the open one, and leaves just the first menu" {
+  var menu = menu_of_four(has_submenu: true)
+  menu.open_submenu(Choice { item: 1 }, [])
+  expect menu.labels == menu_of_four().labels and menu.overflow.is_empty()
+  expect menu.select(at(195, 280)) == Choice { item: 0 }
 }
