@@ -26,10 +26,10 @@ pub type Gesture { setup: Setup, pen: Pen, stage: Stage }
   claim every method except [release] { @outcome() == (old self).outcome() }
   claim every method except [release] { @stage is :showing(_) or identical(@stage, old @stage) }
 
-  // A pause that opens a menu holds the pen at the point where it is. While it's held, nothing is
-  // highlighted or picked.
+  // A pause that opens a menu disarms the pen, from the point where it is. While it's disarmed,
+  // nothing is highlighted or picked.
   claim every pub method except [release] {
-    if @has_opened_since(old self) { @pen.is_held_at(@pen.at) }
+    if @shows_new_menu_since(old self) { @pen.is_disarmed_from(@pen.at) }
   }
 
   // Holding still on a highlighted command never loses its highlight.
@@ -83,7 +83,7 @@ pub fn Gesture.move(edit self, to: Point, time: F64) fails Problem {
   claim fails == ((old self).is_going() and not (old @pen).allows(to, time))
   claim if succeeds and @is_going() and @pen.is_down { identical(@pen.at, to) }
   claim identical(@pen.pressed_at, old @pen.pressed_at)
-  claim if (old self).is_held_near(to) { identical(@pen.rest, old @pen.rest) }
+  claim if (old self).is_disarmed_near(to) { identical(@pen.rest, old @pen.rest) }
 
   if @stage is :ended(_) { return }
   @pen.move(to, time, @setup.options.jitter)
@@ -94,7 +94,7 @@ pub fn Gesture.move(edit self, to: Point, time: F64) fails Problem {
 pub fn Gesture.tick(edit self, time: F64) fails Problem {
   claim fails == ((old self).is_going() and not (old @pen).allows_time(time))
   claim identical((@pen.at, @pen.pressed_at), (old @pen.at, old @pen.pressed_at))
-  claim if (old self).is_held_near(@pen.at) { identical(@pen.rest, old @pen.rest) }
+  claim if (old self).is_disarmed_near(@pen.at) { identical(@pen.rest, old @pen.rest) }
 
   if @stage is :ended(_) { return }
   @pen.tick(time)
@@ -126,10 +126,12 @@ pub fn Gesture.release(edit self, at: Point, time: F64) fails Problem {
   }
 
   // Lifting near where a pause opened a menu leaves it open.
-  claim if before.menu() is not none and before.is_held_near(at) { identical(@stage, before.stage) }
+  claim if before.menu() is not none and before.is_disarmed_near(at) {
+    identical(@stage, before.stage)
+  }
 
   if @stage is :ended(_) { return }
-  is_held = @is_held(at)
+  is_disarmed = @is_disarmed_at(at)
   @pen.release(at, time)
 
   match edit @stage {
@@ -141,7 +143,7 @@ pub fn Gesture.release(edit self, at: Point, time: F64) fails Problem {
       }
     }
     :showing(open) => {
-      if is_held { return }
+      if is_disarmed { return }
       choice = open.shown().select(at) else {
         @stage = :ended(:cancelled)
         return
@@ -177,9 +179,9 @@ pub fn Gesture.open_parents(self) -> [Size] {
 }
 
 pub fn Gesture.highlighted(self) -> Choice? {
-  claim if @is_held_near(@pen.at) { result is none }
+  claim if @is_disarmed_near(@pen.at) { result is none }
 
-  if not @pen.is_down or @is_held(@pen.at) { return none }
+  if not @pen.is_down or @is_disarmed_at(@pen.at) { return none }
   @menu()?.select(@pen.at)
 }
 
@@ -197,22 +199,21 @@ fn Gesture.pause(edit self) {
   match edit @stage {
     :flicking(flicked) => {
       @stage = :showing(Menus(@setup, flicked.parents))
-      @pen.hold()
+      @pen.disarm()
     }
     :showing(open) => {
       choice = highlighted else return
       if open.would_lose_command(@setup, choice, @pen.at) { return }
       open.enter(@setup, choice)
-      if open.parents.size > choice.level { @pen.hold() }
+      if open.parents.size > choice.level { @pen.disarm() }
     }
     :ended(_) => {}
   }
 }
 
-// A menu that a pause opens may land under the pen, which selects nothing until it leaves that
-// rest.
-fn Gesture.is_held(self, at: Point) -> Bool {
-  @pen.rest.has_opened and not @pen.rest.is_left(at, @setup.options.jitter)
+// Whether the pen is disarmed, and still would be at a point.
+fn Gesture.is_disarmed_at(self, at: Point) -> Bool {
+  @pen.rest.is_disarmed and not @pen.rest.is_left(at, @setup.options.jitter)
 }
 
 spec fn Gesture.is_going(self) -> Bool { @stage is not :ended(_) }
@@ -224,13 +225,13 @@ spec fn Gesture.is_command(self, choice: Choice) -> Bool {
 }
 
 // Whether it shows a menu or a submenu that it didn't before.
-spec fn Gesture.has_opened_since(self, before: Gesture) -> Bool {
+spec fn Gesture.shows_new_menu_since(self, before: Gesture) -> Bool {
   :showing(now) = @stage else return false
   :showing(earlier) = before.stage else return true
   any level, parent in now.parents { earlier.parents.get(level) != parent }
 }
 
-// Whether the pen is held, at no more than the jitter from a point.
-spec fn Gesture.is_held_near(self, point: Point) -> Bool {
-  @pen.is_held_at(@pen.rest.at) and @pen.rest.at.distance_to(point) <= @setup.options.jitter
+// Whether the pen is disarmed, at no more than the jitter from a point.
+spec fn Gesture.is_disarmed_near(self, point: Point) -> Bool {
+  @pen.is_disarmed_from(@pen.rest.at) and @pen.rest.at.distance_to(point) <= @setup.options.jitter
 }

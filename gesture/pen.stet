@@ -6,9 +6,17 @@ import ../layout/input { Problem }
 // `at` is where it last touched the screen, and `time` is that of the last report.
 pub data Pen { at: Point, time: F64, is_down: Bool, pressed_at: Point, rest: Rest }
 
-// The point that a rest's jitter is measured from, when the rest began, whether it has had its one
-// pause, and whether that opened a menu.
-pub data Rest { at: Point, since: F64, has_paused: Bool = false, has_opened: Bool = false }
+// A spell of holding the pen still.
+pub data Rest {
+  // The point that its jitter is measured from.
+  at: Point,
+  since: F64,
+  // Whether it has had its one pause.
+  has_paused: Bool = false,
+  // A menu that the pause opens may land under the pen. So the pen is then disarmed: it selects
+  // nothing until it leaves this rest.
+  is_disarmed: Bool = false,
+}
 
 // Returns a pen that has just been pressed.
 pub fn Pen.new(at: Point, time: F64) -> Pen fails Problem {
@@ -50,13 +58,12 @@ pub fn Pen.take_pause(edit self, pause: F64) -> Bool {
   true
 }
 
-// Notes that the pause opened a menu. The pen may have drifted since the rest began, so it gets the
-// whole of the jitter again.
-pub fn Pen.hold(edit self) {
+// The pen may have drifted since the rest began, so it gets the whole of the jitter again.
+pub fn Pen.disarm(edit self) {
   claim not (@rest.at.distance_to(@at) > 0.0)
 
   @rest.at = @at
-  @rest.has_opened = true
+  @rest.is_disarmed = true
 }
 
 // Whether a pen at this point has gone too far to be in the same rest.
@@ -74,9 +81,9 @@ pub spec fn Pen.is_pressed(self, at: Point, time: F64) -> Bool {
   @is_down and identical((@at, @pressed_at, @time), (at, at, time))
 }
 
-// Whether this rest's pause has opened a menu, and the jitter is measured from this point.
-pub spec fn Pen.is_held_at(self, point: Point) -> Bool {
-  @rest.has_paused and @rest.has_opened and identical(@rest.at, point)
+// Whether this rest's pause has disarmed the pen, and the jitter is measured from this point.
+pub spec fn Pen.is_disarmed_from(self, point: Point) -> Bool {
+  @rest.has_paused and @rest.is_disarmed and identical(@rest.at, point)
 }
 
 // These say what's accepted, without using the checks above.

@@ -155,7 +155,7 @@ fn Model.hesitant_report(self, edit rng: Rng) -> Report {
 }
 
 // `rest` is the report that began the rest, and `pen` is none while the pen is up. Nothing is
-// highlighted until the pen leaves `held`.
+// highlighted until the pen leaves `disarmed_at`.
 data Model {
   roots: List<Node>,
   place: Place,
@@ -165,7 +165,7 @@ data Model {
   rest: Report,
   pen: Point?,
   has_paused: Bool = false,
-  held: Point? = none,
+  disarmed_at: Point? = none,
   flicked: List<Size> = [],
   open: List<Size> = [],
   menu: Menu? = none,
@@ -181,7 +181,10 @@ fn Model.follow(edit self, report: Report) -> Bool {
   kind = if report.kind == :move and @pen is none { Kind.tick } else { report.kind }
   if kind != :tick {
     @pen = if kind == :release { none } else { report.at }
-    if @held is some(point) and point.distance_to(report.at) > @options.jitter { @held = none }
+    if @disarmed_at is some(point) and point.distance_to(report.at) > @options.jitter {
+      @disarmed_at = none
+    }
+
     if kind != :move or @rest.at.distance_to(report.at) > @options.jitter {
       @rest = report
       @has_paused = false
@@ -198,32 +201,32 @@ fn Model.follow(edit self, report: Report) -> Bool {
 }
 
 fn Model.highlighted(self) -> Choice? {
-  if @held is none { @menu?.select(try @pen) } else { none }
+  if @disarmed_at is none { @menu?.select(try @pen) } else { none }
 }
 
 fn Model.pause(edit self) {
   @has_paused = true
   if @menu is none {
     @show(@flicked)
-    @hold()
+    @disarm()
   } else if @highlighted() is some(choice) {
     path = copy @open[..choice.level] + [choice.item]
     is_command = under(@roots, path).is_empty()
     var changed = copy self
     changed.show(if is_command { path[..choice.level] } else { path[..] })
-    if not is_command { changed.hold() }
+    if not is_command { changed.disarm() }
     if not is_command or changed.highlighted() == choice { self = changed }
   }
 }
 
 // For the rest of this rest, the jitter is measured from where the pen is now.
-fn Model.hold(edit self) {
-  @held = @pen
+fn Model.disarm(edit self) {
+  @disarmed_at = @pen
   if @pen is some(point) { @rest.at = point }
 }
 
 fn Model.lift(edit self, at: Point) {
-  if @held.take() is not none { return }
+  if @disarmed_at.take() is not none { return }
   if @menu is none and @press.at.distance_to(at) <= @options.dead_zone { return @show(@flicked) }
 
   found = if @menu is some(menu) { menu.select(at) } else { @flicked_at(@press.at.angle_to(at)) }
