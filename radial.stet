@@ -12,7 +12,7 @@ import ./gesture/tree
 import ./layout/geometry { are_clockwise, turn_between, wrap }
 import ./layout/input
 import ./layout/plan
-import ./layout/ring { Fan, Puzzle, Spot, Wish }
+import ./layout/ring { Fan, Puzzle, Spot, Wish, all_around }
 import ./layout/room { Room }
 import ./layout/turning { Turned }
 import ./layout/wedges { Polar }
@@ -89,7 +89,7 @@ pub fn open(
     result.is_familiar(
       0,
       from_top(items),
-      Fan {},
+      all_around,
       plan.radii_between(options.min_radius, options.max_radius),
     )
   }
@@ -110,7 +110,7 @@ internal fn open_endless(items: [Item], options: Options) -> Menu fails Problem 
   input.check_options(options)
 
   center = Point { x: 0.0, y: 0.0 }
-  screen = Rect.around(center, F64.infinity(), F64.infinity())
+  screen = room.endless_screen
   var menu = Menu { center, labels: [], overflow: [], screen, hand: none, options }
   menu.add_first_level(items)
   menu
@@ -247,7 +247,7 @@ fn Menu.add_first_level(edit self, items: [Item]) {
   proved require @ends_at(-1) and input.are_valid(items)
 
   aimed = items.map(item => Item { ..item, angle: wrap(item.angle) })
-  @add_level(0, aimed, Fan {}, plan.radii_between(@options.min_radius, @options.max_radius))
+  @add_level(0, aimed, all_around, plan.radii_between(@options.min_radius, @options.max_radius))
 }
 
 // The items' angles are from straight up, even in a submenu.

@@ -25,7 +25,7 @@ const turned_around = 60.0
 // the refused times the kept pass this, the rings are settled, and later items have to fit those.
 const search_budget = 100
 
-// A first menu that overflows in the open is searched again without up to this many last items.
+// A first menu that overflows far from any edge is tried without up to this many last items.
 const shorter_lists = 4
 
 // A fan seldom holds more items than this, so the later ones' tracks aren't worth working out
@@ -80,7 +80,7 @@ pub fn place(puzzle: Puzzle, radii: [F64]) -> Placement {
 
   placement = best_search(puzzle, radii)
   first_lost = placement.overflow.first() else return placement
-  if not is_in_the_open(puzzle, radii) { return placement }
+  if not can_grow_all_around(puzzle, radii) { return placement }
 
   // An item can be refused among the ones before it, and yet fit along with some later ones, which
   // may move the second ring. Adding more items to that list mustn't lose it again.
@@ -97,8 +97,8 @@ pub fn place(puzzle: Puzzle, radii: [F64]) -> Placement {
 
 // Whether it's a first menu whose first ring can grow to its full size. Nearer to an edge, overflow
 // is common, and searching again would slow ordinary menus.
-fn is_in_the_open(puzzle: Puzzle, radii: [F64]) -> Bool {
-  puzzle.fan.is_endless() and puzzle.room.holds_circle(radii[radii.size - 1])
+fn can_grow_all_around(puzzle: Puzzle, radii: [F64]) -> Bool {
+  not puzzle.fan.has_ends and puzzle.room.holds_circle(radii[radii.size - 1])
 }
 
 // Returns the spots for the start of a longer list, if it's wholly shown alone.
@@ -272,7 +272,7 @@ fn straighten(puzzle: Puzzle, radii: [F64], edit spots: List<Spot>) -> Bool {
 
   claim puzzle.is_solved_by(spots)
 
-  if not puzzle.fan.is_endless() { return false }
+  if puzzle.fan.has_ends { return false }
   var has_moved = false, solved = List<F64>()
   for quarter in [0, 2, 1, 3] {
     limit = puzzle.worst_drift(spots) - much_nearer
@@ -364,7 +364,7 @@ fn double_rings(puzzle: Puzzle, radii: [F64]) -> List<List<F64>> {
 // Returns the pairs of rings that neither an edge nor a fan cuts. Only those need pinned sweeps,
 // since a cut gives a plain one somewhere to start.
 fn uncut_rings(puzzle: Puzzle, radii: [F64]) -> List<List<F64>> {
-  if not puzzle.fan.is_endless() { return [] }
+  if puzzle.fan.has_ends { return [] }
   double_rings(puzzle, radii).filter(rings => puzzle.room.holds_circle(rings[1]))
 }
 

@@ -53,7 +53,7 @@ pub data Puzzle {
   room: Room,
   wishes: List<Wish>,
   min_wedge: F64,
-  fan: Fan = Fan {},
+  fan: Fan = all_around,
   is_thorough: Bool = false,
   // Whether its sweeps hold the first label still, which finds more ways to fill a circle.
   is_pinned: Bool = false,
@@ -61,11 +61,14 @@ pub data Puzzle {
   survey: Frozen<Survey>? = none,
 } where 1.0 <= min_wedge <= 180.0
 
-// The least and greatest angles that a label may have. The defaults are whole turns beyond any
-// wish, so they restrict nothing, but they do limit the rounding that proofs have to allow for.
-// `turn` is how far a submenu's fan has turned clockwise from its parent.
-pub data Fan { start: F64 = -1440.0, end: F64 = 1440.0, turn: F64 = 0.0 }
+// The least and greatest angles that a label may have. `turn` is how far a submenu's fan has turned
+// clockwise from its parent. A submenu's fan has ends even if it's a full circle wide.
+pub data Fan { start: F64, end: F64, turn: F64 = 0.0, has_ends: Bool = true }
   where -1440.0 <= start <= end <= 1440.0
+
+// A first menu's labels can go all the way around. These angles are whole turns beyond any wish, so
+// they restrict nothing, but they do limit the rounding that proofs have to allow for.
+pub const all_around = Fan { start: -1440.0, end: 1440.0, has_ends: false }
 
 pub fn Fan.around(direction: F64, width: F64) -> Fan {
   reach = width / 2.0 + rounding
@@ -73,10 +76,9 @@ pub fn Fan.around(direction: F64, width: F64) -> Fan {
 }
 
 // Turns a fan that's centered on its parent.
-pub fn Fan.turned(self, turn: F64) -> Fan { Fan { start: @start + turn, end: @end + turn, turn } }
-
-// Whether its labels can go all the way around, as a first menu's can. A submenu's fan has ends.
-pub fn Fan.is_endless(self) -> Bool { @end - @start > 720.0 }
+pub fn Fan.turned(self, turn: F64) -> Fan {
+  Fan { ..self, start: @start + turn, end: @end + turn, turn }
+}
 
 // With this much slack, a label may go anywhere in the fan.
 fn Fan.full_slack(self) -> F64 { 360.0 + @turn.abs() }

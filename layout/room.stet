@@ -11,6 +11,8 @@ pub data Hand { direction: F64, width: F64 }
 // only works for a box that's away from the sector's tip.
 pub data Room { center: Point, screen: Rect, hand: Hand?, taken: List<Rect>, gap: F64 }
 
+pub const endless_screen = Rect.around(Point { x: 0.0, y: 0.0 }, F64.infinity(), F64.infinity())
+
 // The circle that one label's center slides along, and that label's size.
 pub data Track { center: Point, radius: F64, width: F64, height: F64 }
 

@@ -1,9 +1,8 @@
 // Turns a submenu's fan away from the edges and the hand, if that shows more of its children.
 
-import ./geometry { Rect }
 import ./plan { Placement }
 import ./ring { Fan, Puzzle }
-import ./room { Room }
+import ./room { Room, endless_screen }
 
 // The turns to try, in degrees clockwise: 15, -15, 30, -30 and so on, up to 180 either way.
 const turns: List<F64> = List.filled_by(12, i => 15.0 * F64(i + 1)).flat_map(turn => [turn, -turn])
@@ -25,7 +24,7 @@ pub fn place(puzzle: Puzzle, radii: [F64]) -> Turned {
 
   unturned = plan.place(puzzle, radii)
   var best = Turned { fan: puzzle.fan.turned(0.0), placement: unturned }
-  if unturned.overflow.is_empty() or shown_in_the_open(puzzle, radii) <= unturned.spots.size {
+  if unturned.overflow.is_empty() or shown_on_endless_screen(puzzle, radii) <= unturned.spots.size {
     return best
   }
 
@@ -47,13 +46,10 @@ pub fn place(puzzle: Puzzle, radii: [F64]) -> Turned {
   best
 }
 
-// Returns how many children the fan would show on an endless screen with no hand.
-fn shown_in_the_open(puzzle: Puzzle, radii: [F64]) -> Size {
-  screen = Rect.around(puzzle.room.center, F64.infinity(), F64.infinity())
-  plan.place(
-    Puzzle { ..puzzle, room: Room { ..puzzle.room, screen, hand: none } },
-    radii,
-  ).spots.size
+// Returns how many children the fan would show if no edge or hand were in its way.
+fn shown_on_endless_screen(puzzle: Puzzle, radii: [F64]) -> Size {
+  room = Room { ..puzzle.room, screen: endless_screen, hand: none }
+  plan.place(Puzzle { ..puzzle, room }, radii).spots.size
 }
 
 // Whether the layout keeps every rule, in the puzzle's fan turned by at most half a circle.

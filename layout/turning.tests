@@ -1,4 +1,4 @@
-import ./geometry { Point }
+import ./geometry { Point, Rect }
 import ./ring { Fan, Wish }
 import ./room { Hand }
 
