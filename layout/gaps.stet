@@ -15,7 +15,6 @@ pub fn Puzzle.only(self, items: [Size]) -> Puzzle {
     min_wedge: @min_wedge,
     fan: @fan,
     is_thorough: @is_thorough,
-    is_pinned: @is_pinned,
     survey: @survey,
   }
 }

@@ -18,9 +18,9 @@ pub fn Puzzle.solve_within(self, radius: F64, limit: F64, pin: Size) -> List<Spo
 
   // The pinned wish has to come first, so the ones before it are a turn later for now.
   later = @wishes[..pin].map(wish => Wish { ..wish, angle: wish.angle + 360.0 })
-  pinned = Puzzle { ..self, wishes: @wishes[pin..] + later, is_pinned: true }
+  rotated = Puzzle { ..self, wishes: @wishes[pin..] + later }
   allowances = List.filled(@wishes.size, 0.0)
-  var spots = try pinned.tightest_fit(pinned.lanes([radius]), allowances, limit, laps_to_fit)
+  var spots = try rotated.tightest_fit(rotated.lanes([radius]), allowances, limit, :pinned, :pinned)
   for i in spots.size - pin..spots.size { spots[i].angle -= 360.0 }
   @checked(spots)
 }

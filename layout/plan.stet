@@ -2,7 +2,7 @@
 
 part proofs/plan
 
-import ./ring { Fan, Puzzle, Spot, Wish, are_apart, go_around_once, is_spot_of }
+import ./ring { Fan, Puzzle, Spot, Sweep, Wish, are_apart, go_around_once, is_spot_of }
 import ./room { Room, Track }
 
 // Each radius that's tried is this many times the one before.
@@ -260,9 +260,9 @@ fn best_spots(puzzle: Puzzle, radii: [F64]) -> List<Spot>? {
 fn moved_spots(puzzle: Puzzle, radii: [F64]) -> List<Spot>? {
   claim if result is some(found) { puzzle.is_solved_by(found) }
 
-  cheapest(puzzle, single_rings(radii), radii[0])
-    else cheapest(puzzle, double_rings(puzzle, radii), radii[0])
-    else cheapest(Puzzle { ..puzzle, is_pinned: true }, uncut_rings(puzzle, radii), radii[0])
+  cheapest(puzzle, single_rings(radii), :plain, radii[0])
+    else cheapest(puzzle, double_rings(puzzle, radii), :plain, radii[0])
+    else cheapest(puzzle, uncut_rings(puzzle, radii), :pinned, radii[0])
 }
 
 // A crowded first menu may have been turned around, because the sweeps missed a ring that only just
@@ -299,15 +299,18 @@ fn straighten(puzzle: Puzzle, radii: [F64], edit spots: List<Spot>) -> Bool {
 // then, if it may search, the others from the largest down.
 fn fitting_choice(puzzle: Puzzle, radii: [F64], likely: Size?, may_search: Bool) -> Size? {
   choices = single_rings(radii) + double_rings(puzzle, radii)
-  if likely is some(i) and puzzle.can_solve(choices[i]) { return i }
-  if may_search { choices.find_last_where(rings => puzzle.can_solve(rings)) } else { none }
+  if likely is some(i) and puzzle.can_solve(choices[i], :plain) { return i }
+  if may_search {
+    choices.find_last_where(rings => puzzle.can_solve(rings, :plain))
+  } else {
+    none
+  }
 }
 
 // Whether best_spots would succeed where no plain sweep does.
 fn fits_otherwise(puzzle: Puzzle, radii: [F64]) -> Bool {
-  pinned = Puzzle { ..puzzle, is_pinned: true }
   familiar_spots(puzzle, radii) is not none
-    or uncut_rings(puzzle, radii).reversed().any(rings => pinned.can_solve(rings))
+    or uncut_rings(puzzle, radii).reversed().any(rings => puzzle.can_solve(rings, :pinned))
 }
 
 // Returns the spots on the smallest ring that gives every item its preferred angle.
@@ -383,13 +386,14 @@ fn diagonal(wish: Wish, gap: F64) -> F64 { (wish.width + gap).hypot(wish.height 
 // depth for the wedges.
 pub fn next_ring(radius: F64, distance: F64) -> F64 { max(radius + distance, radius * growth) }
 
-fn cheapest(puzzle: Puzzle, choices: [List<F64>], least_radius: F64) -> List<Spot>? {
+fn cheapest(puzzle: Puzzle, choices: [List<F64>], kind: Sweep, least_radius: F64) -> List<Spot>? {
   claim if result is some(found) { puzzle.is_solved_by(found) }
 
-  costs =
-    choices.filter_map(rings => (rings, cost(puzzle.wishes, try puzzle.solve(rings), least_radius)))
+  costs = choices.filter_map(
+    rings => (rings, cost(puzzle.wishes, try puzzle.solve(rings, kind, kind), least_radius))
+  )
   (best, _) = try costs.min_by(((_, total)) => total)
-  puzzle.solve_carefully(best)
+  puzzle.solve_carefully(best, kind)
 }
 
 // Weighs how far the labels have turned against the menu's size. The square roots make one long

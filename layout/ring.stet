@@ -26,10 +26,10 @@ const slack_halvings = 11
 const slack_precision = 0.2
 
 // Labels that haven't settled after this many trips around the circle are taken not to fit.
-const laps_to_fit = 4
+const plain_laps = 4
 
 // A crowded ring turns only a little on each lap, so with few laps it may be left upside down.
-const careful_laps = 1024
+const patient_laps = 1024
 
 // Labels return toward their preferred angles in this many stages, so that a crowd shares its room.
 const settling_stages = 8
@@ -55,8 +55,6 @@ pub data Puzzle {
   min_wedge: F64,
   fan: Fan = all_around,
   is_thorough: Bool = false,
-  // Whether its sweeps hold the first label still, which finds more ways to fill a circle.
-  is_pinned: Bool = false,
   // This only saves time, and has to be of the same room.
   survey: Frozen<Survey>? = none,
 } where 1.0 <= min_wedge <= 180.0
@@ -86,6 +84,15 @@ fn Fan.full_slack(self) -> F64 { 360.0 + @turn.abs() }
 // The places that are open to one item on one ring. If its own is pinched, the arcs may not have
 // it.
 data Lane { item: Size, track: Track, arcs: List<Arc>, is_pinched: Bool }
+
+// The ways to go around the rings, putting each label at its earliest spot.
+pub type Sweep =
+  // The last labels push the first along, for a few laps.
+  | plain
+  // The same, for many laps.
+  | patient
+  // The first label stays where it's put, which finds more ways to fill a circle.
+  | pinned
 
 table Way          | sign: F64 {
   clockwise        | 1.0
@@ -126,14 +133,14 @@ pub fn Puzzle.has_rivals(self) -> Bool {
 }
 
 // Whether solve would succeed, which takes much less work to find out.
-pub fn Puzzle.can_solve(self, radii: [F64]) -> Bool {
+pub fn Puzzle.can_solve(self, radii: [F64], kind: Sweep) -> Bool {
   @has_degrees_for(@wishes.size, radii.size)
-    and @sweep(@lanes(radii), laps_to_fit, _ => @fan.full_slack()) is not none
+    and @sweep(@lanes(radii), kind, _ => @fan.full_slack()) is not none
 }
 
-// Returns a spot for each wish, on any of the rings, or none if it finds no way to fit them. More
-// laps are only used to look for a fit that's nearer to the preferred angles.
-pub fn Puzzle.solve(self, radii: [F64], laps: Size = laps_to_fit) -> List<Spot>? {
+// Returns a spot for each wish, on any of the rings, or none if it finds no way to fit them. One
+// kind of sweep finds a fit, and the other looks for one that's nearer to the preferred angles.
+pub fn Puzzle.solve(self, radii: [F64], finding: Sweep, tightening: Sweep) -> List<Spot>? {
   claim if result is some(found) { @is_solved_by(found) }
 
   if not @has_degrees_for(@wishes.size, radii.size) { return none }
@@ -142,8 +149,13 @@ pub fn Puzzle.solve(self, radii: [F64], laps: Size = laps_to_fit) -> List<Spot>?
   // A label that points straight at an obstacle is as near to its angle on either side. Sharing one
   // slack with the others would let it take the side where it pushes them, so that comes second.
   detours = List.filled_by(@wishes.size, i => @wishes[i].detour(lanes[i]))
-  @tightest_fit(lanes, detours, slight_push, laps)
-    else @tightest_fit(lanes, List.filled(@wishes.size, 0.0), @fan.full_slack(), laps)
+  @tightest_fit(lanes, detours, slight_push, finding, tightening) else @tightest_fit(
+    lanes,
+    List.filled(@wishes.size, 0.0),
+    @fan.full_slack(),
+    finding,
+    tightening,
+  )
 }
 
 // Finds the least slack, up to a limit, at which the labels fit. Each also gets its own allowance.
@@ -152,17 +164,18 @@ fn Puzzle.tightest_fit(
   lanes: [List<Lane>],
   allowances: [F64],
   limit: F64,
-  laps: Size,
+  finding: Sweep,
+  tightening: Sweep,
 ) -> List<Spot>? {
   proved require @has_lanes(lanes)
 
   claim if result is some(found) { @is_solved_by(found) }
 
   var too_little = 0.0, slack = limit
-  var spots = try @sweep(lanes, laps_to_fit, i => allowances[i] + limit)
+  var spots = try @sweep(lanes, finding, i => allowances[i] + limit)
   for _ in 0..slack_halvings {
     middle = (too_little + slack) / 2.0
-    if @sweep(lanes, laps, i => allowances[i] + middle) is some(closer) {
+    if @sweep(lanes, tightening, i => allowances[i] + middle) is some(closer) {
       spots = closer
       slack = middle
     } else {
@@ -176,10 +189,10 @@ fn Puzzle.tightest_fit(
 
 // Like solve, but works harder on a crowded ring, which is too slow to do for every choice of
 // radii. Such a ring may only fit at a few rotations, and a sweep can pass over a narrow one.
-pub fn Puzzle.solve_carefully(self, radii: [F64]) -> List<Spot>? {
+pub fn Puzzle.solve_carefully(self, radii: [F64], kind: Sweep) -> List<Spot>? {
   claim if result is some(found) { @is_solved_by(found) }
 
-  var spots = try @solve(radii, careful_laps)
+  var spots = try @solve(radii, kind, if kind is :plain { :patient } else { kind })
   @polish(radii, edit spots)
   spots
 }
@@ -316,14 +329,31 @@ fn spot_after(spots: [Spot], i: Size) -> Spot {
   if i + 1 < spots.size { spots[i + 1] } else { Spot { ..spots[0], angle: spots[0].angle + 360.0 } }
 }
 
-// Goes clockwise, putting each label at the first free angle that's within its slack of its
-// preferred one. If the last labels run into the first, another lap pushes those along.
-fn Puzzle.sweep(self, lanes: [List<Lane>], laps: Size, slack_of: fn(Size) -> F64) -> List<Spot>? {
+// Returns a spot for each wish that's within its slack of its angle, if the sweep finds them.
+fn Puzzle.sweep(self, lanes: [List<Lane>], kind: Sweep, slack_of: fn(Size) -> F64) -> List<Spot>? {
   proved require @has_lanes(lanes)
 
   claim if result is some(found) { @is_solved_by(found) }
 
-  if @is_pinned { return @pinned_sweep(lanes, slack_of) }
+  match kind {
+    :plain => @sweep_in_laps(lanes, plain_laps, slack_of)
+    :patient => @sweep_in_laps(lanes, patient_laps, slack_of)
+    :pinned => @pinned_sweep(lanes, slack_of)
+  }
+}
+
+// Goes clockwise, putting each label at the first free angle that's within its slack of its
+// preferred one. If the last labels run into the first, another lap pushes those along.
+fn Puzzle.sweep_in_laps(
+  self,
+  lanes: [List<Lane>],
+  laps: Size,
+  slack_of: fn(Size) -> F64,
+) -> List<Spot>? {
+  proved require @has_lanes(lanes)
+
+  claim if result is some(found) { @is_solved_by(found) }
+
   var spots = List<Spot>()
   for _ in 0..laps {
     for i in 0..@wishes.size {

@@ -1,7 +1,6 @@
 // Opens menus on screens so thin that a label may have no place but its own.
 
 import radial { Choice, Hand, Item, Menu, Options, Rect }
-import random
 import ./common { compass, strip }
 import ./fans { Request }
 import ./measure {
