@@ -12,6 +12,7 @@ import ./gesture/tree
 import ./layout/geometry { are_clockwise, turn_between, wrap }
 import ./layout/input
 import ./layout/plan
+import ./layout/radii { next_ring, radii_between }
 import ./layout/ring { Fan, Puzzle, Spot, Wish, all_around }
 import ./layout/room { Room }
 import ./layout/turning { Turned }
@@ -90,7 +91,7 @@ pub fn open(
       0,
       from_top(items),
       all_around,
-      plan.radii_between(options.min_radius, options.max_radius),
+      radii_between(options.min_radius, options.max_radius),
     )
   }
 
@@ -220,8 +221,8 @@ fn Menu.radii_beyond(self, level: Size) -> List<F64> {
   inside = @labels.filter(label => label.choice.level <= level)
   outermost = inside.max_by(label => label.radius) else panic("the parent is shown")
   thickness = min(outermost.box.width(), outermost.box.height()) + @options.gap
-  least = plan.next_ring(outermost.radius, thickness)
-  plan.radii_between(least, least + @options.max_radius)
+  least = next_ring(outermost.radius, thickness)
+  radii_between(least, least + @options.max_radius)
 }
 
 // Describes the job of placing items among the labels that are already shown.
@@ -247,7 +248,7 @@ fn Menu.add_first_level(edit self, items: [Item]) {
   proved require @ends_at(-1) and input.are_valid(items)
 
   aimed = items.map(item => Item { ..item, angle: wrap(item.angle) })
-  @add_level(0, aimed, all_around, plan.radii_between(@options.min_radius, @options.max_radius))
+  @add_level(0, aimed, all_around, radii_between(@options.min_radius, @options.max_radius))
 }
 
 // The items' angles are from straight up, even in a submenu.

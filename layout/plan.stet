@@ -2,24 +2,11 @@
 
 part proofs/plan
 
+import ./cost { cost_of }
+import ./radii { diagonal, double_rings, just_inside, next_ring, single_rings, uncut_rings }
 import ./ring { Fan, Puzzle, Spot, Sweep, Wish, are_apart, go_around_once, is_spot_of }
-import ./room { Room, Track }
-
-// Each radius that's tried is this many times the one before.
-const growth = 1.05
-
-// A ring that reaches the screen's edge is scaled by this, if rounding has taken it over.
-const just_inside = 1.0 - 1e-9
-
-// How much a menu's size counts against it. Less keeps directions better, on larger rings.
-const size_weight = 0.5
-
-// A finished layout is compared with those whose worst placed label is this many degrees nearer.
-const much_nearer = 30.0
-
-// Pinning one label finds most of those. Up to three more are tried, a quarter of the way around
-// from each other, while the labels are over this many degrees from their angles on average.
-const turned_around = 60.0
+import ./room { Room }
+import ./upright { turn_upright }
 
 // Searching every choice of rings only to refuse an item takes longer the more items are kept. Once
 // the refused times the kept pass this, the rings are settled, and later items have to fit those.
@@ -27,10 +14,6 @@ const search_budget = 100
 
 // A first menu that overflows far from any edge is tried without up to this many last items.
 const shorter_lists = 4
-
-// A fan seldom holds more items than this, so the later ones' tracks aren't worth working out
-// ahead.
-const surveyed_items = 32
 
 // The spots are in clockwise order. The overflow has positions in the caller's list, in order.
 pub data Placement { spots: List<Spot>, overflow: List<Size> }
@@ -41,34 +24,6 @@ pub fn Placement.shows(self, item: Size) -> Bool { @spots.any(spot => spot.item 
 fn Placement.outranks(self, other: Placement) -> Bool {
   gained = other.overflow.first_where(item => @shows(item)) else return false
   other.spots.all(spot => spot.item > gained or @shows(spot.item))
-}
-
-// Returns the radii to try, from the least to the greatest.
-pub fn radii_between(least: F64, greatest: F64) -> List<F64> {
-  require F64.smallest_normal() <= least <= greatest
-
-  claim result.size > 0 and result[0] == least and result[result.size - 1] == greatest
-  claim every i in 1..result.size { result[i - 1] <= result[i] <= result[i - 1] * 1.05 }
-
-  var radii = List<F64>(), radius = least
-  while radius < greatest {
-    invariant if radii.size == 0 {
-      identical(radius, least)
-    } else {
-      radii[0] == least
-        and least <= radii[radii.size - 1] < greatest
-        and identical(radius, radii[radii.size - 1] * 1.05)
-        and radii[radii.size - 1] <= radius
-    }
-
-    invariant every i in 1..radii.size { radii[i - 1] <= radii[i] <= radii[i - 1] * 1.05 }
-
-    radii.push(radius)
-    radius *= growth
-  }
-
-  radii.push(greatest)
-  radii
 }
 
 // Places as many wishes as it can. If they don't all fit, earlier items come first.
@@ -143,7 +98,7 @@ fn search(puzzle: Puzzle, radii: [F64]) -> Placement {
 
   if moved_spots(puzzle, radii) is some(moved) {
     var spots = moved
-    _ = straighten(puzzle, radii, edit spots)
+    _ = turn_upright(puzzle, radii, edit spots)
     proof same_items(puzzle.wishes, spots)
     return Placement { spots, overflow: [] }
   }
@@ -166,7 +121,10 @@ fn finished(
   claim result.is_sound(puzzle.wishes, puzzle.room) and result.is_within(puzzle.fan)
 
   puzzle.fill_gaps(edit shown, edit spots)
-  if straighten(puzzle.only(shown), radii, edit spots) { puzzle.fill_gaps(edit shown, edit spots) }
+  if turn_upright(puzzle.only(shown), radii, edit spots) {
+    puzzle.fill_gaps(edit shown, edit spots)
+  }
+
   spec kept = puzzle.only(shown).wishes
   proof same_items(kept, spots)
   prove if is_by_angle(puzzle.wishes) { is_by_angle(kept) }
@@ -265,36 +223,6 @@ fn moved_spots(puzzle: Puzzle, radii: [F64]) -> List<Spot>? {
     else cheapest(puzzle, uncut_rings(puzzle, radii), :pinned, radii[0])
 }
 
-// A crowded first menu may have been turned around, because the sweeps missed a ring that only just
-// holds it. This moves it to such a ring, if that's much nearer and costs less, and says if it did.
-fn straighten(puzzle: Puzzle, radii: [F64], edit spots: List<Spot>) -> Bool {
-  proved require puzzle.is_solved_by(spots)
-
-  claim puzzle.is_solved_by(spots)
-
-  if puzzle.fan.has_ends { return false }
-  var has_moved = false, solved = List<F64>()
-  for quarter in [0, 2, 1, 3] {
-    limit = puzzle.worst_drift(spots) - much_nearer
-    if limit <= 0.0 { break }
-    for radius in radii {
-      // Another pin would find much the same layout there, and can take far longer.
-      if solved.has(radius) { continue }
-      nearer = puzzle.solve_within(radius, limit, spots.size * quarter / 4) else continue
-      solved.push(radius)
-      if cost(puzzle.wishes, nearer, radii[0]) < cost(puzzle.wishes, spots, radii[0]) {
-        spots = nearer
-        puzzle.polish([radius], edit spots)
-        has_moved = true
-      }
-    }
-
-    if puzzle.total_drift(spots) <= turned_around * F64(spots.size) { break }
-  }
-
-  has_moved
-}
-
 // Returns the position of a choice of rings that best_spots could use. It tries the likely one, and
 // then, if it may search, the others from the largest down.
 fn fitting_choice(puzzle: Puzzle, radii: [F64], likely: Size?, may_search: Bool) -> Size? {
@@ -336,80 +264,14 @@ fn familiar_spots(puzzle: Puzzle, radii: [F64]) -> List<Spot>? {
   puzzle.as_preferred(largest) else puzzle.as_preferred(max(largest * just_inside, radii[0]))
 }
 
-// Returns the tracks that a search is likely to try, in any fan. The second rings depend on the
-// widest item that it has kept.
-pub fn likely_tracks(puzzle: Puzzle, radii: [F64]) -> List<Track> {
-  queue = puzzle.wishes.filter(wish => wish.item < surveyed_items).sorted_by(wish => wish.item)
-  var tracks = List<Track>(), widest = 0.0
-  for i, wish in queue {
-    widest = max(widest, diagonal(wish, puzzle.room.gap))
-    if queue.get(i + 1) is some(next) and diagonal(next, puzzle.room.gap) <= widest { continue }
-    for rings in ring_pairs(radii, widest) {
-      for radius in rings {
-        tracks.append(queue[..i + 1].map(each => puzzle.track(each, radius)))
-      }
-    }
-  }
-
-  tracks
-}
-
-fn single_rings(radii: [F64]) -> List<List<F64>> { radii.map(radius => List.filled(1, radius)) }
-
-// Rings that are a label's diagonal apart never touch. Closer ones can still interleave, and may be
-// all that a small screen has room for.
-fn double_rings(puzzle: Puzzle, radii: [F64]) -> List<List<F64>> {
-  diagonals = puzzle.wishes.map(wish => diagonal(wish, puzzle.room.gap))
-  widest = diagonals.max_by(length => length) else return []
-  ring_pairs(radii, widest)
-}
-
-// Returns the pairs of rings that neither an edge nor a fan cuts. Only those need pinned sweeps,
-// since a cut gives a plain one somewhere to start.
-fn uncut_rings(puzzle: Puzzle, radii: [F64]) -> List<List<F64>> {
-  if puzzle.fan.has_ends { return [] }
-  double_rings(puzzle, radii).filter(rings => puzzle.room.holds_circle(rings[1]))
-}
-
-fn ring_pairs(radii: [F64], widest: F64) -> List<List<F64>> {
-  var choices = List<List<F64>>()
-  for radius in radii {
-    for share in [0.4, 0.7, 1.0] { choices.push([radius, next_ring(radius, widest * share)]) }
-  }
-
-  choices
-}
-
-fn diagonal(wish: Wish, gap: F64) -> F64 { (wish.width + gap).hypot(wish.height + gap) }
-
-// Returns the radius that's a distance beyond another. Even the tiniest labels leave a band of some
-// depth for the wedges.
-pub fn next_ring(radius: F64, distance: F64) -> F64 { max(radius + distance, radius * growth) }
-
 fn cheapest(puzzle: Puzzle, choices: [List<F64>], kind: Sweep, least_radius: F64) -> List<Spot>? {
   claim if result is some(found) { puzzle.is_solved_by(found) }
 
   costs = choices.filter_map(
-    rings => (rings, cost(puzzle.wishes, try puzzle.solve(rings, kind, kind), least_radius))
+    rings => (rings, cost_of(puzzle.wishes, try puzzle.solve(rings, kind, kind), least_radius))
   )
   (best, _) = try costs.min_by(((_, total)) => total)
   puzzle.solve_carefully(best, kind)
-}
-
-// Weighs how far the labels have turned against the menu's size. The square roots make one long
-// move cheaper than several short ones, so a ring will grow to leave more of its labels alone.
-fn cost(wishes: [Wish], spots: [Spot], least_radius: F64) -> F64 {
-  var total = 0.0, outermost = 0.0
-  for i, spot in spots {
-    // Items that share an angle, as a submenu's do, have no direction of their own to keep. They're
-    // charged for the distance moved, or a larger ring would always suit them better.
-    is_shared = wishes.count(other => other.angle == wishes[i].angle) > 1
-    scale = if is_shared { spot.radius / least_radius } else { 1.0 }
-    total += (wishes[i].drift(spot).to_radians() * scale).sqrt()
-    outermost = max(outermost, spot.radius)
-  }
-
-  total + size_weight * (outermost / least_radius).sqrt()
 }
 
 // Whether each wish is either shown or overflow, and nothing else is.

@@ -1,4 +1,5 @@
 import ./geometry { Point, Rect }
+import ./radii { radii_between }
 import ./room { Room }
 
 const center = Point { x: 0.0, y: 0.0 }
@@ -11,9 +12,6 @@ fn placed(labels: [(F64, F64)], min_wedge: F64 = 10.0) -> Placement {
   room = Room { center, screen, hand: none, taken: [Rect.around(center, 20.0, 20.0)], gap: 0.0 }
   place(Puzzle { room, wishes: by_angle(wishes), min_wedge }, radii_between(50.0, 200.0))
 }
-
-expect radii_between(100.0, 110.0) == [100.0, 105.0, 110.0]
-expect radii_between(100.0, 100.0) == [100.0]
 
 test "the ring grows just until the labels clear one another" {
   expect placed([(20.0, 0.0), (20.0, 30.0)]).spots.all(spot => spot.radius == 50.0)

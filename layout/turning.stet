@@ -1,6 +1,7 @@
 // Turns a submenu's fan away from the edges and the hand, if that shows more of its children.
 
 import ./plan { Placement }
+import ./radii { likely_tracks }
 import ./ring { Fan, Puzzle }
 import ./room { Room, endless_screen }
 
@@ -29,7 +30,7 @@ pub fn place(puzzle: Puzzle, radii: [F64]) -> Turned {
   }
 
   // Finding the usable arcs is most of a search's work, and they're the same for every turn.
-  survey = puzzle.room.survey(plan.likely_tracks(puzzle, radii))
+  survey = puzzle.room.survey(likely_tracks(puzzle, radii))
   var turned = Puzzle { ..puzzle, survey: Frozen.of(survey) }
   for turn in turns {
     invariant best.solves(puzzle)

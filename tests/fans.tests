@@ -3,6 +3,7 @@
 import radial { Hand, Item, Label, Menu, Options, Rect }
 import ../layout/geometry { turn_between }
 import ../layout/plan
+import ../layout/radii { next_ring, radii_between }
 import ../layout/ring { Fan, Puzzle, Wish }
 import ../layout/room { Room }
 import ./common { labels_of }
@@ -43,8 +44,8 @@ pub fn Request.boxes_at(self, turn: F64) -> List<(Size, Rect)> {
 
   outermost = earlier.max_by(label => label.radius) else panic("the parent is shown")
   thickness = min(outermost.box.width(), outermost.box.height()) + options.gap
-  least = plan.next_ring(outermost.radius, thickness)
-  spots = plan.place(puzzle, plan.radii_between(least, least + options.max_radius)).spots
+  least = next_ring(outermost.radius, thickness)
+  spots = plan.place(puzzle, radii_between(least, least + options.max_radius)).spots
   spots.sorted_by(spot => spot.item).map(spot => (spot.item, spot.box))
 }
 
