@@ -2,9 +2,9 @@
 
 part proofs/plan
 
-import ./cost { cost_of }
-import ./radii { diagonal, double_rings, just_inside, next_ring, single_rings, uncut_rings }
-import ./ring { Fan, Puzzle, Spot, Sweep, Wish, are_apart, go_around_once, is_spot_of }
+import ./attempts { Fit, arrange, find_fit, is_familiar }
+import ./radii { diagonal, just_inside, next_ring }
+import ./ring { Fan, Puzzle, Spot, Wish, are_apart, go_around_once, is_spot_of }
 import ./room { Room }
 import ./upright { turn_upright }
 
@@ -61,7 +61,7 @@ fn whole_spots(puzzle: Puzzle, radii: [F64], longer: Placement) -> List<Spot>? {
   claim if result is some(found) { puzzle.is_solved_by(found) }
 
   // If the later items took no room, going down the list again would refuse the same ones.
-  if longer.spots.all(spot => spot.item < puzzle.wishes.size) { return best_spots(puzzle, radii) }
+  if longer.spots.all(spot => spot.item < puzzle.wishes.size) { return arrange(puzzle, radii) }
   placement = best_search(puzzle, radii)
   if placement.overflow.is_empty() { puzzle.checked(placement.spots) } else { none }
 }
@@ -91,20 +91,16 @@ fn search(puzzle: Puzzle, radii: [F64]) -> Placement {
   claim result.is_sound(puzzle.wishes, puzzle.room) and result.is_within(puzzle.fan)
   claim result.is_familiar(puzzle, radii)
 
-  if familiar_spots(puzzle, radii) is some(spots) {
-    proof same_items(puzzle.wishes, spots)
-    return Placement { spots, overflow: [] }
-  }
-
-  if moved_spots(puzzle, radii) is some(moved) {
-    var spots = moved
+  if arrange(puzzle, radii) is some(arranged) {
+    var spots = arranged
     _ = turn_upright(puzzle, radii, edit spots)
     proof same_items(puzzle.wishes, spots)
     return Placement { spots, overflow: [] }
   }
 
   shown = items_that_fit(puzzle, radii)
-  spots = best_spots(puzzle.only(shown), radii) else panic("those items fit")
+  spots =
+    arrange(puzzle.only(shown), radii) else panic("find_fit and arrange make the same attempts")
   finished(puzzle, radii, shown, spots)
 }
 
@@ -147,14 +143,15 @@ fn other_items(puzzle: Puzzle, shown: [Size]) -> List<Size> {
 // Goes down the caller's list, keeping each item that fits with the ones kept so far.
 fn items_that_fit(puzzle: Puzzle, radii: [F64]) -> List<Size> {
   var kept = List<Wish>(), refused = List<Wish>()
-  var last_fit: Size? = none
+  var last_fit: Fit? = none
   for wish in puzzle.wishes.sorted_by(each => each.item) {
     if is_ruled_out(puzzle, wish, radii, kept, refused) { continue }
 
     larger = Puzzle { ..puzzle, wishes: by_angle(copy kept + [wish]) }
     may_search = refused.size * kept.size <= search_budget
-    fit = fitting_choice(larger, radii, last_fit, may_search)
-    if fit is not none or (may_search and fits_otherwise(larger, radii)) {
+    if last_fit is some(fit) and fit.carries_over_to(larger, radii) {
+      kept = larger.wishes
+    } else if may_search and find_fit(larger, radii) is some(fit) {
       kept = larger.wishes
       last_fit = fit
     } else {
@@ -200,78 +197,6 @@ pub fn by_angle(wishes: [Wish]) -> List<Wish> {
   }
 
   wishes.sorted_by(wish => (wish.angle, wish.item))
-}
-
-// Growing the ring comes before moving any label from its angle, and that comes before adding a
-// second ring.
-fn best_spots(puzzle: Puzzle, radii: [F64]) -> List<Spot>? {
-  claim if result is some(found) { puzzle.is_solved_by(found) }
-  claim every i in 0..radii.size {
-    if puzzle.is_unobstructed(radii[i]) {
-      result is some(found) and is_familiar(puzzle, found, radii, i)
-    }
-  }
-
-  familiar_spots(puzzle, radii) else moved_spots(puzzle, radii)
-}
-
-fn moved_spots(puzzle: Puzzle, radii: [F64]) -> List<Spot>? {
-  claim if result is some(found) { puzzle.is_solved_by(found) }
-
-  cheapest(puzzle, single_rings(radii), :plain, radii[0])
-    else cheapest(puzzle, double_rings(puzzle, radii), :plain, radii[0])
-    else cheapest(puzzle, uncut_rings(puzzle, radii), :pinned, radii[0])
-}
-
-// Returns the position of a choice of rings that best_spots could use. It tries the likely one, and
-// then, if it may search, the others from the largest down.
-fn fitting_choice(puzzle: Puzzle, radii: [F64], likely: Size?, may_search: Bool) -> Size? {
-  choices = single_rings(radii) + double_rings(puzzle, radii)
-  if likely is some(i) and puzzle.can_solve(choices[i], :plain) { return i }
-  if may_search {
-    choices.find_last_where(rings => puzzle.can_solve(rings, :plain))
-  } else {
-    none
-  }
-}
-
-// Whether best_spots would succeed where no plain sweep does.
-fn fits_otherwise(puzzle: Puzzle, radii: [F64]) -> Bool {
-  familiar_spots(puzzle, radii) is not none
-    or uncut_rings(puzzle, radii).reversed().any(rings => puzzle.can_solve(rings, :pinned))
-}
-
-// Returns the spots on the smallest ring that gives every item its preferred angle.
-fn familiar_spots(puzzle: Puzzle, radii: [F64]) -> List<Spot>? {
-  claim if result is some(found) { puzzle.is_solved_by(found) }
-  claim every i in 0..radii.size {
-    if puzzle.is_unobstructed(radii[i]) {
-      result is some(found) and is_familiar(puzzle, found, radii, i)
-    }
-  }
-
-  if puzzle.has_rivals() { return none }
-  for radius in radii {
-    if puzzle.as_preferred(radius) is some(spots) { return spots }
-  }
-
-  // One step can go from a ring that's too tight to one that's off the screen. If any ring between
-  // them fits, the largest that's on the screen does.
-  limits =
-    puzzle.wishes.map(wish => puzzle.room.distance_to_edge(wish.angle, wish.width, wish.height))
-  largest = try limits.min_by(limit => limit)
-  if not (radii[0] < largest < radii[radii.size - 1]) { return none }
-  puzzle.as_preferred(largest) else puzzle.as_preferred(max(largest * just_inside, radii[0]))
-}
-
-fn cheapest(puzzle: Puzzle, choices: [List<F64>], kind: Sweep, least_radius: F64) -> List<Spot>? {
-  claim if result is some(found) { puzzle.is_solved_by(found) }
-
-  costs = choices.filter_map(
-    rings => (rings, cost_of(puzzle.wishes, try puzzle.solve(rings, kind, kind), least_radius))
-  )
-  (best, _) = try costs.min_by(((_, total)) => total)
-  puzzle.solve_carefully(best, kind)
 }
 
 // Whether each wish is either shown or overflow, and nothing else is.
@@ -321,9 +246,4 @@ pub spec fn comes_first(wishes: [Wish], first: Int, second: Int) -> Bool {
 
 spec fn is_no_later(a: Wish, b: Wish) -> Bool {
   a.angle < b.angle or (a.angle == b.angle and a.item <= b.item)
-}
-
-// Whether every spot is at its preferred angle, on one of the radii up to a position.
-pub spec fn is_familiar(puzzle: Puzzle, spots: [Spot], radii: [F64], last: Int) -> Bool {
-  any k in 0..radii.size { k <= last and puzzle.is_as_preferred(spots, radii[k]) }
 }
