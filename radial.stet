@@ -228,14 +228,14 @@ fn Menu.radii_beyond(self, level: Size) -> List<F64> {
 // Describes the job of placing items among the labels that are already shown.
 fn Menu.puzzle(self, items: [Item], fan: Fan) -> Puzzle {
   claim are_wishes_of(items, result.wishes)
-  claim if items.all(item => not item.angle.is_nan()) { plan.is_by_angle(result.wishes) }
+  claim if items.all(item => not item.angle.is_nan()) { ring.is_by_angle(result.wishes) }
   claim identical((result.room, result.min_wedge, result.fan), (@room(), @options.min_wedge, fan))
 
   wishes = List.filled_by(items.size, i => {
     Wish { item: i, width: items[i].width, height: items[i].height, angle: items[i].angle }
   })
 
-  Puzzle { room: @room(), wishes: plan.by_angle(wishes), min_wedge: @options.min_wedge, fan }
+  Puzzle { room: @room(), wishes: ring.by_angle(wishes), min_wedge: @options.min_wedge, fan }
 }
 
 fn Menu.room(self) -> Room {

@@ -1,30 +1,22 @@
-// Chooses the radius of a ring, whether to add a second, and which items overflow.
+// Places one level's items. From the inside out:
+//
+// 1. place_once tries to show every item, by the attempts in attempts.stet. If none succeeds,
+//    overflow.stet chooses the items to keep, and the others get any gaps that those leave.
+// 2. place_quick_or_thorough does that with a quick search, and again with a thorough one if the
+//    quick one may have missed a narrow place.
+// 3. place does that for the caller's list, and if a first menu overflows far from any edge, tries
+//    the list without its last few items.
 
 part proofs/plan
 
-import ./attempts { Fit, arrange, find_fit, is_familiar }
-import ./radii { diagonal, just_inside, next_ring }
-import ./ring { Fan, Puzzle, Spot, Wish, are_apart, go_around_once, is_spot_of }
-import ./room { Room }
+import ./attempts { arrange }
+import ./overflow { has_narrow_place, items_that_fit }
+import ./placement { Placement }
+import ./ring { Puzzle, Spot, Wish, is_by_angle }
 import ./upright { turn_upright }
 
-// Searching every choice of rings only to refuse an item takes longer the more items are kept. Once
-// the refused times the kept pass this, the rings are settled, and later items have to fit those.
-const search_budget = 100
-
-// A first menu that overflows far from any edge is tried without up to this many last items.
-const shorter_lists = 4
-
-// The spots are in clockwise order. The overflow has positions in the caller's list, in order.
-pub data Placement { spots: List<Spot>, overflow: List<Size> }
-
-pub fn Placement.shows(self, item: Size) -> Bool { @spots.any(spot => spot.item == item) }
-
-// Whether it shows the first item in the caller's list that only one of the two shows.
-fn Placement.outranks(self, other: Placement) -> Bool {
-  gained = other.overflow.first_where(item => @shows(item)) else return false
-  other.spots.all(spot => spot.item > gained or @shows(spot.item))
-}
+// A list is tried without up to this many of its last items.
+const most_dropped = 4
 
 // Places as many wishes as it can. If they don't all fit, earlier items come first.
 pub fn place(puzzle: Puzzle, radii: [F64]) -> Placement {
@@ -33,18 +25,18 @@ pub fn place(puzzle: Puzzle, radii: [F64]) -> Placement {
   claim result.is_sound(puzzle.wishes, puzzle.room) and result.is_within(puzzle.fan)
   claim result.is_familiar(puzzle, radii)
 
-  placement = best_search(puzzle, radii)
+  placement = place_quick_or_thorough(puzzle, radii)
   first_lost = placement.overflow.first() else return placement
   if not can_grow_all_around(puzzle, radii) { return placement }
 
   // An item can be refused among the ones before it, and yet fit along with some later ones, which
   // may move the second ring. Adding more items to that list mustn't lose it again.
   size = puzzle.wishes.size
-  for count in reverse max(first_lost + 1, size - shorter_lists)..size {
+  for count in reverse max(first_lost + 1, size - most_dropped)..size {
     if not puzzle.has_degrees_for(count, ring_count: 2) { break }
     items: List<Size> = List.filled_by(count, i => i)
-    spots = whole_spots(puzzle.only(items), radii, placement) else continue
-    return finished(puzzle, radii, items, spots)
+    spots = arrange_shorter_list(puzzle.only(items), radii, placement) else continue
+    return with_overflow(puzzle, radii, items, spots)
   }
 
   placement
@@ -57,24 +49,24 @@ fn can_grow_all_around(puzzle: Puzzle, radii: [F64]) -> Bool {
 }
 
 // Returns the spots for the start of a longer list, if it's wholly shown alone.
-fn whole_spots(puzzle: Puzzle, radii: [F64], longer: Placement) -> List<Spot>? {
+fn arrange_shorter_list(puzzle: Puzzle, radii: [F64], longer: Placement) -> List<Spot>? {
   claim if result is some(found) { puzzle.is_solved_by(found) }
 
   // If the later items took no room, going down the list again would refuse the same ones.
   if longer.spots.all(spot => spot.item < puzzle.wishes.size) { return arrange(puzzle, radii) }
-  placement = best_search(puzzle, radii)
+  placement = place_quick_or_thorough(puzzle, radii)
   if placement.overflow.is_empty() { puzzle.checked(placement.spots) } else { none }
 }
 
-fn best_search(puzzle: Puzzle, radii: [F64]) -> Placement {
+fn place_quick_or_thorough(puzzle: Puzzle, radii: [F64]) -> Placement {
   claim result.has_each_once(puzzle.wishes)
   claim result.is_sound(puzzle.wishes, puzzle.room) and result.is_within(puzzle.fan)
   claim result.is_familiar(puzzle, radii)
 
   // A thorough search can go a different way and lose an item, so it's only a second try.
-  quick = search(puzzle, radii)
+  quick = place_once(puzzle, radii)
   if not may_have_missed(puzzle, radii, quick) { return quick }
-  thorough = search(Puzzle { ..puzzle, is_thorough: true }, radii)
+  thorough = place_once(Puzzle { ..puzzle, is_thorough: true }, radii)
   if thorough.outranks(quick) { thorough } else { quick }
 }
 
@@ -86,7 +78,7 @@ fn may_have_missed(puzzle: Puzzle, radii: [F64], placement: Placement) -> Bool {
   })
 }
 
-fn search(puzzle: Puzzle, radii: [F64]) -> Placement {
+fn place_once(puzzle: Puzzle, radii: [F64]) -> Placement {
   claim result.has_each_once(puzzle.wishes)
   claim result.is_sound(puzzle.wishes, puzzle.room) and result.is_within(puzzle.fan)
   claim result.is_familiar(puzzle, radii)
@@ -101,11 +93,11 @@ fn search(puzzle: Puzzle, radii: [F64]) -> Placement {
   shown = items_that_fit(puzzle, radii)
   spots =
     arrange(puzzle.only(shown), radii) else panic("find_fit and arrange make the same attempts")
-  finished(puzzle, radii, shown, spots)
+  with_overflow(puzzle, radii, shown, spots)
 }
 
 // Fills the gaps in a layout of some of the items, and lists the rest as overflow.
-fn finished(
+fn with_overflow(
   puzzle: Puzzle,
   radii: [F64],
   take shown: List<Size>,
@@ -138,112 +130,4 @@ fn other_items(puzzle: Puzzle, shown: [Size]) -> List<Size> {
   }
 
   puzzle.wishes.filter(wish => not shown.has(wish.item)).map(wish => wish.item).sorted()
-}
-
-// Goes down the caller's list, keeping each item that fits with the ones kept so far.
-fn items_that_fit(puzzle: Puzzle, radii: [F64]) -> List<Size> {
-  var kept = List<Wish>(), refused = List<Wish>()
-  var last_fit: Fit? = none
-  for wish in puzzle.wishes.sorted_by(each => each.item) {
-    if is_ruled_out(puzzle, wish, radii, kept, refused) { continue }
-
-    larger = Puzzle { ..puzzle, wishes: by_angle(copy kept + [wish]) }
-    may_search = refused.size * kept.size <= search_budget
-    if last_fit is some(fit) and fit.carries_over_to(larger, radii) {
-      kept = larger.wishes
-    } else if may_search and find_fit(larger, radii) is some(fit) {
-      kept = larger.wishes
-      last_fit = fit
-    } else {
-      refused.push(wish)
-    }
-  }
-
-  kept.map(wish => wish.item)
-}
-
-// Once an item is refused, a larger one isn't tried, which makes a long list cheap. A thorough
-// search still tries it if it has a place that the smaller ones weren't offered.
-fn is_ruled_out(puzzle: Puzzle, wish: Wish, radii: [F64], kept: [Wish], refused: [Wish]) -> Bool {
-  if not refused.any(other => other.is_no_larger(wish)) { return false }
-  if not (puzzle.is_thorough and has_narrow_place(puzzle, wish, radii, kept.is_empty())) {
-    return true
-  }
-
-  // A long list may have any number of items that want that same place.
-  refused.size > search_budget
-    and refused.any(other => other.angle == wish.angle and other.is_no_larger(wish))
-}
-
-// Whether a wish has a place at its own angle that a quick search can miss. That's one that's
-// pinched, or any at all if it would be the first item shown, since the ones that were refused
-// before it can't have been tried on that ring.
-fn has_narrow_place(puzzle: Puzzle, wish: Wish, radii: [F64], is_first: Bool) -> Bool {
-  // The hand and the other labels leave the most room on the largest ring that's on the screen.
-  largest = min(
-    puzzle.room.distance_to_edge(wish.angle, wish.width, wish.height),
-    next_ring(radii[radii.size - 1], diagonal(wish, puzzle.room.gap)),
-  )
-  largest >= radii[0] and [largest, largest * just_inside].any(radius => {
-    if is_first { puzzle.has_own_place(wish, radius) } else { puzzle.is_pinched(wish, radius) }
-  })
-}
-
-// Sorts wishes as a puzzle needs them. Those that share an angle keep the caller's order.
-pub fn by_angle(wishes: [Wish]) -> List<Wish> {
-  claim if wishes.all(wish => not wish.angle.is_nan()) { is_by_angle(result) }
-  claim every item: Size {
-    result.count(wish => wish.item == item) == wishes.count(wish => wish.item == item)
-  }
-
-  wishes.sorted_by(wish => (wish.angle, wish.item))
-}
-
-// Whether each wish is either shown or overflow, and nothing else is.
-pub spec fn Placement.has_each_once(self, wishes: [Wish]) -> Bool {
-  every item: Size {
-    @spots.count(spot => spot.item == item) + @overflow.count(each => each == item)
-      == wishes.count(wish => wish.item == item)
-  }
-}
-
-// Whether the spots have their wishes' sizes, and are in the room, apart and in order.
-pub spec fn Placement.is_sound(self, wishes: [Wish], room: Room) -> Bool {
-  (every spot in @spots {
-    room.admits(spot.box) and any wish in wishes { is_spot_of(wish, spot, room.center) }
-  })
-    and are_apart(@spots, room.gap)
-    and go_around_once(@spots)
-    and (not is_by_angle(wishes) or every i in 0..@spots.size {
-      every k in 0..i { comes_first(wishes, @spots[k].item, @spots[i].item) }
-    })
-}
-
-pub spec fn Placement.is_within(self, fan: Fan) -> Bool {
-  every spot in @spots { fan.start <= spot.angle <= fan.end }
-}
-
-// If one of the radii has nothing in the way, every wish has its angle, on a ring that's no larger.
-pub spec fn Placement.is_familiar(self, puzzle: Puzzle, radii: [F64]) -> Bool {
-  every i in 0..radii.size {
-    if puzzle.is_unobstructed(radii[i]) {
-      @overflow.size == 0 and is_familiar(puzzle, @spots, radii, i)
-    }
-  }
-}
-
-pub spec fn is_by_angle(wishes: [Wish]) -> Bool {
-  every i in 0..wishes.size {
-    not wishes[i].angle.is_nan() and every k in 0..i { is_no_later(wishes[k], wishes[i]) }
-  }
-}
-
-pub spec fn comes_first(wishes: [Wish], first: Int, second: Int) -> Bool {
-  any a in wishes {
-    any b in wishes { a.item == first and b.item == second and is_no_later(a, b) }
-  }
-}
-
-spec fn is_no_later(a: Wish, b: Wish) -> Bool {
-  a.angle < b.angle or (a.angle == b.angle and a.item <= b.item)
 }

@@ -44,6 +44,16 @@ pub fn Wish.is_no_larger(self, other: Wish) -> Bool {
   @width <= other.width and @height <= other.height
 }
 
+// Sorts wishes as a puzzle needs them. Those that share an angle keep the caller's order.
+pub fn by_angle(wishes: [Wish]) -> List<Wish> {
+  claim if wishes.all(wish => not wish.angle.is_nan()) { is_by_angle(result) }
+  claim every item: Size {
+    result.count(wish => wish.item == item) == wishes.count(wish => wish.item == item)
+  }
+
+  wishes.sorted_by(wish => (wish.angle, wish.item))
+}
+
 pub data Spot { item: Size, radius: F64, angle: F64, box: Rect }
 
 // The wishes are sorted by angle. Neighbors on a ring are kept `min_wedge` degrees apart, and every
@@ -722,4 +732,20 @@ spec fn clears_others(spots: [Spot], i: Int, spot: Spot, gap: F64) -> Bool {
 
 spec fn Puzzle.is_free(self, spots: [Spot], i: Int, spot: Spot) -> Bool {
   @wishes.get(i) is some(wish) and @suits(wish, spot) and clears_others(spots, i, spot, @room.gap)
+}
+
+pub spec fn is_by_angle(wishes: [Wish]) -> Bool {
+  every i in 0..wishes.size {
+    not wishes[i].angle.is_nan() and every k in 0..i { is_no_later(wishes[k], wishes[i]) }
+  }
+}
+
+pub spec fn comes_first(wishes: [Wish], first: Int, second: Int) -> Bool {
+  any a in wishes {
+    any b in wishes { a.item == first and b.item == second and is_no_later(a, b) }
+  }
+}
+
+spec fn is_no_later(a: Wish, b: Wish) -> Bool {
+  a.angle < b.angle or (a.angle == b.angle and a.item <= b.item)
 }

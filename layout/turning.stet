@@ -1,6 +1,7 @@
 // Turns a submenu's fan away from the edges and the hand, if that shows more of its children.
 
-import ./plan { Placement }
+import ./placement { Placement }
+import ./plan
 import ./radii { likely_tracks }
 import ./ring { Fan, Puzzle }
 import ./room { Room, endless_screen }

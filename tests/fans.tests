@@ -37,7 +37,7 @@ pub fn Request.boxes_at(self, turn: F64) -> List<(Size, Rect)> {
 
   puzzle = Puzzle {
     room: Room { center, screen: @screen, hand: @hand, taken, gap: options.gap },
-    wishes: plan.by_angle(wishes),
+    wishes: ring.by_angle(wishes),
     min_wedge: options.min_wedge,
     fan: Fan.around(@parent.angle, options.max_fan).turned(turn),
   }

@@ -1,0 +1,62 @@
+// Chooses which items to show when they don't all fit.
+
+import ./attempts { Fit, find_fit }
+import ./radii { diagonal, just_inside, next_ring }
+import ./ring { Puzzle, Wish, by_angle }
+
+// Searching every choice of rings only to refuse an item takes longer the more items are kept. Once
+// the refused times the kept pass this, the rings are settled, and later items have to fit those.
+const ring_search_budget = 100
+
+// A long list may have any number of items that want the same narrow place. Once more than this
+// many have been refused, that place isn't offered to one that's no smaller than one it didn't
+// hold.
+const many_refusals = 100
+
+// Goes down the caller's list, keeping each item that fits with the ones kept so far.
+pub fn items_that_fit(puzzle: Puzzle, radii: [F64]) -> List<Size> {
+  var kept = List<Wish>(), refused = List<Wish>()
+  var last_fit: Fit? = none
+  for wish in puzzle.wishes.sorted_by(each => each.item) {
+    if is_ruled_out(puzzle, wish, radii, kept, refused) { continue }
+
+    larger = Puzzle { ..puzzle, wishes: by_angle(copy kept + [wish]) }
+    may_search = refused.size * kept.size <= ring_search_budget
+    if last_fit is some(fit) and fit.carries_over_to(larger, radii) {
+      kept = larger.wishes
+    } else if may_search and find_fit(larger, radii) is some(fit) {
+      kept = larger.wishes
+      last_fit = fit
+    } else {
+      refused.push(wish)
+    }
+  }
+
+  kept.map(wish => wish.item)
+}
+
+// Once an item is refused, a larger one isn't tried, which makes a long list cheap. A thorough
+// search still tries it if it has a place that the smaller ones weren't offered.
+fn is_ruled_out(puzzle: Puzzle, wish: Wish, radii: [F64], kept: [Wish], refused: [Wish]) -> Bool {
+  if not refused.any(other => other.is_no_larger(wish)) { return false }
+  if not (puzzle.is_thorough and has_narrow_place(puzzle, wish, radii, kept.is_empty())) {
+    return true
+  }
+
+  refused.size > many_refusals
+    and refused.any(other => other.angle == wish.angle and other.is_no_larger(wish))
+}
+
+// Whether a wish has a place at its own angle that a quick search can miss. That's one that's
+// pinched, or any at all if it would be the first item shown, since the ones that were refused
+// before it can't have been tried on that ring.
+pub fn has_narrow_place(puzzle: Puzzle, wish: Wish, radii: [F64], is_first: Bool) -> Bool {
+  // The hand and the other labels leave the most room on the largest ring that's on the screen.
+  largest = min(
+    puzzle.room.distance_to_edge(wish.angle, wish.width, wish.height),
+    next_ring(radii[radii.size - 1], diagonal(wish, puzzle.room.gap)),
+  )
+  largest >= radii[0] and [largest, largest * just_inside].any(radius => {
+    if is_first { puzzle.has_own_place(wish, radius) } else { puzzle.is_pinched(wish, radius) }
+  })
+}
