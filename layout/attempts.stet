@@ -2,6 +2,7 @@
 // table below, so they agree on what fits, and a new attempt only needs a row and a method.
 
 import ./cost { cost_of }
+import ./lanes { Search }
 import ./radii { double_rings, just_inside, single_rings, uncut_rings }
 import ./ring { Puzzle, Spot, Sweep }
 
@@ -32,7 +33,7 @@ fn Attempt.method(self, puzzle: Puzzle, radii: [F64]) -> Method {
 }
 
 // Returns the best layout from the first attempt that shows every wish.
-pub fn arrange(puzzle: Puzzle, radii: [F64]) -> List<Spot>? {
+pub fn arrange(puzzle: Puzzle, radii: [F64], search: Search) -> List<Spot>? {
   claim if result is some(found) { puzzle.is_solved_by(found) }
   claim every i in 0..radii.size {
     if puzzle.is_unobstructed(radii[i]) {
@@ -43,7 +44,7 @@ pub fn arrange(puzzle: Puzzle, radii: [F64]) -> List<Spot>? {
   for attempt in Attempt.all {
     spots = match attempt.method(puzzle, radii) {
       :keep_angles => at_preferred_angles(puzzle, radii)
-      :sweep(kind, choices) => cheapest(puzzle, choices, kind, radii[0])
+      :sweep(kind, choices) => cheapest(puzzle, choices, search, kind, radii[0])
     }
 
     if spots is not none { return spots }
@@ -56,12 +57,12 @@ pub fn arrange(puzzle: Puzzle, radii: [F64]) -> List<Spot>? {
 pub type Fit { attempt: Attempt, choice: Size? = none }
 
 // Returns a fit if arrange would succeed, which takes much less work to find out.
-pub fn find_fit(puzzle: Puzzle, radii: [F64]) -> Fit? {
+pub fn find_fit(puzzle: Puzzle, radii: [F64], search: Search) -> Fit? {
   for attempt in in_fit_order {
     match attempt.method(puzzle, radii) {
       :keep_angles => if at_preferred_angles(puzzle, radii) is not none { return Fit { attempt } }
       :sweep(kind, choices) => {
-        choice = choices.find_last_where(rings => puzzle.can_solve(rings, kind))
+        choice = choices.find_last_where(rings => puzzle.can_solve(rings, search, kind))
         if choice is not none { return Fit { attempt, choice } }
       }
     }
@@ -72,10 +73,10 @@ pub fn find_fit(puzzle: Puzzle, radii: [F64]) -> Fit? {
 
 // Whether it's a plain sweep's choice of rings, and that holds another puzzle's wishes too. The
 // other methods are too slow to try on every item of a long list.
-pub fn Fit.carries_over_to(self, puzzle: Puzzle, radii: [F64]) -> Bool {
+pub fn Fit.carries_over_to(self, puzzle: Puzzle, radii: [F64], search: Search) -> Bool {
   @attempt.method(puzzle, radii) is :sweep(:plain, choices)
     and @choice is some(i)
-    and puzzle.can_solve(choices[i], :plain)
+    and puzzle.can_solve(choices[i], search, :plain)
 }
 
 // Returns the spots on the smallest ring that gives every item its preferred angle.
@@ -101,14 +102,23 @@ fn at_preferred_angles(puzzle: Puzzle, radii: [F64]) -> List<Spot>? {
   puzzle.as_preferred(largest) else puzzle.as_preferred(max(largest * just_inside, radii[0]))
 }
 
-fn cheapest(puzzle: Puzzle, choices: [List<F64>], kind: Sweep, least_radius: F64) -> List<Spot>? {
+fn cheapest(
+  puzzle: Puzzle,
+  choices: [List<F64>],
+  search: Search,
+  kind: Sweep,
+  least_radius: F64,
+) -> List<Spot>? {
   claim if result is some(found) { puzzle.is_solved_by(found) }
 
   costs = choices.filter_map(
-    rings => (rings, cost_of(puzzle.wishes, try puzzle.solve(rings, kind, kind), least_radius))
+    rings => (
+      rings,
+      cost_of(puzzle.wishes, try puzzle.solve(rings, search, kind, kind), least_radius),
+    )
   )
   (best, _) = try costs.min_by(((_, total)) => total)
-  puzzle.solve_carefully(best, kind)
+  puzzle.solve_carefully(best, search, kind)
 }
 
 // Whether every spot is at its preferred angle, on one of the radii up to a position.

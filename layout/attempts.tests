@@ -17,5 +17,5 @@ test "a fit is found just when the wishes can be arranged" (seed: u32) {
 
   given = Puzzle { room, wishes, min_wedge: F64(30 * (1 + rng.below(4))) }
   tried = radii_between(60.0, 100.0)
-  expect (find_fit(given, tried) is none) == (arrange(given, tried) is none)
+  expect (find_fit(given, tried, Search {}) is none) == (arrange(given, tried, Search {}) is none)
 }

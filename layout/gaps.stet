@@ -6,21 +6,8 @@ part of ring
 // Labels settle again once a gap is filled, which seldom opens another.
 const filling_rounds = 8
 
-// Returns the same puzzle for just some of its items.
-pub fn Puzzle.only(self, items: [Size]) -> Puzzle {
-  wishes = @wishes.filter(wish => items.has(wish.item))
-  Puzzle {
-    room: @room,
-    wishes,
-    min_wedge: @min_wedge,
-    fan: @fan,
-    is_thorough: @is_thorough,
-    survey: @survey,
-  }
-}
-
 // Shows each hidden item that has a place on the rings, among the items before it in the list.
-pub fn Puzzle.fill_gaps(self, edit shown: List<Size>, edit spots: List<Spot>) {
+pub fn Puzzle.fill_gaps(self, search: Search, edit shown: List<Size>, edit spots: List<Spot>) {
   proved require @only(shown).is_solved_by(spots)
 
   claim @only(shown).is_solved_by(spots)
@@ -37,7 +24,7 @@ pub fn Puzzle.fill_gaps(self, edit shown: List<Size>, edit spots: List<Spot>) {
       if shown.has(wish.item) { continue }
       at = kept.position_of(wish)
       if kept.is_hopeless(wish, radii, spots, misfits[at]) { continue }
-      proposed = kept.make_room(wish, at, radii, spots) else {
+      proposed = kept.make_room(search, wish, at, radii, spots) else {
         misfits[at].retain(other => not wish.is_no_larger(other))
         misfits[at].push(wish)
         continue
@@ -52,8 +39,9 @@ pub fn Puzzle.fill_gaps(self, edit shown: List<Size>, edit spots: List<Spot>) {
     }
 
     if not has_filled { return }
-    kept.settle(kept.lanes(radii), edit spots, 0.0)
-    kept.polish(radii, edit spots)
+    lanes = search.lanes(kept, radii)
+    kept.settle(lanes, edit spots, 0.0)
+    kept.polish(lanes, edit spots)
   }
 }
 
@@ -77,12 +65,19 @@ fn Puzzle.is_hopeless(self, wish: Wish, radii: [F64], spots: [Spot], misfits: [W
 }
 
 // Returns the spots with one more, for a new wish, and without any later items that are in its way.
-fn Puzzle.make_room(self, wish: Wish, at: Size, radii: [F64], spots: [Spot]) -> List<Spot>? {
+fn Puzzle.make_room(
+  self,
+  search: Search,
+  wish: Wish,
+  at: Size,
+  radii: [F64],
+  spots: [Spot],
+) -> List<Spot>? {
   // These are the spots again, all on the turn of the circle that ends at the new one.
   behind = spots[..at] + spots[at..].map(spot => Spot { ..spot, angle: spot.angle - 360.0 })
 
-  among_earlier = try @spot_ahead(wish, radii, behind.filter(spot => spot.item < wish.item))
-  added = @spot_ahead(wish, radii, behind) else among_earlier
+  among_earlier = try @spot_ahead(search, wish, radii, behind.filter(spot => spot.item < wish.item))
+  added = @spot_ahead(search, wish, radii, behind) else among_earlier
 
   var proposed: List<Spot> = [added]
   for i, other in behind {
@@ -96,12 +91,12 @@ fn Puzzle.make_room(self, wish: Wish, at: Size, radii: [F64], spots: [Spot]) -> 
 
 // Returns a free spot that's past all the others and short of their next turn, trying the wish's
 // own angle first.
-fn Puzzle.spot_ahead(self, wish: Wish, radii: [F64], others: [Spot]) -> Spot? {
+fn Puzzle.spot_ahead(self, search: Search, wish: Wish, radii: [F64], others: [Spot]) -> Spot? {
   for radius in radii {
     (low, high) = @angles_ahead(others, radius)
     if not (low <= high) { continue }
 
-    lane = @lane(wish, radius)
+    lane = search.lane(self, wish, radius)
     turns = (((low + high) / 2.0 - wish.angle) / 360.0).round()
     goal = (wish.angle + turns * 360.0).clamp(low, high)
     found = @slide(lane, goal, high, :clockwise, spot => @blocker(others, others.size, spot))

@@ -1,6 +1,7 @@
 // Chooses which items to show when they don't all fit.
 
 import ./attempts { Fit, find_fit }
+import ./lanes { Search }
 import ./radii { diagonal, just_inside, next_ring }
 import ./ring { Puzzle, Wish, by_angle }
 
@@ -14,17 +15,17 @@ const ring_search_budget = 100
 const many_refusals = 100
 
 // Goes down the caller's list, keeping each item that fits with the ones kept so far.
-pub fn items_that_fit(puzzle: Puzzle, radii: [F64]) -> List<Size> {
+pub fn items_that_fit(puzzle: Puzzle, radii: [F64], search: Search) -> List<Size> {
   var kept = List<Wish>(), refused = List<Wish>()
   var last_fit: Fit? = none
   for wish in puzzle.wishes.sorted_by(each => each.item) {
-    if is_ruled_out(puzzle, wish, radii, kept, refused) { continue }
+    if is_ruled_out(puzzle, wish, radii, search, kept, refused) { continue }
 
-    larger = Puzzle { ..puzzle, wishes: by_angle(copy kept + [wish]) }
+    larger = puzzle.with_wishes(by_angle(copy kept + [wish]))
     may_search = refused.size * kept.size <= ring_search_budget
-    if last_fit is some(fit) and fit.carries_over_to(larger, radii) {
+    if last_fit is some(fit) and fit.carries_over_to(larger, radii, search) {
       kept = larger.wishes
-    } else if may_search and find_fit(larger, radii) is some(fit) {
+    } else if may_search and find_fit(larger, radii, search) is some(fit) {
       kept = larger.wishes
       last_fit = fit
     } else {
@@ -37,9 +38,16 @@ pub fn items_that_fit(puzzle: Puzzle, radii: [F64]) -> List<Size> {
 
 // Once an item is refused, a larger one isn't tried, which makes a long list cheap. A thorough
 // search still tries it if it has a place that the smaller ones weren't offered.
-fn is_ruled_out(puzzle: Puzzle, wish: Wish, radii: [F64], kept: [Wish], refused: [Wish]) -> Bool {
+fn is_ruled_out(
+  puzzle: Puzzle,
+  wish: Wish,
+  radii: [F64],
+  search: Search,
+  kept: [Wish],
+  refused: [Wish],
+) -> Bool {
   if not refused.any(other => other.is_no_larger(wish)) { return false }
-  if not (puzzle.is_thorough and has_narrow_place(puzzle, wish, radii, kept.is_empty())) {
+  if not (search.is_thorough and has_narrow_place(puzzle, wish, radii, kept.is_empty())) {
     return true
   }
 
@@ -47,8 +55,8 @@ fn is_ruled_out(puzzle: Puzzle, wish: Wish, radii: [F64], kept: [Wish], refused:
     and refused.any(other => other.angle == wish.angle and other.is_no_larger(wish))
 }
 
-// Whether a wish has a place at its own angle that a quick search can miss. That's one that's
-// pinched, or any at all if it would be the first item shown, since the ones that were refused
+// Whether a wish has a place at its own angle that a quick search can miss. That's one where it
+// just fits, or any at all if it would be the first item shown, since the ones that were refused
 // before it can't have been tried on that ring.
 pub fn has_narrow_place(puzzle: Puzzle, wish: Wish, radii: [F64], is_first: Bool) -> Bool {
   // The hand and the other labels leave the most room on the largest ring that's on the screen.
@@ -57,6 +65,6 @@ pub fn has_narrow_place(puzzle: Puzzle, wish: Wish, radii: [F64], is_first: Bool
     next_ring(radii[radii.size - 1], diagonal(wish, puzzle.room.gap)),
   )
   largest >= radii[0] and [largest, largest * just_inside].any(radius => {
-    if is_first { puzzle.has_own_place(wish, radius) } else { puzzle.is_pinched(wish, radius) }
+    if is_first { puzzle.has_own_place(wish, radius) } else { puzzle.just_fits(wish, radius) }
   })
 }

@@ -13,21 +13,28 @@ const two_ring_step = 10.0
 
 // Returns spots on one ring that are all within a limit of their angles, if pinning the wish at a
 // position finds them.
-pub fn Puzzle.solve_within(self, radius: F64, limit: F64, pin: Size) -> List<Spot>? {
+pub fn Puzzle.solve_within(
+  self,
+  radius: F64,
+  search: Search,
+  limit: F64,
+  pin: Size,
+) -> List<Spot>? {
   claim if result is some(found) { @is_solved_by(found) }
 
   // The pinned wish has to come first, so the ones before it are a turn later for now.
   later = @wishes[..pin].map(wish => Wish { ..wish, angle: wish.angle + 360.0 })
-  rotated = Puzzle { ..self, wishes: @wishes[pin..] + later }
+  rotated = @with_wishes(@wishes[pin..] + later)
+  lanes = search.lanes(rotated, [radius])
   allowances = List.filled(@wishes.size, 0.0)
-  var spots = try rotated.tightest_fit(rotated.lanes([radius]), allowances, limit, :pinned, :pinned)
+  var spots = try rotated.tightest_fit(lanes, allowances, limit, :pinned, :pinned)
   for i in spots.size - pin..spots.size { spots[i].angle -= 360.0 }
   @checked(spots)
 }
 
 // Tries the first label at each place within its slack, until the others fit in one lap from it.
 fn Puzzle.pinned_sweep(self, lanes: [List<Lane>], slack_of: fn(Size) -> F64) -> List<Spot>? {
-  proved require @has_lanes(lanes)
+  proved require are_lanes_of(self, lanes)
 
   claim if result is some(found) { @is_solved_by(found) }
 
@@ -62,7 +69,7 @@ fn Puzzle.is_far_short(self, spots: [Spot]) -> Bool {
 
 // Returns the first wish's earliest spot from one angle to another.
 fn Puzzle.pin_between(self, lane: Lane, from: F64, to: F64) -> Spot? {
-  proved require @wishes.size > 0 and @is_lane_of(@wishes[0], lane)
+  proved require @wishes.size > 0 and is_lane_of(self, @wishes[0], lane)
 
   claim if result is some(found) { @suits(@wishes[0], found) }
 
@@ -77,7 +84,7 @@ fn Puzzle.lap_from(
   lanes: [List<Lane>],
   slack_of: fn(Size) -> F64,
 ) -> List<Spot>? {
-  proved require @has_lanes(lanes) and @wishes.size > 0 and @suits(@wishes[0], first)
+  proved require are_lanes_of(self, lanes) and @wishes.size > 0 and @suits(@wishes[0], first)
 
   claim if result is some(found) { @suits_each(found) }
 

@@ -10,22 +10,24 @@
 part proofs/plan
 
 import ./attempts { arrange }
+import ./lanes { Search }
 import ./overflow { has_narrow_place, items_that_fit }
 import ./placement { Placement }
 import ./ring { Puzzle, Spot, Wish, is_by_angle }
+import ./room { Survey }
 import ./upright { turn_upright }
 
 // A list is tried without up to this many of its last items.
 const most_dropped = 4
 
 // Places as many wishes as it can. If they don't all fit, earlier items come first.
-pub fn place(puzzle: Puzzle, radii: [F64]) -> Placement {
+pub fn place(puzzle: Puzzle, radii: [F64], survey: Frozen<Survey>? = none) -> Placement {
   claim terminates
   claim result.has_each_once(puzzle.wishes)
   claim result.is_sound(puzzle.wishes, puzzle.room) and result.is_within(puzzle.fan)
   claim result.is_familiar(puzzle, radii)
 
-  placement = place_quick_or_thorough(puzzle, radii)
+  placement = place_quick_or_thorough(puzzle, radii, survey)
   first_lost = placement.overflow.first() else return placement
   if not can_grow_all_around(puzzle, radii) { return placement }
 
@@ -35,8 +37,8 @@ pub fn place(puzzle: Puzzle, radii: [F64]) -> Placement {
   for count in reverse max(first_lost + 1, size - most_dropped)..size {
     if not puzzle.has_degrees_for(count, ring_count: 2) { break }
     items: List<Size> = List.filled_by(count, i => i)
-    spots = arrange_shorter_list(puzzle.only(items), radii, placement) else continue
-    return with_overflow(puzzle, radii, items, spots)
+    spots = arrange_shorter_list(puzzle.only(items), radii, survey, placement) else continue
+    return with_overflow(puzzle, radii, Search { survey }, items, spots)
   }
 
   placement
@@ -49,24 +51,32 @@ fn can_grow_all_around(puzzle: Puzzle, radii: [F64]) -> Bool {
 }
 
 // Returns the spots for the start of a longer list, if it's wholly shown alone.
-fn arrange_shorter_list(puzzle: Puzzle, radii: [F64], longer: Placement) -> List<Spot>? {
+fn arrange_shorter_list(
+  puzzle: Puzzle,
+  radii: [F64],
+  survey: Frozen<Survey>?,
+  longer: Placement,
+) -> List<Spot>? {
   claim if result is some(found) { puzzle.is_solved_by(found) }
 
   // If the later items took no room, going down the list again would refuse the same ones.
-  if longer.spots.all(spot => spot.item < puzzle.wishes.size) { return arrange(puzzle, radii) }
-  placement = place_quick_or_thorough(puzzle, radii)
+  if longer.spots.all(spot => spot.item < puzzle.wishes.size) {
+    return arrange(puzzle, radii, Search { survey })
+  }
+
+  placement = place_quick_or_thorough(puzzle, radii, survey)
   if placement.overflow.is_empty() { puzzle.checked(placement.spots) } else { none }
 }
 
-fn place_quick_or_thorough(puzzle: Puzzle, radii: [F64]) -> Placement {
+fn place_quick_or_thorough(puzzle: Puzzle, radii: [F64], survey: Frozen<Survey>?) -> Placement {
   claim result.has_each_once(puzzle.wishes)
   claim result.is_sound(puzzle.wishes, puzzle.room) and result.is_within(puzzle.fan)
   claim result.is_familiar(puzzle, radii)
 
   // A thorough search can go a different way and lose an item, so it's only a second try.
-  quick = place_once(puzzle, radii)
+  quick = place_once(puzzle, radii, Search { survey })
   if not may_have_missed(puzzle, radii, quick) { return quick }
-  thorough = place_once(Puzzle { ..puzzle, is_thorough: true }, radii)
+  thorough = place_once(puzzle, radii, Search { is_thorough: true, survey })
   if thorough.outranks(quick) { thorough } else { quick }
 }
 
@@ -78,28 +88,29 @@ fn may_have_missed(puzzle: Puzzle, radii: [F64], placement: Placement) -> Bool {
   })
 }
 
-fn place_once(puzzle: Puzzle, radii: [F64]) -> Placement {
+fn place_once(puzzle: Puzzle, radii: [F64], search: Search) -> Placement {
   claim result.has_each_once(puzzle.wishes)
   claim result.is_sound(puzzle.wishes, puzzle.room) and result.is_within(puzzle.fan)
   claim result.is_familiar(puzzle, radii)
 
-  if arrange(puzzle, radii) is some(arranged) {
+  if arrange(puzzle, radii, search) is some(arranged) {
     var spots = arranged
-    _ = turn_upright(puzzle, radii, edit spots)
+    _ = turn_upright(puzzle, radii, search, edit spots)
     proof same_items(puzzle.wishes, spots)
     return Placement { spots, overflow: [] }
   }
 
-  shown = items_that_fit(puzzle, radii)
-  spots =
-    arrange(puzzle.only(shown), radii) else panic("find_fit and arrange make the same attempts")
-  with_overflow(puzzle, radii, shown, spots)
+  shown = items_that_fit(puzzle, radii, search)
+  spots = arrange(puzzle.only(shown), radii, search)
+    else panic("find_fit and arrange make the same attempts")
+  with_overflow(puzzle, radii, search, shown, spots)
 }
 
 // Fills the gaps in a layout of some of the items, and lists the rest as overflow.
 fn with_overflow(
   puzzle: Puzzle,
   radii: [F64],
+  search: Search,
   take shown: List<Size>,
   take spots: List<Spot>,
 ) -> Placement {
@@ -108,9 +119,9 @@ fn with_overflow(
   claim result.has_each_once(puzzle.wishes)
   claim result.is_sound(puzzle.wishes, puzzle.room) and result.is_within(puzzle.fan)
 
-  puzzle.fill_gaps(edit shown, edit spots)
-  if turn_upright(puzzle.only(shown), radii, edit spots) {
-    puzzle.fill_gaps(edit shown, edit spots)
+  puzzle.fill_gaps(search, edit shown, edit spots)
+  if turn_upright(puzzle.only(shown), radii, search, edit spots) {
+    puzzle.fill_gaps(search, edit shown, edit spots)
   }
 
   spec kept = puzzle.only(shown).wishes

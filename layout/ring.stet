@@ -7,7 +7,8 @@
 part gaps, pinned, proofs/ring
 
 import ./geometry { Point, Rect, is_past, turn_between, wrap }
-import ./room { Arc, Room, Survey, Track }
+import ./lanes { Lane, Search, are_lanes_of, is_lane_of }
+import ./room { Room, Track }
 
 // A label stops this many degrees past a point of contact, so that rounding can't leave it
 // touching.
@@ -57,17 +58,19 @@ pub fn by_angle(wishes: [Wish]) -> List<Wish> {
 pub data Spot { item: Size, radius: F64, angle: F64, box: Rect }
 
 // The wishes are sorted by angle. Neighbors on a ring are kept `min_wedge` degrees apart, and every
-// label's angle is in the fan. A thorough search also tries the narrow places at the wishes' own
-// angles.
-pub data Puzzle {
-  room: Room,
-  wishes: List<Wish>,
-  min_wedge: F64,
-  fan: Fan = all_around,
-  is_thorough: Bool = false,
-  // This only saves time, and has to be of the same room.
-  survey: Frozen<Survey>? = none,
-} where 1.0 <= min_wedge <= 180.0
+// label's angle is in the fan.
+pub data Puzzle { room: Room, wishes: List<Wish>, min_wedge: F64, fan: Fan = all_around }
+  where 1.0 <= min_wedge <= 180.0
+
+// This names each field, since `..self` would first copy the old wishes, and there may be 100,000.
+pub fn Puzzle.with_wishes(self, take wishes: List<Wish>) -> Puzzle {
+  Puzzle { room: @room, wishes, min_wedge: @min_wedge, fan: @fan }
+}
+
+// Returns the same puzzle for just some of its items.
+pub fn Puzzle.only(self, items: [Size]) -> Puzzle {
+  @with_wishes(@wishes.filter(wish => items.has(wish.item)))
+}
 
 // The least and greatest angles that a label may have. `turn` is how far a submenu's fan has turned
 // clockwise from its parent. A submenu's fan has ends even if it's a full circle wide.
@@ -90,10 +93,6 @@ pub fn Fan.turned(self, turn: F64) -> Fan {
 
 // With this much slack, a label may go anywhere in the fan.
 fn Fan.full_slack(self) -> F64 { 360.0 + @turn.abs() }
-
-// The places that are open to one item on one ring. If its own is pinched, the arcs may not have
-// it.
-data Lane { item: Size, track: Track, arcs: List<Arc>, is_pinched: Bool }
 
 // The ways to go around the rings, putting each label at its earliest spot.
 pub type Sweep =
@@ -143,18 +142,24 @@ pub fn Puzzle.has_rivals(self) -> Bool {
 }
 
 // Whether solve would succeed, which takes much less work to find out.
-pub fn Puzzle.can_solve(self, radii: [F64], kind: Sweep) -> Bool {
+pub fn Puzzle.can_solve(self, radii: [F64], search: Search, kind: Sweep) -> Bool {
   @has_degrees_for(@wishes.size, radii.size)
-    and @sweep(@lanes(radii), kind, _ => @fan.full_slack()) is not none
+    and @sweep(search.lanes(self, radii), kind, _ => @fan.full_slack()) is not none
 }
 
 // Returns a spot for each wish, on any of the rings, or none if it finds no way to fit them. One
 // kind of sweep finds a fit, and the other looks for one that's nearer to the preferred angles.
-pub fn Puzzle.solve(self, radii: [F64], finding: Sweep, tightening: Sweep) -> List<Spot>? {
+pub fn Puzzle.solve(
+  self,
+  radii: [F64],
+  search: Search,
+  finding: Sweep,
+  tightening: Sweep,
+) -> List<Spot>? {
   claim if result is some(found) { @is_solved_by(found) }
 
   if not @has_degrees_for(@wishes.size, radii.size) { return none }
-  lanes = @lanes(radii)
+  lanes = search.lanes(self, radii)
 
   // A label that points straight at an obstacle is as near to its angle on either side. Sharing one
   // slack with the others would let it take the side where it pushes them, so that comes second.
@@ -177,7 +182,7 @@ fn Puzzle.tightest_fit(
   finding: Sweep,
   tightening: Sweep,
 ) -> List<Spot>? {
-  proved require @has_lanes(lanes)
+  proved require are_lanes_of(self, lanes)
 
   claim if result is some(found) { @is_solved_by(found) }
 
@@ -199,21 +204,20 @@ fn Puzzle.tightest_fit(
 
 // Like solve, but works harder on a crowded ring, which is too slow to do for every choice of
 // radii. Such a ring may only fit at a few rotations, and a sweep can pass over a narrow one.
-pub fn Puzzle.solve_carefully(self, radii: [F64], kind: Sweep) -> List<Spot>? {
+pub fn Puzzle.solve_carefully(self, radii: [F64], search: Search, kind: Sweep) -> List<Spot>? {
   claim if result is some(found) { @is_solved_by(found) }
 
-  var spots = try @solve(radii, kind, if kind is :plain { :patient } else { kind })
-  @polish(radii, edit spots)
+  var spots = try @solve(radii, search, kind, if kind is :plain { :patient } else { kind })
+  @polish(search.lanes(self, radii), edit spots)
   spots
 }
 
 // Looks for the longer moves that settling leaves out.
-pub fn Puzzle.polish(self, radii: [F64], edit spots: List<Spot>) {
-  proved require @is_solved_by(spots)
+pub fn Puzzle.polish(self, lanes: [List<Lane>], edit spots: List<Spot>) {
+  proved require are_lanes_of(self, lanes) and @is_solved_by(spots)
 
   claim @is_solved_by(spots)
 
-  lanes = @lanes(radii)
   @change_sides(lanes, edit spots)
   whole_degrees = List.filled_by(360, i => F64(i - 180))
   while @turn_together(edit spots, whole_degrees) {
@@ -246,22 +250,9 @@ pub fn Puzzle.track(self, wish: Wish, radius: F64) -> Track {
   Track { center: @room.center, radius, width: wish.width, height: wish.height }
 }
 
-// Returns each wish's lane on each ring.
-fn Puzzle.lanes(self, radii: [F64]) -> List<List<Lane>> {
-  claim @has_lanes(result)
-
-  @wishes.map(wish => radii.map(radius => @lane(wish, radius)))
-}
-
-fn Puzzle.lane(self, wish: Wish, radius: F64) -> Lane {
-  track = @track(wish, radius)
-  arcs = @survey?.arcs_on(track) else @room.usable_arcs(track)
-  Lane { item: wish.item, track, arcs, is_pinched: @is_thorough and @is_pinched(wish, radius) }
-}
-
 // Whether a wish's own place on a ring is free, but so tight between the screen's edges that a
 // slide could step over it.
-pub fn Puzzle.is_pinched(self, wish: Wish, radius: F64) -> Bool {
+pub fn Puzzle.just_fits(self, wish: Wish, radius: F64) -> Bool {
   track = @track(wish, radius)
   not [-nudge, nudge].any(step => @room.screen.encloses(track.box_at(wish.angle + step)))
     and @has_own_place(wish, radius)
@@ -276,7 +267,7 @@ pub fn Puzzle.has_own_place(self, wish: Wish, radius: F64) -> Bool {
 fn Wish.detour(self, lanes: [Lane]) -> F64 {
   var least = 180.0
   for lane in lanes {
-    if lane.is_pinched { return 0.0 }
+    if lane.narrow_place is not none { return 0.0 }
     for arc in lane.arcs {
       if arc.start <= wrap(@angle) <= arc.end { return 0.0 }
       for end in [arc.start, arc.end] { least = min(least, turn_between(@angle, end).abs()) }
@@ -341,7 +332,7 @@ fn spot_after(spots: [Spot], i: Size) -> Spot {
 
 // Returns a spot for each wish that's within its slack of its angle, if the sweep finds them.
 fn Puzzle.sweep(self, lanes: [List<Lane>], kind: Sweep, slack_of: fn(Size) -> F64) -> List<Spot>? {
-  proved require @has_lanes(lanes)
+  proved require are_lanes_of(self, lanes)
 
   claim if result is some(found) { @is_solved_by(found) }
 
@@ -360,7 +351,7 @@ fn Puzzle.sweep_in_laps(
   laps: Size,
   slack_of: fn(Size) -> F64,
 ) -> List<Spot>? {
-  proved require @has_lanes(lanes)
+  proved require are_lanes_of(self, lanes)
 
   claim if result is some(found) { @is_solved_by(found) }
 
@@ -381,7 +372,7 @@ fn Puzzle.sweep_in_laps(
 
 // Returns wish i's earliest spot on any ring. Any spots from i on are left from the previous lap.
 fn Puzzle.first_free(self, lanes: [Lane], i: Size, spots: [Spot], slack: F64) -> Spot? {
-  proved require i < @wishes.size and every lane in lanes { @is_lane_of(@wishes[i], lane) }
+  proved require i < @wishes.size and every lane in lanes { is_lane_of(self, @wishes[i], lane) }
 
   claim if result is some(found) { @suits(@wishes[i], found) }
 
@@ -395,7 +386,7 @@ fn Puzzle.first_free(self, lanes: [Lane], i: Size, spots: [Spot], slack: F64) ->
 
     to = min(@wishes[i].angle + slack, @fan.end)
     var found = @slide(lane, from, to, :clockwise, spot => @blocker_behind(spots, i, spot))
-    if lane.is_pinched {
+    if lane.narrow_place is not none {
       own = @wishes[i].angle + ((from - @wishes[i].angle) / 360.0).ceil() * 360.0
       if from <= own <= (found?.angle else to) {
         found =
@@ -425,7 +416,7 @@ fn Puzzle.blocker_behind(self, spots: [Spot], i: Size, spot: Spot) -> Rect? {
 // A sweep uses all of its slack on every label, though only the worst placed may need it. This
 // brings each one back as far as the others allow.
 fn Puzzle.settle(self, lanes: [List<Lane>], edit spots: List<Spot>, slack: F64) {
-  proved require @has_lanes(lanes) and @is_solved_by(spots)
+  proved require are_lanes_of(self, lanes) and @is_solved_by(spots)
 
   claim @is_solved_by(spots)
   claim @moves_left(spots) <= @moves_left(old spots)
@@ -443,7 +434,7 @@ fn Puzzle.settle(self, lanes: [List<Lane>], edit spots: List<Spot>, slack: F64) 
 // Tries each label that's away from its angle just as far to the other side, and leaves it there if
 // that lets others come back.
 fn Puzzle.change_sides(self, lanes: [List<Lane>], edit spots: List<Spot>) {
-  proved require @has_lanes(lanes) and @is_solved_by(spots)
+  proved require are_lanes_of(self, lanes) and @is_solved_by(spots)
 
   claim @is_solved_by(spots)
 
@@ -505,7 +496,7 @@ fn Puzzle.turn_together(self, edit spots: List<Spot>, turns: [F64]) -> Bool {
 // Moves each label toward being within the slack of its preferred angle, on any ring, and says if
 // any moved.
 fn Puzzle.draw_in(self, lanes: [List<Lane>], edit spots: List<Spot>, slack: F64) -> Bool {
-  proved require @has_lanes(lanes) and @is_solved_by(spots)
+  proved require are_lanes_of(self, lanes) and @is_solved_by(spots)
 
   claim @is_solved_by(spots)
   claim @moves_left(spots) + Int(result) <= @moves_left(old spots)
@@ -530,7 +521,7 @@ fn Puzzle.draw_in(self, lanes: [List<Lane>], edit spots: List<Spot>, slack: F64)
 
 // Returns the free spot between label i's neighbors that's nearest to being within the slack.
 fn Puzzle.nearest_free(self, lane: Lane, i: Size, spots: [Spot], slack: F64) -> Spot? {
-  proved require @is_solved_by(spots) and i < @wishes.size and @is_lane_of(@wishes[i], lane)
+  proved require @is_solved_by(spots) and i < @wishes.size and is_lane_of(self, @wishes[i], lane)
 
   claim if result is some(found) { @is_free(spots, i, found) }
   claim if result is some(found) { go_around_once(spots.with_item_at(i, found)) }
@@ -577,7 +568,7 @@ fn Puzzle.free_near(
   low: F64,
   high: F64,
 ) -> Spot? {
-  proved require i < @wishes.size and @is_lane_of(@wishes[i], lane)
+  proved require i < @wishes.size and is_lane_of(self, @wishes[i], lane)
   proved require @fan.start <= low <= high <= @fan.end
 
   claim if result is some(found) { low <= found.angle <= high and @is_free(spots, i, found) }
@@ -702,16 +693,6 @@ pub spec fn Puzzle.suits(self, wish: Wish, spot: Spot) -> Bool {
 pub spec fn is_spot_of(wish: Wish, spot: Spot, center: Point) -> Bool {
   spot.item == wish.item
     and spot.box.is_at(center, spot.angle, spot.radius, wish.width, wish.height)
-}
-
-spec fn Puzzle.has_lanes(self, lanes: [List<Lane>]) -> Bool {
-  lanes.size == @wishes.size and every i in 0..lanes.size {
-    every lane in lanes[i] { @is_lane_of(@wishes[i], lane) }
-  }
-}
-
-spec fn Puzzle.is_lane_of(self, wish: Wish, lane: Lane) -> Bool {
-  lane.item == wish.item and identical(lane.track, @track(wish, lane.track.radius))
 }
 
 // Whether the angles rise from each spot to the next, and from the last to the first's next turn.

@@ -11,7 +11,7 @@ fn puzzle(angles: [F64], screen: Rect = open_screen) -> Puzzle {
 }
 
 fn solved(given: Puzzle, radii: [F64]) -> List<F64> {
-  spots = given.solve(radii, :plain, :plain) else panic("they should fit")
+  spots = given.solve(radii, Search {}, :plain, :plain) else panic("they should fit")
   spots.map(spot => spot.angle.round())
 }
 
@@ -37,14 +37,15 @@ test "labels leave a blocked arc by its nearer end" {
 
 test "a second ring holds labels that one can't" {
   crowd = puzzle(List.filled(20, 0.0))
-  expect crowd.solve([100.0], :plain, :plain) is none
-  expect crowd.solve([100.0, 150.0], :plain, :plain) is some(spots)
+  expect crowd.solve([100.0], Search {}, :plain, :plain) is none
+  expect crowd.solve([100.0, 150.0], Search {}, :plain, :plain) is some(spots)
     and spots.count(s => s.radius == 100.0) == 10
 }
 
 test "a label with nothing in its way stays at exactly its angle while others move" {
   screen = Rect { ..open_screen, left: -5.0 }
-  expect puzzle([33.3, 90.0, 100.0, 250.0], screen).solve([100.0], :plain, :plain) is some(spots)
+  expect puzzle([33.3, 90.0, 100.0, 250.0], screen).solve([100.0], Search {}, :plain, :plain)
+      is some(spots)
     and spots[0].angle == 33.3
     and spots[3].angle.round() == 180.0
 }
@@ -64,7 +65,7 @@ test "a label that's blocked at one end of a wide fan goes to the other, which i
 fn filled(given: Puzzle, items: [Size]) -> List<(Size, F64)> {
   var shown = copy items
   var spots = given.only(shown).as_preferred(100.0) else panic("they should fit")
-  given.fill_gaps(edit shown, edit spots)
+  given.fill_gaps(Search {}, edit shown, edit spots)
   spots.map(spot => (spot.item, spot.angle.round()))
 }
 

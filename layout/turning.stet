@@ -31,13 +31,13 @@ pub fn place(puzzle: Puzzle, radii: [F64]) -> Turned {
   }
 
   // Finding the usable arcs is most of a search's work, and they're the same for every turn.
-  survey = puzzle.room.survey(likely_tracks(puzzle, radii))
-  var turned = Puzzle { ..puzzle, survey: Frozen.of(survey) }
+  survey = Frozen.of(puzzle.room.survey(likely_tracks(puzzle, radii)))
+  var turned = copy puzzle
   for turn in turns {
     invariant best.solves(puzzle)
 
     turned.fan = puzzle.fan.turned(turn)
-    placement = plan.place(turned, radii)
+    placement = plan.place(turned, radii, survey)
     if placement.spots.size > best.placement.spots.size
         and unturned.spots.all(spot => placement.shows(spot.item)) {
       best = Turned { fan: turned.fan, placement }

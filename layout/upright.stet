@@ -1,6 +1,7 @@
 // Looks for a better ring for a first menu whose labels are far from their angles.
 
 import ./cost { cost_of }
+import ./lanes { Search }
 import ./ring { Puzzle, Spot }
 
 // A finished layout is compared with those whose worst placed label is this many degrees nearer.
@@ -12,7 +13,7 @@ const turned_around = 60.0
 
 // A crowded first menu may have been turned around, because the sweeps missed a ring that only just
 // holds it. This moves it to such a ring, if that's much nearer and costs less, and says if it did.
-pub fn turn_upright(puzzle: Puzzle, radii: [F64], edit spots: List<Spot>) -> Bool {
+pub fn turn_upright(puzzle: Puzzle, radii: [F64], search: Search, edit spots: List<Spot>) -> Bool {
   proved require puzzle.is_solved_by(spots)
 
   claim puzzle.is_solved_by(spots)
@@ -25,11 +26,11 @@ pub fn turn_upright(puzzle: Puzzle, radii: [F64], edit spots: List<Spot>) -> Boo
     for radius in radii {
       // Another pin would find much the same layout there, and can take far longer.
       if solved.has(radius) { continue }
-      nearer = puzzle.solve_within(radius, limit, spots.size * quarter / 4) else continue
+      nearer = puzzle.solve_within(radius, search, limit, spots.size * quarter / 4) else continue
       solved.push(radius)
       if cost_of(puzzle.wishes, nearer, radii[0]) < cost_of(puzzle.wishes, spots, radii[0]) {
         spots = nearer
-        puzzle.polish([radius], edit spots)
+        puzzle.polish(search.lanes(puzzle, [radius]), edit spots)
         has_moved = true
       }
     }
