@@ -74,7 +74,7 @@ fn Puzzle.make_room(
   spots: [Spot],
 ) -> List<Spot>? {
   // These are the spots again, all on the turn of the circle that ends at the new one.
-  behind = spots[..at] + spots[at..].map(spot => Spot { ..spot, angle: spot.angle - 360.0 })
+  behind = spots[..at] + spots[at..].map(spot => spot.a_turn_earlier())
 
   among_earlier = try @spot_ahead(search, wish, radii, behind.filter(spot => spot.item < wish.item))
   added = @spot_ahead(search, wish, radii, behind) else among_earlier
@@ -99,8 +99,8 @@ fn Puzzle.spot_ahead(self, search: Search, wish: Wish, radii: [F64], others: [Sp
     lane = search.lane(self, wish, radius)
     turns = (((low + high) / 2.0 - wish.angle) / 360.0).round()
     goal = (wish.angle + turns * 360.0).clamp(low, high)
-    found = @slide(lane, goal, high, :clockwise, spot => @blocker(others, others.size, spot))
-      else @slide(lane, low, goal, :counterclockwise, spot => @blocker(others, others.size, spot))
+    found = lane.slide(@room, goal, high, :clockwise, spot => @blocker(others, spot))
+      else lane.slide(@room, low, goal, :counterclockwise, spot => @blocker(others, spot))
     if found is not none { return found }
   }
 

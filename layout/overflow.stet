@@ -1,7 +1,7 @@
 // Chooses which items to show when they don't all fit.
 
 import ./attempts { Fit, find_fit }
-import ./lanes { Search }
+import ./lanes { Search, just_fits }
 import ./radii { diagonal, just_inside, next_ring }
 import ./ring { Puzzle, Wish, by_angle }
 
@@ -65,6 +65,6 @@ pub fn has_narrow_place(puzzle: Puzzle, wish: Wish, radii: [F64], is_first: Bool
     next_ring(radii[radii.size - 1], diagonal(wish, puzzle.room.gap)),
   )
   largest >= radii[0] and [largest, largest * just_inside].any(radius => {
-    if is_first { puzzle.has_own_place(wish, radius) } else { puzzle.just_fits(wish, radius) }
+    if is_first { puzzle.has_own_place(wish, radius) } else { just_fits(puzzle, wish, radius) }
   })
 }

@@ -11,6 +11,12 @@ part of ring
 const one_ring_step = 1.0
 const two_ring_step = 10.0
 
+// These estimate how many more labels another pin could fit on two rings: one on each ring where
+// the lap's ends meet, and one in twenty because wide labels pack differently at other angles.
+// Allowing for more would spend more laps on lists that can't fit.
+const gain_at_the_ends = 2
+const labels_per_gain = 20
+
 // Returns spots on one ring that are all within a limit of their angles, if pinning the wish at a
 // position finds them.
 pub fn Puzzle.solve_within(
@@ -62,9 +68,9 @@ fn Puzzle.pinned_sweep(self, lanes: [List<Lane>], slack_of: fn(Size) -> F64) -> 
   none
 }
 
-// Whether a lap left out more labels than another pin could make room for, on open rings.
+// Whether a lap left out more labels than another pin could make room for, on two uncut rings.
 fn Puzzle.is_far_short(self, spots: [Spot]) -> Bool {
-  @wishes.size - spots.size > 2 + spots.size / 20
+  @wishes.size - spots.size > gain_at_the_ends + spots.size / labels_per_gain
 }
 
 // Returns the first wish's earliest spot from one angle to another.
@@ -73,7 +79,7 @@ fn Puzzle.pin_between(self, lane: Lane, from: F64, to: F64) -> Spot? {
 
   claim if result is some(found) { @suits(@wishes[0], found) }
 
-  @slide(lane, max(from, @fan.start), min(to, @fan.end), :clockwise, _ => none)
+  lane.slide(@room, max(from, @fan.start), min(to, @fan.end), :clockwise, _ => none)
 }
 
 // Puts each label after the first at its earliest spot, and stops if one would run into the first
@@ -92,15 +98,11 @@ fn Puzzle.lap_from(
   for i in 1..@wishes.size {
     invariant @suits_each(spots) and spots.size == i
 
-    var best: Spot? = none, has_slack = false
-    for k in 0..lanes[i].size {
-      invariant if best is some(each) { @suits(@wishes[i], each) }
-
-      spot = @first_free(lanes[i][k..k + 1], i, spots, slack_of(i)) else continue
+    var has_slack = false
+    best = @next_spot(lanes[i], i, spots, slack_of(i), spot => {
       has_slack = true
-      if best is some(other) and other.angle <= spot.angle { continue }
-      if @may_follow(spots, spot) { best = spot }
-    }
+      @may_follow(spots, spot)
+    })
 
     if not has_slack { return none }
     spots.push(best else break)
@@ -111,5 +113,5 @@ fn Puzzle.lap_from(
 
 // Whether a new last spot is clear of all the others, and short of the first one's next turn.
 fn Puzzle.may_follow(self, spots: [Spot], spot: Spot) -> Bool {
-  @is_spaced(spot, spot_after(spots, spots.size)) and @blocker(spots, spots.size, spot) is none
+  @is_spaced(spot, spots[0].a_turn_later()) and @blocker(spots, spot) is none
 }

@@ -7,12 +7,8 @@
 part gaps, pinned, proofs/ring
 
 import ./geometry { Point, Rect, is_past, turn_between, wrap }
-import ./lanes { Lane, Search, are_lanes_of, is_lane_of }
+import ./lanes { Lane, Search, are_lanes_of, detour, is_lane_of }
 import ./room { Room, Track }
-
-// A label stops this many degrees past a point of contact, so that rounding can't leave it
-// touching.
-const nudge = 0.001
 
 // A label may be this many degrees too near its neighbor or outside its fan, or rounding would
 // spoil an exact fit.
@@ -56,6 +52,10 @@ pub fn by_angle(wishes: [Wish]) -> List<Wish> {
 }
 
 pub data Spot { item: Size, radius: F64, angle: F64, box: Rect }
+
+fn Spot.a_turn_earlier(self) -> Spot { Spot { ..self, angle: @angle - 360.0 } }
+
+fn Spot.a_turn_later(self) -> Spot { Spot { ..self, angle: @angle + 360.0 } }
 
 // The wishes are sorted by angle. Neighbors on a ring are kept `min_wedge` degrees apart, and every
 // label's angle is in the fan.
@@ -102,11 +102,6 @@ pub type Sweep =
   | patient
   // The first label stays where it's put, which finds more ways to fill a circle.
   | pinned
-
-table Way          | sign: F64 {
-  clockwise        | 1.0
-  counterclockwise | -1.0
-}
 
 // Returns a spot for each wish at exactly its angle, or none if anything is in the way.
 pub fn Puzzle.as_preferred(self, radius: F64) -> List<Spot>? {
@@ -163,7 +158,7 @@ pub fn Puzzle.solve(
 
   // A label that points straight at an obstacle is as near to its angle on either side. Sharing one
   // slack with the others would let it take the side where it pushes them, so that comes second.
-  detours = List.filled_by(@wishes.size, i => @wishes[i].detour(lanes[i]))
+  detours = List.filled_by(@wishes.size, i => detour(@wishes[i], lanes[i]))
   @tightest_fit(lanes, detours, slight_push, finding, tightening) else @tightest_fit(
     lanes,
     List.filled(@wishes.size, 0.0),
@@ -250,34 +245,12 @@ pub fn Puzzle.track(self, wish: Wish, radius: F64) -> Track {
   Track { center: @room.center, radius, width: wish.width, height: wish.height }
 }
 
-// Whether a wish's own place on a ring is free, but so tight between the screen's edges that a
-// slide could step over it.
-pub fn Puzzle.just_fits(self, wish: Wish, radius: F64) -> Bool {
-  track = @track(wish, radius)
-  not [-nudge, nudge].any(step => @room.screen.encloses(track.box_at(wish.angle + step)))
-    and @has_own_place(wish, radius)
-}
-
 // Whether a wish could have its angle on a ring, if there were no others.
 pub fn Puzzle.has_own_place(self, wish: Wish, radius: F64) -> Bool {
   @fan.start <= wish.angle <= @fan.end and @room.admits(@track(wish, radius).box_at(wish.angle))
 }
 
-// Returns how many degrees a wish would have to move if there were no others.
-fn Wish.detour(self, lanes: [Lane]) -> F64 {
-  var least = 180.0
-  for lane in lanes {
-    if lane.narrow_place is not none { return 0.0 }
-    for arc in lane.arcs {
-      if arc.start <= wrap(@angle) <= arc.end { return 0.0 }
-      for end in [arc.start, arc.end] { least = min(least, turn_between(@angle, end).abs()) }
-    }
-  }
-
-  least
-}
-
-fn spot_on(track: Track, item: Size, angle: F64) -> Spot {
+pub fn spot_on(track: Track, item: Size, angle: F64) -> Spot {
   Spot { item, radius: track.radius, angle, box: track.box_at(angle) }
 }
 
@@ -319,15 +292,29 @@ fn Puzzle.fit_together(self, spots: [Spot]) -> Bool {
   true
 }
 
+// Returns the box of a label that's in a spot's way.
+fn Puzzle.blocker(self, others: [Spot], spot: Spot) -> Rect? {
+  others.first_where(other => not spot.box.clears(other.box, @room.gap))?.box
+}
+
+// Returns the box of a label other than i that's in a spot's way.
+fn Puzzle.blocker_besides(self, spots: [Spot], i: Size, spot: Spot) -> Rect? {
+  claim if result is none { clears_others(spots, i, spot, @room.gap) }
+
+  for k, other in spots {
+    if k != i and not spot.box.clears(other.box, @room.gap) { return other.box }
+  }
+
+  none
+}
+
 // Returns the previous spot around the circle. For the first, that's the last, one turn earlier.
 fn spot_before(spots: [Spot], i: Size) -> Spot {
-  if i > 0 { return spots[i - 1] }
-  last = spots[spots.size - 1]
-  Spot { ..last, angle: last.angle - 360.0 }
+  if i > 0 { spots[i - 1] } else { spots[spots.size - 1].a_turn_earlier() }
 }
 
 fn spot_after(spots: [Spot], i: Size) -> Spot {
-  if i + 1 < spots.size { spots[i + 1] } else { Spot { ..spots[0], angle: spots[0].angle + 360.0 } }
+  if i + 1 < spots.size { spots[i + 1] } else { spots[0].a_turn_later() }
 }
 
 // Returns a spot for each wish that's within its slack of its angle, if the sweep finds them.
@@ -360,7 +347,7 @@ fn Puzzle.sweep_in_laps(
     for i in 0..@wishes.size {
       invariant @suits_each(spots) and i <= spots.size
 
-      spot = try @first_free(lanes[i], i, spots, slack_of(i))
+      spot = try @next_spot(lanes[i], i, spots, slack_of(i), _ => true)
       if i < spots.size { spots[i] = spot } else { spots.push(spot) }
     }
 
@@ -370,8 +357,16 @@ fn Puzzle.sweep_in_laps(
   none
 }
 
-// Returns wish i's earliest spot on any ring. Any spots from i on are left from the previous lap.
-fn Puzzle.first_free(self, lanes: [Lane], i: Size, spots: [Spot], slack: F64) -> Spot? {
+// Returns the spot that a sweep gives wish i: of its earliest spots on each ring, the earliest that
+// the sweep accepts. Any spots from i on are left from the previous lap.
+fn Puzzle.next_spot(
+  self,
+  lanes: [Lane],
+  i: Size,
+  spots: [Spot],
+  slack: F64,
+  accepts: fn(Spot) -> Bool,
+) -> Spot? {
   proved require i < @wishes.size and every lane in lanes { is_lane_of(self, @wishes[i], lane) }
 
   claim if result is some(found) { @suits(@wishes[i], found) }
@@ -385,18 +380,9 @@ fn Puzzle.first_free(self, lanes: [Lane], i: Size, spots: [Spot], slack: F64) ->
     }
 
     to = min(@wishes[i].angle + slack, @fan.end)
-    var found = @slide(lane, from, to, :clockwise, spot => @blocker_behind(spots, i, spot))
-    if lane.narrow_place is not none {
-      own = @wishes[i].angle + ((from - @wishes[i].angle) / 360.0).ceil() * 360.0
-      if from <= own <= (found?.angle else to) {
-        found =
-          @slide(lane, own, own, :clockwise, spot => @blocker_behind(spots, i, spot)) else found
-      }
-    }
-
-    if found is some(spot) and not (best is some(other) and other.angle <= spot.angle) {
-      best = spot
-    }
+    spot = lane.earliest(@room, from, to, each => @blocker_behind(spots, i, each)) else continue
+    if best is some(other) and other.angle <= spot.angle { continue }
+    if accepts(spot) { best = spot }
   }
 
   best
@@ -507,7 +493,7 @@ fn Puzzle.draw_in(self, lanes: [List<Lane>], edit spots: List<Spot>, slack: F64)
 
     for lane in lanes[i] {
       if @wishes[i].drift(spots[i]) <= slack { break }
-      spot = @nearest_free(lane, i, spots, slack) else continue
+      spot = @spot_toward_angle(lane, i, spots, slack) else continue
       if @wishes[i].gains_by(spots[i], spot) {
         proof gaining_uses_a_move(self, spots, spots.with_item_at(i, spot), i)
         spots[i] = spot
@@ -520,7 +506,7 @@ fn Puzzle.draw_in(self, lanes: [List<Lane>], edit spots: List<Spot>, slack: F64)
 }
 
 // Returns the free spot between label i's neighbors that's nearest to being within the slack.
-fn Puzzle.nearest_free(self, lane: Lane, i: Size, spots: [Spot], slack: F64) -> Spot? {
+fn Puzzle.spot_toward_angle(self, lane: Lane, i: Size, spots: [Spot], slack: F64) -> Spot? {
   proved require @is_solved_by(spots) and i < @wishes.size and is_lane_of(self, @wishes[i], lane)
 
   claim if result is some(found) { @is_free(spots, i, found) }
@@ -541,7 +527,8 @@ fn Puzzle.nearest_free(self, lane: Lane, i: Size, spots: [Spot], slack: F64) -> 
 
     if (preferred.clamp(low, high) - preferred).abs() > wish.drift(now) { continue }
     aim = now.angle.clamp(preferred - slack, preferred + slack)
-    spot = @free_near(lane, i, spots, aim, low, high) else continue
+    spot =
+      lane.nearest_to(aim, @room, low, high, each => @blocker_besides(spots, i, each)) else continue
     if (spot.angle - aim).abs() < least_miss {
       best = spot
       least_miss = (spot.angle - aim).abs()
@@ -556,91 +543,6 @@ fn Puzzle.nearest_free(self, lane: Lane, i: Size, spots: [Spot], slack: F64) -> 
   }
 
   best
-}
-
-// Returns the free spot for label i, from one angle to another, that's nearest to an aim.
-fn Puzzle.free_near(
-  self,
-  lane: Lane,
-  i: Size,
-  spots: [Spot],
-  aim: F64,
-  low: F64,
-  high: F64,
-) -> Spot? {
-  proved require i < @wishes.size and is_lane_of(self, @wishes[i], lane)
-  proved require @fan.start <= low <= high <= @fan.end
-
-  claim if result is some(found) { low <= found.angle <= high and @is_free(spots, i, found) }
-
-  goal = aim.clamp(low, high)
-  ahead = @slide(lane, goal, high, :clockwise, spot => @blocker(spots, i, spot))
-  behind = @slide(lane, low, goal, :counterclockwise, spot => @blocker(spots, i, spot))
-  if ahead is some(a) and behind is some(b) and goal - b.angle < a.angle - goal { return behind }
-  ahead else behind
-}
-
-// Returns the box of a label other than i that's in a spot's way.
-fn Puzzle.blocker(self, spots: [Spot], i: Size, spot: Spot) -> Rect? {
-  claim if result is none { clears_others(spots, i, spot, @room.gap) }
-
-  for k, other in spots {
-    if k != i and not spot.box.clears(other.box, @room.gap) { return other.box }
-  }
-
-  none
-}
-
-// Returns the first free spot on the way between two angles, by jumping to the next usable arc or
-// past the box that's in the way.
-fn Puzzle.slide(
-  self,
-  lane: Lane,
-  low: F64,
-  high: F64,
-  way: Way,
-  blocker: fn(Spot) -> Rect?,
-) -> Spot? {
-  proved require not (low < -1440.0 or high > 1440.0)
-
-  claim if result is some(found) {
-    identical(found, spot_on(lane.track, lane.item, found.angle))
-      and @room.admits(found.box)
-      and blocker(found) is none
-      and low <= found.angle <= high
-  }
-
-  var angle = if way is :clockwise { low } else { high }
-  while low <= angle <= high {
-    decreases steps_left(angle, way)
-
-    spot = spot_on(lane.track, lane.item, angle)
-    marks = if @room.admits(spot.box) {
-      box = blocker(spot) else return spot
-      lane.track.contacts(box, @room.gap)
-    } else {
-      lane.arcs.map(arc => if way is :clockwise { arc.start } else { arc.end })
-    }
-
-    distance = try distance_past_next(marks, angle, way)
-    proof sliding_uses_a_step(angle, way, distance)
-    angle += way.sign * distance
-  }
-
-  none
-}
-
-// Returns the turn that goes just past the next mark. One that rounding put just behind counts.
-fn distance_past_next(marks: [F64], angle: F64, way: Way) -> F64? {
-  claim if result is some(distance) { not (distance < nudge / 2.0) }
-
-  var least: F64? = none
-  for mark in marks {
-    distance = wrap((mark - angle) * way.sign + nudge / 2.0) + nudge / 2.0
-    least = min(distance, least else distance)
-  }
-
-  least
 }
 
 // Whether each wish has a spot of its own, and those are apart and in order.
