@@ -40,8 +40,8 @@ pub fn Puzzle.fill_gaps(self, search: Search, edit shown: List<Size>, edit spots
 
     if not has_filled { return }
     lanes = search.lanes(kept, radii)
-    kept.settle(lanes, edit spots, 0.0)
-    kept.polish(lanes, edit spots)
+    settle(kept, lanes, edit spots, 0.0)
+    polish(kept, lanes, edit spots)
   }
 }
 

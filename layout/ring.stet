@@ -9,30 +9,23 @@ part gaps, pinned, proofs/ring
 import ./geometry { Point, Rect, is_past, turn_between, wrap }
 import ./lanes { Lane, Search, are_lanes_of, detour, is_lane_of }
 import ./room { Room, Track }
+import ./settling { polish, settle }
 
 // A label may be this many degrees too near its neighbor or outside its fan, or rounding would
 // spoil an exact fit.
-const rounding = 1e-9
+pub const rounding = 1e-9
 
 // A label that's within this many degrees of its nearest free angle has hardly been pushed.
 const slight_push = 5.0
 
-// The search for the least slack halves its range this many times, which leaves about this many
-// degrees.
+// The search for the least slack halves its range this many times, which leaves about 0.2 degrees.
 const slack_halvings = 11
-const slack_precision = 0.2
 
 // Labels that haven't settled after this many trips around the circle are taken not to fit.
 const plain_laps = 4
 
 // A crowded ring turns only a little on each lap, so with few laps it may be left upside down.
 const patient_laps = 1024
-
-// Labels return toward their preferred angles in this many stages, so that a crowd shares its room.
-const settling_stages = 8
-
-// A move that gains fewer degrees than this isn't made, unless it reaches the preferred angle.
-const least_gain = 0.01
 
 // What one item asks for. `item` is its position in the caller's list.
 pub data Wish { item: Size, width: F64, height: F64, angle: F64 }
@@ -193,7 +186,7 @@ fn Puzzle.tightest_fit(
     }
   }
 
-  @settle(lanes, edit spots, slack)
+  settle(self, lanes, edit spots, slack)
   spots
 }
 
@@ -203,23 +196,8 @@ pub fn Puzzle.solve_carefully(self, radii: [F64], search: Search, kind: Sweep) -
   claim if result is some(found) { @is_solved_by(found) }
 
   var spots = try @solve(radii, search, kind, if kind is :plain { :patient } else { kind })
-  @polish(search.lanes(self, radii), edit spots)
+  polish(self, search.lanes(self, radii), edit spots)
   spots
-}
-
-// Looks for the longer moves that settling leaves out.
-pub fn Puzzle.polish(self, lanes: [List<Lane>], edit spots: List<Spot>) {
-  proved require are_lanes_of(self, lanes) and @is_solved_by(spots)
-
-  claim @is_solved_by(spots)
-
-  @change_sides(lanes, edit spots)
-  whole_degrees = List.filled_by(360, i => F64(i - 180))
-  while @turn_together(edit spots, whole_degrees) {
-    decreases @moves_left(spots)
-
-    @settle(lanes, edit spots, 0.0)
-  }
 }
 
 // Returns how many degrees a spot is from the angle that was asked for.
@@ -227,14 +205,6 @@ pub fn Wish.drift(self, spot: Spot) -> F64 {
   claim result.is_nan() or 0.0 <= result <= 180.0
 
   turn_between(@angle, spot.angle).abs()
-}
-
-// Whether a move is worth making. A label can only arrive once, so it can't creep on forever.
-fn Wish.gains_by(self, from: Spot, to: Spot) -> Bool {
-  claim if result { moves_to_undo(@drift(to)) < moves_to_undo(@drift(from)) }
-
-  (drift, new_drift) = (@drift(from), @drift(to))
-  new_drift < drift - least_gain or new_drift < rounding <= drift
 }
 
 pub fn Puzzle.has_degrees_for(self, label_count: Size, ring_count: Size) -> Bool {
@@ -256,7 +226,7 @@ pub fn spot_on(track: Track, item: Size, angle: F64) -> Spot {
 
 // Returns the least angle between consecutive labels. Labels on different rings need only half as
 // much, which still leaves all of it between the ones on either side.
-fn Puzzle.spacing(self, radius: F64, next_radius: F64) -> F64 {
+pub fn Puzzle.spacing(self, radius: F64, next_radius: F64) -> F64 {
   if radius == next_radius { @min_wedge } else { @min_wedge / 2.0 }
 }
 
@@ -265,7 +235,7 @@ fn Puzzle.is_spaced(self, spot: Spot, next: Spot) -> Bool {
 }
 
 // Whether the spots keep every rule.
-fn Puzzle.allows(self, spots: [Spot]) -> Bool {
+pub fn Puzzle.allows(self, spots: [Spot]) -> Bool {
   spots.all(spot => @fan.start <= spot.angle <= @fan.end and @room.admits(spot.box))
     and @fit_together(spots)
 }
@@ -297,23 +267,12 @@ fn Puzzle.blocker(self, others: [Spot], spot: Spot) -> Rect? {
   others.first_where(other => not spot.box.clears(other.box, @room.gap))?.box
 }
 
-// Returns the box of a label other than i that's in a spot's way.
-fn Puzzle.blocker_besides(self, spots: [Spot], i: Size, spot: Spot) -> Rect? {
-  claim if result is none { clears_others(spots, i, spot, @room.gap) }
-
-  for k, other in spots {
-    if k != i and not spot.box.clears(other.box, @room.gap) { return other.box }
-  }
-
-  none
-}
-
 // Returns the previous spot around the circle. For the first, that's the last, one turn earlier.
-fn spot_before(spots: [Spot], i: Size) -> Spot {
+pub fn spot_before(spots: [Spot], i: Size) -> Spot {
   if i > 0 { spots[i - 1] } else { spots[spots.size - 1].a_turn_earlier() }
 }
 
-fn spot_after(spots: [Spot], i: Size) -> Spot {
+pub fn spot_after(spots: [Spot], i: Size) -> Spot {
   if i + 1 < spots.size { spots[i + 1] } else { spots[0].a_turn_later() }
 }
 
@@ -399,43 +358,6 @@ fn Puzzle.blocker_behind(self, spots: [Spot], i: Size, spot: Spot) -> Rect? {
   none
 }
 
-// A sweep uses all of its slack on every label, though only the worst placed may need it. This
-// brings each one back as far as the others allow.
-fn Puzzle.settle(self, lanes: [List<Lane>], edit spots: List<Spot>, slack: F64) {
-  proved require are_lanes_of(self, lanes) and @is_solved_by(spots)
-
-  claim @is_solved_by(spots)
-  claim @moves_left(spots) <= @moves_left(old spots)
-
-  for stage in reverse 1..settling_stages {
-    _ = @draw_in(lanes, edit spots, slack * F64(stage) / F64(settling_stages))
-  }
-
-  while @draw_in(lanes, edit spots, 0.0)
-      or @turn_together(edit spots, [slack_precision, -slack_precision]) {
-    decreases @moves_left(spots)
-  }
-}
-
-// Tries each label that's away from its angle just as far to the other side, and leaves it there if
-// that lets others come back.
-fn Puzzle.change_sides(self, lanes: [List<Lane>], edit spots: List<Spot>) {
-  proved require are_lanes_of(self, lanes) and @is_solved_by(spots)
-
-  claim @is_solved_by(spots)
-
-  for i, wish in @wishes {
-    back = turn_between(spots[i].angle, wish.angle)
-    if back.abs() < least_gain { continue }
-
-    var changed = copy spots
-    changed[i] = spot_on(@track(wish, spots[i].radius), wish.item, spots[i].angle + 2.0 * back)
-    if not @allows(changed) { continue }
-    @settle(lanes, edit changed, 0.0)
-    if @total_drift(changed) < @total_drift(spots) - least_gain { spots = changed }
-  }
-}
-
 pub fn Puzzle.total_drift(self, spots: [Spot]) -> F64 {
   var total = 0.0
   for i, wish in @wishes { total += wish.drift(spots[i]) }
@@ -446,103 +368,6 @@ pub fn Puzzle.worst_drift(self, spots: [Spot]) -> F64 {
   var worst = 0.0
   for i, wish in @wishes { worst = max(worst, wish.drift(spots[i])) }
   worst
-}
-
-// Labels that hold each other in place all around a ring can't move one at a time. This makes the
-// first of the turns that brings every one nearer to its preferred angle, and says if there was
-// one.
-fn Puzzle.turn_together(self, edit spots: List<Spot>, turns: [F64]) -> Bool {
-  proved require @is_solved_by(spots)
-
-  claim @is_solved_by(spots)
-  claim @moves_left(spots) + Int(result) <= @moves_left(old spots)
-
-  if spots.is_empty() { return false }
-  for turn in turns {
-    var turned = List<Spot>()
-    for i, wish in @wishes {
-      invariant turned.size == i
-        and every k in 0..i { is_spot_of(@wishes[k], turned[k], @room.center) }
-      invariant every k in 0..i { @moves_of(turned, k) < @moves_of(spots, k) }
-
-      spot = spot_on(@track(wish, spots[i].radius), wish.item, spots[i].angle + turn)
-      if not wish.gains_by(spots[i], spot) { break }
-      turned.push(spot)
-    }
-
-    if turned.size == spots.size and @allows(turned) {
-      spots = turned
-      return true
-    }
-  }
-
-  false
-}
-
-// Moves each label toward being within the slack of its preferred angle, on any ring, and says if
-// any moved.
-fn Puzzle.draw_in(self, lanes: [List<Lane>], edit spots: List<Spot>, slack: F64) -> Bool {
-  proved require are_lanes_of(self, lanes) and @is_solved_by(spots)
-
-  claim @is_solved_by(spots)
-  claim @moves_left(spots) + Int(result) <= @moves_left(old spots)
-
-  var has_moved = false
-  for i in reverse 0..spots.size {
-    invariant @is_solved_by(spots)
-
-    for lane in lanes[i] {
-      if @wishes[i].drift(spots[i]) <= slack { break }
-      spot = @spot_toward_angle(lane, i, spots, slack) else continue
-      if @wishes[i].gains_by(spots[i], spot) {
-        proof gaining_uses_a_move(self, spots, spots.with_item_at(i, spot), i)
-        spots[i] = spot
-        has_moved = true
-      }
-    }
-  }
-
-  has_moved
-}
-
-// Returns the free spot between label i's neighbors that's nearest to being within the slack.
-fn Puzzle.spot_toward_angle(self, lane: Lane, i: Size, spots: [Spot], slack: F64) -> Spot? {
-  proved require @is_solved_by(spots) and i < @wishes.size and is_lane_of(self, @wishes[i], lane)
-
-  claim if result is some(found) { @is_free(spots, i, found) }
-  claim if result is some(found) { go_around_once(spots.with_item_at(i, found)) }
-
-  (before, after) = (spot_before(spots, i), spot_after(spots, i))
-  low = max(before.angle + @spacing(before.radius, lane.track.radius), @fan.start)
-  high = min(after.angle - @spacing(lane.track.radius, after.radius), @fan.end)
-  if low > high { return none }
-
-  // A label that was pushed far enough may be nearer to its angle on another turn of the circle,
-  // so this looks toward that angle both behind the label and ahead of it.
-  (wish, now) = (@wishes[i], spots[i])
-  turns = ((now.angle - wish.angle) / 360.0).floor()
-  var best: Spot? = none, least_miss = F64.infinity()
-  for preferred in [wish.angle + turns * 360.0, wish.angle + (turns + 1.0) * 360.0] {
-    invariant if best is some(each) { low <= each.angle <= high and @is_free(spots, i, each) }
-
-    if (preferred.clamp(low, high) - preferred).abs() > wish.drift(now) { continue }
-    aim = now.angle.clamp(preferred - slack, preferred + slack)
-    spot =
-      lane.nearest_to(aim, @room, low, high, each => @blocker_besides(spots, i, each)) else continue
-    if (spot.angle - aim).abs() < least_miss {
-      best = spot
-      least_miss = (spot.angle - aim).abs()
-    }
-  }
-
-  // The spacing is at least half a degree, and rounding can't use that up at these angles.
-  prove before.angle.abs() <= 1801.0 and after.angle.abs() <= 1801.0
-  prove before.angle + 0.4 <= low and high <= after.angle - 0.4
-  prove if best is some(each) { go_around_once(spots.with_item_at(i, each)) } by {
-    if best is some(chosen) { staying_between_keeps_order(spots, i, chosen) }
-  }
-
-  best
 }
 
 // Whether each wish has a spot of its own, and those are apart and in order.
@@ -607,14 +432,6 @@ pub spec fn are_apart(spots: [Spot], gap: F64) -> Bool {
   every i in 0..spots.size {
     every k in 0..i { spots[i].box.clears(spots[k].box, gap) }
   }
-}
-
-spec fn clears_others(spots: [Spot], i: Int, spot: Spot, gap: F64) -> Bool {
-  every k in 0..spots.size { k == i or spot.box.clears(spots[k].box, gap) }
-}
-
-spec fn Puzzle.is_free(self, spots: [Spot], i: Int, spot: Spot) -> Bool {
-  @wishes.get(i) is some(wish) and @suits(wish, spot) and clears_others(spots, i, spot, @room.gap)
 }
 
 pub spec fn is_by_angle(wishes: [Wish]) -> Bool {

@@ -3,6 +3,7 @@
 import ./cost { cost_of }
 import ./lanes { Search }
 import ./ring { Puzzle, Spot }
+import ./settling { polish }
 
 // A finished layout is compared with those whose worst placed label is this many degrees nearer.
 const much_nearer = 30.0
@@ -30,7 +31,7 @@ pub fn turn_upright(puzzle: Puzzle, radii: [F64], search: Search, edit spots: Li
       solved.push(radius)
       if cost_of(puzzle.wishes, nearer, radii[0]) < cost_of(puzzle.wishes, spots, radii[0]) {
         spots = nearer
-        puzzle.polish(search.lanes(puzzle, [radius]), edit spots)
+        polish(puzzle, search.lanes(puzzle, [radius]), edit spots)
         has_moved = true
       }
     }
