@@ -4,7 +4,8 @@
 import ./cost { cost_of }
 import ./lanes { Search }
 import ./radii { double_rings, just_inside, single_rings, uncut_rings }
-import ./ring { Puzzle, Spot, Sweep }
+import ./ring { Puzzle, Spot }
+import ./sweeps { Sweep }
 
 // The rows are in order of preference: growing the ring comes before moving any label from its
 // angle, and that comes before adding a second ring. Where any fit will do, they're tried in

@@ -4,12 +4,13 @@
 // Angles here aren't wrapped. They rise from the first label to the last, by less than a full turn,
 // so circular order is plain order.
 
-part gaps, pinned, proofs/ring
+part gaps, proofs/ring
 
 import ./geometry { Point, Rect, is_past, turn_between, wrap }
-import ./lanes { Lane, Search, are_lanes_of, detour, is_lane_of }
+import ./lanes { Lane, Search, are_lanes_of, detour }
 import ./room { Room, Track }
 import ./settling { polish, settle }
+import ./sweeps { Sweep, sweep }
 
 // A label may be this many degrees too near its neighbor or outside its fan, or rounding would
 // spoil an exact fit.
@@ -20,12 +21,6 @@ const slight_push = 5.0
 
 // The search for the least slack halves its range this many times, which leaves about 0.2 degrees.
 const slack_halvings = 11
-
-// Labels that haven't settled after this many trips around the circle are taken not to fit.
-const plain_laps = 4
-
-// A crowded ring turns only a little on each lap, so with few laps it may be left upside down.
-const patient_laps = 1024
 
 // What one item asks for. `item` is its position in the caller's list.
 pub data Wish { item: Size, width: F64, height: F64, angle: F64 }
@@ -48,7 +43,7 @@ pub data Spot { item: Size, radius: F64, angle: F64, box: Rect }
 
 fn Spot.a_turn_earlier(self) -> Spot { Spot { ..self, angle: @angle - 360.0 } }
 
-fn Spot.a_turn_later(self) -> Spot { Spot { ..self, angle: @angle + 360.0 } }
+pub fn Spot.a_turn_later(self) -> Spot { Spot { ..self, angle: @angle + 360.0 } }
 
 // The wishes are sorted by angle. Neighbors on a ring are kept `min_wedge` degrees apart, and every
 // label's angle is in the fan.
@@ -87,15 +82,6 @@ pub fn Fan.turned(self, turn: F64) -> Fan {
 // With this much slack, a label may go anywhere in the fan.
 fn Fan.full_slack(self) -> F64 { 360.0 + @turn.abs() }
 
-// The ways to go around the rings, putting each label at its earliest spot.
-pub type Sweep =
-  // The last labels push the first along, for a few laps.
-  | plain
-  // The same, for many laps.
-  | patient
-  // The first label stays where it's put, which finds more ways to fill a circle.
-  | pinned
-
 // Returns a spot for each wish at exactly its angle, or none if anything is in the way.
 pub fn Puzzle.as_preferred(self, radius: F64) -> List<Spot>? {
   claim if result is some(found) { @is_solved_by(found) }
@@ -132,7 +118,7 @@ pub fn Puzzle.has_rivals(self) -> Bool {
 // Whether solve would succeed, which takes much less work to find out.
 pub fn Puzzle.can_solve(self, radii: [F64], search: Search, kind: Sweep) -> Bool {
   @has_degrees_for(@wishes.size, radii.size)
-    and @sweep(search.lanes(self, radii), kind, _ => @fan.full_slack()) is not none
+    and sweep(self, search.lanes(self, radii), kind, _ => @fan.full_slack()) is not none
 }
 
 // Returns a spot for each wish, on any of the rings, or none if it finds no way to fit them. One
@@ -175,10 +161,10 @@ fn Puzzle.tightest_fit(
   claim if result is some(found) { @is_solved_by(found) }
 
   var too_little = 0.0, slack = limit
-  var spots = try @sweep(lanes, finding, i => allowances[i] + limit)
+  var spots = try sweep(self, lanes, finding, i => allowances[i] + limit)
   for _ in 0..slack_halvings {
     middle = (too_little + slack) / 2.0
-    if @sweep(lanes, tightening, i => allowances[i] + middle) is some(closer) {
+    if sweep(self, lanes, tightening, i => allowances[i] + middle) is some(closer) {
       spots = closer
       slack = middle
     } else {
@@ -198,6 +184,27 @@ pub fn Puzzle.solve_carefully(self, radii: [F64], search: Search, kind: Sweep) -
   var spots = try @solve(radii, search, kind, if kind is :plain { :patient } else { kind })
   polish(self, search.lanes(self, radii), edit spots)
   spots
+}
+
+// Returns spots on one ring that are all within a limit of their angles, if pinning the wish at a
+// position finds them.
+pub fn Puzzle.solve_within(
+  self,
+  radius: F64,
+  search: Search,
+  limit: F64,
+  pin: Size,
+) -> List<Spot>? {
+  claim if result is some(found) { @is_solved_by(found) }
+
+  // The pinned wish has to come first, so the ones before it are a turn later for now.
+  later = @wishes[..pin].map(wish => Wish { ..wish, angle: wish.angle + 360.0 })
+  rotated = @with_wishes(@wishes[pin..] + later)
+  lanes = search.lanes(rotated, [radius])
+  allowances = List.filled(@wishes.size, 0.0)
+  var spots = try rotated.tightest_fit(lanes, allowances, limit, :pinned, :pinned)
+  for i in spots.size - pin..spots.size { spots[i].angle -= 360.0 }
+  @checked(spots)
 }
 
 // Returns how many degrees a spot is from the angle that was asked for.
@@ -230,7 +237,7 @@ pub fn Puzzle.spacing(self, radius: F64, next_radius: F64) -> F64 {
   if radius == next_radius { @min_wedge } else { @min_wedge / 2.0 }
 }
 
-fn Puzzle.is_spaced(self, spot: Spot, next: Spot) -> Bool {
+pub fn Puzzle.is_spaced(self, spot: Spot, next: Spot) -> Bool {
   spot.angle + @spacing(spot.radius, next.radius) <= next.angle + rounding
 }
 
@@ -241,7 +248,7 @@ pub fn Puzzle.allows(self, spots: [Spot]) -> Bool {
 }
 
 // Whether the spots are in order and clear of each other.
-fn Puzzle.fit_together(self, spots: [Spot]) -> Bool {
+pub fn Puzzle.fit_together(self, spots: [Spot]) -> Bool {
   claim if result { are_apart(spots, @room.gap) }
   claim if are_apart(spots, @room.gap) and @are_spaced(spots) { result }
   claim if result and spots.all(spot => @fan.start <= spot.angle <= @fan.end) {
@@ -263,7 +270,7 @@ fn Puzzle.fit_together(self, spots: [Spot]) -> Bool {
 }
 
 // Returns the box of a label that's in a spot's way.
-fn Puzzle.blocker(self, others: [Spot], spot: Spot) -> Rect? {
+pub fn Puzzle.blocker(self, others: [Spot], spot: Spot) -> Rect? {
   others.first_where(other => not spot.box.clears(other.box, @room.gap))?.box
 }
 
@@ -274,88 +281,6 @@ pub fn spot_before(spots: [Spot], i: Size) -> Spot {
 
 pub fn spot_after(spots: [Spot], i: Size) -> Spot {
   if i + 1 < spots.size { spots[i + 1] } else { spots[0].a_turn_later() }
-}
-
-// Returns a spot for each wish that's within its slack of its angle, if the sweep finds them.
-fn Puzzle.sweep(self, lanes: [List<Lane>], kind: Sweep, slack_of: fn(Size) -> F64) -> List<Spot>? {
-  proved require are_lanes_of(self, lanes)
-
-  claim if result is some(found) { @is_solved_by(found) }
-
-  match kind {
-    :plain => @sweep_in_laps(lanes, plain_laps, slack_of)
-    :patient => @sweep_in_laps(lanes, patient_laps, slack_of)
-    :pinned => @pinned_sweep(lanes, slack_of)
-  }
-}
-
-// Goes clockwise, putting each label at the first free angle that's within its slack of its
-// preferred one. If the last labels run into the first, another lap pushes those along.
-fn Puzzle.sweep_in_laps(
-  self,
-  lanes: [List<Lane>],
-  laps: Size,
-  slack_of: fn(Size) -> F64,
-) -> List<Spot>? {
-  proved require are_lanes_of(self, lanes)
-
-  claim if result is some(found) { @is_solved_by(found) }
-
-  var spots = List<Spot>()
-  for _ in 0..laps {
-    for i in 0..@wishes.size {
-      invariant @suits_each(spots) and i <= spots.size
-
-      spot = try @next_spot(lanes[i], i, spots, slack_of(i), _ => true)
-      if i < spots.size { spots[i] = spot } else { spots.push(spot) }
-    }
-
-    if @fit_together(spots) { return spots }
-  }
-
-  none
-}
-
-// Returns the spot that a sweep gives wish i: of its earliest spots on each ring, the earliest that
-// the sweep accepts. Any spots from i on are left from the previous lap.
-fn Puzzle.next_spot(
-  self,
-  lanes: [Lane],
-  i: Size,
-  spots: [Spot],
-  slack: F64,
-  accepts: fn(Spot) -> Bool,
-) -> Spot? {
-  proved require i < @wishes.size and every lane in lanes { is_lane_of(self, @wishes[i], lane) }
-
-  claim if result is some(found) { @suits(@wishes[i], found) }
-
-  var best: Spot? = none
-  for lane in lanes {
-    var from = max(@wishes[i].angle - slack, @fan.start)
-    if not spots.is_empty() {
-      before = spot_before(spots, i)
-      from = max(from, before.angle + @spacing(before.radius, lane.track.radius))
-    }
-
-    to = min(@wishes[i].angle + slack, @fan.end)
-    spot = lane.earliest(@room, from, to, each => @blocker_behind(spots, i, each)) else continue
-    if best is some(other) and other.angle <= spot.angle { continue }
-    if accepts(spot) { best = spot }
-  }
-
-  best
-}
-
-// Returns a box that's in a spot's way, from the half turn behind it. One that's further back is
-// really ahead, and it will move on when its own turn comes.
-fn Puzzle.blocker_behind(self, spots: [Spot], i: Size, spot: Spot) -> Rect? {
-  for k, other in spots {
-    behind = spot.angle - other.angle + (if k > i { 360.0 } else { 0.0 })
-    if k != i and behind <= 180.0 and not spot.box.clears(other.box, @room.gap) { return other.box }
-  }
-
-  none
 }
 
 pub fn Puzzle.total_drift(self, spots: [Spot]) -> F64 {
@@ -407,7 +332,7 @@ spec fn Puzzle.are_spaced(self, spots: [Spot]) -> Bool {
 }
 
 // The later wishes may have no spots yet.
-spec fn Puzzle.suits_each(self, spots: [Spot]) -> Bool {
+pub spec fn Puzzle.suits_each(self, spots: [Spot]) -> Bool {
   spots.size <= @wishes.size and every i in 0..spots.size { @suits(@wishes[i], spots[i]) }
 }
 
