@@ -12,8 +12,11 @@ import ./gesture/tree
 import ./layout/geometry { are_clockwise, turn_between, wrap }
 import ./layout/input
 import ./layout/plan
+import ./layout/puzzle {
+  Fan, Puzzle, Spot, Wish, all_around, angles_rise, any_three_are_clockwise, by_angle, comes_first,
+  go_around_once, is_by_angle,
+}
 import ./layout/radii { next_ring, radii_between }
-import ./layout/ring { Fan, Puzzle, Spot, Wish, all_around }
 import ./layout/room { Room }
 import ./layout/turning { Turned }
 import ./layout/wedges { Polar }
@@ -228,14 +231,14 @@ fn Menu.radii_beyond(self, level: Size) -> List<F64> {
 // Describes the job of placing items among the labels that are already shown.
 fn Menu.puzzle(self, items: [Item], fan: Fan) -> Puzzle {
   claim are_wishes_of(items, result.wishes)
-  claim if items.all(item => not item.angle.is_nan()) { ring.is_by_angle(result.wishes) }
+  claim if items.all(item => not item.angle.is_nan()) { is_by_angle(result.wishes) }
   claim identical((result.room, result.min_wedge, result.fan), (@room(), @options.min_wedge, fan))
 
   wishes = List.filled_by(items.size, i => {
     Wish { item: i, width: items[i].width, height: items[i].height, angle: items[i].angle }
   })
 
-  Puzzle { room: @room(), wishes: ring.by_angle(wishes), min_wedge: @options.min_wedge, fan }
+  Puzzle { room: @room(), wishes: by_angle(wishes), min_wedge: @options.min_wedge, fan }
 }
 
 fn Menu.room(self) -> Room {
@@ -376,7 +379,7 @@ fn Menu.add_level(edit self, level: Size, items: [Item], fan: Fan, radii: [F64])
 
 fn places_of(level: Size, spots: [Spot]) -> List<Placed> {
   claim every gap: F64 {
-    if ring.are_apart(spots, gap) { are_apart(result, gap) }
+    if puzzle.are_apart(spots, gap) { are_apart(result, gap) }
   }
 
   claim every each in result {

@@ -3,8 +3,9 @@
 
 import ./cost { cost_of }
 import ./lanes { Search }
+import ./puzzle { Puzzle, Spot }
 import ./radii { double_rings, just_inside, single_rings, uncut_rings }
-import ./ring { Puzzle, Spot }
+import ./ring { can_solve, solve, solve_carefully }
 import ./sweeps { Sweep }
 
 // The rows are in order of preference: growing the ring comes before moving any label from its
@@ -63,7 +64,7 @@ pub fn find_fit(puzzle: Puzzle, radii: [F64], search: Search) -> Fit? {
     match attempt.method(puzzle, radii) {
       :keep_angles => if at_preferred_angles(puzzle, radii) is not none { return Fit { attempt } }
       :sweep(kind, choices) => {
-        choice = choices.find_last_where(rings => puzzle.can_solve(rings, search, kind))
+        choice = choices.find_last_where(rings => can_solve(puzzle, rings, search, kind))
         if choice is not none { return Fit { attempt, choice } }
       }
     }
@@ -77,7 +78,7 @@ pub fn find_fit(puzzle: Puzzle, radii: [F64], search: Search) -> Fit? {
 pub fn Fit.carries_over_to(self, puzzle: Puzzle, radii: [F64], search: Search) -> Bool {
   @attempt.method(puzzle, radii) is :sweep(:plain, choices)
     and @choice is some(i)
-    and puzzle.can_solve(choices[i], search, :plain)
+    and can_solve(puzzle, choices[i], search, :plain)
 }
 
 // Returns the spots on the smallest ring that gives every item its preferred angle.
@@ -115,11 +116,11 @@ fn cheapest(
   costs = choices.filter_map(
     rings => (
       rings,
-      cost_of(puzzle.wishes, try puzzle.solve(rings, search, kind, kind), least_radius),
+      cost_of(puzzle.wishes, try solve(puzzle, rings, search, kind, kind), least_radius),
     )
   )
   (best, _) = try costs.min_by(((_, total)) => total)
-  puzzle.solve_carefully(best, search, kind)
+  solve_carefully(puzzle, best, search, kind)
 }
 
 // Whether every spot is at its preferred angle, on one of the radii up to a position.

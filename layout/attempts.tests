@@ -1,7 +1,7 @@
 import random
 import ./geometry { Point, Rect }
+import ./puzzle { Wish }
 import ./radii { radii_between }
-import ./ring { Wish }
 import ./room { Room }
 
 test "a fit is found just when the wishes can be arranged" (seed: u32) {

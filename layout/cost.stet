@@ -1,6 +1,6 @@
 // How layouts of the same items are compared.
 
-import ./ring { Spot, Wish }
+import ./puzzle { Spot, Wish }
 
 // How much a menu's size counts against it. Less keeps directions better, on larger rings.
 const size_weight = 0.5

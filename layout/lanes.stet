@@ -3,7 +3,7 @@
 part proofs/lanes
 
 import ./geometry { Rect, turn_between, wrap }
-import ./ring { Puzzle, Spot, Wish, spot_on }
+import ./puzzle { Puzzle, Spot, Wish, spot_on }
 import ./room { Arc, Room, Survey, Track }
 
 // A label stops this many degrees past a point of contact, so that rounding can't leave it

@@ -2,8 +2,8 @@
 
 import ./attempts { Fit, find_fit }
 import ./lanes { Search, just_fits }
+import ./puzzle { Puzzle, Wish, by_angle }
 import ./radii { diagonal, just_inside, next_ring }
-import ./ring { Puzzle, Wish, by_angle }
 
 // Searching every choice of rings only to refuse an item takes longer the more items are kept. Once
 // the refused times the kept pass this, the rings are settled, and later items have to fit those.

@@ -1,7 +1,7 @@
 // What a search makes of a puzzle, and the terms for claims about that.
 
 import ./attempts { is_familiar }
-import ./ring {
+import ./puzzle {
   Fan, Puzzle, Spot, Wish, are_apart, comes_first, go_around_once, is_by_angle, is_spot_of,
 }
 import ./room { Room }

@@ -10,10 +10,11 @@
 part proofs/plan
 
 import ./attempts { arrange }
+import ./gaps { fill_gaps }
 import ./lanes { Search }
 import ./overflow { has_narrow_place, items_that_fit }
 import ./placement { Placement }
-import ./ring { Puzzle, Spot, Wish, is_by_angle }
+import ./puzzle { Puzzle, Spot, Wish, is_by_angle }
 import ./room { Survey }
 import ./upright { turn_upright }
 
@@ -119,9 +120,9 @@ fn with_overflow(
   claim result.has_each_once(puzzle.wishes)
   claim result.is_sound(puzzle.wishes, puzzle.room) and result.is_within(puzzle.fan)
 
-  puzzle.fill_gaps(search, edit shown, edit spots)
+  fill_gaps(puzzle, search, edit shown, edit spots)
   if turn_upright(puzzle.only(shown), radii, search, edit spots) {
-    puzzle.fill_gaps(search, edit shown, edit spots)
+    fill_gaps(puzzle, search, edit shown, edit spots)
   }
 
   spec kept = puzzle.only(shown).wishes

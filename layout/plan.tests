@@ -1,6 +1,6 @@
 import ./geometry { Point, Rect }
+import ./puzzle { by_angle }
 import ./radii { radii_between }
-import ./ring { by_angle }
 import ./room { Room }
 
 const center = Point { x: 0.0, y: 0.0 }

@@ -1,6 +1,6 @@
 // The radii, and the pairs of them, that a search tries for a level's rings.
 
-import ./ring { Puzzle, Wish }
+import ./puzzle { Puzzle, Wish }
 import ./room { Track }
 
 // Each radius that's tried is this many times the one before.

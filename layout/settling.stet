@@ -4,7 +4,7 @@ part proofs/settling
 
 import ./geometry { Rect, is_past, turn_between }
 import ./lanes { Lane, are_lanes_of, is_lane_of }
-import ./ring {
+import ./puzzle {
   Puzzle, Spot, Wish, go_around_once, is_spot_of, rounding, spot_after, spot_before, spot_on,
 }
 

@@ -4,7 +4,7 @@ part pinned
 
 import ./geometry { Rect }
 import ./lanes { Lane, are_lanes_of, is_lane_of }
-import ./ring { Puzzle, Spot, spot_before }
+import ./puzzle { Puzzle, Spot, spot_before }
 
 // Labels that haven't settled after this many trips around the circle are taken not to fit.
 const plain_laps = 4

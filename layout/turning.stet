@@ -2,8 +2,8 @@
 
 import ./placement { Placement }
 import ./plan
+import ./puzzle { Fan, Puzzle }
 import ./radii { likely_tracks }
-import ./ring { Fan, Puzzle }
 import ./room { Room, endless_screen }
 
 // The turns to try, in degrees clockwise: 15, -15, 30, -30 and so on, up to 180 either way.

@@ -1,5 +1,5 @@
 import ./geometry { Point, Rect }
-import ./ring { Fan, Wish }
+import ./puzzle { Fan, Wish }
 import ./room { Hand }
 
 // Returns the turn, and the angles of tiny children in a fan that points up, beside a hand.

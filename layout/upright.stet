@@ -2,7 +2,8 @@
 
 import ./cost { cost_of }
 import ./lanes { Search }
-import ./ring { Puzzle, Spot }
+import ./puzzle { Puzzle, Spot }
+import ./ring { solve_within }
 import ./settling { polish }
 
 // A finished layout is compared with those whose worst placed label is this many degrees nearer.
@@ -27,7 +28,7 @@ pub fn turn_upright(puzzle: Puzzle, radii: [F64], search: Search, edit spots: Li
     for radius in radii {
       // Another pin would find much the same layout there, and can take far longer.
       if solved.has(radius) { continue }
-      nearer = puzzle.solve_within(radius, search, limit, spots.size * quarter / 4) else continue
+      nearer = solve_within(puzzle, radius, search, limit, spots.size * quarter / 4) else continue
       solved.push(radius)
       if cost_of(puzzle.wishes, nearer, radii[0]) < cost_of(puzzle.wishes, spots, radii[0]) {
         spots = nearer

@@ -15,10 +15,10 @@ proof fn has_one_label(menu: Menu, choice: Choice) {
 }
 
 proof fn spots_are_in_order(items: [Item], wishes: [Wish], spots: [Spot]) {
-  require are_wishes_of(items, wishes), ring.go_around_once(spots)
+  require are_wishes_of(items, wishes), go_around_once(spots)
   require every spot in spots { spot.angle.abs() <= 1440.0 }
   require every i in 0..spots.size {
-    every k in 0..i { ring.comes_first(wishes, spots[k].item, spots[i].item) }
+    every k in 0..i { comes_first(wishes, spots[k].item, spots[i].item) }
   }
 
   claim every i, a in spots {
@@ -32,15 +32,15 @@ proof fn spots_are_in_order(items: [Item], wishes: [Wish], spots: [Spot]) {
   } by {
     // The spots are sorted as their items are.
     prove i < k and k < m
-    ring.any_three_are_clockwise(spots, i, k, m)
+    any_three_are_clockwise(spots, i, k, m)
   }
 }
 
 proof fn spots_are_within(items: [Item], wishes: [Wish], spots: [Spot], start: F64, end: F64) {
-  require are_wishes_of(items, wishes), ring.go_around_once(spots)
+  require are_wishes_of(items, wishes), go_around_once(spots)
   require every spot in spots { spot.angle.abs() <= 1440.0 and start <= spot.angle <= end }
   require every i in 0..spots.size {
-    every k in 0..i { ring.comes_first(wishes, spots[k].item, spots[i].item) }
+    every k in 0..i { comes_first(wishes, spots[k].item, spots[i].item) }
   }
 
   claim every i, a in spots {
@@ -49,7 +49,7 @@ proof fn spots_are_within(items: [Item], wishes: [Wish], spots: [Spot], start: F
     }
   } by {
     prove i < k
-    ring.angles_rise(spots, i, k)
+    angles_rise(spots, i, k)
     prove start <= a.angle < b.angle <= end
   }
 }
@@ -62,7 +62,7 @@ proof fn puzzle_is_unobstructed(
   radius: F64,
 ) {
   require menu.ends_at(level - 1), menu.is_unobstructed(level, items, puzzle.fan, radius)
-  require are_wishes_of(items, puzzle.wishes), ring.is_by_angle(puzzle.wishes)
+  require are_wishes_of(items, puzzle.wishes), is_by_angle(puzzle.wishes)
   require identical((puzzle.room, puzzle.min_wedge), (menu.room(), menu.options.min_wedge))
 
   claim puzzle.is_unobstructed(radius)

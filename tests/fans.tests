@@ -3,8 +3,8 @@
 import radial { Hand, Item, Label, Menu, Options, Rect }
 import ../layout/geometry { turn_between }
 import ../layout/plan
+import ../layout/puzzle { Fan, Puzzle, Wish, by_angle }
 import ../layout/radii { next_ring, radii_between }
-import ../layout/ring { Fan, Puzzle, Wish }
 import ../layout/room { Room }
 import ./common { labels_of }
 
@@ -37,7 +37,7 @@ pub fn Request.boxes_at(self, turn: F64) -> List<(Size, Rect)> {
 
   puzzle = Puzzle {
     room: Room { center, screen: @screen, hand: @hand, taken, gap: options.gap },
-    wishes: ring.by_angle(wishes),
+    wishes: by_angle(wishes),
     min_wedge: options.min_wedge,
     fan: Fan.around(@parent.angle, options.max_fan).turned(turn),
   }

@@ -1,6 +1,6 @@
 // Lemmas about the order of spots.
 
-part of ring
+part of puzzle
 
 // Any three spots are clockwise of each other, once their angles are wrapped.
 pub proof fn any_three_are_clockwise(spots: [Spot], i: Int, k: Int, m: Int) {
