@@ -31,6 +31,14 @@ spec fn Menu.ends_at(self, level: Int) -> Bool {
     and @overflow.all(choice => choice.level <= level)
 }
 
+// Whether a level is a layout of these items, whose angles are from straight up.
+spec fn Menu.lays_out(self, level: Int, items: [Item], fan: Fan, radii: [F64]) -> Bool {
+  @has_each_once(level, items.size)
+    and @has_sizes(level, items)
+    and @is_in_order(level, items)
+    and @is_familiar(level, items, fan, radii)
+}
+
 // Whether each of a level's items is shown once or listed once as overflow, and nothing else is.
 spec fn Menu.has_each_once(self, level: Int, item_count: Int) -> Bool {
   every choice: Choice {
@@ -200,7 +208,7 @@ spec fn is_visible(box: Rect, center: Point, screen: Rect, hand: Hand?, options:
     and (if hand is some(sector) { not sector.hides(box, center) } else { true })
 }
 
-spec fn are_apart(placed: [Placed], gap: F64) -> Bool {
+spec fn are_places_apart(placed: [Placed], gap: F64) -> Bool {
   every i in 0..placed.size {
     every k in 0..i { is_apart(placed[i].box, placed[k].box, gap) }
   }

@@ -198,6 +198,8 @@ pub fn Puzzle.total_drift(self, spots: [Spot]) -> F64 {
 }
 
 pub fn Puzzle.worst_drift(self, spots: [Spot]) -> F64 {
+  claim if @keeps_angles(spots) { result == 0.0 }
+
   var worst = 0.0
   for i, wish in @wishes { worst = max(worst, wish.drift(spots[i])) }
   worst

@@ -28,9 +28,15 @@ pub spec fn Puzzle.wished_box(self, wish: Wish, radius: F64) -> Rect {
 }
 
 pub spec fn Puzzle.is_as_preferred(self, spots: [Spot], radius: F64) -> Bool {
-  every spot in spots {
+  @keeps_angles(spots) and every spot in spots {
     identical(spot.radius, radius)
       and any wish in @wishes { spot.item == wish.item and identical(spot.angle, wish.angle) }
+  }
+}
+
+pub spec fn Puzzle.keeps_angles(self, spots: [Spot]) -> Bool {
+  spots.size == @wishes.size and every i, wish in @wishes {
+    identical(spots[i].angle, wish.angle) and wish.angle.abs() <= 1440.0
   }
 }
 

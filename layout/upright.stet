@@ -19,6 +19,7 @@ pub fn turn_upright(puzzle: Puzzle, radii: [F64], search: Search, edit spots: Li
   proved require puzzle.is_solved_by(spots)
 
   claim puzzle.is_solved_by(spots)
+  claim if puzzle.keeps_angles(old spots) { identical(spots, old spots) }
 
   if puzzle.fan.has_ends { return false }
   var has_moved = false, solved = List<F64>()

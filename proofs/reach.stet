@@ -78,8 +78,8 @@ fn add_to_both(
   claim menu.is_twin_of(plain)
 
   proof twins_have_same_room(menu, plain)
-  menu.add_level(level, items, fan, radii)
-  plain.add_level(level, items, fan, radii)
+  menu.add_submenu(level, items, fan, radii)
+  plain.add_submenu(level, items, fan, radii)
 }
 
 internal fn close_in_both(edit menu: Menu, edit plain: Menu, level: Size) {
