@@ -103,14 +103,8 @@ fn spot_ahead(puzzle: Puzzle, search: Search, wish: Wish, radii: [F64], others: 
     lane = search.lane(puzzle, wish, radius)
     turns = (((low + high) / 2.0 - wish.angle) / 360.0).round()
     goal = (wish.angle + turns * 360.0).clamp(low, high)
-    found = lane.slide(puzzle.room, goal, high, :clockwise, spot => puzzle.blocker(others, spot))
-      else lane.slide(
-        puzzle.room,
-        low,
-        goal,
-        :counterclockwise,
-        spot => puzzle.blocker(others, spot),
-      )
+    found = lane.slide(puzzle.room, goal, high, :clockwise, :all_of(others))
+      else lane.slide(puzzle.room, low, goal, :counterclockwise, :all_of(others))
     if found is not none { return found }
   }
 

@@ -27,6 +27,35 @@ pub table Way      | sign: F64 {
   counterclockwise | -1.0
 }
 
+// The labels on the same level that a sliding one has to clear.
+pub type Others =
+  | all_of([Spot])
+  // The sliding label's own spot is at this position.
+  | all_but([Spot], Size)
+  // The same, but only those in the half turn behind it. In a sweep, one that's further back is
+  // really ahead, and it will move on when its own turn comes.
+  | behind([Spot], Size)
+
+// Returns the box of the first of them that's in a spot's way.
+pub fn Others.blocker(self, spot: Spot, gap: F64) -> Rect? {
+  claim if result is none and self is :all_but(given, own) { clears_others(given, own, spot, gap) }
+
+  match self {
+    :all_of(spots) => for other in spots {
+      if not spot.box.clears(other.box, gap) { return other.box }
+    }
+    :all_but(spots, i) => for k, other in spots {
+      if k != i and not spot.box.clears(other.box, gap) { return other.box }
+    }
+    :behind(spots, i) => for k, other in spots {
+      behind = spot.angle - other.angle + (if k > i { 360.0 } else { 0.0 })
+      if k != i and behind <= 180.0 and not spot.box.clears(other.box, gap) { return other.box }
+    }
+  }
+
+  none
+}
+
 // Returns each wish's lane on each ring.
 pub fn Search.lanes(self, puzzle: Puzzle, radii: [F64]) -> List<List<Lane>> {
   claim are_lanes_of(puzzle, result)
@@ -64,51 +93,41 @@ pub fn detour(wish: Wish, lanes: [Lane]) -> F64 {
 }
 
 // Returns the free spot with the least angle from low to high, counting the narrow place.
-pub fn Lane.earliest(self, room: Room, low: F64, high: F64, blocker: fn(Spot) -> Rect?) -> Spot? {
+pub fn Lane.earliest(self, room: Room, low: F64, high: F64, others: Others) -> Spot? {
   proved require not (low < -1440.0 or high > 1440.0)
 
   claim if result is some(found) { @offers(room, low, high, found) }
 
-  slid = @slide(room, low, high, :clockwise, blocker)
+  slid = @slide(room, low, high, :clockwise, others)
   own = @narrow_place else return slid
   angle = own + ((low - own) / 360.0).ceil() * 360.0
   if not (low <= angle <= (slid?.angle else high)) { return slid }
-  @slide(room, angle, angle, :clockwise, blocker) else slid
+  @slide(room, angle, angle, :clockwise, others) else slid
 }
 
 // Returns the free spot from low to high that's nearest to an aim, on either side of it.
-pub fn Lane.nearest_to(
-  self,
-  aim: F64,
-  room: Room,
-  low: F64,
-  high: F64,
-  blocker: fn(Spot) -> Rect?,
-) -> Spot? {
+pub fn Lane.nearest_to(self, aim: F64, room: Room, low: F64, high: F64, others: Others) -> Spot? {
   proved require -1440.0 <= low <= high <= 1440.0
 
-  claim if result is some(found) { @offers(room, low, high, found) and blocker(found) is none }
+  claim if result is some(found) {
+    @offers(room, low, high, found) and others.blocker(found, room.gap) is none
+  }
 
   goal = aim.clamp(low, high)
-  ahead = @slide(room, goal, high, :clockwise, blocker)
-  behind = @slide(room, low, goal, :counterclockwise, blocker)
+  ahead = @slide(room, goal, high, :clockwise, others)
+  behind = @slide(room, low, goal, :counterclockwise, others)
   if ahead is some(a) and behind is some(b) and goal - b.angle < a.angle - goal { return behind }
   ahead else behind
 }
 
 // Returns the first free spot on the way between two angles, by jumping to the next usable arc or
 // past the box that's in the way.
-pub fn Lane.slide(
-  self,
-  room: Room,
-  low: F64,
-  high: F64,
-  way: Way,
-  blocker: fn(Spot) -> Rect?,
-) -> Spot? {
+pub fn Lane.slide(self, room: Room, low: F64, high: F64, way: Way, others: Others) -> Spot? {
   proved require not (low < -1440.0 or high > 1440.0)
 
-  claim if result is some(found) { @offers(room, low, high, found) and blocker(found) is none }
+  claim if result is some(found) {
+    @offers(room, low, high, found) and others.blocker(found, room.gap) is none
+  }
 
   var angle = if way is :clockwise { low } else { high }
   while low <= angle <= high {
@@ -116,7 +135,7 @@ pub fn Lane.slide(
 
     spot = spot_on(@track, @item, angle)
     marks = if room.admits(spot.box) {
-      box = blocker(spot) else return spot
+      box = others.blocker(spot, room.gap) else return spot
       @track.contacts(box, room.gap)
     } else {
       @arcs.map(arc => if way is :clockwise { arc.start } else { arc.end })
@@ -158,4 +177,8 @@ pub spec fn are_lanes_of(puzzle: Puzzle, lanes: [List<Lane>]) -> Bool {
 
 pub spec fn is_lane_of(puzzle: Puzzle, wish: Wish, lane: Lane) -> Bool {
   lane.item == wish.item and identical(lane.track, puzzle.track(wish, lane.track.radius))
+}
+
+pub spec fn clears_others(spots: [Spot], i: Int, spot: Spot, gap: F64) -> Bool {
+  every k in 0..spots.size { k == i or spot.box.clears(spots[k].box, gap) }
 }

@@ -18,23 +18,23 @@ const gain_at_the_ends = 2
 const labels_per_gain = 20
 
 // Tries the first label at each place within its slack, until the others fit in one lap from it.
-fn pinned_sweep(puzzle: Puzzle, lanes: [List<Lane>], slack_of: fn(Size) -> F64) -> List<Spot>? {
+fn pinned_sweep(puzzle: Puzzle, lanes: [List<Lane>], slack: Slack) -> List<Spot>? {
   proved require are_lanes_of(puzzle, lanes)
 
   claim if result is some(found) { puzzle.is_solved_by(found) }
 
   wish = puzzle.wishes.first() else return []
-  slack = min(slack_of(0), 180.0)
+  pin_slack = min(slack.of(0), 180.0)
   has_two_rings = lanes[0].size > 1
   step = if has_two_rings { two_ring_step } else { one_ring_step }
   for lane in lanes[0] {
-    var from = wish.angle - slack
+    var from = wish.angle - pin_slack
 
     // There's at most one pin to a degree, besides the first.
     for attempt in 0..=360 {
-      first = pin_between(puzzle, lane, from, wish.angle + slack) else break
+      first = pin_between(puzzle, lane, from, wish.angle + pin_slack) else break
       from = ((first.angle / step).floor() + 1.0) * step
-      lap = lap_from(puzzle, first, lanes, slack_of)
+      lap = lap_from(puzzle, first, lanes, slack)
 
       // If even the earliest pin pushes a label out of its slack, a later one seldom helps.
       if lap is none and attempt == 0 { break }
@@ -63,18 +63,13 @@ fn pin_between(puzzle: Puzzle, lane: Lane, from: F64, to: F64) -> Spot? {
     max(from, puzzle.fan.start),
     min(to, puzzle.fan.end),
     :clockwise,
-    _ => none,
+    :all_of([]),
   )
 }
 
 // Puts each label after the first at its earliest spot, and stops if one would run into the first
 // on every ring. Returns none if one runs out of slack instead.
-fn lap_from(
-  puzzle: Puzzle,
-  first: Spot,
-  lanes: [List<Lane>],
-  slack_of: fn(Size) -> F64,
-) -> List<Spot>? {
+fn lap_from(puzzle: Puzzle, first: Spot, lanes: [List<Lane>], slack: Slack) -> List<Spot>? {
   proved require are_lanes_of(puzzle, lanes)
     and puzzle.wishes.size > 0
     and puzzle.suits(puzzle.wishes[0], first)
@@ -86,7 +81,7 @@ fn lap_from(
     invariant puzzle.suits_each(spots) and spots.size == i
 
     var has_slack = false
-    best = next_spot(puzzle, lanes[i], i, spots, slack_of(i), spot => {
+    best = next_spot(puzzle, lanes[i], i, spots, slack.of(i), spot => {
       has_slack = true
       may_follow(puzzle, spots, spot)
     })
@@ -100,5 +95,6 @@ fn lap_from(
 
 // Whether a new last spot is clear of all the others, and short of the first one's next turn.
 fn may_follow(puzzle: Puzzle, spots: [Spot], spot: Spot) -> Bool {
-  puzzle.is_spaced(spot, spots[0].a_turn_later()) and puzzle.blocker(spots, spot) is none
+  puzzle.is_spaced(spot, spots[0].a_turn_later())
+    and Others.all_of(spots).blocker(spot, puzzle.room.gap) is none
 }

@@ -186,11 +186,6 @@ pub fn Puzzle.is_spaced(self, spot: Spot, next: Spot) -> Bool {
   spot.angle + @spacing(spot.radius, next.radius) <= next.angle + rounding
 }
 
-// Returns the box of a label that's in a spot's way.
-pub fn Puzzle.blocker(self, others: [Spot], spot: Spot) -> Rect? {
-  others.first_where(other => not spot.box.clears(other.box, @room.gap))?.box
-}
-
 pub fn Puzzle.total_drift(self, spots: [Spot]) -> F64 {
   var total = 0.0
   for i, wish in @wishes { total += wish.drift(spots[i]) }

@@ -5,7 +5,7 @@
 import ./lanes { Lane, Search, are_lanes_of, detour }
 import ./puzzle { Fan, Puzzle, Spot, Wish }
 import ./settling { polish, settle }
-import ./sweeps { Sweep, sweep }
+import ./sweeps { Slack, Sweep, sweep }
 
 // A label that's within this many degrees of its nearest free angle has hardly been pushed.
 const slight_push = 5.0
@@ -16,10 +16,14 @@ const slack_halvings = 11
 // With this much slack, a label may go anywhere in the fan.
 fn full_slack(fan: Fan) -> F64 { 360.0 + fan.turn.abs() }
 
+fn no_allowances(puzzle: Puzzle) -> List<F64> { List.filled(puzzle.wishes.size, 0.0) }
+
 // Whether solve would succeed, which takes much less work to find out.
 pub fn can_solve(puzzle: Puzzle, radii: [F64], search: Search, kind: Sweep) -> Bool {
-  puzzle.has_degrees_for(puzzle.wishes.size, radii.size)
-    and sweep(puzzle, search.lanes(puzzle, radii), kind, _ => full_slack(puzzle.fan)) is not none
+  if not puzzle.has_degrees_for(puzzle.wishes.size, radii.size) { return false }
+  allowances = no_allowances(puzzle)
+  slack = Slack { allowances, shared: full_slack(puzzle.fan) }
+  sweep(puzzle, search.lanes(puzzle, radii), kind, slack) is not none
 }
 
 // Returns a spot for each wish, on any of the rings, or none if it finds no way to fit them. One
@@ -42,7 +46,7 @@ pub fn solve(
   tightest_fit(puzzle, lanes, detours, slight_push, finding, tightening) else tightest_fit(
     puzzle,
     lanes,
-    List.filled(puzzle.wishes.size, 0.0),
+    no_allowances(puzzle),
     full_slack(puzzle.fan),
     finding,
     tightening,
@@ -63,10 +67,10 @@ fn tightest_fit(
   claim if result is some(found) { puzzle.is_solved_by(found) }
 
   var too_little = 0.0, slack = limit
-  var spots = try sweep(puzzle, lanes, finding, i => allowances[i] + limit)
+  var spots = try sweep(puzzle, lanes, finding, Slack { allowances, shared: limit })
   for _ in 0..slack_halvings {
     middle = (too_little + slack) / 2.0
-    if sweep(puzzle, lanes, tightening, i => allowances[i] + middle) is some(closer) {
+    if sweep(puzzle, lanes, tightening, Slack { allowances, shared: middle }) is some(closer) {
       spots = closer
       slack = middle
     } else {
@@ -103,7 +107,7 @@ pub fn solve_within(
   later = puzzle.wishes[..pin].map(wish => Wish { ..wish, angle: wish.angle + 360.0 })
   rotated = puzzle.with_wishes(puzzle.wishes[pin..] + later)
   lanes = search.lanes(rotated, [radius])
-  allowances = List.filled(puzzle.wishes.size, 0.0)
+  allowances = no_allowances(puzzle)
   var spots = try tightest_fit(rotated, lanes, allowances, limit, :pinned, :pinned)
   for i in spots.size - pin..spots.size { spots[i].angle -= 360.0 }
   puzzle.checked(spots)

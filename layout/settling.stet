@@ -2,8 +2,8 @@
 
 part proofs/settling
 
-import ./geometry { Rect, is_past, turn_between }
-import ./lanes { Lane, are_lanes_of, is_lane_of }
+import ./geometry { is_past, turn_between }
+import ./lanes { Lane, are_lanes_of, clears_others, is_lane_of }
 import ./puzzle {
   Puzzle, Spot, Wish, go_around_once, is_spot_of, rounding, spot_after, spot_before, spot_on,
 }
@@ -154,13 +154,7 @@ fn spot_toward_angle(puzzle: Puzzle, lane: Lane, i: Size, spots: [Spot], slack: 
 
     if (preferred.clamp(low, high) - preferred).abs() > wish.drift(now) { continue }
     aim = now.angle.clamp(preferred - slack, preferred + slack)
-    spot = lane.nearest_to(
-      aim,
-      puzzle.room,
-      low,
-      high,
-      each => blocker_besides(puzzle, spots, i, each),
-    ) else continue
+    spot = lane.nearest_to(aim, puzzle.room, low, high, :all_but(spots, i)) else continue
     if (spot.angle - aim).abs() < least_miss {
       best = spot
       least_miss = (spot.angle - aim).abs()
@@ -177,17 +171,6 @@ fn spot_toward_angle(puzzle: Puzzle, lane: Lane, i: Size, spots: [Spot], slack: 
   best
 }
 
-// Returns the box of a label other than i that's in a spot's way.
-fn blocker_besides(puzzle: Puzzle, spots: [Spot], i: Size, spot: Spot) -> Rect? {
-  claim if result is none { clears_others(spots, i, spot, puzzle.room.gap) }
-
-  for k, other in spots {
-    if k != i and not spot.box.clears(other.box, puzzle.room.gap) { return other.box }
-  }
-
-  none
-}
-
 // Whether a move is worth making. A label can only arrive once, so it can't creep on forever.
 fn is_gain(wish: Wish, from: Spot, to: Spot) -> Bool {
   claim if result {
@@ -202,8 +185,4 @@ spec fn is_free(puzzle: Puzzle, spots: [Spot], i: Int, spot: Spot) -> Bool {
   puzzle.wishes.get(i) is some(wish)
     and puzzle.suits(wish, spot)
     and clears_others(spots, i, spot, puzzle.room.gap)
-}
-
-spec fn clears_others(spots: [Spot], i: Int, spot: Spot, gap: F64) -> Bool {
-  every k in 0..spots.size { k == i or spot.box.clears(spots[k].box, gap) }
 }

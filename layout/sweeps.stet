@@ -2,8 +2,7 @@
 
 part pinned
 
-import ./geometry { Rect }
-import ./lanes { Lane, are_lanes_of, is_lane_of }
+import ./lanes { Lane, Others, are_lanes_of, is_lane_of }
 import ./puzzle { Puzzle, Spot, spot_before }
 
 // Labels that haven't settled after this many trips around the circle are taken not to fit.
@@ -21,32 +20,28 @@ pub type Sweep =
   // The first label stays where it's put, which finds more ways to fill a circle.
   | pinned
 
+// How many degrees each label may be from its preferred angle: its own allowance, and what all
+// share.
+pub data Slack { allowances: [F64], shared: F64 }
+
+fn Slack.of(self, i: Size) -> F64 { @allowances[i] + @shared }
+
 // Returns a spot for each wish that's within its slack of its angle, if the sweep finds them.
-pub fn sweep(
-  puzzle: Puzzle,
-  lanes: [List<Lane>],
-  kind: Sweep,
-  slack_of: fn(Size) -> F64,
-) -> List<Spot>? {
+pub fn sweep(puzzle: Puzzle, lanes: [List<Lane>], kind: Sweep, slack: Slack) -> List<Spot>? {
   proved require are_lanes_of(puzzle, lanes)
 
   claim if result is some(found) { puzzle.is_solved_by(found) }
 
   match kind {
-    :plain => sweep_in_laps(puzzle, lanes, plain_laps, slack_of)
-    :patient => sweep_in_laps(puzzle, lanes, patient_laps, slack_of)
-    :pinned => pinned_sweep(puzzle, lanes, slack_of)
+    :plain => sweep_in_laps(puzzle, lanes, plain_laps, slack)
+    :patient => sweep_in_laps(puzzle, lanes, patient_laps, slack)
+    :pinned => pinned_sweep(puzzle, lanes, slack)
   }
 }
 
 // Goes clockwise, putting each label at the first free angle that's within its slack of its
 // preferred one. If the last labels run into the first, another lap pushes those along.
-fn sweep_in_laps(
-  puzzle: Puzzle,
-  lanes: [List<Lane>],
-  laps: Size,
-  slack_of: fn(Size) -> F64,
-) -> List<Spot>? {
+fn sweep_in_laps(puzzle: Puzzle, lanes: [List<Lane>], laps: Size, slack: Slack) -> List<Spot>? {
   proved require are_lanes_of(puzzle, lanes)
 
   claim if result is some(found) { puzzle.is_solved_by(found) }
@@ -56,7 +51,7 @@ fn sweep_in_laps(
     for i in 0..puzzle.wishes.size {
       invariant puzzle.suits_each(spots) and i <= spots.size
 
-      spot = try next_spot(puzzle, lanes[i], i, spots, slack_of(i), _ => true)
+      spot = try next_spot(puzzle, lanes[i], i, spots, slack.of(i), _ => true)
       if i < spots.size { spots[i] = spot } else { spots.push(spot) }
     }
 
@@ -90,24 +85,10 @@ fn next_spot(
     }
 
     to = min(puzzle.wishes[i].angle + slack, puzzle.fan.end)
-    spot = lane.earliest(puzzle.room, from, to, each => blocker_behind(puzzle, spots, i, each))
-      else continue
+    spot = lane.earliest(puzzle.room, from, to, :behind(spots, i)) else continue
     if best is some(other) and other.angle <= spot.angle { continue }
     if accepts(spot) { best = spot }
   }
 
   best
-}
-
-// Returns a box that's in a spot's way, from the half turn behind it. One that's further back is
-// really ahead, and it will move on when its own turn comes.
-fn blocker_behind(puzzle: Puzzle, spots: [Spot], i: Size, spot: Spot) -> Rect? {
-  for k, other in spots {
-    behind = spot.angle - other.angle + (if k > i { 360.0 } else { 0.0 })
-    if k != i and behind <= 180.0 and not spot.box.clears(other.box, puzzle.room.gap) {
-      return other.box
-    }
-  }
-
-  none
 }
