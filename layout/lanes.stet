@@ -74,8 +74,10 @@ pub fn Search.lane(self, puzzle: Puzzle, wish: Wish, radius: F64) -> Lane {
 // slide could step over it.
 pub fn just_fits(puzzle: Puzzle, wish: Wish, radius: F64) -> Bool {
   track = puzzle.track(wish, radius)
-  not [-nudge, nudge].any(step => puzzle.room.screen.encloses(track.box_at(wish.angle + step)))
-    and puzzle.has_own_place(wish, radius)
+  puzzle.has_own_place(wish, radius)
+    and not [-nudge, nudge].any(
+      step => puzzle.room.screen.encloses(track.box_at(wish.angle + step))
+    )
 }
 
 // Returns how many degrees a wish would have to move if there were no others.

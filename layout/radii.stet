@@ -21,6 +21,7 @@ pub fn radii_between(least: F64, greatest: F64) -> List<F64> {
   claim every i in 1..result.size { result[i - 1] <= result[i] <= result[i - 1] * 1.05 }
 
   var radii = List<F64>(), radius = least
+  radii.reserve(32)  // That's enough for the default options.
   while radius < greatest {
     invariant if radii.size == 0 {
       identical(radius, least)

@@ -104,6 +104,7 @@ fn Track.passes_outside(self, box: Rect, gap: F64) -> Bool {
 // Returns every angle at which the label may begin or cease to be within the gap of a box.
 pub fn Track.contacts(self, box: Rect, gap: F64) -> List<F64> {
   var angles = List<F64>()
+  angles.reserve(8)  // A circle crosses each side's line at most twice.
   @add_crossings(edit angles, box, @width / 2.0 + gap, @height / 2.0 + gap)
   angles
 }
