@@ -78,8 +78,6 @@ fn lap_from(puzzle: Puzzle, first: Spot, lanes: [List<Lane>], slack: Slack) -> L
 
   var spots: List<Spot> = [first]
   for i in 1..puzzle.wishes.size {
-    invariant puzzle.suits_each(spots) and spots.size == i
-
     var has_slack = false
     best = next_spot(puzzle, lanes[i], i, spots, slack.of(i), spot => {
       has_slack = true

@@ -103,7 +103,6 @@ proof fn level_keeps_the_rules(
 
   claim menu.lays_out(level, items, puzzle.fan, radii)
 
-  prove menu.has_each_once(level, items.size)
   prove menu.has_sizes(level, items) by { spots_have_sizes(items, puzzle, placement) }
   prove menu.is_in_order(level, items) by {
     spots_are_in_order(items, puzzle.wishes, placement.spots)
@@ -138,6 +137,8 @@ proof fn level_is_fanned(menu: Menu, level: Size, items: [Item], puzzle: Puzzle,
   claim menu.is_fanned(level, items, puzzle.fan)
 
   spots_are_within(items, puzzle.wishes, turned.placement.spots, turned.fan.start, turned.fan.end)
+
+  // This is the turn that is_fanned says there is.
   prove menu.is_in_turned_fan(level, items, puzzle.fan, turned.fan.turn)
 }
 

@@ -51,9 +51,11 @@ proof fn gaining_uses_a_move(puzzle: Puzzle, before: [Spot], after: [Spot], i: S
 
   claim moves_left(puzzle, after) < moves_left(puzzle, before)
 
-  // Label i has fewer moves left, and the others together have no more.
+  // Label i has fewer moves left.
   all = range_list(0, puzzle.wishes.size)
   sum_without(all, i, k => moves_of(puzzle, after, k))
-  sum_without(all, i, k => moves_of(puzzle, before, k))
+  sum_without(all, i, k => moves_of(puzzle, before, k))  // Both totals count it once.
+
+  // The others together have no more.
   sum_le(all.without(i), k => moves_of(puzzle, after, k), k => moves_of(puzzle, before, k))
 }
