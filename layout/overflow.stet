@@ -10,8 +10,8 @@ import ./radii { diagonal, just_inside, next_ring }
 const ring_search_budget = 100
 
 // A long list may have any number of items that want the same narrow place. Once more than this
-// many have been refused, that place isn't offered to one that's no smaller than one it didn't
-// hold.
+// many have been refused, a thorough search skips an item if one that's no larger was refused at
+// the same angle.
 const many_refusals = 100
 
 // Goes down the caller's list, keeping each item that fits with the ones kept so far.

@@ -58,13 +58,8 @@ fn pin_between(puzzle: Puzzle, lane: Lane, from: F64, to: F64) -> Spot? {
 
   claim if result is some(found) { puzzle.suits(puzzle.wishes[0], found) }
 
-  lane.slide(
-    puzzle.room,
-    max(from, puzzle.fan.start),
-    min(to, puzzle.fan.end),
-    :clockwise,
-    :all_of([]),
-  )
+  (low, high) = (max(from, puzzle.fan.start), min(to, puzzle.fan.end))
+  lane.slide(puzzle.room, low, high, :clockwise, :all_of([]))
 }
 
 // Puts each label after the first at its earliest spot, and stops if one would run into the first
@@ -78,6 +73,7 @@ fn lap_from(puzzle: Puzzle, first: Spot, lanes: [List<Lane>], slack: Slack) -> L
 
   var spots: List<Spot> = [first]
   for i in 1..puzzle.wishes.size {
+    // next_spot only offers spots that are within the slack.
     var has_slack = false
     best = next_spot(puzzle, lanes[i], i, spots, slack.of(i), spot => {
       has_slack = true

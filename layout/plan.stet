@@ -21,7 +21,8 @@ import ./upright { turn_upright }
 // A list is tried without up to this many of its last items.
 const most_dropped = 4
 
-// Places as many wishes as it can. If they don't all fit, earlier items come first.
+// Places as many wishes as it can. If they don't all fit, earlier items come first. A survey of the
+// puzzle's room only saves time.
 pub fn place(puzzle: Puzzle, radii: [F64], survey: Frozen<Survey>? = none) -> Placement {
   claim terminates
   claim result.has_each_once(puzzle.wishes)

@@ -43,14 +43,9 @@ pub fn solve(
   // A label that points straight at an obstacle is as near to its angle on either side. Sharing one
   // slack with the others would let it take the side where it pushes them, so that comes second.
   detours = List.filled_by(puzzle.wishes.size, i => detour(puzzle.wishes[i], lanes[i]))
-  tightest_fit(puzzle, lanes, detours, slight_push, finding, tightening) else tightest_fit(
-    puzzle,
-    lanes,
-    no_allowances(puzzle),
-    full_slack(puzzle.fan),
-    finding,
-    tightening,
-  )
+  hardly_pushed = tightest_fit(puzzle, lanes, detours, slight_push, finding, tightening)
+  if hardly_pushed is not none { return hardly_pushed }
+  tightest_fit(puzzle, lanes, no_allowances(puzzle), full_slack(puzzle.fan), finding, tightening)
 }
 
 // Finds the least slack, up to a limit, at which the labels fit. Each also gets its own allowance.
