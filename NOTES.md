@@ -39,6 +39,8 @@ SPEC.md and README.md give the rest.
 - The inner of two rings may be left empty, so a menu's only ring can lie beyond `max_radius`.
 
 ### What's in the way
+- Something is in an item's way if its label would be off the screen, under the hand or outside its fan,
+  within `gap` of the dead zone or another label, or within `min_wedge` of another item's angle.
 - Items whose preferred angles are exactly `min_wedge` apart, to within a billionth of a degree,
   aren't in each other's way. The ends of a fan allow the same.
 - Labels on different rings are at least half of `min_wedge` apart in direction.
@@ -59,9 +61,17 @@ SPEC.md and README.md give the rest.
   that overshoots still selects, as far as the limit.
 
 ### Gestures
-- A flick may be a billionth of a degree more than half of `max_wedge` from a home direction.
-- The move that begins a rest is that rest's first, so with a `pause` of 0 it's a pause.
-- A gesture has open parents only while it has a menu to draw, so a flicked parent isn't open before then.
+- A rest begins at each press and release, and at any move over `jitter` from where the last began, or from
+  where the pen was when its pause opened a menu. Its first move or tick that's at least `pause` into it is
+  a pause. That counts the move that begins it, so with a `pause` of 0 that move is one.
+- A flick takes the earlier of two items that tie, and cancels if no home direction is within half of
+  `max_wedge` and a billionth of a degree. An item that overflows on an endless screen can't be flicked.
+- A gesture has open parents only while it has a menu to draw. The flicked ones open when it shows, as far
+  as the first that overflows.
+- Closing a submenu draws the limit in, so a pause on a command changes nothing unless the pen would still
+  select that command afterwards.
+- Beyond the limit, and off the labels, nothing is highlighted, a pause does nothing and a release cancels.
+  The pen can come back in.
 - Pausing on a parent whose submenu is already open counts as opening it, so the parent loses its
   highlight until the pen moves on.
 - A press always highlights what it selects, even where a pause has just opened the menu.

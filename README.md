@@ -1,20 +1,25 @@
 # radial
 
-Lays out a radial menu for a pen or touch interface. You give it measured labels with preferred
-directions, the opening point, the screen and the sector that the hand hides. It returns a box and a
-selection wedge for each item, and lists any that didn't fit. It can also follow the pen for you,
-so that a flick that you've learned works anywhere. Drawing is up to you.
+This package lays out radial menus for pen and touch interfaces. Such a menu puts its commands in a ring
+around the finger, so that people learn them by direction. You supply measured labels with preferred
+directions, the opening point, the screen and the sector that the hand hides. You get a box and a selection
+wedge for each item, and a list of any that didn't fit. The package can also follow the pen, so that a flick
+that you've learned works anywhere. Drawing is up to you.
 
-It grows the ring until every label can have its preferred direction. If an edge or the hand is in
-the way, it slides labels into the arcs that are left, keeping their order. If one ring can't hold
-them, it opens a second, and if two can't, the items at the end of your list overflow.
+The ring grows until every label can have its preferred direction. If an edge or the hand is in the way,
+labels slide into the arcs that are left, keeping their order. If one ring can't hold them, a second opens,
+and if two can't, later items in your list overflow to make way for earlier ones. A submenu fans outward
+around its parent. If an edge or the hand would cost it some children, the fan turns to show more of them,
+and they gather toward the parent's end of it.
 
-A submenu fans outward around its parent. If an edge or the hand would cost it some children, the fan
-turns about the center to show more of them, and they gather toward the parent's end of it.
+## Open a menu
 
-## Use it
+Add the package to your project:
 
     stet add path/to/radial ui/radial
+
+Then save this as menu.stet, and run it with `stet run menu.stet`. The screen's y grows downward, and angles
+are in degrees, clockwise from straight up.
 
 ```stet
 import ui/radial { Choice, Hand, Item, Point, Rect }
@@ -42,7 +47,13 @@ fn main() {
 }
 ```
 
-The screen's y grows downward. Angles are in degrees, clockwise from straight up.
+It prints:
+
+    Copy is at 0 degrees
+    Brush is at 90 degrees
+    Paste is at 161 degrees
+    Undo is at 182 degrees
+    Brush's middle child is at 90 degrees
 
 | Call | What it does |
 |-|-|
@@ -50,7 +61,7 @@ The screen's y grows downward. Angles are in degrees, clockwise from straight up
 | `menu.labels`, `menu.overflow` | Each label's `choice`, `box`, `angle`, `radius` and `wedge`, and the choices that didn't fit. |
 | `menu.label(choice)` | One item's label, or none if it isn't shown. |
 | `menu.select(pointer)` | The choice whose label is under the pointer, or else whose wedge is, or none. |
-| `menu.open_submenu(parent, items)` | Adds a level around the same center, replacing any beyond the parent's. Its items' angles are measured from the parent's direction, and default to straight outward. |
+| `menu.open_submenu(parent, items)` | Adds a level around the same center, replacing any beyond the parent's. Its items' angles are measured from the parent's direction, even if the fan turns, and default to straight outward. |
 | `menu.close_submenus(level)` | Closes the levels beyond this one, which defaults to 0. |
 
 A `Choice` is a `level`, which is 0 for the first menu, and an `item`, which is a position in that
@@ -65,36 +76,14 @@ pause rather than on hover.
 | `min_wedge`, `max_wedge` | 10, 120 | The narrowest and widest wedge, in degrees. |
 | `max_fan` | 180 | The widest that a submenu spreads, in degrees, however its fan turns. |
 | `reach` | unset | How far the wedges go beyond the outermost ring, from 0 to a billion. Unset, they have no end. |
-| `jitter` | 8 | In a gesture, the pen is resting until it goes further than this from where the rest began, or from where it was when the rest's pause opened a menu. |
+| `jitter` | 8 | In a gesture, the pen is resting until it moves further than this. |
 | `pause` | 300 | In a gesture, a rest of this many milliseconds is a pause. |
 
 To let a tap away from the menu dismiss it, pass `options: radial.Options { reach: 50.0 }`. The menu's *limit*
-is then `reach` plus the radius of its outermost ring that has a label, on any open level, so it moves as
-submenus open and close. That ring's wedges end there, at `wedge.outer`, and a pointer that's further from
-the center selects nothing, unless it's on a label. A ring runs through its labels' centers, so a label can
-stick out past the limit if `reach` is under half its diagonal.
+is then `reach` plus the radius of its outermost ring that has a label, on any open level. A pointer that's
+further from the center selects nothing, unless it's on a label that sticks out past the limit.
 
-A menu of 8 to 16 items takes under a millisecond to lay out if nothing is in its way. Near the edges of
-a phone's screen it typically takes 5 ms, and the tightest take about 30. One of 60 or so items,
-which overflows even in the open, takes about 0.2 s.
-
-A submenu that doesn't fit around its parent may be laid out at each of 24 turns. These times are for
-labels about 64 by 28, all over a phone's screen, with and without a hand:
-
-| Children | If they fit around the parent | If not, typically | The slowest |
-|-|-|-|-|
-| 4 | 0.4 ms | 4 ms | 16 ms |
-| 8 | 0.5 ms | 10 ms | 30 ms |
-| 16 | 2 ms | 25 ms | 90 ms |
-| 30 | 3 ms | 55 ms | 150 ms |
-| 100,000, all alike | | 0.5 s | 0.8 s |
-| 100,000, of random sizes and angles | | 1.5 s | 2 s |
-
-The slow case is a list of thousands of different sizes, each narrower or shorter than all those before
-it, since every one has to be tried. 10,000 such items take under a second as a first menu, and from 4 to
-25 seconds as a submenu that tries its turns.
-
-demo/main.stet prints an SVG picture of one menu in six places, with its wedges:
+To see one menu in six places, with its wedges, run this in the package's folder and open tmp/menus.svg:
 
     stet build demo/main.stet -o tmp/demo && tmp/demo > tmp/menus.svg
 
@@ -133,6 +122,12 @@ fn main() {
 }
 ```
 
+It prints:
+
+    the flick picked [3]
+    draw 7 labels, and highlight child 2
+    the drag picked [0, 2]
+
 | Call | What it does |
 |-|-|
 | `Gesture(tree, at, time, screen, hand, options)` | Starts at the first press. The last two are optional. It fails with a `Problem` if a number is out of range, anywhere in the tree. |
@@ -142,82 +137,46 @@ fn main() {
 | `highlighted()` | The `Choice` to highlight, or none. |
 | `outcome()` | `:going`, `:cancelled`, or `:picked(path)` with a position for each level. |
 
-- **Pauses.** A rest begins at each press and release, and at any move over `jitter` from where the last
-  began. Its first move or tick that's at least `pause` into it is a pause. A move with the pen up is a tick.
-- **Flicks.** Until the menu shows, a release over `dead_zone` from its press is a flick. It takes the item
-  whose home direction is nearest, or the earlier of two that tie, and cancels if there's none within half
-  of `max_wedge`. A home direction is the label's angle on an endless screen with no hand, so an item that
-  overflows even there can't be flicked. After a parent, the next flick, from anywhere, chooses a child.
-- **Showing the menu.** A pause, or a release that's no flick, shows the menu at the first press. The
-  flicked parents are open, as far as the first one that overflows.
-- **Once it shows,** a pen that's down highlights what it selects. Releasing on a command picks it, and on
-  nothing cancels. Releasing on a parent, or pausing on a highlighted item, closes the levels beyond it and
-  opens its submenu, if it has one. But closing them draws the limit in, so a pause on a command changes
-  nothing unless the pen would still select that command afterwards.
-- **The limit** that `reach` sets only applies once the menu shows, so a flick can be any length. Beyond it,
-  and off the labels, nothing is highlighted, a pause does nothing and a release cancels. The pen can come back in.
-- **What a pause opens may land under the pen.** So when a pause shows the menu or opens a submenu, that
-  rest's `jitter` is measured from where the pen is then. Until it goes further, nothing is highlighted, and
-  releasing just leaves the menu open for taps.
+- **A flick** is a stroke that's longer than `dead_zone`, made before the menu shows. It takes the item whose home
+  direction is nearest, which is the label's angle on an endless screen with no hand. After a parent, the next
+  flick, from anywhere, chooses a child. A flick can be any length, even with a `reach`.
+- **A pause or a tap** shows the menu at the first press, with the flicked parents open.
+- **Once the menu shows,** a pen that's down highlights what it selects. Releasing on a command picks it, and on
+  nothing cancels. Releasing on a parent, or pausing on a highlighted item, closes the levels beyond it and opens
+  its submenu, if it has one.
+- **What a pause opens may land under the pen.** So until the pen moves further than `jitter`, nothing is
+  highlighted, and releasing just leaves the menu open for taps.
 
-test/large_tree.stet prints these times, for 100,000 items, eight to a level. `reach` doesn't slow them:
-
-| Job | Time |
-|-|-|
-| Starting, which checks and copies the tree | 4 ms |
-| Flicking a parent | 1 ms |
-| Flicking a command | 0.002 ms |
-| A move that opens nothing, and reading the highlight | 60 ns |
-| `select` alone, on the same menu | 50 ns |
-
-Showing a menu or a submenu costs what opening it does. Flicking a parent of 100,000 children takes 0.1 s.
-A flick also slows with the square of the number before it: with eight to a level, the 30th in one gesture
-takes 1 ms, the 100th 9 ms and the 300th 40 ms.
+NOTES.md has the finer points of gestures and of the layout.
 
 ## What's proved
 
-The proofs cover every call that returns. These hold for every menu, after any opening and closing of
-submenus, and for the point, screen, hand and options that you gave to `open`:
+The proofs cover every call that returns. These hold for every menu, after any opening and closing of submenus:
 
-- Every label is wholly on the screen, outside the dead zone, and passes the package's test for being
-  clear of the hand.
-- Any two labels are at least the gap apart.
-- `select` returns at most one item, which is one that's shown. It returns none at the center and in
-  the dead zone. Elsewhere, a pointer on a label selects that label's item. Any other pointer selects
-  the item of a wedge that it's in, and nothing only if it's in no wedge.
+- Every label is wholly on the screen, outside the dead zone, at least `gap` from every other label, and
+  passes the package's test for being clear of the hand.
+- `select` returns at most one item, which is one that's shown, and none at the center or in the dead zone.
+  Elsewhere it returns the label under the pointer, or else the item of a wedge that the pointer is in. It
+  only returns none if there's neither.
+- Opening or closing a submenu removes the levels beyond it. The earlier levels keep their overflow and their
+  labels' places, though their wedges may change.
+- A call is refused only for a number that's out of range or a parent that isn't shown, and then changes nothing.
+- Given its list of radii, the search for a layout can't loop forever.
+- Setting `reach` ends the outermost ring's wedges at the limit, and changes nothing else about the menu. A
+  pointer then selects the item that it would have, or nothing. At the limit or nearer, it makes no difference.
 
 These hold for the level that `open` or `open_submenu` adds:
 
-- Each item is either shown once or listed once as overflow, and nothing else is. It isn't proved that
-  an item only overflows when there's no room for it.
+- Each item is either shown once or listed once as overflow, and nothing else is.
 - A label's box has its item's size, and is centered at its angle and radius.
-- Any three labels go clockwise in the order of their preferred angles, even across two rings. Items
-  that share an angle go in the order of your list.
-- A submenu's children go in that order from one end of a fan to the other, and turning doesn't widen
-  the fan. That it's `max_fan` wide to begin with is only tested.
-- Turning loses no child: a submenu shows every one that the same search shows in the unturned fan.
+- Any three labels go clockwise in the order of their preferred angles, even across two rings. Items that share
+  an angle go in the order of your list. A submenu's children go in that order from one end of its fan to the other.
+- Turning doesn't widen a fan, and loses no child that the same search shows in the unturned one.
 - If one of the rings that are tried has nothing in any item's way, every item is shown at its preferred
-  angle, all on that ring or a smaller one. Something is in the way if a label would be off the screen,
-  under the hand or outside its fan, within the gap of the dead zone or another label, or within
-  `min_wedge` of another item's angle. The first menu tries rings from `min_radius` to `max_radius`,
-  in steps of at most 5%.
+  angle, all on that ring or a smaller one. The first menu tries rings from `min_radius` to `max_radius`, in steps
+  of at most 5%.
 
-And these hold for the calls:
-
-- A call is refused only for a number that's out of range, or a parent that isn't shown. A submenu
-  that's refused changes nothing.
-- Opening or closing a submenu removes the levels beyond it. The earlier levels keep their overflow
-  and their labels' boxes, angles and radii, though their wedges may change.
-- Given its list of radii, the search for a layout can't loop forever. How long it takes is only tested.
-
-These compare a menu that has a `reach` with one that has none, after the same calls:
-
-- They show the same labels in the same places, and have the same overflow.
-- The outermost ring's wedges end at the limit, and no wedge differs in any other way.
-- Any pointer selects the item that it would without `reach`, or nothing. At the limit or nearer, the two agree.
-
-These hold for every gesture. Looking items up in your tree is only tested, and so is that a picked path
-leads to one of them.
+These hold for every gesture:
 
 - What a flick does depends only on its direction, the flicks before it, the tree and the options. So
   where you start, the screen and the hand can't change what it picks.
@@ -228,67 +187,87 @@ leads to one of them.
   until the pen has gone further than `jitter` from where it was at the pause.
 - A highlighted command keeps its highlight for as long as the pen stays down at that point.
 - The menu to draw is the same as one that's opened afresh with the same parents, whatever the pen did
-  on the way. That it's opened with your first press, screen, hand and options is only tested.
+  on the way.
 - Until it ends, a report is refused for just the reasons given above, and then changes nothing.
 
 ## What's only tested
 
-The claims share the package's basic geometry, so a slip there would get past them. That's the test
-for the hand, whether a point is in a box, bringing an angle into 0 to 360, the turn between two angles,
-and converting between a point and its angle and distance. Random scenes test those against geometry
-that's written another way.
+The claims share the package's basic geometry, so a slip there would get past them. That's the test for the
+hand, whether a point is in a box, and the arithmetic on angles and distances. Random scenes, which vary every
+option, check it against geometry that's written another way. With the examples, they also test these rules:
 
-The scenes vary every option, and open, replace and close submenus. With the examples, they test that:
+- **Wedges** don't overlap, and each holds just the positions that are nearest to its ring and its label,
+  within `max_wedge`. A pointer that's beyond the limit and off the labels selects nothing.
+- **A submenu** lies beyond its parent, in a fan that's `max_fan` wide. It has the radii, and takes the turn,
+  that NOTES.md gives.
+- **A label that moved** couldn't go back to its angle alone, on either ring, or in a first menu if another
+  changed sides. No run of neighbors, and no crowded ring, could all turn nearer to their angles.
+- **The radius** balances size and direction best, for up to four labels that don't meet. Where a full ring is
+  known to hold a first menu within some angle of its directions, its labels average at most 30 degrees more.
+  One ring holds a level if each item can go to its nearest free angle.
+- **An item that overflows** has no place among the items before it, on any of its level's rings. If none is
+  shown before it, it would overflow alone in the same fan. On a screen that's just one label thick, none
+  overflows while a ring has its own place free.
+- **With no edge or hand in the way,** adding an item to the end of a first menu that's wholly shown overflows
+  only the new item, if any. If one of evenly spaced labels of one size is wholly shown, so is one with fewer.
+- **Every call** returns without a panic, ordinary menus fit, and `labels` and `overflow` are in the order of
+  your lists.
 
-- Wedges don't overlap, and each holds just the positions that are nearest to its ring and its label,
-  within `max_wedge`.
-- The inner rings' wedges end within the limit, so that a pointer beyond it and off the labels selects nothing.
-- A submenu lies beyond its parent. The unturned fan and the range of radii that its search is given are
-  the ones that the options and NOTES.md give.
-- A fan turns just when NOTES.md says, and takes the turn that a plain search of them all would.
-- Items keep their angles when the only rings that fit lie between two steps, next to the screen's edge
-  or just touching it. Children that exactly fill their fan are spread across it on one ring.
-- When something is in the way, no label that moved could go back to its angle alone, on either ring.
-  Nor could one in the first menu if another went to the other side of its own angle. No run of
-  neighbors could all slide nearer to theirs, and no crowded ring could be turned to bring them all nearer.
-- No other radius balances size and direction better, for up to four labels that don't meet.
-- Where a full ring is known to hold a first menu's labels within some angle of their directions, their
-  mean distance from those is at most 30 degrees more.
-- One ring holds a level if each item can go to its nearest free angle.
-- An item that overflowed has no place among the items before it, on any of its level's rings.
-- An item with none shown before it only overflows if it would do so alone, in the same fan. On a screen
-  that's just one label thick, none overflows while a ring has its own place free.
-- With no edge or hand in the way, if a first menu of evenly spaced labels of one size is wholly shown, so
-  is one with fewer. And adding an item to the end of any that's wholly shown overflows only the new item,
-  if any. For that, a menu that overflows is searched again without its last one to four items, so a longer
-  run of items that each only fit in a gap could defeat it. No test has found one.
-- `labels` and `overflow` are in the order of your lists.
-- Ordinary menus fit, and no call panics or hangs.
+Random gestures are compared after every report with a slow model. With the examples, that tests looking items
+up in your tree, which item a flick takes, when a pause comes, which parents open, what's highlighted and
+what's refused at the start. It also tests that the menu opens with your first press, screen, hand and options,
+that a release picks or cancels when it should, and that a picked path leads to one of your items.
 
-Random gestures, with and without a `reach`, are compared after every report with a slow model of the
-rules above. With the examples, that tests which item a flick takes, when a pause comes, which parents
-open, what's highlighted, that a release does pick or cancel when it should, and what's refused at the
-start.
+## Limits
 
-The search is a heuristic. A very tight menu, mostly one with two rings, may overflow an item that some
-other layout could hold, and labels that push each other may move further, or get a larger ring, than
-they need. About 2% of menus on small screens show a different number of items than their mirror images.
-A free stretch of under a thousandth of a degree may be missed, unless it's at the item's own angle. So a
-strip that's exactly one label tall may open empty if it's pressed off its center line, or lies at a
-fractional position. A fan only turns in steps of 15 degrees, so a narrow one can miss room that lies
-between two steps.
+The search for a layout is a quick one, and doesn't try everything.
 
-These figures for needless moves are from 47,000 wholly shown menus of 6 to 12 labels, 60 to 160 wide, all
-over a phone, with and without a hand. A slow search found the least angle within which one ring could hold
-each menu's labels. They count the moves where one label goes far so that others can keep their directions.
+- A very tight menu, mostly one with two rings, may overflow an item that some other layout could hold. About
+  2% of menus on small screens show a different number of items than their mirror images.
+- Two children can make a lopsided fan, and a second ring can open where one would do.
+- In a fan that has turned, a later child can displace earlier ones.
+- A fan only turns in steps of 15 degrees, so a narrow one can miss room that lies between two steps.
+- To keep a new item from displacing earlier ones, the search looks back four items. A longer run of items that
+  each only fit in a gap could defeat it, though no test has found one.
+- A free stretch of under a thousandth of a degree may be missed, unless it's at the item's own angle. So a strip
+  that's exactly one label tall shows the items that point along it, if it lies on whole pixels and is pressed on
+  its center line. Otherwise it may open empty, as it may if the items all point across it.
+- A crowded menu can open upside down if the search finds no other way to hold it on one ring, since one ring is
+  preferred to two, and two to overflow.
+- Labels that push each other may move further, or get a larger ring, than they need. This was measured on 47,000
+  wholly shown menus of 6 to 12 labels, 60 to 160 wide, all over a phone, against the least angle within which one
+  ring could hold each. The worst placed label was at least 30 degrees beyond that in 1 menu in 90, 45 degrees in
+  1 in 370, 60 in 1 in 6,000 and 80 in none. The labels' mean was at most 7 degrees beyond it.
 
-| The worst placed label is beyond that angle by | Menus |
-|-|-|
-| 30 degrees or more | 1 in 90 |
-| 45 or more | 1 in 370 |
-| 60 or more | 1 in 6,000 |
-| 80 or more | None |
+A wedge can also select where you wouldn't expect it to.
 
-In those menus, the labels' mean distance from their directions was at most 7 degrees beyond it. A crowded
-menu can still open upside down if the search finds no other way to hold it on one ring, since one ring is
-preferred to two, and two to overflow.
+- Near an edge, a tap far from every label can pick, even with a `reach`.
+- While a submenu is open, a tap that just misses a first-level label can pick a child.
+
+## Times
+
+A menu of 8 to 16 items takes under a millisecond to lay out if nothing is in its way. Near the edges of
+a phone's screen it typically takes 5 ms, and the tightest take about 30. One of 60 or so items,
+which overflows even far from any edge, takes about 0.2 s.
+
+A submenu that doesn't fit around its parent may be laid out at each of 24 turns. These times are for
+labels about 64 by 28, all over a phone's screen, with and without a hand:
+
+| Children | If they fit around the parent | If not, typically | The slowest |
+|-|-|-|-|
+| 4 | 0.4 ms | 4 ms | 16 ms |
+| 8 | 0.5 ms | 10 ms | 30 ms |
+| 16 | 2 ms | 25 ms | 90 ms |
+| 30 | 3 ms | 55 ms | 150 ms |
+| 100,000, all alike | | 0.5 s | 0.8 s |
+| 100,000, of random sizes and angles | | 1.5 s | 2 s |
+
+The slow case is a list of thousands of different sizes, each narrower or shorter than all those before
+it, since every one has to be tried. 10,000 such items take under a second as a first menu, and from 4 to
+25 seconds as a submenu that tries its turns. At 100,000 children, that takes minutes.
+
+test/large_tree.stet times a gesture through 100,000 items, eight to a level. With or without a `reach`, starting
+takes 4 ms, flicking a parent 1 ms, flicking a command 0.002 ms, and a move that opens nothing or a `select` about 60 ns.
+Showing a menu or a submenu costs what opening it does. Flicking a parent of 100,000 children takes 0.1 s.
+A flick also slows with the square of the number before it: with eight to a level, the 30th in one gesture
+takes 1 ms, the 100th 9 ms and the 300th 40 ms.
