@@ -6,14 +6,15 @@ fn first_level(items: [Item], center: Point, screen: Rect, hand: Hand?, options:
   proved require input.are_valid(items) and center.x.abs() <= 1e9 and center.y.abs() <= 1e9
   proved require options.gap >= 0.0 and options.dead_zone > 0.0
 
+  spec tried = radii_between(options.min_radius, options.max_radius)
   claim identical(result.setting(), (center, screen, hand, options))
-  claim result.ends_at(0)
-  claim result.lays_out(
-    0,
-    from_top(items),
-    all_around,
-    radii_between(options.min_radius, options.max_radius),
-  )
+  claim result.ends_at(0) and result.lays_out(0, from_top(items), all_around, tried)
+
+  // The layout depends only on the puzzle and the radii, and so not on `reach`.
+  spec empty = Menu { center, labels: [], overflow: [], screen, hand, options }
+  spec solved = plan.place(empty.puzzle(from_top(items), all_around), tried)
+  claim identical(result.places(), places_of(0, solved.spots))
+  claim result.overflow == solved.overflow.map(item => Choice { item })
 
   var menu = Menu { center, labels: [], overflow: [], screen, hand, options }
   aimed = items.map(item => Item { ..item, angle: wrap(item.angle) })
