@@ -53,7 +53,7 @@ fn no_misfits(spots: [Spot]) -> List<List<Wish>> { List.filled(spots.size + 1, L
 
 // Returns how many of the wishes come before a new one.
 fn position_of(puzzle: Puzzle, wish: Wish) -> Size {
-  puzzle.wishes.count(other => (other.angle, other.item) < (wish.angle, wish.item))
+  puzzle.wishes.partition_point(other => (other.angle, other.item) < (wish.angle, wish.item))
 }
 
 // Whether a wish needn't be tried, because one that's no larger had no room between the same
