@@ -6,11 +6,13 @@ It fails if a menu differs, or takes over 2% more than it did. It needs git and 
 
 import argparse
 import os
+import random
 import shutil
 import subprocess
 import sys
 import tempfile
 from concurrent.futures import ThreadPoolExecutor
+from itertools import product
 from pathlib import Path
 
 ROOT = Path(__file__).resolve().parent.parent
@@ -27,6 +29,37 @@ CHOSEN = [
     "40 60 140 none spaced 100000",
     "195 422 none 0 alike 100000",
 ]
+
+# The lengths to draw for each kind of list. A long tapered one takes minutes under valgrind.
+COUNTS = {
+    "alike": [4, 8, 16, 30, 1000, 100_000],
+    "spaced": [4, 8, 16, 30, 60, 1000, 100_000],
+    "widths": [4, 8, 16, 30, 1000, 100_000],
+    "random": [4, 8, 16, 30, 60, 1000, 100_000],
+    "tapered": [8, 16, 1000],
+}
+
+
+def all_over_the_phone():
+    """Yields a long submenu under each parent at 16 points, with and without a hand."""
+    places = product([40, 130, 195, 350], [60, 200, 422, 800], ["none", 140], range(4))
+    for x, y, hand, parent in places:
+        yield f"{x} {y} {hand} {parent} alike 10000"
+
+
+def drawn(seed):
+    """Yields every kind and length of list, on both levels, with and without a hand.
+
+    Which of the search's tests rules an item out depends on where the edges and the hand are, so
+    those are drawn afresh for each case.
+    """
+    rng = random.Random(seed)
+    for kind, counts in COUNTS.items():
+        for count, has_hand, has_parent in product(counts, [False, True], [False, True]):
+            x, y = rng.randint(20, 370), rng.randint(20, 824)
+            hand = rng.randrange(360) if has_hand else "none"
+            parent = rng.randrange(4) if has_parent else "none"
+            yield f"{x} {y} {hand} {parent} {kind} {count}"
 
 
 def run(*command, cwd=ROOT):
@@ -68,11 +101,14 @@ def compare(old, new, case):
 def main():
     parser = argparse.ArgumentParser(description=__doc__)
     parser.add_argument("--against", metavar="COMMIT", default=BASELINE)
+    parser.add_argument("--seed", type=int, default=1, help="draws other cases")
+    parser.add_argument("cases", nargs="*", help=f'just these, such as "{CHOSEN[0]}"')
     args = parser.parse_args()
+    cases = args.cases or [*CHOSEN, *all_over_the_phone(), *drawn(args.seed)]
 
     with tempfile.TemporaryDirectory() as folder, ThreadPoolExecutor(os.cpu_count()) as pool:
         old, new = build_both(args.against, Path(folder))
-        passes = list(pool.map(lambda case: compare(old, new, case), CHOSEN))
+        passes = list(pool.map(lambda case: compare(old, new, case), cases))
 
     print(f"{passes.count(False)} of {len(passes)} failed")
     return 0 if all(passes) else 1
