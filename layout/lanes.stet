@@ -73,11 +73,11 @@ pub fn Search.lane(self, puzzle: Puzzle, wish: Wish, radius: F64) -> Lane {
 // Whether a wish's own place on a ring is free, but so tight between the screen's edges that a
 // slide could step over it.
 pub fn just_fits(puzzle: Puzzle, wish: Wish, radius: F64) -> Bool {
+  // This is asked of every item in a long list, at every turn. The edges come first because they
+  // rule out nearly all of them, for much less work than the hand and the other labels take.
   track = puzzle.track(wish, radius)
-  puzzle.has_own_place(wish, radius)
-    and not [-nudge, nudge].any(
-      step => puzzle.room.screen.encloses(track.box_at(wish.angle + step))
-    )
+  not [-nudge, nudge].any(step => puzzle.room.screen.encloses(track.box_at(wish.angle + step)))
+    and puzzle.has_own_place(wish, radius)
 }
 
 // Returns how many degrees a wish would have to move if there were no others.
