@@ -1,17 +1,17 @@
-// Opens one menu on a phone and prints it, for speed.py to measure.
+// Opens one menu and prints it, for speed.py to measure.
 //
-//     open_menu X Y HAND PARENT ITEMS COUNT
+//     open_menu WIDTH HEIGHT X Y HAND PARENT ITEMS COUNT
 //
-// HAND is a direction or "none". The items are the children of a PARENT from 0 to 3, in a first
-// menu of four, or with "none" they're the first menu. ITEMS is one of the kinds below.
+// The first four give the screen and the opening point, and HAND is a direction or "none". ITEMS is
+// one of the kinds below. If PARENT is "none", they're the first menu. Otherwise they're a submenu
+// in a menu of four, and PARENT counts around its labels that are shown, from 0.
 
-import radial { Choice, Hand, Item, Menu, Point, Rect }
+import radial { Hand, Item, Menu, Point, Rect }
 import random
 
-const phone = Rect { left: 0.0, top: 0.0, right: 390.0, bottom: 844.0 }
 const label = Item { width: 64.0, height: 28.0 }
 
-type Kind = alike | spaced | widths | random | tapered
+type Kind = alike | large | spaced | widths | random | tapered
 
 fn items_of(kind: Kind, count: Size) -> List<Item> {
   var rng = random.new(1)
@@ -19,6 +19,7 @@ fn items_of(kind: Kind, count: Size) -> List<Item> {
     share = F64(i) / F64(count)
     match kind {
       :alike => label
+      :large => Item { width: 256.0, height: 112.0 }
       :spaced => Item { ..label, angle: 360.0 * share }
       :widths => Item { ..label, width: F64(40 + i * 37 % 80) }
       :random => Item {
@@ -35,7 +36,9 @@ fn items_of(kind: Kind, count: Size) -> List<Item> {
 fn number(word: Str) -> Int { word.to_int() else panic("a number was expected") }
 
 fn main() {
-  [x, y, direction, parent, kind, count] = Env.args() else panic("six arguments were expected")
+  [width, height, x, y, direction, parent, kind, count] =
+    Env.args() else panic("six arguments were expected")
+  screen = Rect { left: 0.0, top: 0.0, right: F64(number(width)), bottom: F64(number(height)) }
   at = Point { x: F64(number(x)), y: F64(number(y)) }
   hand: Hand? = if direction == "none" {
     none
@@ -44,10 +47,13 @@ fn main() {
   }
 
   items = items_of(Kind.from_name(kind) else panic("there's no such kind"), number(count))
-  if parent == "none" { return print_menu(radial.open(items, at, phone, hand)) }
+  if parent == "none" { return print_menu(radial.open(items, at, screen, hand)) }
 
-  var menu = radial.open(items_of(:spaced, 4), at, phone, hand)
-  menu.open_submenu(Choice { item: number(parent) }, items)
+  var menu = radial.open(items_of(:spaced, 4), at, screen, hand)
+  if not menu.labels.is_empty() {
+    menu.open_submenu(menu.labels[number(parent) % menu.labels.size].choice, items)
+  }
+
   print_menu(menu)
 }
 

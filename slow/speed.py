@@ -22,21 +22,25 @@ ALLOWANCE = 0.02
 
 # A case is the arguments for open_menu.stet, which explains them.
 CHOSEN = [
-    "40 60 140 1 alike 100000",
-    "40 60 140 1 alike 1000",
-    "195 200 140 2 alike 10000",
-    "40 800 none 1 alike 100000",
-    "40 60 140 none spaced 100000",
-    "195 422 none 0 alike 100000",
+    "390 844 40 60 140 1 alike 100000",
+    "390 844 40 60 140 1 alike 1000",
+    "390 844 195 200 140 2 alike 10000",
+    "390 844 40 800 none 1 alike 100000",
+    "390 844 40 60 140 none spaced 100000",
+    "390 844 195 422 none 0 alike 100000",
 ]
+
+# A phone, a screen where few labels fit, and two that are just one label thick.
+SCREENS = [(390, 844), (200, 200), (800, 28), (64, 800)]
 
 # The lengths to draw for each kind of list. A long tapered one takes minutes under valgrind.
 COUNTS = {
-    "alike": [4, 8, 16, 30, 1000, 100_000],
-    "spaced": [4, 8, 16, 30, 60, 1000, 100_000],
-    "widths": [4, 8, 16, 30, 1000, 100_000],
-    "random": [4, 8, 16, 30, 60, 1000, 100_000],
-    "tapered": [8, 16, 1000],
+    "alike": [8, 16, 200, 30_000],
+    "large": [8, 30_000],
+    "spaced": [4, 8, 16, 60, 30_000],
+    "widths": [8, 16, 200, 30_000],
+    "random": [8, 16, 60, 30_000],
+    "tapered": [16, 200],
 }
 
 
@@ -44,22 +48,23 @@ def all_over_the_phone():
     """Yields a long submenu under each parent at 16 points, with and without a hand."""
     places = product([40, 130, 195, 350], [60, 200, 422, 800], ["none", 140], range(4))
     for x, y, hand, parent in places:
-        yield f"{x} {y} {hand} {parent} alike 10000"
+        yield f"390 844 {x} {y} {hand} {parent} alike 10000"
 
 
 def drawn(seed):
-    """Yields every kind and length of list, on both levels, with and without a hand.
+    """Yields every kind and length of list on each screen and level, with and without a hand.
 
     Which of the search's tests rules an item out depends on where the edges and the hand are, so
     those are drawn afresh for each case.
     """
     rng = random.Random(seed)
-    for kind, counts in COUNTS.items():
-        for count, has_hand, has_parent in product(counts, [False, True], [False, True]):
-            x, y = rng.randint(20, 370), rng.randint(20, 824)
+    for (width, height), kind in product(SCREENS, COUNTS):
+        for count, has_hand, has_parent in product(COUNTS[kind], [False, True], [False, True]):
+            # Half a label from each edge is the center line of a screen that's one label thick.
+            x, y = rng.randint(32, width - 32), rng.randint(14, height - 14)
             hand = rng.randrange(360) if has_hand else "none"
             parent = rng.randrange(4) if has_parent else "none"
-            yield f"{x} {y} {hand} {parent} {kind} {count}"
+            yield f"{width} {height} {x} {y} {hand} {parent} {kind} {count}"
 
 
 def run(*command, cwd=ROOT):
@@ -94,7 +99,7 @@ def compare(old, new, case):
     (before, old_menu), (after, new_menu) = measure(old, case), measure(new, case)
     change = after / before - 1
     fault = " DIFFERS" if new_menu != old_menu else " SLOWER" if change > ALLOWANCE else ""
-    print(f"{case:34}{before:16,}{after:16,}{change:+8.1%}{fault}\n", end="", flush=True)
+    print(f"{case:42}{before:16,}{after:16,}{change:+8.1%}{fault}\n", end="", flush=True)
     return not fault
 
 
