@@ -83,7 +83,8 @@ fn place_quick_or_thorough(puzzle: Puzzle, radii: [F64], survey: Frozen<Survey>?
 }
 
 // A wish that's shown counts too, since a sweep that misses its place refuses the others.
-fn may_have_missed(puzzle: Puzzle, radii: [F64], placement: Placement) -> Bool {
+// Without `simd`, this loop may be built without AVX, which costs a long list up to 7% more.
+simd fn may_have_missed(puzzle: Puzzle, radii: [F64], placement: Placement) -> Bool {
   not placement.overflow.is_empty() and puzzle.wishes.any(wish => {
     is_first = placement.spots.all(spot => spot.item > wish.item)
     has_narrow_place(puzzle, wish, radii, is_first)
