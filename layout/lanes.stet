@@ -95,7 +95,8 @@ pub fn detour(wish: Wish, lanes: [Lane]) -> F64 {
 }
 
 // Returns the free spot with the least angle from low to high, counting the narrow place.
-pub fn Lane.earliest(self, room: Room, low: F64, high: F64, others: Others) -> Spot? {
+// This and slide are inline because on a tight screen most slides end at once, so the calls count.
+pub inline fn Lane.earliest(self, room: Room, low: F64, high: F64, others: Others) -> Spot? {
   proved require not (low < -1440.0 or high > 1440.0)
 
   claim if result is some(found) { @offers(room, low, high, found) }
@@ -124,7 +125,7 @@ pub fn Lane.nearest_to(self, aim: F64, room: Room, low: F64, high: F64, others: 
 
 // Returns the first free spot on the way between two angles, by jumping to the next usable arc or
 // past the box that's in the way.
-pub fn Lane.slide(self, room: Room, low: F64, high: F64, way: Way, others: Others) -> Spot? {
+pub inline fn Lane.slide(self, room: Room, low: F64, high: F64, way: Way, others: Others) -> Spot? {
   proved require not (low < -1440.0 or high > 1440.0)
 
   claim if result is some(found) {

@@ -16,13 +16,10 @@ const slack_halvings = 11
 // With this much slack, a label may go anywhere in the fan.
 fn full_slack(fan: Fan) -> F64 { 360.0 + fan.turn.abs() }
 
-fn no_allowances(puzzle: Puzzle) -> List<F64> { List.filled(puzzle.wishes.size, 0.0) }
-
 // Whether solve would succeed, which takes much less work to find out.
 pub fn can_solve(puzzle: Puzzle, radii: [F64], search: Search, kind: Sweep) -> Bool {
   if not puzzle.has_degrees_for(puzzle.wishes.size, radii.size) { return false }
-  allowances = no_allowances(puzzle)
-  slack = Slack { allowances, shared: full_slack(puzzle.fan) }
+  slack = Slack { shared: full_slack(puzzle.fan) }
   sweep(puzzle, search.lanes(puzzle, radii), kind, slack) is not none
 }
 
@@ -45,14 +42,14 @@ pub fn solve(
   detours = List.filled_by(puzzle.wishes.size, i => detour(puzzle.wishes[i], lanes[i]))
   hardly_pushed = tightest_fit(puzzle, lanes, detours, slight_push, finding, tightening)
   if hardly_pushed is not none { return hardly_pushed }
-  tightest_fit(puzzle, lanes, no_allowances(puzzle), full_slack(puzzle.fan), finding, tightening)
+  tightest_fit(puzzle, lanes, none, full_slack(puzzle.fan), finding, tightening)
 }
 
-// Finds the least slack, up to a limit, at which the labels fit. Each also gets its own allowance.
+// Finds the least slack, up to a limit, at which the labels fit. Each may also get an allowance.
 fn tightest_fit(
   puzzle: Puzzle,
   lanes: [List<Lane>],
-  allowances: [F64],
+  allowances: [F64]?,
   limit: F64,
   finding: Sweep,
   tightening: Sweep,
@@ -102,8 +99,7 @@ pub fn solve_within(
   later = puzzle.wishes[..pin].map(wish => Wish { ..wish, angle: wish.angle + 360.0 })
   rotated = puzzle.with_wishes(puzzle.wishes[pin..] + later)
   lanes = search.lanes(rotated, [radius])
-  allowances = no_allowances(puzzle)
-  var spots = try tightest_fit(rotated, lanes, allowances, limit, :pinned, :pinned)
+  var spots = try tightest_fit(rotated, lanes, none, limit, :pinned, :pinned)
   for i in spots.size - pin..spots.size { spots[i].angle -= 360.0 }
   puzzle.checked(spots)
 }

@@ -20,11 +20,13 @@ pub type Sweep =
   // The first label stays where it's put, which finds more ways to fill a circle.
   | pinned
 
-// How many degrees each label may be from its preferred angle: its own allowance, and what all
-// share.
-pub data Slack { allowances: [F64], shared: F64 }
+// How many degrees each label may be from its preferred angle: its own allowance, if the labels
+// have any, and what all share.
+pub data Slack { allowances: [F64]? = none, shared: F64 }
 
-fn Slack.of(self, i: Size) -> F64 { @allowances[i] + @shared }
+fn Slack.of(self, i: Size) -> F64 {
+  if @allowances is some(given) { given[i] + @shared } else { @shared }
+}
 
 // Returns a spot for each wish that's within its slack of its angle, if the sweep finds them.
 pub fn sweep(puzzle: Puzzle, lanes: [List<Lane>], kind: Sweep, slack: Slack) -> List<Spot>? {
