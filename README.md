@@ -246,6 +246,8 @@ A wedge can also select where you wouldn't expect it to.
 
 ## Times
 
+On a slower or busier machine, these times can double.
+
 A menu of 8 to 16 items takes under a millisecond to lay out if nothing is in its way. Near the edges of
 a phone's screen it typically takes 5 ms, and the tightest take about 30. One of 60 or so items,
 which overflows even far from any edge, takes about 0.2 s.
@@ -264,10 +266,19 @@ labels about 64 by 28, all over a phone's screen, with and without a hand:
 
 The slow case is a list of thousands of different sizes, each narrower or shorter than all those before
 it, since every one has to be tried. 10,000 such items take under a second as a first menu, and from 4 to
-25 seconds as a submenu that tries its turns. At 100,000 children, that takes minutes.
+25 seconds as a submenu that tries its turns, or up to a minute if they're all too wide for the screen.
+At 100,000 children, that takes minutes.
 
 test/large_tree.stet times a gesture through 100,000 items, eight to a level. With or without a `reach`, starting
 takes 4 ms, flicking a parent 1 ms, flicking a command 0.002 ms, and a move that opens nothing or a `select` about 60 ns.
 Showing a menu or a submenu costs what opening it does. Flicking a parent of 100,000 children takes 0.1 s.
 A flick also slows with the square of the number before it: with eight to a level, the 30th in one gesture
 takes 1 ms, the 100th 9 ms and the 300th 40 ms.
+
+To see whether a change has slowed the layout, count instructions, which are steadier than times:
+
+    slow/speed.py                                       # 470 menus, in about ten minutes
+    slow/speed.py "390 844 40 60 140 1 alike 100000"    # just one, as slow/open_menu.stet explains
+
+It opens menus of 4 to 100,000 items with both the working tree and commit 1e0bd33, or the one that you give
+with `--against`. It fails if a menu differs, or takes over 2% more instructions. It needs git and valgrind.
